@@ -1,0 +1,10 @@
+// Places in the database's history. Each range is part of its type, so it's checked once, where the
+// value is read from a request or from the disk.
+
+pub const max_position = 1 << 62
+
+// The number of bytes of log that come before a place. A branch goes on counting from its fork.
+pub type Position = Int where 0 <= it <= max_position
+
+// Timelines are numbered from 1, in the order of their promotions.
+pub type TimelineId = Int where it >= 1

@@ -1,0 +1,18 @@
+// Why a request is refused. A refused request changes nothing.
+import ./positions { Position }
+
+pub type Refusal =
+  | missing                                // There's nothing with that number or name.
+  | stale(newest: Int)                     // The promotion isn't for the next timeline.
+  | range(start: Position, end: Position)  // A position is outside these bounds.
+  | full                                   // A quota is used up.
+
+// What the client is sent after "ERR".
+pub fn Refusal.words(self) -> Text {
+  match self {
+    :missing => "missing"
+    :stale(newest) => "stale {newest}"
+    :range(start, end) => "range {start} {end}"
+    :full => "full"
+  }
+}

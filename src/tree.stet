@@ -1,0 +1,15 @@
+// The tree of timelines.
+import ./positions { Position, TimelineId }
+import ./refusal { Refusal }
+
+// One primary's stretch of history. It shares its parent's log before `start`, and has its own
+// from there to `end`.
+pub data Timeline {
+  parent: TimelineId?,  // Only the first timeline has none.
+  start: Position,
+  end: Position,
+} where start <= end
+
+pub fn Timeline.check_reaches(self, position: Position) {
+  if not (@start <= position <= @end) { fail Refusal.range(@start, @end) }
+}
