@@ -2,6 +2,7 @@
 import ./positions { Position }
 
 pub type Refusal =
+  | forbidden                              // The caller's role doesn't allow it.
   | missing                                // There's nothing with that number or name.
   | stale(newest: Int)                     // The promotion isn't for the next timeline.
   | range(start: Position, end: Position)  // A position is outside these bounds.
@@ -10,6 +11,7 @@ pub type Refusal =
 // What the client is sent after "ERR".
 pub fn Refusal.words(self) -> Text {
   match self {
+    :forbidden => "forbidden"
     :missing => "missing"
     :stale(newest) => "stale {newest}"
     :range(start, end) => "range {start} {end}"

@@ -2,6 +2,7 @@
 import error
 import net
 import server/listener
+import ./access { Caller, Tokens }
 import ./commands
 import ./protocol
 import ./refusal { Refusal }
@@ -14,14 +15,15 @@ pub const options: listener.Options = listener.Options {
   shutdown_timeout: 4s,
 }
 
-pub fn handle_connection(edit connection: listener.Connection) {
+pub fn handle_connection(edit connection: listener.Connection, tokens: Tokens) {
+  caller = sign_in(edit connection, tokens) else return
   loop {
     connection.mark_idle()  // A shutdown doesn't wait for a connection that is between requests.
     line = connection.read_line(max_line_size)
 
     // A bad line closes the connection, since what follows it may not be a request.
     request = protocol.parse(line) else return connection.send("ERR bad\n")
-    reply = commands.run(request) catch e {
+    reply = commands.run(caller, request) catch e {
       match e {
         Refusal(refusal) => "ERR {refusal.words()}\n"
         error.Error(failure) => {
@@ -33,6 +35,26 @@ pub fn handle_connection(edit connection: listener.Connection) {
 
     connection.send(reply)
   }
+}
+
+// Reads and answers the first line. Returns none if the client is turned away.
+fn sign_in(edit connection: listener.Connection, tokens: Tokens) -> Caller? {
+  connection.mark_idle()
+  (role, token) = protocol.parse_sign_in(connection.read_line(max_line_size)) else {
+    connection.send("ERR denied\n")
+    return none
+  }
+
+  match tokens.sign_in(connection.socket, role, token) {
+    :valid(name) => {
+      connection.send("OK\n")
+      return Caller { name, role }
+    }
+    :invalid => connection.send("ERR denied\n")
+    :try_later => connection.send("ERR busy\n")
+  }
+
+  none
 }
 
 pub fn send_goodbye(socket: net.Conn, reason: listener.EndReason) {

@@ -8,6 +8,7 @@ pub data Timeline {
   parent: TimelineId?,  // Only the first timeline has none.
   start: Position,
   end: Position,
+  writer: Text,  // The server that was promoted.
 } where start <= end
 
 pub fn Timeline.check_reaches(self, position: Position) {
