@@ -33,7 +33,7 @@ pub fn Tokens.sign_in(
 
 pub fn Role.may(self, request: Request) -> Bool {
   match request {
-    :promote(_) => self is :server
-    :timelines => true
+    :promote(_) | :append(_, _) => self is :server
+    :timelines | :read(_) => true
   }
 }

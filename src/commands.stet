@@ -1,24 +1,33 @@
 // Carries out a request, and words its reply. A write is answered only once it's on disk, and a
 // read sees only what's on disk.
 import server/rules
+import server/saved_state
+import server/store
 import ./access { Caller }
 import ./protocol { Request }
+import ./reading
 import ./refusal { Refusal }
-import ./replies
-import ./state { database }
+import ./replies { Reply }
+import ./state { database, State }
 import ./writing
 
-pub fn run(caller: Caller, request: Request) -> Text {
+// `body` is the bytes that followed the request's line.
+pub fn run(caller: Caller, request: Request, body: [u8]) -> Reply {
   if not caller.role.may(request) { fail Refusal.forbidden }
 
   match request {
     :promote(promotion) => {
-      database.change(
-        rules.no_caller(),
-        (state, _) => writing.promote(edit state, caller.name, promotion),
-      )
-      "OK\n"
+      change((state, _) => writing.promote(edit state, caller.name, promotion))
+      replies.done()
     }
+    :append(at, _) =>
+      replies.number(change((state, _) => writing.append(edit state, caller.name, at, body)))
     :timelines => replies.timelines(database.state().timelines.all().to_list())
+    :read(piece) =>
+      replies.log(store.read_state(database.state(), state => reading.read(state, piece)))
   }
+}
+
+fn change<T: Copy + Owned>(apply: saved_state.Edit<State, T, Refusal>) -> T {
+  database.change(rules.no_caller(), apply)
 }

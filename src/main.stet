@@ -7,6 +7,7 @@ import system
 import tasks
 import server/listener
 import server/saved_state
+import server/saved_state_disk
 import ./access
 import ./state { database }
 import ./talk
@@ -15,6 +16,9 @@ data Options is cli.Cli {
   listen: net.Address,  // where clients connect
   data: cli.File?,      // the folder that holds the log (data by default)
 }
+
+// By default the store would rewrite the whole log three times a day, to erase what's been removed.
+const store_options: saved_state.Options = saved_state.Options { erase_within: forever }
 
 fn serve(address: net.Address, tokens: access.Tokens) {
   has_listened = listener.serve(
@@ -33,7 +37,7 @@ fn main() {
   options = cli.read<Options>("follower")
   tokens = access.tokens_from_env()
   folder: Path = options.data?.path() else "data"
-  with saved_state.Store = database.open_in(folder) {
+  with saved_state.Store = saved_state_disk.open_in(database, folder, store_options) {
     database.upkeep().run(() => serve(options.listen, tokens))
   }
 }

@@ -1,7 +1,7 @@
 // These tests run the real main on a simulated network, disk and clock. Each client has a
 // connection of its own name. The servers are rio and recife, and ana is a technician.
 import tasks
-import server/scenarios { close, power_loss, start, write_bytes }
+import server/scenarios { close, power_loss, set_disk_fault, start, wait, write_bytes }
 
 with scenarios
 
@@ -42,8 +42,12 @@ fn cut_power_and_restart() {
 }
 
 // Returns the reply, which is empty if there wasn't one.
-fn send(client: Str, request: Str) -> Text {
-  write_bytes(client, "{request}\n", 10s).bytes().utf8_lossy().trim_end()
+fn send(client: Str, request: Str, body: Str = "") -> Text {
+  write_bytes(client, "{request}\n{body}", 10s).bytes().utf8_lossy().trim_end()
+}
+
+fn append(server: Str, at: Str, bytes: Str) -> Text {
+  send(server, "APPEND {at} {bytes.size}", bytes)
 }
 
 // ## Connections
@@ -61,7 +65,10 @@ test "a client has to sign in first, with a token for its role" {
 }
 
 test "each role is kept to its own commands" {
-  with_server(() => { expect send("ana", "PROMOTE 1 - 0") == "ERR forbidden" })
+  with_server(() => {
+    expect send("ana", "PROMOTE 1 - 0") == "ERR forbidden"
+    expect append("ana", "1 0", "x") == "ERR forbidden"
+  })
 }
 
 test "a bad line closes the connection, and the lines after it aren't run" {
@@ -108,5 +115,87 @@ test "of two servers that are promoted at once, one wins" {
     })
 
     expect replies.sorted() == ["ERR stale 1", "OK"]
+  })
+}
+
+// ## The log
+
+test "acknowledged bytes survive a power failure, even on an abandoned branch" {
+  with_server(() => {
+    expect send("rio", "PROMOTE 1 - 0") == "OK"
+    expect append("rio", "1 0", "abc") == "OK 3"
+    expect append("rio", "1 3", "def") == "OK 6"
+    expect send("recife", "PROMOTE 2 1 4") == "OK"
+    expect append("recife", "2 4", "X\nZ") == "OK 7"
+
+    cut_power_and_restart()
+    expect append("rio", "1 6", "g") == "ERR deposed 2"
+    expect append("rio", "1 3", "def") == "ERR deposed 2"
+    expect append("rio", "2 7", "g") == "ERR deposed 2"
+    expect send("ana", "READ 1 0 6") == "OK 6\nabcdef"
+    expect send("ana", "READ 1 2 5") == "OK 3\ncde"
+    expect send("ana", "READ 2 4 7") == "OK 3\nX\nZ"
+    expect send("ana", "READ 2 3 7") == "ERR range 4 7"
+    expect send("ana", "READ 2 4 8") == "ERR range 4 7"
+    expect send("ana", "READ 3 0 1") == "ERR missing"
+  })
+}
+
+test "an append can be repeated, but can't overwrite or skip bytes" {
+  with_server(() => {
+    expect send("rio", "PROMOTE 1 - 0") == "OK"
+    expect append("rio", "1 0", "abc") == "OK 3"
+    expect append("rio", "1 3", "de") == "OK 5"
+    expect append("rio", "1 0", "abc") == "OK 3"
+    expect append("rio", "1 0", "abX") == "ERR expected 5"
+    expect append("rio", "1 4", "ef") == "ERR expected 5"
+    expect append("rio", "1 6", "g") == "ERR expected 5"
+    expect send("rio", "PROMOTE 1 - 0") == "OK"
+    expect send("rio", "READ 1 0 5") == "OK 5\nabcde"
+  })
+}
+
+test "an append that's cut off, or can't be saved, leaves nothing behind" {
+  with_server(() => {
+    expect send("rio", "PROMOTE 1 - 0") == "OK"
+    expect send("rio", "APPEND 1 0 5", "ab") == ""
+    reconnect()
+
+    set_disk_fault(:full)
+    expect append("rio", "1 0", "abc") == "ERR down"
+    expect send("ana", "READ 1 0 1") == "ERR range 0 0"
+
+    set_disk_fault(:ok)
+    wait(10s)
+    reconnect()
+    expect append("rio", "1 0", "xyz") == "OK 3"
+  })
+}
+
+test "an append that races with a failover is either kept or refused" {
+  with_server(() => {
+    expect send("rio", "PROMOTE 1 - 0") == "OK"
+    (appended, promoted) = simulate(only: [], () => {
+      tasks.all(() => append("rio", "1 0", "abc"), () => send("recife", "PROMOTE 2 1 0"))
+    })
+
+    expect promoted == "OK"
+    expect (appended, send("ana", "READ 1 0 3")) is ("OK 3", "OK 3\nabc")
+      | ("ERR deposed 2", "ERR range 0 0")
+  })
+}
+
+test "whatever fails, an acknowledged append or promotion is kept" {
+  with_server(() => {
+    expect send("rio", "PROMOTE 1 - 0") == "OK"
+    expect append("rio", "1 0", "abc") == "OK 3"
+    (appended, promoted) =
+      simulate(() => (append("rio", "1 3", "def"), send("recife", "PROMOTE 2 1 2")))
+
+    cut_power_and_restart()
+    expect send("ana", "READ 1 0 3") == "OK 3\nabc"
+    tail = send("ana", "READ 1 3 6")
+    expect tail == "OK 3\ndef" or (tail == "ERR range 0 3" and appended != "OK 6")
+    if promoted == "OK" { expect append("rio", "1 3", "def") == "ERR deposed 2" }
   })
 }

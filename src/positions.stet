@@ -8,3 +8,9 @@ pub type Position = Int where 0 <= it <= max_position
 
 // Timelines are numbered from 1, in the order of their promotions.
 pub type TimelineId = Int where it >= 1
+
+// A place on a timeline. It stands for all of the log that leads there.
+pub data Point { timeline: TimelineId, position: Position }
+
+// The bytes that were written to one timeline from `start` up to, but not including, `end`.
+pub data Piece { timeline: TimelineId, start: Position, end: Position } where start < end

@@ -1,9 +1,14 @@
 // Parses a line into a request. README.md describes the protocol.
 import ./access { Role }
-import ./positions { Position, TimelineId }
+import ./positions { Piece, Point, Position, TimelineId }
+import ./state { ChunkSize }
 import ./writing { Promotion }
 
-pub type Request = promote(Promotion) | timelines
+pub type Request =
+  | promote(Promotion)
+  | append(at: Point, size: ChunkSize)  // That many bytes follow the line.
+  | timelines
+  | read(Piece)
 
 // Parses a connection's first line into a role and a token.
 pub fn parse_sign_in(line: [u8]) -> (Role, Text)? {
@@ -19,9 +24,23 @@ pub fn parse(line: [u8]) -> Request? {
       parent: if parent == "-" { none } else { try parse_timeline(parent) },
       start: try parse_position(start),
     })
+    ["APPEND", timeline, position, size] =>
+      :append(try parse_point(timeline, position), try ChunkSize.of(try size.parse_digits(10)))
     ["TIMELINES"] => :timelines
+    ["READ", timeline, start, end] => :read(try parse_piece(timeline, start, end))
     else => none
   }
+}
+
+fn parse_piece(timeline: Str, start_word: Str, end_word: Str) -> Piece? {
+  start = try parse_position(start_word)
+  end = try parse_position(end_word)
+  if start >= end { return none }
+  Piece { timeline: try parse_timeline(timeline), start, end }
+}
+
+fn parse_point(timeline: Str, position: Str) -> Point? {
+  Point { timeline: try parse_timeline(timeline), position: try parse_position(position) }
 }
 
 fn parse_timeline(word: Str) -> TimelineId? { TimelineId.of(try word.parse_digits(10)) }

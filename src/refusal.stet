@@ -5,6 +5,8 @@ pub type Refusal =
   | forbidden                              // The caller's role doesn't allow it.
   | missing                                // There's nothing with that number or name.
   | stale(newest: Int)                     // The promotion isn't for the next timeline.
+  | deposed(newest: Int)                   // The server isn't writing the newest timeline.
+  | expected(end: Position)                // An append has to begin at the timeline's end.
   | range(start: Position, end: Position)  // A position is outside these bounds.
   | full                                   // A quota is used up.
 
@@ -14,6 +16,8 @@ pub fn Refusal.words(self) -> Text {
     :forbidden => "forbidden"
     :missing => "missing"
     :stale(newest) => "stale {newest}"
+    :deposed(newest) => "deposed {newest}"
+    :expected(end) => "expected {end}"
     :range(start, end) => "range {start} {end}"
     :full => "full"
   }

@@ -1,16 +1,27 @@
-// The wording of replies that list things.
+// The wording of replies.
 import ./positions { TimelineId }
+import ./refusal { Refusal }
 import ./tree { Timeline }
 
-pub fn timelines(rows: [(TimelineId, Timeline)]) -> Text {
+pub type Reply = List<u8>
+
+pub fn done() -> Reply { copy "OK\n".bytes }
+
+pub fn number(value: Int) -> Reply { "OK {value}\n".into_bytes() }
+
+pub fn refused(refusal: Refusal) -> Reply { "ERR {refusal.words()}\n".into_bytes() }
+
+pub fn log(bytes: [u8]) -> Reply { concat(["OK {bytes.size}\n", bytes]) }
+
+pub fn timelines(rows: [(TimelineId, Timeline)]) -> Reply {
   listing(rows.map(((id, timeline)) => {
     parent = if timeline.parent is some(parent_id) { "{parent_id}" } else { "-" }
     "{id} {parent} {timeline.start} {timeline.end} {timeline.writer.percent_encode()}"
   }))
 }
 
-fn listing(lines: [Text]) -> Text {
+fn listing(lines: [Text]) -> Reply {
   var reply = "OK {lines.size}\n"
   for line in lines { reply.add("{line}\n") }
-  reply
+  reply.into_bytes()
 }

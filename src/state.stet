@@ -1,11 +1,20 @@
 // The stored data, and the rules that every change to it has to follow.
 import server/saved_state
 import server/store
-import ./positions { TimelineId }
+import ./positions { Position, TimelineId }
 import ./refusal { Refusal }
 import ./tree { Timeline }
 
-pub data State { timelines: store.Table<TimelineId, Timeline> = store.Table() }
+// A chunk is what one append added. It's found by its timeline and its first position.
+pub type ChunkKey = (TimelineId, Position)
+
+pub const max_chunk_size = 1 << 20
+pub type ChunkSize = Int where 1 <= it <= max_chunk_size
+
+pub data State {
+  timelines: store.Table<TimelineId, Timeline> = store.Table(),
+  chunks: store.Table<ChunkKey, List<u8>, store.OnDisk> = store.Table(),
+}
 
 pub State is store.Tables
 
@@ -13,8 +22,26 @@ pub const database = saved_state.Database<State>.new()
 
 pub State is saved_state.Stored {
   fn rules(before: State, after: State, edit tx: saved_state.Tx) {
-    forks_are_fixed = after.timelines.all_old_rows(before.timelines, _ => false)
-    tx.guard_rule("a timeline is never removed or moved", forks_are_fixed)
+    only_newest_grows = after.timelines.all_changes(before.timelines, (id, earlier, later) => {
+      now = later else return false
+      was = earlier else return true
+      id == before.newest() and now.end >= was.end and now.has_same_promotion(was)
+    })
+
+    kept_only_newest_grows =
+      tx.keeps_rule("only the newest timeline changes, by growing", only_newest_grows)
+    proved require kept_only_newest_grows
+
+    never_overwritten = after.chunks.all_changes(before.chunks, ((id, start), earlier, later) => {
+      bytes = later else return false
+      earlier is none
+        and before.timelines.get(id)?.end == start
+        and after.timelines.get(id)?.end == start + bytes.size
+    })
+
+    kept_never_overwritten =
+      tx.keeps_rule("bytes are only written at their timeline's end", never_overwritten)
+    proved require kept_never_overwritten
   }
 }
 

@@ -5,9 +5,12 @@ import server/listener
 import ./access { Caller, Tokens }
 import ./commands
 import ./protocol
+import ./reading
 import ./refusal { Refusal }
+import ./replies
 
 const max_line_size = 1024
+const read_memory = 4 * reading.max_read_size  // for the chunks, the bytes and the reply
 
 pub const options: listener.Options = listener.Options {
   idle_timeout: 10m,
@@ -23,9 +26,12 @@ pub fn handle_connection(edit connection: listener.Connection, tokens: Tokens) {
 
     // A bad line closes the connection, since what follows it may not be a request.
     request = protocol.parse(line) else return connection.send("ERR bad\n")
-    reply = commands.run(caller, request) catch e {
+    body = if request is :append(_, size) { connection.read_exact(size) } else { [] }
+    if request is :read(_) { connection.reserve_memory(read_memory) }
+
+    reply = commands.run(caller, request, body) catch e {
       match e {
-        Refusal(refusal) => "ERR {refusal.words()}\n"
+        Refusal(refusal) => replies.refused(refusal)
         error.Error(failure) => {
           Log.line("the store failed: {failure}")
           return connection.send("ERR down\n")

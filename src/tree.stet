@@ -14,3 +14,7 @@ pub data Timeline {
 pub fn Timeline.check_reaches(self, position: Position) {
   if not (@start <= position <= @end) { fail Refusal.range(@start, @end) }
 }
+
+pub fn Timeline.has_same_promotion(self, other: Timeline) -> Bool {
+  @parent == other.parent and @start == other.start and @writer == other.writer
+}

@@ -1,5 +1,5 @@
 // What a primary does: it starts a timeline, and adds to it.
-import ./positions { Position, TimelineId }
+import ./positions { Point, Position, TimelineId }
 import ./refusal { Refusal }
 import ./state { State }
 import ./tree { Timeline }
@@ -12,9 +12,10 @@ pub data Promotion { timeline: TimelineId, parent: TimelineId?, start: Position 
 // Starts a timeline, which ends all writing to the earlier ones. If the reply is lost, the server
 // can send the same promotion again.
 pub fn promote(edit state: State, writer: Str, promotion: Promotion) {
-  if is_repeat(state, writer, promotion) { return }
-
   Promotion { timeline: id, parent, start } = promotion
+  timeline = Timeline { parent, start, end: start, writer }
+  if id == state.newest() and state.timeline(id).has_same_promotion(timeline) { return }
+
   if id != state.newest() + 1 { fail Refusal.stale(state.newest()) }
   if id > max_timelines { fail Refusal.full }
   match parent {
@@ -22,13 +23,37 @@ pub fn promote(edit state: State, writer: Str, promotion: Promotion) {
     none => if id != 1 { fail Refusal.missing }
   }
 
-  state.timelines.insert(id, Timeline { parent, start, end: start, writer })
+  state.timelines.insert(id, timeline)
 }
 
-fn is_repeat(state: State, writer: Str, promotion: Promotion) -> Bool {
-  timeline = state.timelines.get(promotion.timeline) else return false
-  promotion.timeline == state.newest()
-    and timeline.writer == writer
-    and timeline.parent == promotion.parent
-    and timeline.start == promotion.start
+// Adds bytes to the newest timeline, and returns the position after them. If the reply is lost, the
+// server can send the same append again.
+pub fn append(edit state: State, writer: Str, at: Point, bytes: [u8]) -> Position {
+  // **Fencing.** Only the server that was promoted last is ever told that its bytes are safe.
+  claim if succeeds {
+    at.timeline == old state.newest() and (old state).timelines.row(at.timeline)?.writer == writer
+  }
+
+  // What's acknowledged is what's stored, even for a repeat.
+  claim if succeeds {
+    result == at.position + bytes.size
+      and state.chunks.row((at.timeline, at.position)) is some(stored)
+      and stored == bytes
+  }
+
+  timeline = state.timeline(at.timeline)
+  if at.timeline != state.newest() or timeline.writer != writer {
+    fail Refusal.deposed(state.newest())
+  }
+
+  key = (at.timeline, at.position)
+  end = Position.of(at.position + bytes.size) else fail Refusal.full
+  if at.position != timeline.end {
+    if state.chunks.get(key) is some(stored) and stored == bytes { return end }
+    fail Refusal.expected(timeline.end)
+  }
+
+  state.chunks.insert(key, bytes)
+  state.timelines.put(at.timeline, Timeline { ..timeline, end })
+  end
 }
