@@ -34,6 +34,6 @@ pub fn Tokens.sign_in(
 pub fn Role.may(self, request: Request) -> Bool {
   match request {
     :promote(_) | :append(_, _) => self is :server
-    :timelines | :read(_) => true
+    :timelines | :read(_) | :rewind(_) => true
   }
 }

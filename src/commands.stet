@@ -25,6 +25,7 @@ pub fn run(caller: Caller, request: Request, body: [u8]) -> Reply {
     :timelines => replies.timelines(database.state().timelines.all().to_list())
     :read(piece) =>
       replies.log(store.read_state(database.state(), state => reading.read(state, piece)))
+    :rewind(reached) => replies.rewind(database.state().tree().rewind(reached))
   }
 }
 

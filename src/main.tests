@@ -199,3 +199,14 @@ test "whatever fails, an acknowledged append or promotion is kept" {
     if promoted == "OK" { expect append("rio", "1 3", "def") == "ERR deposed 2" }
   })
 }
+
+test "a returning server is told what to keep, and what it missed" {
+  with_server(() => {
+    expect send("rio", "REWIND 1 0") == "ERR missing"
+    expect send("rio", "PROMOTE 1 - 0") == "OK"
+    expect append("rio", "1 0", "abcdef") == "OK 6"
+    expect send("recife", "PROMOTE 2 1 4") == "OK"
+    expect append("recife", "2 4", "XYZ") == "OK 7"
+    expect send("rio", "REWIND 1 9") == "OK 2\nkeep 4\npiece 2 4 7"
+  })
+}

@@ -9,6 +9,7 @@ pub type Request =
   | append(at: Point, size: ChunkSize)  // That many bytes follow the line.
   | timelines
   | read(Piece)
+  | rewind(reached: Point)
 
 // Parses a connection's first line into a role and a token.
 pub fn parse_sign_in(line: [u8]) -> (Role, Text)? {
@@ -28,6 +29,7 @@ pub fn parse(line: [u8]) -> Request? {
       :append(try parse_point(timeline, position), try ChunkSize.of(try size.parse_digits(10)))
     ["TIMELINES"] => :timelines
     ["READ", timeline, start, end] => :read(try parse_piece(timeline, start, end))
+    ["REWIND", timeline, position] => :rewind(try parse_point(timeline, position))
     else => none
   }
 }

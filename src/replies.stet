@@ -1,7 +1,7 @@
 // The wording of replies.
-import ./positions { TimelineId }
+import ./positions { Piece, TimelineId }
 import ./refusal { Refusal }
-import ./tree { Timeline }
+import ./tree { Rewind, Timeline }
 
 pub type Reply = List<u8>
 
@@ -19,6 +19,12 @@ pub fn timelines(rows: [(TimelineId, Timeline)]) -> Reply {
     "{id} {parent} {timeline.start} {timeline.end} {timeline.writer.percent_encode()}"
   }))
 }
+
+pub fn rewind(advice: Rewind) -> Reply {
+  listing(["keep {advice.keep_until}"] + advice.missed.map(piece_line))
+}
+
+fn piece_line(piece: Piece) -> Text { "piece {piece.timeline} {piece.start} {piece.end}" }
 
 fn listing(lines: [Text]) -> Reply {
   var reply = "OK {lines.size}\n"

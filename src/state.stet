@@ -3,7 +3,7 @@ import server/saved_state
 import server/store
 import ./positions { Position, TimelineId }
 import ./refusal { Refusal }
-import ./tree { Timeline }
+import ./tree { Timeline, Tree }
 
 // A chunk is what one append added. It's found by its timeline and its first position.
 pub type ChunkKey = (TimelineId, Position)
@@ -51,3 +51,5 @@ pub fn State.newest(self) -> Size { @timelines.size() }
 pub fn State.timeline(self, id: TimelineId) -> Timeline {
   @timelines.get(id) else fail Refusal.missing
 }
+
+pub fn State.tree(self) -> Tree { Tree { timelines: @timelines.all().values() } }

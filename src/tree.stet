@@ -1,5 +1,6 @@
-// The tree of timelines.
-import ./positions { Position, TimelineId }
+// The tree of timelines. A timeline's *line* is its whole history: its ancestors' bytes up to each
+// fork, and then its own.
+import ./positions { Piece, Point, Position, TimelineId }
 import ./refusal { Refusal }
 
 // One primary's stretch of history. It shares its parent's log before `start`, and has its own
@@ -17,4 +18,136 @@ pub fn Timeline.check_reaches(self, position: Position) {
 
 pub fn Timeline.has_same_promotion(self, other: Timeline) -> Bool {
   @parent == other.parent and @start == other.start and @writer == other.writer
+}
+
+// Timeline n is at index n - 1.
+pub data Tree { timelines: List<Timeline> }
+  where every index in 0..timelines.size {
+    match timelines[index].parent {
+      some(parent) => parent <= index
+        and timelines[parent - 1].start <= timelines[index].start <= timelines[parent - 1].end
+      none => index == 0
+    }
+  }
+
+pub fn Tree.timeline(self, id: TimelineId) -> read Timeline {
+  if id > @timelines.size { fail Refusal.missing }
+  @timelines[id - 1]
+}
+
+pub fn Tree.has(self, point: Point) -> Bool {
+  @timelines.get(point.timeline - 1) is some(timeline)
+    and timeline.start <= point.position <= timeline.end
+}
+
+// Which timeline's byte a line has at a position.
+pub spec fn Tree.owner(self, line: Int, position: Int) -> Int {
+  claim result <= line
+  decreases max(line, 0)
+
+  timeline = @timelines.get(line - 1) else return line
+  if timeline.parent is some(parent) and parent < line and position < timeline.start {
+    @owner(parent, position)
+  } else {
+    line
+  }
+}
+
+// Returns how far the history that leads to a point is also a line's.
+pub fn Tree.shared_until(self, point: Point, line: TimelineId) -> Position {
+  require point.timeline <= @timelines.size and line <= @timelines.size
+
+  claim result <= point.position
+  claim every position in 0..point.position {
+    (@owner(point.timeline, position) == @owner(line, position)) == (position < result)
+  }
+
+  // A parent is older than its child, so climbing from the newer side finds the common ancestor.
+  var left = point.timeline, right = line, shared = point.position
+  while left != right {
+    invariant left <= @timelines.size and right <= @timelines.size and shared <= point.position
+    invariant every position in 0..shared {
+      @owner(point.timeline, position) == @owner(left, position)
+        and @owner(line, position) == @owner(right, position)
+    }
+
+    invariant every position in shared..point.position {
+      @owner(point.timeline, position) != @owner(line, position)
+    }
+
+    newer = @timelines[max(left, right) - 1]
+    parent = newer.parent else panic("only the first timeline has no parent")
+    shared = min(shared, newer.start)
+    if left > right { left = parent } else { right = parent }
+  }
+
+  shared
+}
+
+// Whether the pieces lead from one position to another, each starting where the last one ended.
+pub spec fn has_no_gaps(pieces: [Piece], from: Int, to: Int) -> Bool {
+  if pieces.size == 0 { return from == to }
+  pieces[0].start == from
+    and pieces[pieces.size - 1].end == to
+    and every index in 1..pieces.size { pieces[index - 1].end == pieces[index].start }
+}
+
+// Whether all of a piece's bytes were written, and belong to a line.
+pub spec fn Tree.is_on_line(self, piece: Piece, line: Int) -> Bool {
+  @timelines.get(piece.timeline - 1) is some(timeline)
+    and timeline.start <= piece.start
+    and piece.end <= timeline.end
+    and every position in piece.start..piece.end { @owner(line, position) == piece.timeline }
+}
+
+// Returns the log that leads from a position to a point, as one piece for each timeline on the way.
+pub fn Tree.pieces(self, from: Position, to: Point) -> List<Piece> {
+  require @has(to) and @timelines[0].start <= from <= to.position
+
+  claim has_no_gaps(result, from, to.position)
+  claim every piece in result { @is_on_line(piece, to.timeline) }
+
+  var pieces = List<Piece>(), id = to.timeline, end = to.position
+  while from < end {
+    invariant end == from or (from < end and @has(Point { timeline: id, position: end }))
+    invariant every position in from..end { @owner(to.timeline, position) == @owner(id, position) }
+    invariant has_no_gaps(pieces.reversed(), end, to.position)
+    invariant every piece in pieces { @is_on_line(piece, to.timeline) }
+
+    timeline = @timelines[id - 1]
+    start = max(from, timeline.start)
+    if start < end { pieces.push(Piece { timeline: id, start, end }) }
+    end = start
+    id = timeline.parent else break
+  }
+
+  pieces.reversed()
+}
+
+// What a returning server has to do: discard its log from `keep_until` on, and then read `missed`.
+pub data Rewind { keep_until: Position, missed: List<Piece> }
+
+// `reached` is the end of the server's own log, which may be past what it ever sent here.
+pub fn Tree.rewind(self, reached: Point) -> Rewind {
+  // Any server whose log is on a known timeline gets an answer.
+  claim succeeds
+    == (@timelines.get(reached.timeline - 1) is some(own) and own.start <= reached.position)
+
+  // **Rewinding.** It keeps exactly those of its bytes that the newest timeline's line has too.
+  claim if succeeds {
+    result.keep_until <= reached.position and every position in 0..reached.position {
+      (position < result.keep_until)
+        == (@owner(reached.timeline, position) == @owner(@timelines.size, position))
+    }
+  }
+
+  timeline = @timeline(reached.timeline)
+  if reached.position < timeline.start { fail Refusal.range(timeline.start, timeline.end) }
+
+  tip = Point { timeline: @timelines.size, position: @timeline(@timelines.size).end }
+  keep_until = @shared_until(reached, tip.timeline)
+  Rewind {
+    keep_until,
+    missed: if keep_until < tip.position { @pieces(keep_until, tip) } else { [] },
+  }
 }
