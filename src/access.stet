@@ -34,6 +34,7 @@ pub fn Tokens.sign_in(
 pub fn Role.may(self, request: Request) -> Bool {
   match request {
     :promote(_) | :append(_, _) => self is :server
-    :timelines | :read(_) | :rewind(_) => true
+    :forget_backup(_) => self is :technician
+    :timelines | :read(_) | :rewind(_) | :add_backup(_) | :backups | :plan(_) => true
   }
 }

@@ -8,6 +8,7 @@ import ./protocol { Request }
 import ./reading
 import ./refusal { Refusal }
 import ./replies { Reply }
+import ./restoring
 import ./state { database, State }
 import ./writing
 
@@ -26,6 +27,16 @@ pub fn run(caller: Caller, request: Request, body: [u8]) -> Reply {
     :read(piece) =>
       replies.log(store.read_state(database.state(), state => reading.read(state, piece)))
     :rewind(reached) => replies.rewind(database.state().tree().rewind(reached))
+    :add_backup(backup) => {
+      change((state, _) => restoring.add_backup(edit state, backup))
+      replies.done()
+    }
+    :forget_backup(name) => {
+      change((state, _) => restoring.forget_backup(edit state, name))
+      replies.done()
+    }
+    :backups => replies.backups(database.state().backups.all().values())
+    :plan(target) => replies.plan(restoring.plan(database.state(), target))
   }
 }
 

@@ -68,6 +68,7 @@ test "each role is kept to its own commands" {
   with_server(() => {
     expect send("ana", "PROMOTE 1 - 0") == "ERR forbidden"
     expect append("ana", "1 0", "x") == "ERR forbidden"
+    expect send("rio", "FORGET monday") == "ERR forbidden"
   })
 }
 
@@ -208,5 +209,32 @@ test "a returning server is told what to keep, and what it missed" {
     expect send("recife", "PROMOTE 2 1 4") == "OK"
     expect append("recife", "2 4", "XYZ") == "OK 7"
     expect send("rio", "REWIND 1 9") == "OK 2\nkeep 4\npiece 2 4 7"
+  })
+}
+
+// ## Restores
+
+test "a plan skips a newer backup that's on an abandoned branch" {
+  with_server(() => {
+    expect send("rio", "PROMOTE 1 - 1") == "OK"
+    expect append("rio", "1 1", "bcdef") == "OK 6"
+    expect send("rio", "BACKUP monday 1 1 2") == "OK"
+    expect send("rio", "BACKUP monday 1 1 2") == "OK"
+    expect send("rio", "BACKUP monday 1 1 3") == "ERR exists"
+    expect send("rio", "BACKUP tuesday 1 0 2") == "ERR range 1 2"
+    expect send("rio", "BACKUP tuesday 1 5 7") == "ERR range 1 6"
+    expect send("rio", "BACKUP tuesday 1 5 5") == "OK"
+    expect send("recife", "PROMOTE 2 1 4") == "OK"
+    expect append("recife", "2 4", "XYZ") == "OK 7"
+
+    cut_power_and_restart()
+    expect send("ana", "PLAN 2 6")
+      == "OK 4\nbackup monday 1 1 2\npiece 1 1 4\npiece 2 4 6\ntarget 2 6"
+    expect send("ana", "PLAN 1 6") == "OK 3\nbackup tuesday 1 5 5\npiece 1 5 6\ntarget 1 6"
+
+    expect send("ana", "FORGET monday") == "OK"
+    expect send("ana", "FORGET monday") == "ERR missing"
+    expect send("ana", "BACKUPS") == "OK 1\nbackup tuesday 1 5 5"
+    expect send("ana", "PLAN 2 6") == "ERR no-backup"
   })
 }

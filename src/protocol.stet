@@ -1,5 +1,6 @@
 // Parses a line into a request. README.md describes the protocol.
 import ./access { Role }
+import ./plans { Backup, Name }
 import ./positions { Piece, Point, Position, TimelineId }
 import ./state { ChunkSize }
 import ./writing { Promotion }
@@ -10,6 +11,10 @@ pub type Request =
   | timelines
   | read(Piece)
   | rewind(reached: Point)
+  | add_backup(Backup)
+  | forget_backup(Name)
+  | backups
+  | plan(Point)
 
 // Parses a connection's first line into a role and a token.
 pub fn parse_sign_in(line: [u8]) -> (Role, Text)? {
@@ -30,8 +35,20 @@ pub fn parse(line: [u8]) -> Request? {
     ["TIMELINES"] => :timelines
     ["READ", timeline, start, end] => :read(try parse_piece(timeline, start, end))
     ["REWIND", timeline, position] => :rewind(try parse_point(timeline, position))
+    ["BACKUP", name, timeline, start, end] =>
+      :add_backup(try parse_backup(name, timeline, start, end))
+    ["FORGET", name] => :forget_backup(try Name.of(name))
+    ["BACKUPS"] => :backups
+    ["PLAN", timeline, position] => :plan(try parse_point(timeline, position))
     else => none
   }
+}
+
+fn parse_backup(name: Str, timeline: Str, start_word: Str, end_word: Str) -> Backup? {
+  start = try parse_position(start_word)
+  end = try parse_point(timeline, end_word)
+  if start > end.position { return none }
+  Backup { name: try Name.of(name), start, end }
 }
 
 fn parse_piece(timeline: Str, start_word: Str, end_word: Str) -> Piece? {

@@ -4,10 +4,12 @@ import ./positions { Position }
 pub type Refusal =
   | forbidden                              // The caller's role doesn't allow it.
   | missing                                // There's nothing with that number or name.
+  | exists                                 // The name is in use for something else.
   | stale(newest: Int)                     // The promotion isn't for the next timeline.
   | deposed(newest: Int)                   // The server isn't writing the newest timeline.
   | expected(end: Position)                // An append has to begin at the timeline's end.
   | range(start: Position, end: Position)  // A position is outside these bounds.
+  | no_backup                              // No backup leads to the target.
   | full                                   // A quota is used up.
 
 // What the client is sent after "ERR".
@@ -15,10 +17,12 @@ pub fn Refusal.words(self) -> Text {
   match self {
     :forbidden => "forbidden"
     :missing => "missing"
+    :exists => "exists"
     :stale(newest) => "stale {newest}"
     :deposed(newest) => "deposed {newest}"
     :expected(end) => "expected {end}"
     :range(start, end) => "range {start} {end}"
+    :no_backup => "no-backup"
     :full => "full"
   }
 }

@@ -1,4 +1,5 @@
 // The wording of replies.
+import ./plans { Backup, Plan }
 import ./positions { Piece, TimelineId }
 import ./refusal { Refusal }
 import ./tree { Rewind, Timeline }
@@ -22,6 +23,19 @@ pub fn timelines(rows: [(TimelineId, Timeline)]) -> Reply {
 
 pub fn rewind(advice: Rewind) -> Reply {
   listing(["keep {advice.keep_until}"] + advice.missed.map(piece_line))
+}
+
+pub fn backups(catalog: [Backup]) -> Reply { listing(catalog.map(backup_line)) }
+
+pub fn plan(restore: Plan) -> Reply {
+  Plan { target, backup, pieces } = restore
+  listing(
+    [backup_line(backup)] + pieces.map(piece_line) + ["target {target.timeline} {target.position}"]
+  )
+}
+
+fn backup_line(backup: Backup) -> Text {
+  "backup {backup.name} {backup.end.timeline} {backup.start} {backup.end.position}"
 }
 
 fn piece_line(piece: Piece) -> Text { "piece {piece.timeline} {piece.start} {piece.end}" }

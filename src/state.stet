@@ -1,6 +1,7 @@
 // The stored data, and the rules that every change to it has to follow.
 import server/saved_state
 import server/store
+import ./plans { Backup, Name }
 import ./positions { Position, TimelineId }
 import ./refusal { Refusal }
 import ./tree { Timeline, Tree }
@@ -14,6 +15,7 @@ pub type ChunkSize = Int where 1 <= it <= max_chunk_size
 pub data State {
   timelines: store.Table<TimelineId, Timeline> = store.Table(),
   chunks: store.Table<ChunkKey, List<u8>, store.OnDisk> = store.Table(),
+  backups: store.Table<Name, Backup> = store.Table(),
 }
 
 pub State is store.Tables

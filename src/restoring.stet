@@ -1,0 +1,30 @@
+// Keeps the catalog of backups, and plans restores from what's stored.
+import ./plans { Backup, Name, Plan }
+import ./positions { Point }
+import ./refusal { Refusal }
+import ./state { State }
+
+const max_backups = 10_000
+
+// Adding the same backup again does nothing.
+pub fn add_backup(edit state: State, backup: Backup) {
+  if state.backups.get(backup.name) is some(existing) {
+    if existing != backup { fail Refusal.exists }
+    return
+  }
+
+  state.timeline(backup.end.timeline).check_reaches(backup.end.position)
+  log_start = state.timeline(1).start
+  if backup.start < log_start { fail Refusal.range(log_start, backup.end.position) }
+  if state.backups.size() >= max_backups { fail Refusal.full }
+  state.backups.insert(backup.name, backup)
+}
+
+pub fn forget_backup(edit state: State, name: Name) {
+  if not state.backups.has(name) { fail Refusal.missing }
+  state.backups.remove(name)
+}
+
+pub fn plan(state: State, target: Point) -> Plan {
+  plans.plan(state.tree(), state.backups.all().values(), target)
+}
