@@ -33,7 +33,7 @@ pub fn Tokens.sign_in(
 
 pub fn Role.may(self, request: Request) -> Bool {
   match request {
-    :promote(_) | :append(_, _) => self is :server
+    :promote(_) | :append(_, _, _) => self is :server
     :forget_backup(_) => self is :technician
     :timelines | :read(_) | :rewind(_) | :add_backup(_) | :backups | :plan(_) => true
   }

@@ -18,11 +18,12 @@ pub fn run(caller: Caller, request: Request, body: [u8]) -> Reply {
 
   match request {
     :promote(promotion) => {
-      change((state, _) => writing.promote(edit state, caller.name, promotion))
+      change((state, tx) => writing.promote(edit state, caller.name, promotion, tx.now))
       replies.done()
     }
-    :append(at, _) =>
-      replies.number(change((state, _) => writing.append(edit state, caller.name, at, body)))
+    :append(at, written, _) => replies.number(change((state, tx) => {
+      writing.append(edit state, caller.name, at, written, body, tx.now)
+    }))
     :timelines => replies.timelines(database.state().timelines.all().to_list())
     :read(piece) =>
       replies.log(store.read_state(database.state(), state => reading.read(state, piece)))
@@ -36,7 +37,10 @@ pub fn run(caller: Caller, request: Request, body: [u8]) -> Reply {
       replies.done()
     }
     :backups => replies.backups(database.state().backups.all().values())
-    :plan(target) => replies.plan(restoring.plan(database.state(), target))
+    :plan(target) => {
+      now = Clock.now()
+      replies.plan(store.read_state(database.state(), state => restoring.plan(state, target, now)))
+    }
   }
 }
 

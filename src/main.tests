@@ -1,10 +1,11 @@
 // These tests run the real main on a simulated network, disk and clock. Each client has a
 // connection of its own name. The servers are rio and recife, and ana is a technician.
 import tasks
-import server/scenarios { close, power_loss, set_disk_fault, start, wait, write_bytes }
+import server/scenarios { close, move_clock, power_loss, set_disk_fault, start, wait, write_bytes }
 
 with scenarios
 
+const noon = "2026-05-04T12:00:00.000Z"
 const clients: List<Text> = ["rio", "recife", "ana"]
 
 fn with_server(scenario: fn()) {
@@ -46,8 +47,8 @@ fn send(client: Str, request: Str, body: Str = "") -> Text {
   write_bytes(client, "{request}\n{body}", 10s).bytes().utf8_lossy().trim_end()
 }
 
-fn append(server: Str, at: Str, bytes: Str) -> Text {
-  send(server, "APPEND {at} {bytes.size}", bytes)
+fn append(server: Str, at: Str, bytes: Str, written: Str = noon) -> Text {
+  send(server, "APPEND {at} {written} {bytes.size}", bytes)
 }
 
 // ## Connections
@@ -55,7 +56,7 @@ fn append(server: Str, at: Str, bytes: Str) -> Text {
 test "a client has to sign in first, with a token for its role" {
   with_server(() => {
     for line in ["TIMELINES", "AUTH server guess", "AUTH server ana-0123456789abcdef"] {
-      reply = write_bytes(line, "{line}\nPROMOTE 1 - 0\n", 1s)
+      reply = write_bytes(line, "{line}\nPROMOTE 1 - 0 {noon}\n", 1s)
       expect reply.bytes() == "ERR denied\n"
       expect reply.is_closed()
     }
@@ -66,7 +67,7 @@ test "a client has to sign in first, with a token for its role" {
 
 test "each role is kept to its own commands" {
   with_server(() => {
-    expect send("ana", "PROMOTE 1 - 0") == "ERR forbidden"
+    expect send("ana", "PROMOTE 1 - 0 {noon}") == "ERR forbidden"
     expect append("ana", "1 0", "x") == "ERR forbidden"
     expect send("rio", "FORGET monday") == "ERR forbidden"
   })
@@ -74,7 +75,7 @@ test "each role is kept to its own commands" {
 
 test "a bad line closes the connection, and the lines after it aren't run" {
   with_server(() => {
-    reply = write_bytes("rio", "HELLO\nPROMOTE 1 - 0\n", 1s)
+    reply = write_bytes("rio", "HELLO\nPROMOTE 1 - 0 {noon}\n", 1s)
     expect reply.bytes() == "ERR bad\n"
     expect reply.is_closed()
     expect send("ana", "TIMELINES") == "OK 0"
@@ -85,34 +86,35 @@ test "a bad line closes the connection, and the lines after it aren't run" {
 
 test "a promotion names the next timeline, and a place that its parent has reached" {
   with_server(() => {
-    expect send("rio", "PROMOTE 2 - 100") == "ERR stale 0"
-    expect send("rio", "PROMOTE 1 1 100") == "ERR missing"
-    expect send("rio", "PROMOTE 1 - 100") == "OK"
-    expect send("recife", "PROMOTE 2 - 100") == "ERR missing"
-    expect send("recife", "PROMOTE 2 1 99") == "ERR range 100 100"
-    expect send("recife", "PROMOTE 2 1 101") == "ERR range 100 100"
-    expect send("recife", "PROMOTE 2 1 100") == "OK"
+    expect send("rio", "PROMOTE 2 - 100 {noon}") == "ERR stale 0"
+    expect send("rio", "PROMOTE 1 1 100 {noon}") == "ERR missing"
+    expect send("rio", "PROMOTE 1 - 100 {noon}") == "OK"
+    expect send("recife", "PROMOTE 2 - 100 {noon}") == "ERR missing"
+    expect send("recife", "PROMOTE 2 1 99 {noon}") == "ERR range 100 100"
+    expect send("recife", "PROMOTE 2 1 101 {noon}") == "ERR range 100 100"
+    expect send("recife", "PROMOTE 2 1 100 {noon}") == "OK"
 
     cut_power_and_restart()
-    expect send("ana", "TIMELINES") == "OK 2\n1 - 100 100 rio\n2 1 100 100 recife"
+    expect send("ana", "TIMELINES")
+      == "OK 2\n1 - 100 100 {noon} {noon} rio\n2 1 100 100 {noon} {noon} recife"
   })
 }
 
 test "a promotion can be repeated by its own server, until that's deposed" {
   with_server(() => {
-    expect send("rio", "PROMOTE 1 - 0") == "OK"
-    expect send("rio", "PROMOTE 1 - 0") == "OK"
-    expect send("rio", "PROMOTE 1 - 7") == "ERR stale 1"
-    expect send("recife", "PROMOTE 1 - 0") == "ERR stale 1"
-    expect send("recife", "PROMOTE 2 1 0") == "OK"
-    expect send("rio", "PROMOTE 1 - 0") == "ERR stale 2"
+    expect send("rio", "PROMOTE 1 - 0 {noon}") == "OK"
+    expect send("rio", "PROMOTE 1 - 0 {noon}") == "OK"
+    expect send("rio", "PROMOTE 1 - 7 {noon}") == "ERR stale 1"
+    expect send("recife", "PROMOTE 1 - 0 {noon}") == "ERR stale 1"
+    expect send("recife", "PROMOTE 2 1 0 {noon}") == "OK"
+    expect send("rio", "PROMOTE 1 - 0 {noon}") == "ERR stale 2"
   })
 }
 
 test "of two servers that are promoted at once, one wins" {
   with_server(() => {
     replies = simulate(only: [], () => {
-      tasks.map(["rio", "recife"], server => send(server, "PROMOTE 1 - 0"))
+      tasks.map(["rio", "recife"], server => send(server, "PROMOTE 1 - 0 {noon}"))
     })
 
     expect replies.sorted() == ["ERR stale 1", "OK"]
@@ -123,10 +125,10 @@ test "of two servers that are promoted at once, one wins" {
 
 test "acknowledged bytes survive a power failure, even on an abandoned branch" {
   with_server(() => {
-    expect send("rio", "PROMOTE 1 - 0") == "OK"
+    expect send("rio", "PROMOTE 1 - 0 {noon}") == "OK"
     expect append("rio", "1 0", "abc") == "OK 3"
     expect append("rio", "1 3", "def") == "OK 6"
-    expect send("recife", "PROMOTE 2 1 4") == "OK"
+    expect send("recife", "PROMOTE 2 1 4 {noon}") == "OK"
     expect append("recife", "2 4", "X\nZ") == "OK 7"
 
     cut_power_and_restart()
@@ -144,22 +146,22 @@ test "acknowledged bytes survive a power failure, even on an abandoned branch" {
 
 test "an append can be repeated, but can't overwrite or skip bytes" {
   with_server(() => {
-    expect send("rio", "PROMOTE 1 - 0") == "OK"
+    expect send("rio", "PROMOTE 1 - 0 {noon}") == "OK"
     expect append("rio", "1 0", "abc") == "OK 3"
     expect append("rio", "1 3", "de") == "OK 5"
     expect append("rio", "1 0", "abc") == "OK 3"
     expect append("rio", "1 0", "abX") == "ERR expected 5"
     expect append("rio", "1 4", "ef") == "ERR expected 5"
     expect append("rio", "1 6", "g") == "ERR expected 5"
-    expect send("rio", "PROMOTE 1 - 0") == "OK"
+    expect send("rio", "PROMOTE 1 - 0 {noon}") == "OK"
     expect send("rio", "READ 1 0 5") == "OK 5\nabcde"
   })
 }
 
 test "an append that's cut off, or can't be saved, leaves nothing behind" {
   with_server(() => {
-    expect send("rio", "PROMOTE 1 - 0") == "OK"
-    expect send("rio", "APPEND 1 0 5", "ab") == ""
+    expect send("rio", "PROMOTE 1 - 0 {noon}") == "OK"
+    expect send("rio", "APPEND 1 0 {noon} 5", "ab") == ""
     reconnect()
 
     set_disk_fault(:full)
@@ -175,9 +177,9 @@ test "an append that's cut off, or can't be saved, leaves nothing behind" {
 
 test "an append that races with a failover is either kept or refused" {
   with_server(() => {
-    expect send("rio", "PROMOTE 1 - 0") == "OK"
+    expect send("rio", "PROMOTE 1 - 0 {noon}") == "OK"
     (appended, promoted) = simulate(only: [], () => {
-      tasks.all(() => append("rio", "1 0", "abc"), () => send("recife", "PROMOTE 2 1 0"))
+      tasks.all(() => append("rio", "1 0", "abc"), () => send("recife", "PROMOTE 2 1 0 {noon}"))
     })
 
     expect promoted == "OK"
@@ -188,10 +190,10 @@ test "an append that races with a failover is either kept or refused" {
 
 test "whatever fails, an acknowledged append or promotion is kept" {
   with_server(() => {
-    expect send("rio", "PROMOTE 1 - 0") == "OK"
+    expect send("rio", "PROMOTE 1 - 0 {noon}") == "OK"
     expect append("rio", "1 0", "abc") == "OK 3"
     (appended, promoted) =
-      simulate(() => (append("rio", "1 3", "def"), send("recife", "PROMOTE 2 1 2")))
+      simulate(() => (append("rio", "1 3", "def"), send("recife", "PROMOTE 2 1 2 {noon}")))
 
     cut_power_and_restart()
     expect send("ana", "READ 1 0 3") == "OK 3\nabc"
@@ -204,9 +206,9 @@ test "whatever fails, an acknowledged append or promotion is kept" {
 test "a returning server is told what to keep, and what it missed" {
   with_server(() => {
     expect send("rio", "REWIND 1 0") == "ERR missing"
-    expect send("rio", "PROMOTE 1 - 0") == "OK"
+    expect send("rio", "PROMOTE 1 - 0 {noon}") == "OK"
     expect append("rio", "1 0", "abcdef") == "OK 6"
-    expect send("recife", "PROMOTE 2 1 4") == "OK"
+    expect send("recife", "PROMOTE 2 1 4 {noon}") == "OK"
     expect append("recife", "2 4", "XYZ") == "OK 7"
     expect send("rio", "REWIND 1 9") == "OK 2\nkeep 4\npiece 2 4 7"
   })
@@ -216,7 +218,7 @@ test "a returning server is told what to keep, and what it missed" {
 
 test "a plan skips a newer backup that's on an abandoned branch" {
   with_server(() => {
-    expect send("rio", "PROMOTE 1 - 1") == "OK"
+    expect send("rio", "PROMOTE 1 - 1 {noon}") == "OK"
     expect append("rio", "1 1", "bcdef") == "OK 6"
     expect send("rio", "BACKUP monday 1 1 2") == "OK"
     expect send("rio", "BACKUP monday 1 1 2") == "OK"
@@ -224,7 +226,7 @@ test "a plan skips a newer backup that's on an abandoned branch" {
     expect send("rio", "BACKUP tuesday 1 0 2") == "ERR range 1 2"
     expect send("rio", "BACKUP tuesday 1 5 7") == "ERR range 1 6"
     expect send("rio", "BACKUP tuesday 1 5 5") == "OK"
-    expect send("recife", "PROMOTE 2 1 4") == "OK"
+    expect send("recife", "PROMOTE 2 1 4 {noon}") == "OK"
     expect append("recife", "2 4", "XYZ") == "OK 7"
 
     cut_power_and_restart()
@@ -236,5 +238,40 @@ test "a plan skips a newer backup that's on an abandoned branch" {
     expect send("ana", "FORGET monday") == "ERR missing"
     expect send("ana", "BACKUPS") == "OK 1\nbackup tuesday 1 5 5"
     expect send("ana", "PLAN 2 6") == "ERR no-backup"
+  })
+}
+
+test "a restore to a moment goes to the branch that was in use then" {
+  with_server(() => {
+    expect send("rio", "PROMOTE 1 - 0 {noon}") == "OK"
+    expect send("rio", "BACKUP base 1 0 0") == "OK"
+    expect append("rio", "1 0", "ab", "2026-05-04T13:00:00Z") == "OK 2"
+    expect append("rio", "1 2", "c", "2026-05-04T13:00:00Z") == "OK 3"
+    expect append("rio", "1 3", "def", "2026-05-04T14:00:00Z") == "OK 6"
+    expect send("recife", "PROMOTE 2 1 4 2026-05-04T15:00:00Z") == "OK"
+    expect append("recife", "2 4", "XYZ", "2026-05-04T16:00:00Z") == "OK 7"
+
+    cut_power_and_restart()
+    expect send("ana", "PLAN 2026-05-04T11:59:59Z") == "ERR missing"
+    expect send("ana", "PLAN 2026-05-04T12:59:59.999999Z").ends_with("target 1 0")
+    expect send("ana", "PLAN 2026-05-04T13:00:00Z").ends_with("target 1 3")
+    expect send("ana", "PLAN 2026-05-04T11:30:00-03:00").ends_with("target 1 6")
+    expect send("ana", "PLAN 2026-05-04T15:00:00Z").ends_with("target 2 4")
+    expect send("ana", "PLAN 2026-06-01T00:00:00Z").ends_with("target 2 7")
+    expect send("ana", "PLAN 2062-06-01T00:00:00Z").starts_with("ERR future 2027-")
+  })
+}
+
+test "a primary's time can't go back, or run far ahead" {
+  with_server(() => {
+    expect send("rio", "PROMOTE 1 - 0 2062-05-04T12:00:00Z").starts_with("ERR future")
+    expect send("rio", "PROMOTE 1 - 0 {noon}") == "OK"
+    expect append("rio", "1 0", "a", "2062-05-04T12:00:00Z").starts_with("ERR future")
+    expect append("rio", "1 0", "a", "2026-05-04T11:00:00Z") == "ERR backdated {noon}"
+    expect send("recife", "PROMOTE 2 1 0 2026-05-04T11:00:00Z") == "ERR backdated {noon}"
+
+    // It can still write if the follower's clock is set back.
+    move_clock(-24h * 1000)
+    expect append("rio", "1 0", "a", noon) == "OK 1"
   })
 }

@@ -1,20 +1,11 @@
-import ./positions { TimelineId }
-import ./tree { Timeline }
+import ./samples { at, branch }
 
 // 1  0 ------ 50 --------- 100
 // 2            +--- 70 --- 100
 // 3                  +---------- 120
 fn sample() -> Tree {
-  Tree {
-    timelines: [
-      Timeline { parent: none, start: 0, end: 100, writer: "rio" },
-      Timeline { parent: 1, start: 50, end: 100, writer: "recife" },
-      Timeline { parent: 2, start: 70, end: 120, writer: "rio" },
-    ],
-  }
+  Tree { timelines: [branch(none, 0, 100), branch(1, 50, 100), branch(2, 70, 120)] }
 }
-
-fn at(timeline: TimelineId, position: Position) -> Point { Point { timeline, position } }
 
 const early: Backup = Backup { name: "early", start: 10, end: at(1, 20) }
 

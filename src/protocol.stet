@@ -1,20 +1,22 @@
 // Parses a line into a request. README.md describes the protocol.
+import time
 import ./access { Role }
 import ./plans { Backup, Name }
 import ./positions { Piece, Point, Position, TimelineId }
+import ./restoring { Target }
 import ./state { ChunkSize }
 import ./writing { Promotion }
 
 pub type Request =
   | promote(Promotion)
-  | append(at: Point, size: ChunkSize)  // That many bytes follow the line.
+  | append(at: Point, written: Moment, size: ChunkSize)  // That many bytes follow the line.
   | timelines
   | read(Piece)
   | rewind(reached: Point)
   | add_backup(Backup)
   | forget_backup(Name)
   | backups
-  | plan(Point)
+  | plan(Target)
 
 // Parses a connection's first line into a role and a token.
 pub fn parse_sign_in(line: [u8]) -> (Role, Text)? {
@@ -24,14 +26,19 @@ pub fn parse_sign_in(line: [u8]) -> (Role, Text)? {
 
 // Returns none unless the line is a whole request, with every value in its range.
 pub fn parse(line: [u8]) -> Request? {
-  match (try line.utf8()).words().list() {
-    ["PROMOTE", timeline, parent, start] => :promote(Promotion {
+  words = (try line.utf8()).words().list()
+  match words {
+    ["PROMOTE", timeline, parent, start, began] => :promote(Promotion {
       timeline: try parse_timeline(timeline),
       parent: if parent == "-" { none } else { try parse_timeline(parent) },
       start: try parse_position(start),
+      began: try time.parse(began),
     })
-    ["APPEND", timeline, position, size] =>
-      :append(try parse_point(timeline, position), try ChunkSize.of(try size.parse_digits(10)))
+    ["APPEND", timeline, position, written, size] => :append(
+      try parse_point(timeline, position),
+      try time.parse(written),
+      try ChunkSize.of(try size.parse_digits(10)),
+    )
     ["TIMELINES"] => :timelines
     ["READ", timeline, start, end] => :read(try parse_piece(timeline, start, end))
     ["REWIND", timeline, position] => :rewind(try parse_point(timeline, position))
@@ -39,7 +46,15 @@ pub fn parse(line: [u8]) -> Request? {
       :add_backup(try parse_backup(name, timeline, start, end))
     ["FORGET", name] => :forget_backup(try Name.of(name))
     ["BACKUPS"] => :backups
-    ["PLAN", timeline, position] => :plan(try parse_point(timeline, position))
+    ["PLAN", ..] => :plan(try parse_target(words[1..]))
+    else => none
+  }
+}
+
+fn parse_target(words: [Str]) -> Target? {
+  match words {
+    [moment] => :moment(try time.parse(moment))
+    [timeline, position] => :point(try parse_point(timeline, position))
     else => none
   }
 }

@@ -22,7 +22,7 @@ pub fn read(state: State, piece: Piece) -> List<u8> {
       .before((piece.timeline, end))
       .limit(max_chunks_per_read) {
     (_, start) = row.key()
-    chunk = row.value()
+    chunk = row.value().bytes
     next = piece.start + bytes.size
     if not (start <= next < start + chunk.size) { panic("the piece's chunks follow each other") }
     bytes.extend(chunk[next - start..min(chunk.size, end - start)])

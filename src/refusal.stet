@@ -1,16 +1,19 @@
 // Why a request is refused. A refused request changes nothing.
+import time
 import ./positions { Position }
 
 pub type Refusal =
-  | forbidden                              // The caller's role doesn't allow it.
-  | missing                                // There's nothing with that number or name.
-  | exists                                 // The name is in use for something else.
-  | stale(newest: Int)                     // The promotion isn't for the next timeline.
-  | deposed(newest: Int)                   // The server isn't writing the newest timeline.
-  | expected(end: Position)                // An append has to begin at the timeline's end.
+  | forbidden  // The caller's role doesn't allow it.
+  | missing  // There's nothing with that number or name.
+  | exists  // The name is in use for something else.
+  | stale(newest: Int)  // The promotion isn't for the next timeline.
+  | deposed(newest: Int)  // The server isn't writing the newest timeline.
+  | expected(end: Position)  // An append has to begin at the timeline's end.
   | range(start: Position, end: Position)  // A position is outside these bounds.
-  | no_backup                              // No backup leads to the target.
-  | full                                   // A quota is used up.
+  | backdated(latest: Moment)  // The time is before that of the last append or promotion.
+  | future(now: Moment)  // The time is well ahead of the follower's clock.
+  | no_backup  // No backup leads to the target.
+  | full  // A quota is used up.
 
 // What the client is sent after "ERR".
 pub fn Refusal.words(self) -> Text {
@@ -22,6 +25,8 @@ pub fn Refusal.words(self) -> Text {
     :deposed(newest) => "deposed {newest}"
     :expected(end) => "expected {end}"
     :range(start, end) => "range {start} {end}"
+    :backdated(latest) => "backdated {time.format(latest)}"
+    :future(now) => "future {time.format(now)}"
     :no_backup => "no-backup"
     :full => "full"
   }

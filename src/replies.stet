@@ -1,4 +1,5 @@
 // The wording of replies.
+import time
 import ./plans { Backup, Plan }
 import ./positions { Piece, TimelineId }
 import ./refusal { Refusal }
@@ -17,7 +18,8 @@ pub fn log(bytes: [u8]) -> Reply { concat(["OK {bytes.size}\n", bytes]) }
 pub fn timelines(rows: [(TimelineId, Timeline)]) -> Reply {
   listing(rows.map(((id, timeline)) => {
     parent = if timeline.parent is some(parent_id) { "{parent_id}" } else { "-" }
-    "{id} {parent} {timeline.start} {timeline.end} {timeline.writer.percent_encode()}"
+    times = "{time.format(timeline.began)} {time.format(timeline.latest)}"
+    "{id} {parent} {timeline.start} {timeline.end} {times} {timeline.writer.percent_encode()}"
   }))
 }
 

@@ -1,10 +1,13 @@
 // Keeps the catalog of backups, and plans restores from what's stored.
+import ./moments
 import ./plans { Backup, Name, Plan }
 import ./positions { Point }
 import ./refusal { Refusal }
 import ./state { State }
 
 const max_backups = 10_000
+
+pub type Target = point(Point) | moment(Moment)
 
 // Adding the same backup again does nothing.
 pub fn add_backup(edit state: State, backup: Backup) {
@@ -25,6 +28,14 @@ pub fn forget_backup(edit state: State, name: Name) {
   state.backups.remove(name)
 }
 
-pub fn plan(state: State, target: Point) -> Plan {
-  plans.plan(state.tree(), state.backups.all().values(), target)
+pub fn plan(state: State, target: Target, now: Moment) -> Plan {
+  point = match target {
+    :point(given) => given
+    :moment(moment) => {
+      moments.check_not_future(moment, now)
+      moments.point_at(state, moment)
+    }
+  }
+
+  plans.plan(state.tree(), state.backups.all().values(), point)
 }

@@ -6,15 +6,24 @@ import ./positions { Position, TimelineId }
 import ./refusal { Refusal }
 import ./tree { Timeline, Tree }
 
-// A chunk is what one append added. It's found by its timeline and its first position.
+// What one append added. From `previous` until `written`, the log ended just before these bytes.
+pub data Chunk { previous: Moment, written: Moment, bytes: List<u8> }
+
+// A chunk is found by its timeline and its first position.
 pub type ChunkKey = (TimelineId, Position)
+
+pub data ChunkIndexes { written: store.Index<(TimelineId, Moment)> }
+
+pub ChunkIndexes is store.Indexes<ChunkKey, Chunk> {
+  fn add_keys(edit self, key: ChunkKey, chunk: Chunk) { @written.add((key.0, chunk.written)) }
+}
 
 pub const max_chunk_size = 1 << 20
 pub type ChunkSize = Int where 1 <= it <= max_chunk_size
 
 pub data State {
   timelines: store.Table<TimelineId, Timeline> = store.Table(),
-  chunks: store.Table<ChunkKey, List<u8>, store.OnDisk> = store.Table(),
+  chunks: store.Table<ChunkKey, Chunk, store.OnDisk, ChunkIndexes> = store.Table(),
   backups: store.Table<Name, Backup> = store.Table(),
 }
 
@@ -35,10 +44,10 @@ pub State is saved_state.Stored {
     proved require kept_only_newest_grows
 
     never_overwritten = after.chunks.all_changes(before.chunks, ((id, start), earlier, later) => {
-      bytes = later else return false
+      chunk = later else return false
       earlier is none
         and before.timelines.get(id)?.end == start
-        and after.timelines.get(id)?.end == start + bytes.size
+        and after.timelines.get(id)?.end == start + chunk.bytes.size
     })
 
     kept_never_overwritten =

@@ -26,7 +26,7 @@ pub fn handle_connection(edit connection: listener.Connection, tokens: Tokens) {
 
     // A bad line closes the connection, since what follows it may not be a request.
     request = protocol.parse(line) else return connection.send("ERR bad\n")
-    body = if request is :append(_, size) { connection.read_exact(size) } else { [] }
+    body = if request is :append(_, _, size) { connection.read_exact(size) } else { [] }
     if request is :read(_) { connection.reserve_memory(read_memory) }
 
     reply = commands.run(caller, request, body) catch e {

@@ -10,6 +10,8 @@ pub data Timeline {
   start: Position,
   end: Position,
   writer: Text,  // The server that was promoted.
+  began: Moment,
+  latest: Moment,  // The time of its last append, or else `began`.
 } where start <= end
 
 pub fn Timeline.check_reaches(self, position: Position) {
@@ -17,7 +19,10 @@ pub fn Timeline.check_reaches(self, position: Position) {
 }
 
 pub fn Timeline.has_same_promotion(self, other: Timeline) -> Bool {
-  @parent == other.parent and @start == other.start and @writer == other.writer
+  @parent == other.parent
+    and @start == other.start
+    and @writer == other.writer
+    and @began == other.began
 }
 
 // Timeline n is at index n - 1.

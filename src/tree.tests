@@ -1,6 +1,4 @@
-fn branch(parent: TimelineId?, start: Position, end: Position) -> Timeline {
-  Timeline { parent, start, end, writer: "rio" }
-}
+import ./samples { branch }
 
 // 1  100 ------ 150 ------------- 200
 // 2              +----- 170 -- 180

@@ -1,19 +1,20 @@
 // What a primary does: it starts a timeline, and adds to it.
+import ./moments
 import ./positions { Point, Position, TimelineId }
 import ./refusal { Refusal }
-import ./state { State }
+import ./state { Chunk, State }
 import ./tree { Timeline }
 
 const max_timelines = 10_000
 
 // The server names its new timeline, so one that has missed a failover can't undo it by accident.
-pub data Promotion { timeline: TimelineId, parent: TimelineId?, start: Position }
+pub data Promotion { timeline: TimelineId, parent: TimelineId?, start: Position, began: Moment }
 
 // Starts a timeline, which ends all writing to the earlier ones. If the reply is lost, the server
 // can send the same promotion again.
-pub fn promote(edit state: State, writer: Str, promotion: Promotion) {
-  Promotion { timeline: id, parent, start } = promotion
-  timeline = Timeline { parent, start, end: start, writer }
+pub fn promote(edit state: State, writer: Str, promotion: Promotion, now: Moment) {
+  Promotion { timeline: id, parent, start, began } = promotion
+  timeline = Timeline { parent, start, end: start, writer, began, latest: began }
   if id == state.newest() and state.timeline(id).has_same_promotion(timeline) { return }
 
   if id != state.newest() + 1 { fail Refusal.stale(state.newest()) }
@@ -23,12 +24,20 @@ pub fn promote(edit state: State, writer: Str, promotion: Promotion) {
     none => if id != 1 { fail Refusal.missing }
   }
 
+  check_time(state, began, now)
   state.timelines.insert(id, timeline)
 }
 
 // Adds bytes to the newest timeline, and returns the position after them. If the reply is lost, the
 // server can send the same append again.
-pub fn append(edit state: State, writer: Str, at: Point, bytes: [u8]) -> Position {
+pub fn append(
+  edit state: State,
+  writer: Str,
+  at: Point,
+  written: Moment,
+  bytes: [u8],
+  now: Moment,
+) -> Position {
   // **Fencing.** Only the server that was promoted last is ever told that its bytes are safe.
   claim if succeeds {
     at.timeline == old state.newest() and (old state).timelines.row(at.timeline)?.writer == writer
@@ -38,7 +47,7 @@ pub fn append(edit state: State, writer: Str, at: Point, bytes: [u8]) -> Positio
   claim if succeeds {
     result == at.position + bytes.size
       and state.chunks.row((at.timeline, at.position)) is some(stored)
-      and stored == bytes
+      and stored.bytes == bytes
   }
 
   timeline = state.timeline(at.timeline)
@@ -49,11 +58,24 @@ pub fn append(edit state: State, writer: Str, at: Point, bytes: [u8]) -> Positio
   key = (at.timeline, at.position)
   end = Position.of(at.position + bytes.size) else fail Refusal.full
   if at.position != timeline.end {
-    if state.chunks.get(key) is some(stored) and stored == bytes { return end }
+    if state.chunks.get(key) is some(stored) and stored.bytes == bytes { return end }
     fail Refusal.expected(timeline.end)
   }
 
-  state.chunks.insert(key, bytes)
-  state.timelines.put(at.timeline, Timeline { ..timeline, end })
+  check_time(state, written, now)
+  state.chunks.insert(key, Chunk { previous: timeline.latest, written, bytes })
+  state.timelines.put(at.timeline, Timeline { ..timeline, end, latest: written })
   end
+}
+
+fn check_time(state: State, moment: Moment, now: Moment) {
+  if state.newest() > 0 {
+    latest = state.timeline(state.newest()).latest
+    if moment < latest { fail Refusal.backdated(latest) }
+
+    // If the follower's clock is set back, this may be the only time left that a primary can use.
+    if moment == latest { return }
+  }
+
+  moments.check_not_future(moment, now)
 }
