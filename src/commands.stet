@@ -41,6 +41,15 @@ pub fn run(caller: Caller, request: Request, body: [u8]) -> Reply {
       now = Clock.now()
       replies.plan(store.read_state(database.state(), state => restoring.plan(state, target, now)))
     }
+    :protect(name, target) =>
+      replies.plan(change((state, tx) => restoring.protect(edit state, name, target, tx.now)))
+    :release(name) => {
+      change((state, _) => restoring.release(edit state, name))
+      replies.done()
+    }
+    :point(name) => replies.plan(restoring.protected_plan(database.state(), name))
+    :points =>
+      replies.points(database.state().protected.all().map(row => (row.key(), row.value().target)))
   }
 }
 

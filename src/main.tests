@@ -69,7 +69,9 @@ test "each role is kept to its own commands" {
   with_server(() => {
     expect send("ana", "PROMOTE 1 - 0 {noon}") == "ERR forbidden"
     expect append("ana", "1 0", "x") == "ERR forbidden"
-    expect send("rio", "FORGET monday") == "ERR forbidden"
+    for request in ["FORGET monday", "PROTECT audit 1 0", "RELEASE audit"] {
+      expect send("rio", request) == "ERR forbidden"
+    }
   })
 }
 
@@ -273,5 +275,41 @@ test "a primary's time can't go back, or run far ahead" {
     // It can still write if the follower's clock is set back.
     move_clock(-24h * 1000)
     expect append("rio", "1 0", "a", noon) == "OK 1"
+  })
+}
+
+// ## Protecting and trimming
+
+// The log is "abcdef", written two bytes an hour, with backups at positions 0 and 4.
+fn with_history(scenario: fn()) {
+  with_server(() => {
+    expect send("rio", "PROMOTE 1 - 0 {noon}") == "OK"
+    expect append("rio", "1 0", "ab", "2026-05-04T13:00:00Z") == "OK 2"
+    expect append("rio", "1 2", "cd", "2026-05-04T14:00:00Z") == "OK 4"
+    expect append("rio", "1 4", "ef", "2026-05-04T15:00:00Z") == "OK 6"
+    expect send("rio", "BACKUP old 1 0 0") == "OK"
+    expect send("rio", "BACKUP new 1 4 4") == "OK"
+    scenario()
+  })
+}
+
+const audit_plan = "OK 3\nbackup old 1 0 0\npiece 1 0 1\ntarget 1 1"
+
+test "a protected point keeps its plan and its backup until it's released" {
+  with_history(() => {
+    expect send("ana", "PROTECT audit 1 7") == "ERR range 0 6"
+    expect send("ana", "PROTECT audit 1 1") == audit_plan
+    expect send("ana", "BACKUP nearer 1 1 1") == "OK"
+    expect send("ana", "PROTECT audit 1 1") == audit_plan
+    expect send("ana", "PROTECT audit 2026-05-04T14:00:00Z") == "ERR exists"
+
+    cut_power_and_restart()
+    expect send("ana", "POINTS") == "OK 1\npoint audit 1 1"
+    expect send("ana", "POINT audit") == audit_plan
+    expect send("ana", "FORGET old") == "ERR protected audit"
+    expect send("ana", "RELEASE audit") == "OK"
+    expect send("ana", "RELEASE audit") == "ERR missing"
+    expect send("ana", "POINT audit") == "ERR missing"
+    expect send("ana", "FORGET old") == "OK"
   })
 }

@@ -17,6 +17,10 @@ pub type Request =
   | forget_backup(Name)
   | backups
   | plan(Target)
+  | protect(Name, Target)
+  | release(Name)
+  | point(Name)
+  | points
 
 // Parses a connection's first line into a role and a token.
 pub fn parse_sign_in(line: [u8]) -> (Role, Text)? {
@@ -47,6 +51,10 @@ pub fn parse(line: [u8]) -> Request? {
     ["FORGET", name] => :forget_backup(try Name.of(name))
     ["BACKUPS"] => :backups
     ["PLAN", ..] => :plan(try parse_target(words[1..]))
+    ["PROTECT", name, ..] => :protect(try Name.of(name), try parse_target(words[2..]))
+    ["RELEASE", name] => :release(try Name.of(name))
+    ["POINT", name] => :point(try Name.of(name))
+    ["POINTS"] => :points
     else => none
   }
 }

@@ -13,6 +13,7 @@ pub type Refusal =
   | backdated(latest: Moment)  // The time is before that of the last append or promotion.
   | future(now: Moment)  // The time is well ahead of the follower's clock.
   | no_backup  // No backup leads to the target.
+  | protected(point: Text)  // That restore point needs the backup.
   | full  // A quota is used up.
 
 // What the client is sent after "ERR".
@@ -28,6 +29,7 @@ pub fn Refusal.words(self) -> Text {
     :backdated(latest) => "backdated {time.format(latest)}"
     :future(now) => "future {time.format(now)}"
     :no_backup => "no-backup"
+    :protected(point) => "protected {point}"
     :full => "full"
   }
 }

@@ -1,7 +1,7 @@
 // The wording of replies.
 import time
-import ./plans { Backup, Plan }
-import ./positions { Piece, TimelineId }
+import ./plans { Backup, Name, Plan }
+import ./positions { Piece, Point, TimelineId }
 import ./refusal { Refusal }
 import ./tree { Rewind, Timeline }
 
@@ -34,6 +34,10 @@ pub fn plan(restore: Plan) -> Reply {
   listing(
     [backup_line(backup)] + pieces.map(piece_line) + ["target {target.timeline} {target.position}"]
   )
+}
+
+pub fn points(targets: [(Name, Point)]) -> Reply {
+  listing(targets.map(((name, target)) => "point {name} {target.timeline} {target.position}"))
 }
 
 fn backup_line(backup: Backup) -> Text {

@@ -1,4 +1,4 @@
-// Keeps the catalog of backups, and plans restores from what's stored.
+// Keeps the catalog of backups and protected restore points, and plans restores from what's stored.
 import ./moments
 import ./plans { Backup, Name, Plan }
 import ./positions { Point }
@@ -6,6 +6,7 @@ import ./refusal { Refusal }
 import ./state { State }
 
 const max_backups = 10_000
+const max_protected_points = 10_000
 
 pub type Target = point(Point) | moment(Moment)
 
@@ -25,6 +26,10 @@ pub fn add_backup(edit state: State, backup: Backup) {
 
 pub fn forget_backup(edit state: State, name: Name) {
   if not state.backups.has(name) { fail Refusal.missing }
+  for row in state.protected.all() {
+    if row.value().backup.name == name { fail Refusal.protected(row.key()) }
+  }
+
   state.backups.remove(name)
 }
 
@@ -38,4 +43,27 @@ pub fn plan(state: State, target: Target, now: Moment) -> Plan {
   }
 
   plans.plan(state.tree(), state.backups.all().values(), point)
+}
+
+// Protects a target that can be restored now, and returns its plan. Protecting it again under the
+// same name does nothing.
+pub fn protect(edit state: State, name: Name, target: Target, now: Moment) -> Plan {
+  new_plan = plan(state, target, now)
+  if state.protected.get(name) is some(existing) {
+    if existing.target != new_plan.target { fail Refusal.exists }
+    return existing
+  }
+
+  if state.protected.size() >= max_protected_points { fail Refusal.full }
+  state.protected.insert(name, new_plan)
+  new_plan
+}
+
+pub fn protected_plan(state: State, name: Name) -> Plan {
+  state.protected.get(name) else fail Refusal.missing
+}
+
+pub fn release(edit state: State, name: Name) {
+  if not state.protected.has(name) { fail Refusal.missing }
+  state.protected.remove(name)
 }

@@ -1,7 +1,7 @@
 // The stored data, and the rules that every change to it has to follow.
 import server/saved_state
 import server/store
-import ./plans { Backup, Name }
+import ./plans { Backup, Name, Plan }
 import ./positions { Position, TimelineId }
 import ./refusal { Refusal }
 import ./tree { Timeline, Tree }
@@ -25,6 +25,8 @@ pub data State {
   timelines: store.Table<TimelineId, Timeline> = store.Table(),
   chunks: store.Table<ChunkKey, Chunk, store.OnDisk, ChunkIndexes> = store.Table(),
   backups: store.Table<Name, Backup> = store.Table(),
+  // Each protected restore point keeps the plan that it had when it was protected.
+  protected: store.Table<Name, Plan> = store.Table(),
 }
 
 pub State is store.Tables
@@ -53,6 +55,12 @@ pub State is saved_state.Stored {
     kept_never_overwritten =
       tx.keeps_rule("bytes are only written at their timeline's end", never_overwritten)
     proved require kept_never_overwritten
+
+    backups_are_kept = after.backups.all_old_rows(before.backups, backup => {
+      after.protected.all().values().all(plan => plan.backup != backup)
+    })
+
+    tx.guard_rule("a protected point keeps its backup", backups_are_kept)
   }
 }
 
