@@ -1,0 +1,64 @@
+// Treats a list of pieces as a set of bytes. They may overlap, and be in any order.
+import ./positions { Piece }
+
+// Whether one of the pieces has a timeline's byte at a position.
+pub spec fn has_byte(pieces: [Piece], timeline: Int, position: Int) -> Bool {
+  any piece in pieces {
+    piece.timeline == timeline and piece.start <= position < piece.end
+  }
+}
+
+// Whether a piece shares a byte with any of the others.
+pub fn overlaps(piece: Piece, others: [Piece]) -> Bool {
+  claim if not result {
+    every position in piece.start..piece.end { not has_byte(others, piece.timeline, position) }
+  }
+
+  others.any(other => share_a_byte(piece, other))
+}
+
+fn share_a_byte(a: Piece, b: Piece) -> Bool {
+  a.timeline == b.timeline and a.start < b.end and b.start < a.end
+}
+
+// Returns what's left of a piece once the holes are cut out of it, in order.
+pub fn subtract(whole: Piece, holes: [Piece]) -> List<Piece> {
+  claim every piece in result {
+    piece.timeline == whole.timeline and whole.start <= piece.start and piece.end <= whole.end
+  }
+
+  claim every position in whole.start..whole.end {
+    has_byte(result, whole.timeline, position) != has_byte(holes, whole.timeline, position)
+  }
+
+  sorted = holes.filter(hole => share_a_byte(whole, hole)).sorted_by(hole => hole.start)
+  prove every position in whole.start..whole.end {
+    has_byte(sorted, whole.timeline, position) == has_byte(holes, whole.timeline, position)
+  }
+
+  var left = List<Piece>(), next = whole.start
+  for index, hole in sorted {
+    invariant whole.start <= next
+    invariant every piece in left {
+      piece.timeline == whole.timeline
+        and whole.start <= piece.start
+        and piece.end <= min(next, whole.end)
+    }
+
+    invariant every earlier in sorted[..index] { earlier.end <= next }
+    invariant every position in whole.start..next {
+      has_byte(left, whole.timeline, position) != has_byte(sorted, whole.timeline, position)
+    }
+
+    if next < hole.start { left.push(Piece { ..whole, start: next, end: hole.start }) }
+    next = max(next, hole.end)
+  }
+
+  if next < whole.end { left.push(Piece { ..whole, start: next }) }
+  left
+}
+
+// Returns the bytes of `whole` that are in any of the parts, as the fewest pieces.
+pub fn merge(whole: Piece, parts: [Piece]) -> List<Piece> {
+  subtract(whole, subtract(whole, parts))
+}
