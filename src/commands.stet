@@ -10,6 +10,7 @@ import ./refusal { Refusal }
 import ./replies { Reply }
 import ./restoring
 import ./state { database, State }
+import ./trimming
 import ./writing
 
 // `body` is the bytes that followed the request's line.
@@ -33,7 +34,7 @@ pub fn run(caller: Caller, request: Request, body: [u8]) -> Reply {
       replies.done()
     }
     :forget_backup(name) => {
-      change((state, _) => restoring.forget_backup(edit state, name))
+      change_to_free((state, _) => restoring.forget_backup(edit state, name))
       replies.done()
     }
     :backups => replies.backups(database.state().backups.all().values())
@@ -44,15 +45,37 @@ pub fn run(caller: Caller, request: Request, body: [u8]) -> Reply {
     :protect(name, target) =>
       replies.plan(change((state, tx) => restoring.protect(edit state, name, target, tx.now)))
     :release(name) => {
-      change((state, _) => restoring.release(edit state, name))
+      change_to_free((state, _) => restoring.release(edit state, name))
       replies.done()
     }
     :point(name) => replies.plan(restoring.protected_plan(database.state(), name))
     :points =>
       replies.points(database.state().protected.all().map(row => (row.key(), row.value().target)))
+    :trim(cutoff) => replies.number(trim(cutoff))
   }
+}
+
+fn trim(cutoff: Moment) -> Int {
+  trimmed_size = change_to_free((state, tx) => trimming.trim(edit state, cutoff, tx.now))
+
+  // Old gaps are swept too, in case a crash interrupted an earlier trim.
+  for gaps in database.state().gaps.all().values() {
+    for gap in gaps {
+      while change_to_free((state, _) => trimming.sweep(edit state, gap)) {}
+    }
+  }
+
+  trimmed_size
 }
 
 fn change<T: Copy + Owned>(apply: saved_state.Edit<State, T, Refusal>) -> T {
   database.change(rules.no_caller(), apply)
+}
+
+// A change on the way to freeing space, which has to work when the disk is full.
+fn change_to_free<T: Copy + Owned>(apply: saved_state.Edit<State, T, Refusal>) -> T {
+  change((state, tx) => {
+    tx.allow_when_full()
+    apply(edit state, edit tx)
+  })
 }

@@ -69,7 +69,7 @@ test "each role is kept to its own commands" {
   with_server(() => {
     expect send("ana", "PROMOTE 1 - 0 {noon}") == "ERR forbidden"
     expect append("ana", "1 0", "x") == "ERR forbidden"
-    for request in ["FORGET monday", "PROTECT audit 1 0", "RELEASE audit"] {
+    for request in ["FORGET monday", "PROTECT audit 1 0", "RELEASE audit", "TRIM {noon}"] {
       expect send("rio", request) == "ERR forbidden"
     }
   })
@@ -311,5 +311,62 @@ test "a protected point keeps its plan and its backup until it's released" {
     expect send("ana", "RELEASE audit") == "ERR missing"
     expect send("ana", "POINT audit") == "ERR missing"
     expect send("ana", "FORGET old") == "OK"
+  })
+}
+
+const trim_request = "TRIM 2026-05-04T15:00:00Z"
+
+test "a trim spares a protected point, and what leads to the cutoff" {
+  with_history(() => {
+    expect send("ana", "PROTECT audit 1 1") == audit_plan
+    expect send("ana", "TRIM 2062-05-04T15:00:00Z").starts_with("ERR future")
+    expect send("ana", "TRIM 2026-05-04T13:59:59Z") == "OK 0"
+    expect send("ana", trim_request) == "OK 2"
+
+    cut_power_and_restart()
+    expect send("ana", "PLAN 1 1") == audit_plan
+    expect send("ana", "READ 1 0 1") == "OK 1\na"
+    expect send("ana", "READ 1 4 6") == "OK 2\nef"
+    for request in ["READ 1 0 6", "PLAN 1 3", "PROTECT late 1 3", "PLAN 2026-05-04T13:30:00Z"] {
+      expect send("ana", request) == "ERR trimmed"
+    }
+
+    expect send("ana", "RELEASE audit") == "OK"
+    expect send("ana", trim_request) == "OK 2"
+    expect send("ana", "READ 1 0 1") == "ERR trimmed"
+  })
+}
+
+test "a trim spares the old log that a later timeline branched from" {
+  with_history(() => {
+    expect send("recife", "PROMOTE 2 1 3 2026-05-04T16:00:00Z") == "OK"
+    expect send("ana", trim_request) == "OK 1"
+    expect send("ana", "READ 1 0 3") == "OK 3\nabc"
+  })
+}
+
+test "a point that's protected during a trim is either refused or kept" {
+  with_history(() => {
+    (protected, _) = simulate(only: [], () => {
+      expect send("second desk", "AUTH technician ana-0123456789abcdef") == "OK"
+      tasks.all(() => send("second desk", "PROTECT audit 1 1"), () => send("ana", trim_request))
+    })
+
+    outcome = (protected, send("ana", "READ 1 0 1"))
+    expect outcome == (audit_plan, "OK 1\na") or outcome == ("ERR trimmed", "ERR trimmed")
+  })
+}
+
+test "whatever fails during a trim, what's needed is kept, and it can be run again" {
+  with_history(() => {
+    expect send("ana", "PROTECT audit 1 1") == audit_plan
+    first = simulate(() => send("ana", trim_request))
+
+    cut_power_and_restart()
+    second = send("ana", trim_request)
+    expect second == "OK 0" or (second == "OK 2" and first != "OK 2")
+    expect send("ana", "READ 1 0 1") == "OK 1\na"
+    expect send("ana", "READ 1 2 4") == "ERR trimmed"
+    expect send("ana", "READ 1 4 6") == "OK 2\nef"
   })
 }

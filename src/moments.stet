@@ -15,7 +15,14 @@ pub fn check_not_future(moment: Moment, now: Moment) {
 // Returns where the database was at a moment, even if that branch was later abandoned.
 pub fn point_at(state: State, moment: Moment) -> Point {
   timeline = timeline_at(state, moment) else fail Refusal.missing
-  position = position_at(state, timeline, moment) else panic("every chunk is stored")
+  position = position_at(state, timeline, moment) else fail Refusal.trimmed
+  Point { timeline, position }
+}
+
+// Like `point_at`, but for a moment that has been trimmed, it returns the start of its timeline.
+pub fn point_at_or_before(state: State, moment: Moment) -> Point? {
+  timeline = try timeline_at(state, moment)
+  position = position_at(state, timeline, moment) else state.timeline(timeline).start
   Point { timeline, position }
 }
 

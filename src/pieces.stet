@@ -62,3 +62,6 @@ pub fn subtract(whole: Piece, holes: [Piece]) -> List<Piece> {
 pub fn merge(whole: Piece, parts: [Piece]) -> List<Piece> {
   subtract(whole, subtract(whole, parts))
 }
+
+// Counts a byte twice if two pieces have it.
+pub fn total_size(pieces: [Piece]) -> Int { pieces.sum(piece => piece.end - piece.start) }

@@ -21,6 +21,7 @@ pub type Request =
   | release(Name)
   | point(Name)
   | points
+  | trim(cutoff: Moment)
 
 // Parses a connection's first line into a role and a token.
 pub fn parse_sign_in(line: [u8]) -> (Role, Text)? {
@@ -55,6 +56,7 @@ pub fn parse(line: [u8]) -> Request? {
     ["RELEASE", name] => :release(try Name.of(name))
     ["POINT", name] => :point(try Name.of(name))
     ["POINTS"] => :points
+    ["TRIM", cutoff] => :trim(try time.parse(cutoff))
     else => none
   }
 }

@@ -1,5 +1,6 @@
 // Reads the stored log.
 import ./positions { Piece }
+import ./refusal { Refusal }
 import ./state { max_chunk_size, State }
 
 // A read stops at either limit, so that a long piece or one of tiny chunks can't hold up others.
@@ -11,6 +12,7 @@ pub fn read(state: State, piece: Piece) -> List<u8> {
   timeline = state.timeline(piece.timeline)
   timeline.check_reaches(piece.start)
   timeline.check_reaches(piece.end)
+  if not state.is_whole(piece) { fail Refusal.trimmed }
 
   earlier = state.chunks.all().under(piece.timeline).through((piece.timeline, piece.start))
   [first] = earlier.reversed().limit(1).keys() else panic("the piece's first chunk is stored")

@@ -13,6 +13,7 @@ pub type Refusal =
   | backdated(latest: Moment)  // The time is before that of the last append or promotion.
   | future(now: Moment)  // The time is well ahead of the follower's clock.
   | no_backup  // No backup leads to the target.
+  | trimmed  // It needs log that has been trimmed.
   | protected(point: Text)  // That restore point needs the backup.
   | full  // A quota is used up.
 
@@ -29,6 +30,7 @@ pub fn Refusal.words(self) -> Text {
     :backdated(latest) => "backdated {time.format(latest)}"
     :future(now) => "future {time.format(now)}"
     :no_backup => "no-backup"
+    :trimmed => "trimmed"
     :protected(point) => "protected {point}"
     :full => "full"
   }

@@ -34,6 +34,13 @@ pub fn forget_backup(edit state: State, name: Name) {
 }
 
 pub fn plan(state: State, target: Target, now: Moment) -> Plan {
+  // A plan never lists a byte that has been trimmed.
+  claim if succeeds {
+    every piece in result.pieces {
+      every position in piece.start..piece.end { not state.is_trimmed(piece.timeline, position) }
+    }
+  }
+
   point = match target {
     :point(given) => given
     :moment(moment) => {
@@ -42,7 +49,11 @@ pub fn plan(state: State, target: Target, now: Moment) -> Plan {
     }
   }
 
-  plans.plan(state.tree(), state.backups.all().values(), point)
+  found = plans.plan(state.tree(), state.backups.all().values(), point)
+
+  // A plan from any other backup would need all of these pieces too.
+  if not found.pieces.all(piece => state.is_whole(piece)) { fail Refusal.trimmed }
+  found
 }
 
 // Protects a target that can be restored now, and returns its plan. Protecting it again under the

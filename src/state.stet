@@ -1,8 +1,9 @@
 // The stored data, and the rules that every change to it has to follow.
 import server/saved_state
 import server/store
+import ./pieces
 import ./plans { Backup, Name, Plan }
-import ./positions { Position, TimelineId }
+import ./positions { Piece, Position, TimelineId }
 import ./refusal { Refusal }
 import ./tree { Timeline, Tree }
 
@@ -24,6 +25,8 @@ pub type ChunkSize = Int where 1 <= it <= max_chunk_size
 pub data State {
   timelines: store.Table<TimelineId, Timeline> = store.Table(),
   chunks: store.Table<ChunkKey, Chunk, store.OnDisk, ChunkIndexes> = store.Table(),
+  // The parts of each timeline that have been trimmed. No two of them touch.
+  gaps: store.Table<TimelineId, List<Piece>> = store.Table(),
   backups: store.Table<Name, Backup> = store.Table(),
   // Each protected restore point keeps the plan that it had when it was protected.
   protected: store.Table<Name, Plan> = store.Table(),
@@ -46,7 +49,7 @@ pub State is saved_state.Stored {
     proved require kept_only_newest_grows
 
     never_overwritten = after.chunks.all_changes(before.chunks, ((id, start), earlier, later) => {
-      chunk = later else return false
+      chunk = later else return true
       earlier is none
         and before.timelines.get(id)?.end == start
         and after.timelines.get(id)?.end == start + chunk.bytes.size
@@ -55,6 +58,20 @@ pub State is saved_state.Stored {
     kept_never_overwritten =
       tx.keeps_rule("bytes are only written at their timeline's end", never_overwritten)
     proved require kept_never_overwritten
+
+    only_trimmed_are_removed = after.chunks.all_changes(
+      before.chunks,
+      ((id, start), earlier, _) => {
+        chunk = earlier else return true
+        after.gaps_in(id).any(gap => gap.start <= start and start + chunk.bytes.size <= gap.end)
+      },
+    )
+    tx.guard_rule("a chunk stays until all of it has been trimmed", only_trimmed_are_removed)
+
+    gaps_are_unchanged = after.gaps.all_changes(before.gaps, (_, _, _) => false)
+    plans_are_whole = gaps_are_unchanged
+      or after.protected.all().values().all(plan => plan.pieces.all(piece => after.is_whole(piece)))
+    tx.guard_rule("a protected point keeps its log", plans_are_whole)
 
     backups_are_kept = after.backups.all_old_rows(before.backups, backup => {
       after.protected.all().values().all(plan => plan.backup != backup)
@@ -72,3 +89,18 @@ pub fn State.timeline(self, id: TimelineId) -> Timeline {
 }
 
 pub fn State.tree(self) -> Tree { Tree { timelines: @timelines.all().values() } }
+
+pub fn State.gaps_in(self, id: TimelineId) -> List<Piece> { @gaps.get(id) else [] }
+
+pub spec fn State.is_trimmed(self, id: TimelineId, position: Int) -> Bool {
+  @gaps.row(id) is some(gaps) and pieces.has_byte(gaps, id, position)
+}
+
+// Whether none of a piece has been trimmed.
+pub fn State.is_whole(self, piece: Piece) -> Bool {
+  claim if result {
+    every position in piece.start..piece.end { not @is_trimmed(piece.timeline, position) }
+  }
+
+  not pieces.overlaps(piece, @gaps_in(piece.timeline))
+}

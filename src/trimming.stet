@@ -1,0 +1,116 @@
+// Trimming has two stages. `trim` records the gaps in one change, and from then on nothing reads or
+// plans through them. `sweep` then frees their chunks, a batch at a time.
+import ./moments
+import ./pieces { has_byte }
+import ./plans
+import ./positions { Piece, Point, Position, TimelineId }
+import ./state { ChunkKey, State }
+
+// A sweep stops at either limit, since appends wait for it.
+const max_sweep_size = 8 << 20
+const max_chunks_per_sweep = 1024
+
+// Gives up the log from before a cutoff, except what's needed to restore a protected point or any
+// moment from the cutoff on. Returns how many bytes that was.
+pub fn trim(edit state: State, cutoff: Moment, now: Moment) -> Int {
+  // **Protection.** No byte of a protected point's plan is trimmed.
+  claim every (_, plan) in (old state).protected.entries() { keeps(old state, state, plan.pieces) }
+
+  moments.check_not_future(cutoff, now)
+  horizon = moments.point_at_or_before(state, cutoff) else return 0
+  needed = needed_by_protected_points(state) + needed_from(state, horizon)
+  trim_before(edit state, horizon, needed)
+}
+
+// Whether a change trims none of these pieces' bytes.
+spec fn keeps(before: State, after: State, needed: [Piece]) -> Bool {
+  every timeline: TimelineId, position: Position {
+    if has_byte(needed, timeline, position) and after.is_trimmed(timeline, position) {
+      before.is_trimmed(timeline, position)
+    }
+  }
+}
+
+fn needed_by_protected_points(state: State) -> List<Piece> {
+  claim every (_, plan) in state.protected.entries() {
+    every piece in plan.pieces { result.has(piece) }
+  }
+
+  protected = state.protected.all().values()
+
+  // The chunk after a target records when the database was there, so a plan by time needs it too.
+  protected.flat_map(plan => plan.pieces) + protected.filter_map(plan => byte_after(plan.target))
+}
+
+fn byte_after(point: Point) -> Piece? {
+  Piece {
+    timeline: point.timeline,
+    start: point.position,
+    end: try Position.of(point.position + 1),
+  }
+}
+
+// Returns the older log that restores to the horizon, or to anything after it, have to replay.
+fn needed_from(state: State, horizon: Point) -> List<Piece> {
+  tree = state.tree()
+  backups = state.backups.all().values()
+
+  // Every later point descends from the horizon, or from a fork that went back past it.
+  var roots: List<Point> = [horizon]
+  for timeline in tree.timelines[horizon.timeline..] {
+    parent = timeline.parent else panic("only the first timeline has no parent")
+    if (parent, timeline.start) < (horizon.timeline, horizon.position) {
+      roots.push(Point { timeline: parent, position: timeline.start })
+    }
+  }
+
+  // A line with no backup yet is kept whole, since one that's being taken may start anywhere on it.
+  roots.flat_map(root => {
+    from = plans.nearest_backup(tree, backups, root)?.start else tree.timelines[0].start
+    tree.pieces(from, root)
+  })
+}
+
+fn trim_before(edit state: State, horizon: Point, needed: [Piece]) -> Int {
+  claim keeps(old state, state, needed)
+
+  var trimmed_size = 0
+  for id in 1..=horizon.timeline {
+    invariant keeps(old state, state, needed)
+
+    timeline = state.timeline(id)
+    old_end = if id == horizon.timeline { horizon.position } else { timeline.end }
+    if old_end == timeline.start { continue }
+
+    whole = Piece { timeline: id, start: timeline.start, end: timeline.end }
+    earlier_gaps = state.gaps_in(id)
+    unneeded = pieces.subtract(Piece { ..whole, end: old_end }, needed)
+    gaps = pieces.merge(whole, earlier_gaps + unneeded)
+    if gaps != earlier_gaps {
+      trimmed_size += pieces.total_size(gaps) - pieces.total_size(earlier_gaps)
+      state.gaps.put(id, gaps)
+    }
+  }
+
+  trimmed_size
+}
+
+// Removes some of the chunks that lie wholly in a gap. Returns false once there are none left.
+pub fn sweep(edit state: State, gap: Piece) -> Bool {
+  // It never adds or edits a chunk.
+  claim every key: ChunkKey {
+    state.chunks.row(key) is none or identical(state.chunks.row(key), (old state).chunks.row(key))
+  }
+
+  var batch = List<ChunkKey>(), batch_size = 0
+  for row in state.chunks.all().from((gap.timeline, gap.start)).before((gap.timeline, gap.end)) {
+    size = row.value().bytes.size
+    if row.key().1 + size > gap.end { break }
+    batch.push(row.key())
+    batch_size += size
+    if batch_size >= max_sweep_size or batch.size >= max_chunks_per_sweep { break }
+  }
+
+  for key in batch { state.chunks.remove(key) }
+  not batch.is_empty()
+}
