@@ -1,0 +1,251 @@
+// Runs random histories on the state and on a slow model, and compares every answer. The model has
+// no tree and no ranges: each timeline and each backup has its own copy of its whole log.
+import random
+import ./moments
+import ./plans { Backup, Plan }
+import ./positions { Piece, Point }
+import ./samples { at }
+
+// ## The model
+
+data Byte { timeline: Int, position: Int, value: u8 }
+data ModelBackup { start: Int, log: List<Byte> }
+data ModelPoint { backup: Text, start: Int, target: Point }
+
+data Model {
+  logs: List<List<Byte>> = [[]],
+  tips: List<Point> = [at(1, 0)],  // Where the database was at the end of each second.
+  backups: Map<Text, ModelBackup> = Map(),
+  protected: Map<Text, ModelPoint> = Map(),
+  trimmed: Set<Byte> = Set(),
+}
+
+fn Model.log_to(self, point: Point) -> List<Byte> {
+  copy @logs[point.timeline - 1][..point.position]
+}
+
+fn Model.tip(self) -> Point { at(@logs.size, @logs[@logs.size - 1].size) }
+
+fn Model.now(self) -> Moment { Moment.from_seconds(@tips.size - 1) }
+
+// Where replay starts, from the best backup for a point.
+fn Model.replay_start(self, point: Point) -> Int? {
+  log = @log_to(point)
+  usable = @backups.values().filter(backup => log.first_items(backup.log.size) == backup.log)
+  usable.map(backup => backup.start).max()
+}
+
+fn Model.can_restore(self, point: Point) -> Bool {
+  start = @replay_start(point) else return false
+  not @log_to(point)[start..].any(byte => @trimmed.has(byte))
+}
+
+// `recent` is every point that the database has been at since the cutoff.
+fn Model.trim(edit self, recent: [Point]) {
+  var needed = Set<Byte>()
+  for point in recent {
+    needed.extend(@log_to(point)[(@replay_start(point) else 0)..])
+  }
+
+  for _, point in @protected { needed.extend(@log_to(point.target)[point.start..]) }
+
+  for log in copy @logs {
+    for byte in log {
+      place = at(byte.timeline, byte.position)
+      is_at_target = @protected.any((_, point) => point.target == place)
+      if not (needed.has(byte) or recent.has(place) or is_at_target) { @trimmed.add(byte) }
+    }
+  }
+}
+
+// ## Steps
+
+type Run {
+  state: State,
+  rng: random.Rng,
+  model: Model = Model {},
+  points: List<Point> = [at(1, 0)],  // Every point that the database has been at, in order.
+  cutoff: Int = 0,
+}
+
+fn Run.any_point(edit self) -> Point {
+  // Half are recent, so that lines grow long.
+  choices = if @rng.below(2) == 0 { min(@points.size, 4) } else { @points.size }
+  @points[@points.size - 1 - @rng.below(choices)]
+}
+
+fn Run.append(edit self) {
+  tip = @model.tip()
+  bytes = List.filled_by(1 + @rng.below(4), _ => u8(@rng.below(256)))
+  _ = writing.append(edit @state, "rio", tip, @model.now(), bytes, @model.now())
+  for value in bytes {
+    byte = Byte { timeline: tip.timeline, position: @model.tip().position, value }
+    @model.logs[tip.timeline - 1].push(byte)
+    @points.push(@model.tip())
+  }
+}
+
+fn Run.promote(edit self) {
+  fork = @any_point()
+  @model.logs.push(@model.log_to(fork))
+  @points.push(@model.tip())
+  promotion = writing.Promotion {
+    timeline: @model.logs.size,
+    parent: fork.timeline,
+    start: fork.position,
+    began: @model.now(),
+  }
+
+  writing.promote(edit @state, "rio", promotion, @model.now())
+}
+
+fn Run.add_or_forget_backup(edit self) {
+  name = "backup-{@rng.below(8)}"
+  if not @model.backups.has(name) {
+    end = @any_point()
+    start = max(0, end.position - @rng.below(4))
+    restoring.add_backup(edit @state, Backup { name, start, end })
+    @model.backups[name] = ModelBackup { start, log: @model.log_to(end) }
+  } else if @model.protected.any((_, point) => point.backup == name) {
+    expect restoring.forget_backup(edit @state, name) fails :protected(_)
+  } else {
+    restoring.forget_backup(edit @state, name)
+    @model.backups.swap_remove(name)
+  }
+}
+
+fn Run.protect_or_release(edit self) {
+  name = "point-{@rng.below(4)}"
+  target = @any_point()
+  if @model.protected.has(name) {
+    restoring.release(edit @state, name)
+    @model.protected.swap_remove(name)
+  } else if @model.can_restore(target) {
+    backup = restoring.protect(edit @state, name, :point(target), @model.now()).backup
+    @model.protected[name] = ModelPoint { backup: backup.name, start: backup.start, target }
+  } else {
+    expect restoring.protect(edit @state, name, :point(target), @model.now()) fails :no_backup
+      | :trimmed
+  }
+}
+
+// Moves the cutoff forward, which has to trim just what the model does.
+fn Run.trim(edit self) {
+  @cutoff += @rng.below(@model.tips.size - @cutoff)
+  first_recent = @points.find(@model.tips[@cutoff]) else panic("each tip is a point")
+  size_before = @model.trimmed.size
+  @model.trim(@points[first_recent..])
+
+  size = trimming.trim(edit @state, Moment.from_seconds(@cutoff), @model.now())
+  expect size == @model.trimmed.size - size_before
+  for gap in @state.gaps.all().values().flat_map(gaps => gaps) {
+    while trimming.sweep(edit @state, gap) {}
+  }
+
+  // An earlier cutoff has nothing left to trim.
+  earlier = Moment.from_seconds(@rng.below(@cutoff + 1))
+  expect trimming.trim(edit @state, earlier, @model.now()) == 0
+}
+
+fn Run.step(edit self) {
+  if @rng.below(2) == 0 { @model.tips.push(@model.tip()) }
+  match @rng.below(12) {
+    0..=4 => @append()
+    5..=6 => @promote()
+    7..=8 => @add_or_forget_backup()
+    9..=10 => @protect_or_release()
+    else => @trim()
+  }
+
+  @model.tips[@model.tips.size - 1] = @model.tip()
+}
+
+// ## Comparisons
+
+// Carries out a plan as a technician would, and returns the log that the database ends up with.
+fn Run.restore(self, plan: Plan) -> List<Byte> {
+  var log = @model.backups.get(plan.backup.name)?.log else panic("the plan's backup was forgotten")
+  log.truncate(plan.backup.start)
+  for piece in plan.pieces { log += @fetch(piece) }
+  log
+}
+
+fn Run.fetch(self, piece: Piece) -> List<Byte> {
+  values = reading.read(@state, piece)
+  List.filled_by(values.size, i => Byte {
+    timeline: piece.timeline,
+    position: piece.start + i,
+    value: values[i],
+  })
+}
+
+fn Run.compare_plan(self, point: Point) {
+  target = restoring.Target.point(point)
+  if @model.can_restore(point) {
+    plan = restoring.plan(@state, target, @model.now())
+    expect @model.replay_start(point) == plan.backup.start
+    expect @restore(plan) == @model.log_to(point)
+  } else if @model.replay_start(point) is none {
+    expect restoring.plan(@state, target, @model.now()) fails :no_backup
+  } else {
+    expect restoring.plan(@state, target, @model.now()) fails :trimmed
+  }
+}
+
+fn Run.compare_rewind(self, point: Point) {
+  own = @model.log_to(point)
+  current = @model.log_to(@model.tip())
+  var shared = 0
+  while shared < min(own.size, current.size) and own[shared] == current[shared] { shared += 1 }
+
+  advice = @state.tree().rewind(point)
+  expect advice.keep_until == shared
+  missed = advice.missed.flat_map(
+    piece => List.filled_by(piece.end - piece.start, i => at(piece.timeline, piece.start + i))
+  )
+  expect missed == current[shared..].map(byte => at(byte.timeline, byte.position))
+}
+
+fn Run.compare_moment(self, second: Int) {
+  tip = @model.tips[second]
+  found = moments.point_at(@state, Moment.from_seconds(second)) catch refusal {
+    // A moment is forgotten only along with the append that came next.
+    expect refusal == :trimmed and second < @cutoff
+    expect @model.trimmed.any(byte => at(byte.timeline, byte.position) == tip)
+    return
+  }
+
+  expect found == tip
+}
+
+// A chunk that has been wholly trimmed mustn't go on taking space.
+fn Run.compare_chunks(self) {
+  for ((timeline, start), chunk) in @state.chunks.all().to_list() {
+    expect any i in 0..chunk.bytes.size {
+      not @model.trimmed.has(Byte { timeline, position: start + i, value: chunk.bytes[i] })
+    }
+  }
+}
+
+test "after any history, every plan, rewind and moment agrees with the model" (seed: u64) {
+  var trial = Run { state: State {}, rng: random.new(seed) }
+  first = writing.Promotion { timeline: 1, parent: none, start: 0, began: Moment.epoch() }
+  writing.promote(edit trial.state, "rio", first, Moment.epoch())
+
+  for _ in 0..3 {
+    for _ in 0..25 { trial.step() }
+
+    for point in trial.points {
+      trial.compare_plan(point)
+      trial.compare_rewind(point)
+    }
+
+    for second in 0..trial.model.tips.size { trial.compare_moment(second) }
+    for name, point in trial.model.protected {
+      plan = restoring.protected_plan(trial.state, name)
+      expect trial.restore(plan) == trial.model.log_to(point.target)
+    }
+
+    trial.compare_chunks()
+  }
+}
