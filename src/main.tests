@@ -177,6 +177,29 @@ test "an append that's cut off, or can't be saved, leaves nothing behind" {
   })
 }
 
+test "a repeat isn't acknowledged while the first try is still being saved" {
+  with_server(() => {
+    expect send("rio", "PROMOTE 1 - 0 {noon}") == "OK"
+    expect send("retry", "AUTH server rio-0123456789abcdef") == "OK"
+    set_disk_fault(:slow(3s))
+    for connection in ["rio", "retry"] {
+      expect write_bytes(connection, "APPEND 1 0 {noon} 3\nabc", 500ms).bytes() == ""
+    }
+
+    expect write_bytes("retry", "", 20s).bytes() == "OK 3\n"
+  })
+}
+
+test "the log can reach the last position, but not pass it" {
+  with_server(() => {
+    last = 1 << 62
+    expect send("rio", "PROMOTE 1 - {last - 1} {noon}") == "OK"
+    expect append("rio", "1 {last - 1}", "ab") == "ERR full"
+    expect append("rio", "1 {last - 1}", "a") == "OK {last}"
+    expect send("rio", "READ 1 {last - 1} {last}") == "OK 1\na"
+  })
+}
+
 test "an append that races with a failover is either kept or refused" {
   with_server(() => {
     expect send("rio", "PROMOTE 1 - 0 {noon}") == "OK"

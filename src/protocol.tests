@@ -1,0 +1,30 @@
+test "a value just inside its range is accepted" {
+  line = each(
+    "APPEND 1 4611686018427387904 2026-05-04T09:00:00-03:00 1048576",
+    "READ 1 0 1",
+    "BACKUP s3://court/monday 1 5 5",
+    "RELEASE {"x".repeat(256)}",
+  )
+  expect parse(line) is not none
+}
+
+test "a line that's incomplete or out of range is rejected" {
+  line = each(
+    "",
+    "PLAN",
+    "PROTECT audit",
+    "PLAN 1 2 3",
+    "PLAN 0 5",
+    "PLAN 1 -1",
+    "PLAN 1 4611686018427387905",
+    "PLAN 1 99999999999999999999",
+    "TRIM 2026-05-04T12:00:00",
+    "TRIM 2026-02-30T12:00:00Z",
+    "APPEND 1 0 2026-05-04T12:00:00Z 0",
+    "APPEND 1 0 2026-05-04T12:00:00Z 1048577",
+    "READ 1 5 5",
+    "BACKUP monday 1 6 5",
+    "RELEASE {"x".repeat(257)}",
+  )
+  expect parse(line) is none
+}
