@@ -1,6 +1,6 @@
 test "a value just inside its range is accepted" {
   line = each(
-    "APPEND 1 4611686018427387904 2026-05-04T09:00:00-03:00 1048576",
+    "APPEND 1 4611686018427387904 2026-05-04T09:00:00-03:00 524288",
     "READ 1 0 1",
     "BACKUP s3://court/monday 1 5 5",
     "RELEASE {"x".repeat(256)}",
@@ -21,7 +21,7 @@ test "a line that's incomplete or out of range is rejected" {
     "TRIM 2026-05-04T12:00:00",
     "TRIM 2026-02-30T12:00:00Z",
     "APPEND 1 0 2026-05-04T12:00:00Z 0",
-    "APPEND 1 0 2026-05-04T12:00:00Z 1048577",
+    "APPEND 1 0 2026-05-04T12:00:00Z 524289",
     "READ 1 5 5",
     "BACKUP monday 1 6 5",
     "RELEASE {"x".repeat(257)}",

@@ -19,7 +19,7 @@ pub ChunkIndexes is store.Indexes<ChunkKey, Chunk> {
   fn add_keys(edit self, key: ChunkKey, chunk: Chunk) { @written.add((key.0, chunk.written)) }
 }
 
-pub const max_chunk_size = 1 << 20
+pub const max_chunk_size = 512 << 10  // A row of over 1 MB holds up the store.
 pub type ChunkSize = Int where 1 <= it <= max_chunk_size
 
 pub data State {
