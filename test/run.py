@@ -1,0 +1,138 @@
+#!/usr/bin/env python3
+# Runs the built server at its largest sizes and quotas, and kills it in the middle of a stream.
+# The test runner sets PROGRAM and PORT.
+import contextlib
+import os
+import random
+import socket
+import subprocess
+import threading
+import time
+
+PORT = int(os.environ["PORT"])
+TOKENS = {"server": "rio-0123456789abcdef", "technician": "ana-0123456789abcdef"}
+NOON = "2026-05-04T12:00:00Z"
+EVENING = "2026-05-04T18:00:00Z"
+MAX_APPEND = 512 << 10
+QUOTA = 10_000
+
+
+@contextlib.contextmanager
+def follower(folder):
+    tokens = {f"{role.upper()}_TOKENS": f"{token[:3]}:{token}" for role, token in TOKENS.items()}
+    command = [os.environ["PROGRAM"], "--listen", f"127.0.0.1:{PORT}", "--data", folder]
+    with subprocess.Popen(command, env=os.environ | tokens, stdout=subprocess.PIPE) as process:
+        try:
+            assert process.stdout.readline().startswith(b"listening")
+            yield process
+        finally:
+            process.kill()
+
+
+@contextlib.contextmanager
+def timed(label):
+    began = time.monotonic()
+    yield
+    print(f"{label}: {time.monotonic() - began:.2f} s", flush=True)
+
+
+class Client:
+    def __init__(self, role):
+        self.socket = socket.create_connection(("127.0.0.1", PORT), timeout=120)
+        self.replies = self.socket.makefile("rb")
+        self.ok(f"AUTH {role} {TOKENS[role]}")
+
+    def send(self, request, body=b""):
+        self.socket.sendall(request.encode() + b"\n" + body)
+        reply = self.replies.readline()
+        if not reply:
+            raise ConnectionError("closed")
+        return reply.decode().strip()
+
+    def ok(self, request, body=b""):
+        reply = self.send(request, body)
+        assert reply.startswith("OK"), f"{request} gave {reply}"
+        return int(reply[2:] or 0)
+
+    def lines(self, request):
+        return [self.replies.readline().decode().strip() for _ in range(self.ok(request))]
+
+    def read(self, timeline, start, end):
+        log = bytearray()
+        while start + len(log) < end:
+            size = self.ok(f"READ {timeline} {start + len(log)} {end}")
+            assert 1 <= size <= MAX_APPEND
+            log += self.replies.read(size)
+        return log
+
+
+def kill_during_a_stream():
+    rng = random.Random(1)
+    acknowledged = bytearray()
+
+    def append(size):
+        chunk = rng.randbytes(size)
+        primary.ok(f"APPEND 1 {len(acknowledged)} {NOON} {size}", chunk)
+        acknowledged.extend(chunk)
+
+    with follower("stream") as process:
+        primary = Client("server")
+        primary.ok(f"PROMOTE 1 - 0 {NOON}")
+        with timed("5,000 appends of one byte"):
+            for _ in range(5_000):
+                append(1)
+        with timed("64 of the largest appends"):
+            for _ in range(64):
+                append(MAX_APPEND)
+
+        threading.Timer(0.05, process.kill).start()
+        with contextlib.suppress(ConnectionError):
+            for _ in range(500):
+                append(MAX_APPEND)
+
+    with follower("stream") as process:
+        technician = Client("technician")
+        end = len(acknowledged)
+        with timed("reading it all back"):
+            assert technician.read(1, 0, end) == acknowledged
+
+        technician.ok(f"BACKUP base 1 {end - 10} {end}")
+        with timed("trimming it"):
+            assert technician.ok(f"TRIM {NOON}") == end - 10
+        assert technician.read(1, end - 10, end) == acknowledged[-10:]
+
+        process.terminate()
+        assert process.wait(30) == 0
+
+
+# Each timeline has two bytes, and the next one branches between them.
+def fill_every_quota():
+    with follower("quotas"):
+        primary, technician = Client("server"), Client("technician")
+        with timed("filling the timelines and backups"):
+            for n in range(1, QUOTA + 1):
+                primary.ok(f"PROMOTE {n} {n - 1 or '-'} {n} {NOON}")
+                primary.ok(f"APPEND {n} {n} {NOON} 2", b"ab")
+                position = 1 if n == 1 else n + 2
+                primary.ok(f"BACKUP {n:0256} {n} {position} {position}")
+        assert primary.send(f"PROMOTE {QUOTA + 1} 1 1 {NOON}") == "ERR full"
+        assert primary.send("BACKUP another 1 1 1") == "ERR full"
+
+        with timed("the longest listings and rewind"):
+            assert len(technician.lines("TIMELINES")) == QUOTA
+            assert len(technician.lines("BACKUPS")) == QUOTA
+            assert len(primary.lines("REWIND 1 3")) == QUOTA
+
+        # That leaves only the first backup on the newest line.
+        technician.ok(f"FORGET {QUOTA:0256}")
+        with timed("the longest plan"):
+            plan = technician.lines(f"PROTECT audit {EVENING}")
+            assert len(plan) == QUOTA + 2
+        with timed("trimming every timeline"):
+            assert technician.ok(f"TRIM {EVENING}") == QUOTA - 1
+        assert technician.lines(f"PLAN {EVENING}") == plan
+
+
+if __name__ == "__main__":
+    kill_during_a_stream()
+    fill_every_quota()
