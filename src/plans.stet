@@ -28,7 +28,7 @@ fn is_base_for(tree: Tree, backup: Backup, target: Point) -> Bool {
 }
 
 // Of the backups that lead to a target, returns the one with the least log to replay.
-pub fn nearest_backup(tree: Tree, backups: [Backup], target: Point) -> Backup? {
+fn nearest_backup(tree: Tree, backups: [Backup], target: Point) -> Backup? {
   claim if result is some(nearest) { backups.has(nearest) and leads_to(tree, nearest, target) }
   claim every backup in backups {
     if leads_to(tree, backup, target) { result is some(nearest) and nearest.start >= backup.start }

@@ -18,6 +18,9 @@ pub fn Timeline.check_reaches(self, position: Position) {
   if not (@start <= position <= @end) { fail Refusal.range(@start, @end) }
 }
 
+// Where it left its parent.
+pub fn Timeline.fork(self) -> Point? { Point { timeline: try @parent, position: @start } }
+
 pub fn Timeline.has_same_promotion(self, other: Timeline) -> Bool {
   @parent == other.parent
     and @start == other.start

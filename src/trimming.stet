@@ -2,8 +2,8 @@
 // plans through them. `sweep` then frees their chunks, a batch at a time.
 import ./moments
 import ./pieces { has_byte }
-import ./plans
 import ./positions { Piece, Point, Position, TimelineId }
+import ./retention
 import ./state { ChunkKey, State }
 
 // A sweep stops at either limit, since appends wait for it.
@@ -18,8 +18,8 @@ pub fn trim(edit state: State, cutoff: Moment, now: Moment) -> Int {
 
   moments.check_not_future(cutoff, now)
   horizon = moments.point_at_or_before(state, cutoff) else return 0
-  needed = needed_by_protected_points(state) + needed_from(state, horizon)
-  trim_before(edit state, horizon, needed)
+  needed_since_cutoff = retention.needed_from(state.tree(), state.backups.all().values(), horizon)
+  trim_before(edit state, horizon, needed_by_protected_points(state) + needed_since_cutoff)
 }
 
 // Whether a change trims none of these pieces' bytes.
@@ -48,27 +48,6 @@ fn byte_after(point: Point) -> Piece? {
     start: point.position,
     end: try Position.of(point.position + 1),
   }
-}
-
-// Returns the older log that restores to the horizon, or to anything after it, have to replay.
-fn needed_from(state: State, horizon: Point) -> List<Piece> {
-  tree = state.tree()
-  backups = state.backups.all().values()
-
-  // Every later point descends from the horizon, or from a fork that went back past it.
-  var roots: List<Point> = [horizon]
-  for timeline in tree.timelines[horizon.timeline..] {
-    parent = timeline.parent else panic("only the first timeline has no parent")
-    if (parent, timeline.start) < (horizon.timeline, horizon.position) {
-      roots.push(Point { timeline: parent, position: timeline.start })
-    }
-  }
-
-  // A line with no backup yet is kept whole, since one that's being taken may start anywhere on it.
-  roots.flat_map(root => {
-    from = plans.nearest_backup(tree, backups, root)?.start else tree.timelines[0].start
-    tree.pieces(from, root)
-  })
 }
 
 fn trim_before(edit state: State, horizon: Point, needed: [Piece]) -> Int {

@@ -133,6 +133,22 @@ def fill_every_quota():
         assert technician.lines(f"PLAN {EVENING}") == plan
 
 
+# Half the timelines come after the cutoff, and each goes back to a different one from before it.
+def trim_under_many_forks():
+    half = QUOTA // 2
+    with follower("forks"):
+        primary, technician = Client("server"), Client("technician")
+        for n in range(1, half + 1):
+            primary.ok(f"PROMOTE {n} {n - 1 or '-'} {n} {NOON}")
+            primary.ok(f"APPEND {n} {n} {NOON} 2", b"ab")
+            primary.ok(f"BACKUP backup-{n} {n} {n + 2} {n + 2}")
+        for n in range(1, half + 1):
+            primary.ok(f"PROMOTE {half + n} {n} {n + 1} {EVENING}")
+        with timed("trimming under many forks"):
+            assert technician.ok(f"TRIM {NOON}") == half
+
+
 if __name__ == "__main__":
     kill_during_a_stream()
     fill_every_quota()
+    trim_under_many_forks()
