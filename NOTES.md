@@ -25,3 +25,29 @@
 5. A restore to a moment has everything that was written by then, and nothing later.
 6. Trimming never removes a piece needed to reach a protected restore point, or a moment from the
    cutoff on.
+
+## Other rules that a user would notice
+- A moment covers whole appends, so a primary that batches its log makes restores by time coarser.
+  A restore by position can stop at any byte, and the follower doesn't know where records end.
+- A moment after the last append means the end of the log that has arrived so far.
+- If appends or a promotion share a time, that moment means the last of them.
+- Times never go back, even across a failover. A primary whose clock is behind can use the time in
+  `ERR backdated`, which is never refused as being in the future.
+- A repeated append has the same position and bytes as an earlier one that's still stored, and keeps
+  that one's time. A deposed server's repeat is refused.
+- A point on a timeline lies between that timeline's own start and end. For an earlier position, name
+  the ancestor. Only REWIND accepts a position past the end.
+- A plan uses the backup that leaves the least to replay. A backup that ran past a fork is of no use
+  to the other branch.
+- Only a target that can be restored now can be protected, and it keeps the plan that it had then.
+- FORGET is refused only for a protected point's backup, so it can leave other moments without one.
+  Trimming never forgets a backup.
+- A trim keeps all of a line that was in use since the cutoff, if no backup of it ended by then. It
+  also keeps the byte after each protected point, so that the point can still be found by its time.
+- A server may branch from trimmed log, but its timeline can't be restored until it has a new backup.
+  REWIND may likewise list pieces that READ then refuses as trimmed.
+- If a crash interrupts a trim, the next trim frees the rest of its space. Trimming isn't a secure
+  erase: the bytes can stay in the store's files until those are merged.
+- TIMELINES percent-encodes a writer's name, and all times in replies are in UTC.
+- A connection is closed after ten idle minutes, or if a request takes over a minute to arrive or its
+  line is over 1,024 bytes.
