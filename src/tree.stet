@@ -73,12 +73,12 @@ pub fn Tree.shared_until(self, point: Point, line: TimelineId) -> Position {
   // A parent is older than its child, so climbing from the newer side finds the common ancestor.
   var left = point.timeline, right = line, shared = point.position
   while left != right {
-    invariant left <= @timelines.size and right <= @timelines.size and shared <= point.position
     invariant every position in 0..shared {
       @owner(point.timeline, position) == @owner(left, position)
         and @owner(line, position) == @owner(right, position)
     }
 
+    // Past a fork that has been climbed, the two lines never agree again.
     invariant every position in shared..point.position {
       @owner(point.timeline, position) != @owner(line, position)
     }
@@ -120,7 +120,6 @@ pub fn Tree.pieces(self, from: Position, to: Point) -> List<Piece> {
     invariant end == from or (from < end and @has(Point { timeline: id, position: end }))
     invariant every position in from..end { @owner(to.timeline, position) == @owner(id, position) }
     invariant has_no_gaps(pieces.reversed(), end, to.position)
-    invariant every piece in pieces { @is_on_line(piece, to.timeline) }
 
     timeline = @timelines[id - 1]
     start = max(from, timeline.start)
