@@ -393,3 +393,60 @@ test "whatever fails during a trim, what's needed is kept, and it can be run aga
     expect send("ana", "READ 1 4 6") == "OK 2\nef"
   })
 }
+
+// ## Protecting a moment while its log may still be on its way
+
+// A time on 4 May 2026, such as "10:00", as a request has it and as a reply has it.
+fn may_4(clock: Str) -> Text { "2026-05-04T{clock}:00Z" }
+
+fn pending(latest: Str) -> Text { "ERR pending 2026-05-04T{latest}:00.000Z" }
+
+fn protect(name: Str, clock: Str) -> Text { send("ana", "PROTECT {name} {may_4(clock)}") }
+
+fn plan_from_base(end: Int) -> Text { "OK 3\nbackup base 1 0 0\npiece 1 0 {end}\ntarget 1 {end}" }
+
+test "a moment can be protected only once something later has been recorded" {
+  with_server(() => {
+    expect protect("hearing", "12:00") == "ERR missing"
+    expect send("rio", "PROMOTE 1 - 0 {may_4("09:00")}") == "OK"
+    expect send("rio", "BACKUP base 1 0 0") == "OK"
+    expect append("rio", "1 0", "abcd", may_4("10:00")) == "OK 4"
+    expect protect("hearing", "12:00") == pending("10:00")
+    expect send("ana", "POINTS") == "OK 0"
+    expect send("ana", "PLAN {may_4("12:00")}") == plan_from_base(4)
+
+    // An equal time isn't enough.
+    expect append("rio", "1 4", "ef", may_4("11:00")) == "OK 6"
+    expect protect("early", "11:00") == pending("11:00")
+    expect protect("early", "10:59") == plan_from_base(4)
+    expect send("ana", "RELEASE early") == "OK"
+
+    // A position doesn't have to wait.
+    expect send("ana", "PROTECT tip 1 6") == plan_from_base(6)
+    expect send("ana", "RELEASE tip") == "OK"
+
+    expect append("rio", "1 6", "gh", may_4("13:00")) == "OK 8"
+    expect protect("hearing", "12:00") == plan_from_base(6)
+    expect protect("hearing", "12:00") == plan_from_base(6)
+
+    // The log that came late outlasts a trim.
+    expect send("rio", "BACKUP new 1 8 8") == "OK"
+    expect send("ana", "TRIM {may_4("14:00")}") == "OK 1"
+    cut_power_and_restart()
+    expect send("ana", "PLAN {may_4("12:00")}") == plan_from_base(6)
+    expect send("ana", "POINT hearing") == plan_from_base(6)
+    expect send("ana", "READ 1 0 6") == "OK 6\nabcdef"
+
+    // A promotion settles a moment too.
+    expect protect("close", "13:30") == pending("13:00")
+    expect send("recife", "PROMOTE 2 1 8 {may_4("15:00")}") == "OK"
+    expect protect("close", "13:30") == "OK 2\nbackup new 1 8 8\ntarget 1 8"
+    expect protect("next", "15:00") == pending("15:00")
+
+    // The order of the refusals.
+    expect protect("hearing", "16:00") == pending("15:00")
+    expect protect("next", "08:00") == "ERR missing"
+    expect send("ana", "PROTECT next 2062-05-04T12:00:00Z").starts_with("ERR future 2027-")
+    expect send("recife", "PROTECT next {may_4("16:00")}") == "ERR forbidden"
+  })
+}
