@@ -10,7 +10,9 @@ import ./samples { at }
 
 data Byte { timeline: Int, position: Int, value: u8 }
 data ModelBackup { start: Int, log: List<Byte> }
-data ModelPoint { backup: Text, start: Int, target: Point }
+
+// It has a `second` if it was protected as a moment.
+data ModelPoint { backup: Text, start: Int, target: Point, second: Int? = none }
 
 data Model {
   logs: List<List<Byte>> = [[]],
@@ -129,6 +131,26 @@ fn Run.protect_or_release(edit self) {
   }
 }
 
+// Half are about the primary's present, so the steps that follow are log that was on its way.
+fn Run.protect_moment(edit self) {
+  name = "point-{@rng.below(4)}"
+  if @model.protected.has(name) { return }
+
+  seconds = @model.tips.size
+  second = if @rng.below(2) == 0 { max(0, seconds - @rng.below(4)) } else { @rng.below(seconds) }
+  moment = Moment.from_seconds(second)
+  Plan { target, backup, .. } = restoring.protect(
+    edit @state,
+    name,
+    :moment(moment),
+    @model.now(),
+  ) catch _ {
+    return
+  }
+
+  @model.protected[name] = ModelPoint { backup: backup.name, start: backup.start, target, second }
+}
+
 // Moves the cutoff forward, which has to trim just what the model does.
 fn Run.trim(edit self) {
   @cutoff += @rng.below(@model.tips.size - @cutoff)
@@ -149,15 +171,17 @@ fn Run.trim(edit self) {
 
 fn Run.step(edit self) {
   if @rng.below(2) == 0 { @model.tips.push(@model.tip()) }
-  match @rng.below(12) {
+  match @rng.below(14) {
     0..=4 => @append()
     5..=6 => @promote()
     7..=8 => @add_or_forget_backup()
     9..=10 => @protect_or_release()
+    11..=12 => @protect_moment()
     else => @trim()
   }
 
   @model.tips[@model.tips.size - 1] = @model.tip()
+  @compare_protected_moments()
 }
 
 // ## Comparisons
@@ -216,6 +240,17 @@ fn Run.compare_moment(self, second: Int) {
   }
 
   expect found == tip
+}
+
+// Whatever has arrived or been trimmed since, a protected moment restores the database as it was.
+fn Run.compare_protected_moments(self) {
+  for name, point in @model.protected {
+    second = point.second else continue
+    tip = @model.tips.get(second) else @model.tip()
+    plan = restoring.protected_plan(@state, name)
+    expect plan.target == tip
+    expect @restore(plan) == @model.log_to(tip)
+  }
 }
 
 // A chunk that has been wholly trimmed mustn't go on taking space.

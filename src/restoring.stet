@@ -59,6 +59,9 @@ pub fn plan(state: State, target: Target, now: Moment) -> Plan {
 // Protects a target that can be restored now, and returns its plan. Protecting it again under the
 // same name does nothing.
 pub fn protect(edit state: State, name: Name, target: Target, now: Moment) -> Plan {
+  // **Late log.** A moment is protected only once nothing more can be written at or before it.
+  claim if succeeds and target is :moment(moment) { state.is_settled(moment) }
+
   new_plan = plan(state, target, now)
   if state.protected.get(name) is some(existing) {
     if existing.target != new_plan.target { fail Refusal.exists }

@@ -88,6 +88,12 @@ pub fn State.timeline(self, id: TimelineId) -> Timeline {
   @timelines.get(id) else fail Refusal.missing
 }
 
+// Whether an append or a promotion with a later time has been recorded. An equal time isn't enough,
+// since more log may share it.
+pub spec fn State.is_settled(self, moment: Moment) -> Bool {
+  @newest() > 0 and @timelines.row(@newest()) is some(timeline) and moment < timeline.latest
+}
+
 pub fn State.tree(self) -> Tree { Tree { timelines: @timelines.all().values() } }
 
 pub fn State.gaps_in(self, id: TimelineId) -> List<Piece> { @gaps.get(id) else [] }

@@ -13,6 +13,8 @@ pub data Promotion { timeline: TimelineId, parent: TimelineId?, start: Position,
 // Starts a timeline, which ends all writing to the earlier ones. If the reply is lost, the server
 // can send the same promotion again.
 pub fn promote(edit state: State, writer: Str, promotion: Promotion, now: Moment) {
+  claim leaves_the_past_alone(old state, state, promotion.began)
+
   Promotion { timeline: id, parent, start, began } = promotion
   timeline = Timeline { parent, start, end: start, writer, began, latest: began }
   if id == state.newest() and state.timeline(id).has_same_promotion(timeline) { return }
@@ -50,6 +52,8 @@ pub fn append(
       and stored.bytes == bytes
   }
 
+  claim leaves_the_past_alone(old state, state, written)
+
   timeline = state.timeline(at.timeline)
   if at.timeline != state.newest() or timeline.writer != writer {
     fail Refusal.deposed(state.newest())
@@ -66,6 +70,12 @@ pub fn append(
   state.chunks.insert(key, Chunk { previous: timeline.latest, written, bytes })
   state.timelines.put(at.timeline, Timeline { ..timeline, end, latest: written })
   end
+}
+
+// Whether a write changed nothing if it was dated at a settled moment, and unsettled no moment.
+spec fn leaves_the_past_alone(before: State, after: State, dated: Moment) -> Bool {
+  if before.is_settled(dated) { return identical(after, before) }
+  every moment: Moment { if before.is_settled(moment) { after.is_settled(moment) } }
 }
 
 fn check_time(state: State, moment: Moment, now: Moment) {
