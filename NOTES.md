@@ -14,6 +14,10 @@
 - **What if a promoted server has more log than the follower got?** Branching there would leave a
   hole, so it's refused. The server branches at the follower's end, and sends the rest on its new
   timeline. The old primary is then told to rewind to that branch, though it may share later bytes.
+- **What about a moment that was protected before it was settled?** Older versions allowed that, and
+  such a point may stop short of its moment. Points are saved as positions, without their times, so
+  the follower can't tell which those are, and leaves them alone. A technician can compare `POINT`
+  with `PLAN` for the moment, and protect it again if that log is still there.
 
 ## Rules that must always hold
 1. Bytes that were acknowledged survive a restart, and are never overwritten, even on an abandoned
@@ -22,19 +26,24 @@
 3. A returning server is told exactly where its history diverged: it keeps nothing from an
    abandoned branch, and loses nothing that the current timeline shares.
 4. A restore plan follows one line of ancestry, from a base backup to the target, with no gaps.
-5. A restore to a moment has everything that was written by then, and nothing later.
+5. A restore to a settled moment has everything that was written by then, and nothing later. For an
+   unsettled one, it has what has arrived so far.
 6. Trimming never removes a piece needed to reach a protected restore point, or a moment from the
    cutoff on.
+7. Once protecting a moment is accepted, no later append or promotion changes which position that
+   moment means.
+8. Until that point is released, its plan restores the database as it was at that moment, whatever
+   is trimmed.
 
 ## Other rules that a user would notice
 - A moment covers whole appends, so a primary that batches its log makes restores by time coarser.
   A restore by position can stop at any byte, and the follower doesn't know where records end.
-- A moment after the last append means the end of the log that has arrived so far.
+- To PLAN and TRIM, a moment after the last append means the end of the log that has arrived so far.
 - If appends or a promotion share a time, that moment means the last of them.
 - Times never go back, even across a failover. A primary whose clock is behind can use the time in
   `ERR backdated`, which is never refused as being in the future.
 - A repeated append has the same position and bytes as an earlier one that's still stored, and keeps
-  that one's time. A deposed server's repeat is refused.
+  that one's time, so it settles no moment. A deposed server's repeat is refused.
 - A point on a timeline lies between that timeline's own start and end. For an earlier position, name
   the ancestor. Only REWIND accepts a position past the end.
 - A plan uses the backup that leaves the least to replay. A backup that ran past a fork is of no use

@@ -75,6 +75,7 @@ A request is a line of words, and the first is `AUTH server TOKEN` or `AUTH tech
 | `stale newest` | The promotion isn't for the timeline after the newest. |
 | `expected end` | The append isn't at the timeline's end, and doesn't repeat an earlier one. |
 | `backdated latest`, `future now` | The time is before the last one recorded, or over five minutes ahead of the follower's clock. |
+| `pending latest` | The moment can't be protected yet, since the last time recorded isn't later than it. |
 | `range start end` | A position is outside those bounds. |
 | `missing`, `exists` | There's no such timeline, moment or name, or the name is taken. |
 | `no-backup`, `trimmed` | No backup leads to the target, or some of the log is gone. |
@@ -86,6 +87,15 @@ After `ERR down` or no reply, a write may or may not have happened, and it's saf
 
 An append is at most 512 KiB, a position at most 2^62, and a name at most 256 printable ASCII characters with no spaces. There's room for 10,000 each of timelines, backups and protected points.
 
+### Recent moments
+
+A primary may be behind in sending its log. A moment is *settled* once the follower has recorded an append or a promotion with a strictly later time. Until then:
+
+- `PLAN` answers with what has arrived, so **a plan to an unsettled moment may lack log that's still to come.**
+- `PROTECT` answers `ERR pending latest`, saves nothing and leaves the connection open. Try again once more log has arrived. Only `forbidden`, `future` and, before any promotion, `missing` come before this refusal.
+
+**If the database is idle, protect the position instead,** since nothing will arrive to settle the moment. Take the timeline and position from the primary, and send `PROTECT name TIMELINE POSITION`. `ERR range` then means that the follower doesn't have all of that log yet.
+
 ## What's proved
 
 These take the store's library on trust.
@@ -95,11 +105,12 @@ These take the store's library on trust.
 - A returning server is told to keep exactly those of its bytes that are in the newest timeline's history.
 - A plan starts from a backup of the target's own past. Its pieces run from that backup's start to the target without a gap, all on the target's line of ancestry, and none has been trimmed when the plan is made.
 - A trim never marks a byte of a protected point's plan as trimmed.
+- A moment is protected only if it's settled. It then stays settled, and an append or a promotion that's dated at or before it changes nothing.
 
 Two more rules are checked on every change, and nothing is saved if one is broken. Bytes leave the disk only once they're marked as trimmed, and a protected point keeps its log and its backup.
 
 The rest is only tested:
 
-- Random histories are compared with a slow model. That covers finding the position for a moment, keeping every moment from a trim's cutoff on, refusing a plan only when there's none, the pieces that a returning server lacks, and the bytes that a read returns.
+- Random histories are compared with a slow model. That covers finding the position for a moment, that a protected moment keeps its position and restores the database as it was then, keeping every moment from a trim's cutoff on, refusing a plan only when there's none, the pieces that a returning server lacks, and the bytes that a read returns.
 - Simulated crashes, power cuts, disk faults and races check that acknowledged writes survive. test/run.py also kills the built program in mid-stream.
 - Parsing, sign-in, roles and the wording of replies have example tests.

@@ -16,7 +16,8 @@ data ModelPoint { backup: Text, start: Int, target: Point, second: Int? = none }
 
 data Model {
   logs: List<List<Byte>> = [[]],
-  tips: List<Point> = [at(1, 0)],  // Where the database was at the end of each second.
+  tips: List<Point> = [at(1, 0)],             // Where the database was at the end of each second.
+  recorded: List<Moment> = [Moment.epoch()],  // The time of each promotion and append.
   backups: Map<Text, ModelBackup> = Map(),
   protected: Map<Text, ModelPoint> = Map(),
   trimmed: Set<Byte> = Set(),
@@ -40,6 +41,10 @@ fn Model.replay_start(self, point: Point) -> Int? {
 fn Model.can_restore(self, point: Point) -> Bool {
   start = @replay_start(point) else return false
   not @log_to(point)[start..].any(byte => @trimmed.has(byte))
+}
+
+fn Model.is_trimmed_after(self, point: Point) -> Bool {
+  @trimmed.any(byte => at(byte.timeline, byte.position) == point)
 }
 
 // `recent` is every point that the database has been at since the cutoff.
@@ -80,6 +85,7 @@ fn Run.append(edit self) {
   tip = @model.tip()
   bytes = List.filled_by(1 + @rng.below(4), _ => u8(@rng.below(256)))
   _ = writing.append(edit @state, "rio", tip, @model.now(), bytes, @model.now())
+  @model.recorded.push(@model.now())
   for value in bytes {
     byte = Byte { timeline: tip.timeline, position: @model.tip().position, value }
     @model.logs[tip.timeline - 1].push(byte)
@@ -99,6 +105,7 @@ fn Run.promote(edit self) {
   }
 
   writing.promote(edit @state, "rio", promotion, @model.now())
+  @model.recorded.push(@model.now())
 }
 
 fn Run.add_or_forget_backup(edit self) {
@@ -139,16 +146,22 @@ fn Run.protect_moment(edit self) {
   seconds = @model.tips.size
   second = if @rng.below(2) == 0 { max(0, seconds - @rng.below(4)) } else { @rng.below(seconds) }
   moment = Moment.from_seconds(second)
-  Plan { target, backup, .. } = restoring.protect(
-    edit @state,
-    name,
-    :moment(moment),
-    @model.now(),
-  ) catch _ {
+  target = @model.tips.get(second) else @model.tip()
+  is_settled = @model.recorded.any(time => time > moment)
+  plan = restoring.protect(edit @state, name, :moment(moment), @model.now()) catch refusal {
+    if is_settled {
+      expect refusal is :no_backup | :trimmed
+      expect not @model.can_restore(target) or @model.is_trimmed_after(target)
+    } else {
+      expect refusal is :pending(latest) and @model.recorded.last() == latest
+    }
+
     return
   }
 
-  @model.protected[name] = ModelPoint { backup: backup.name, start: backup.start, target, second }
+  expect is_settled
+  Backup { name: backup, start, .. } = plan.backup
+  @model.protected[name] = ModelPoint { backup, start, target, second }
 }
 
 // Moves the cutoff forward, which has to trim just what the model does.
@@ -235,7 +248,7 @@ fn Run.compare_moment(self, second: Int) {
   found = moments.point_at(@state, Moment.from_seconds(second)) catch refusal {
     // A moment is forgotten only along with the append that came next.
     expect refusal == :trimmed and second < @cutoff
-    expect @model.trimmed.any(byte => at(byte.timeline, byte.position) == tip)
+    expect @model.is_trimmed_after(tip)
     return
   }
 

@@ -450,3 +450,35 @@ test "a moment can be protected only once something later has been recorded" {
     expect send("recife", "PROTECT next {may_4("16:00")}") == "ERR forbidden"
   })
 }
+
+test "a repeated or refused write settles nothing, and pending comes before no-backup" {
+  with_server(() => {
+    expect send("rio", "PROMOTE 1 - 0 {may_4("09:00")}") == "OK"
+    expect append("rio", "1 0", "abcd", may_4("10:00")) == "OK 4"
+    expect append("rio", "1 0", "abcd", may_4("13:00")) == "OK 4"
+    expect append("rio", "1 5", "f", may_4("13:00")) == "ERR expected 4"
+    expect send("recife", "PROMOTE 2 1 5 {may_4("13:00")}") == "ERR range 0 4"
+    expect protect("hearing", "12:00") == pending("10:00")
+    expect protect("hearing", "09:30") == "ERR no-backup"
+  })
+}
+
+test "a moment that's protected as its log arrives is either refused or has all of it" {
+  with_server(() => {
+    expect send("rio", "PROMOTE 1 - 0 {may_4("09:00")}") == "OK"
+    expect send("rio", "BACKUP base 1 0 0") == "OK"
+    (_, protected) = simulate(only: [], () => {
+      tasks.all(
+        () => {
+          expect append("rio", "1 0", "ab", may_4("12:00")) == "OK 2"
+          expect append("rio", "1 2", "cd", may_4("13:00")) == "OK 4"
+        },
+        () => [protect("hearing", "12:00"), protect("hearing", "12:00")],
+      )
+    })
+
+    for reply in protected {
+      expect [pending("09:00"), pending("12:00"), plan_from_base(2)].has(reply)
+    }
+  })
+}

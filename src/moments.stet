@@ -12,6 +12,15 @@ pub fn check_not_future(moment: Moment, now: Moment) {
   if moment > now + max_clock_skew { fail Refusal.future(now) }
 }
 
+// Until something later is recorded, log that's still on its way can move a moment's position.
+pub fn check_settled(state: State, moment: Moment) {
+  claim succeeds == state.is_settled(moment)
+
+  if state.newest() == 0 { fail Refusal.missing }
+  latest = state.timeline(state.newest()).latest
+  if moment >= latest { fail Refusal.pending(latest) }
+}
+
 // Returns where the database was at a moment, even if that branch was later abandoned.
 pub fn point_at(state: State, moment: Moment) -> Point {
   timeline = timeline_at(state, moment) else fail Refusal.missing

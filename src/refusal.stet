@@ -12,6 +12,7 @@ pub type Refusal =
   | range(start: Position, end: Position)  // A position is outside these bounds.
   | backdated(latest: Moment)  // The time is before that of the last append or promotion.
   | future(now: Moment)  // The time is well ahead of the follower's clock.
+  | pending(latest: Moment)  // Nothing later has been recorded, so more log may be on its way.
   | no_backup  // No backup leads to the target.
   | trimmed  // It needs log that has been trimmed.
   | protected(point: Text)  // That restore point needs the backup.
@@ -29,6 +30,7 @@ pub fn Refusal.words(self) -> Text {
     :range(start, end) => "range {start} {end}"
     :backdated(latest) => "backdated {time.format(latest)}"
     :future(now) => "future {time.format(now)}"
+    :pending(latest) => "pending {time.format(latest)}"
     :no_backup => "no-backup"
     :trimmed => "trimmed"
     :protected(point) => "protected {point}"

@@ -62,6 +62,11 @@ pub fn protect(edit state: State, name: Name, target: Target, now: Moment) -> Pl
   // **Late log.** A moment is protected only once nothing more can be written at or before it.
   claim if succeeds and target is :moment(moment) { state.is_settled(moment) }
 
+  if target is :moment(moment) {
+    moments.check_not_future(moment, now)  // This refusal comes before `pending`.
+    moments.check_settled(state, moment)
+  }
+
   new_plan = plan(state, target, now)
   if state.protected.get(name) is some(existing) {
     if existing.target != new_plan.target { fail Refusal.exists }

@@ -75,7 +75,9 @@ pub fn append(
 // Whether a write changed nothing if it was dated at a settled moment, and unsettled no moment.
 spec fn leaves_the_past_alone(before: State, after: State, dated: Moment) -> Bool {
   if before.is_settled(dated) { return identical(after, before) }
-  every moment: Moment { if before.is_settled(moment) { after.is_settled(moment) } }
+  every moment: Moment {
+    if before.is_settled(moment) { after.is_settled(moment) }
+  }
 }
 
 fn check_time(state: State, moment: Moment, now: Moment) {

@@ -13,6 +13,7 @@ PORT = int(os.environ["PORT"])
 TOKENS = {"server": "rio-0123456789abcdef", "technician": "ana-0123456789abcdef"}
 NOON = "2026-05-04T12:00:00Z"
 EVENING = "2026-05-04T18:00:00Z"
+NIGHT = "2026-05-04T22:00:00Z"
 MAX_APPEND = 512 << 10
 QUOTA = 10_000
 
@@ -125,6 +126,8 @@ def fill_every_quota():
 
         # That leaves only the first backup on the newest line.
         technician.ok(f"FORGET {QUOTA:0256}")
+        assert technician.send(f"PROTECT audit {EVENING}") == "ERR pending 2026-05-04T12:00:00.000Z"
+        primary.ok(f"APPEND {QUOTA} {QUOTA + 2} {NIGHT} 1", b"c")
         with timed("the longest plan"):
             plan = technician.lines(f"PROTECT audit {EVENING}")
             assert len(plan) == QUOTA + 2
