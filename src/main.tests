@@ -482,3 +482,26 @@ test "a moment that's protected as its log arrives is either refused or has all 
     }
   })
 }
+
+test "a protected moment is still found by its time if the next byte had already been trimmed" {
+  with_history(() => {
+    expect send("rio", "BACKUP before 1 2 2") == "OK"
+    expect send("rio", "BACKUP amid 1 3 3") == "OK"
+    expect send("ana", "FORGET new") == "OK"
+    expect send("ana", "TRIM {may_4("14:00")}") == "OK 3"
+
+    plan = "OK 2\nbackup before 1 2 2\ntarget 1 2"
+    expect protect("hearing", "13:30") == plan
+    expect send("rio", "BACKUP last 1 6 6") == "OK"
+    expect send("ana", "TRIM {may_4("15:00")}") == "OK 3"
+
+    cut_power_and_restart()
+    expect send("ana", "PLAN {may_4("13:30")}") == plan
+    expect protect("hearing", "13:30") == plan
+    expect send("ana", "READ 1 2 4") == "ERR trimmed"
+
+    expect send("ana", "RELEASE hearing") == "OK"
+    expect send("ana", "TRIM {may_4("15:00")}") == "OK 0"
+    expect send("ana", "PLAN {may_4("13:30")}") == "ERR trimmed"
+  })
+}
