@@ -262,6 +262,7 @@ fn Run.compare_protected_moments(self) {
     tip = @model.tips.get(second) else @model.tip()
     plan = restoring.protected_plan(@state, name)
     expect plan.target == tip
+    expect moments.point_at(@state, Moment.from_seconds(second)) == tip
     expect @restore(plan) == @model.log_to(tip)
   }
 }

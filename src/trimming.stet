@@ -81,6 +81,12 @@ pub fn sweep(edit state: State, gap: Piece) -> Bool {
     state.chunks.row(key) is none or identical(state.chunks.row(key), (old state).chunks.row(key))
   }
 
+  // It leaves the chunk that follows a protected point, which is how that's found by its time.
+  claim every (_, plan) in state.protected.entries() {
+    key = (plan.target.timeline, plan.target.position)
+    identical(state.chunks.row(key), (old state).chunks.row(key))
+  }
+
   var batch = List<ChunkKey>(), batch_size = 0
   for row in state.chunks.all().from((gap.timeline, gap.start)).before((gap.timeline, gap.end)) {
     size = row.value().bytes.size
