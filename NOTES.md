@@ -53,6 +53,7 @@
   Trimming never forgets a backup.
 - A trim keeps all of a line that was in use since the cutoff, if no backup of it ended by then. It
   also keeps the byte after each protected point, so that the point can still be found by its time.
+  If that byte was trimmed already, its append stays on disk, unreadable, for the same purpose.
 - A server may branch from trimmed log, but its timeline can't be restored until it has a new backup.
   REWIND may likewise list pieces that READ then refuses as trimmed.
 - If a crash interrupts a trim, the next trim frees the rest of its space. Trimming isn't a secure

@@ -104,7 +104,7 @@ These take the store's library on trust.
 - No command overwrites stored bytes. New ones go only at their timeline's end.
 - A returning server is told to keep exactly those of its bytes that are in the newest timeline's history.
 - A plan starts from a backup of the target's own past. Its pieces run from that backup's start to the target without a gap, all on the target's line of ancestry, and none has been trimmed when the plan is made.
-- A trim never marks a byte of a protected point's plan as trimmed.
+- A trim never marks a byte of a protected point's plan as trimmed, and never frees the append that starts at that point, by which its time is found.
 - A moment is protected only if it's settled. It then stays settled, and an append or a promotion that's dated at or before it changes nothing.
 
 Two more rules are checked on every change, and nothing is saved if one is broken. Bytes leave the disk only once they're marked as trimmed, and a protected point keeps its log and its backup.

@@ -21,6 +21,7 @@ data Model {
   backups: Map<Text, ModelBackup> = Map(),
   protected: Map<Text, ModelPoint> = Map(),
   trimmed: Set<Byte> = Set(),
+  targets_at_last_trim: List<Point> = [],
 }
 
 fn Model.log_to(self, point: Point) -> List<Byte> {
@@ -56,10 +57,12 @@ fn Model.trim(edit self, recent: [Point]) {
 
   for _, point in @protected { needed.extend(@log_to(point.target)[point.start..]) }
 
+  @targets_at_last_trim = @protected.map((_, point) => point.target)
+
   for log in copy @logs {
     for byte in log {
       place = at(byte.timeline, byte.position)
-      is_at_target = @protected.any((_, point) => point.target == place)
+      is_at_target = @targets_at_last_trim.has(place)
       if not (needed.has(byte) or recent.has(place) or is_at_target) { @trimmed.add(byte) }
     }
   }
@@ -267,9 +270,11 @@ fn Run.compare_protected_moments(self) {
   }
 }
 
-// A chunk that has been wholly trimmed mustn't go on taking space.
+// A chunk that has been wholly trimmed mustn't go on taking space, unless it dates a protected
+// point.
 fn Run.compare_chunks(self) {
   for ((timeline, start), chunk) in @state.chunks.all().to_list() {
+    if @model.targets_at_last_trim.has(at(timeline, start)) { continue }
     expect any i in 0..chunk.bytes.size {
       not @model.trimmed.has(Byte { timeline, position: start + i, value: chunk.bytes[i] })
     }

@@ -19,6 +19,14 @@ pub ChunkIndexes is store.Indexes<ChunkKey, Chunk> {
   fn add_keys(edit self, key: ChunkKey, chunk: Chunk) { @written.add((key.0, chunk.written)) }
 }
 
+pub data PlanIndexes { target: store.Index<ChunkKey> }
+
+pub PlanIndexes is store.Indexes<Name, Plan> {
+  fn add_keys(edit self, _name: Name, plan: Plan) {
+    @target.add((plan.target.timeline, plan.target.position))
+  }
+}
+
 pub const max_chunk_size = 512 << 10  // A row of over 1 MB holds up the store.
 pub type ChunkSize = Int where 1 <= it <= max_chunk_size
 
@@ -29,7 +37,7 @@ pub data State {
   gaps: store.Table<TimelineId, List<Piece>> = store.Table(),
   backups: store.Table<Name, Backup> = store.Table(),
   // Each protected restore point keeps the plan that it had when it was protected.
-  protected: store.Table<Name, Plan> = store.Table(),
+  protected: store.Table<Name, Plan, store.InMemory, PlanIndexes> = store.Table(),
 }
 
 pub State is store.Tables

@@ -74,7 +74,7 @@ fn trim_before(edit state: State, horizon: Point, needed: [Piece]) -> Int {
   trimmed_size
 }
 
-// Removes some of the chunks that lie wholly in a gap. Returns false once there are none left.
+// Removes some of the chunks that lie wholly in a gap. Returns false once no more can go.
 pub fn sweep(edit state: State, gap: Piece) -> Bool {
   // It never adds or edits a chunk.
   claim every key: ChunkKey {
@@ -89,6 +89,9 @@ pub fn sweep(edit state: State, gap: Piece) -> Bool {
 
   var batch = List<ChunkKey>(), batch_size = 0
   for row in state.chunks.all().from((gap.timeline, gap.start)).before((gap.timeline, gap.end)) {
+    invariant every key in batch { no_point_is_at(state, key) }
+
+    if state.protected.count_by(it => it.target, row.key()) > 0 { continue }
     size = row.value().bytes.size
     if row.key().1 + size > gap.end { break }
     batch.push(row.key())
@@ -96,6 +99,19 @@ pub fn sweep(edit state: State, gap: Piece) -> Bool {
     if batch_size >= max_sweep_size or batch.size >= max_chunks_per_sweep { break }
   }
 
-  for key in batch { state.chunks.remove(key) }
+  for key in batch {
+    invariant every other: ChunkKey {
+      batch.has(other) or identical(state.chunks.row(other), (old state).chunks.row(other))
+    }
+
+    state.chunks.remove(key)
+  }
+
   not batch.is_empty()
+}
+
+spec fn no_point_is_at(state: State, key: ChunkKey) -> Bool {
+  every (_, plan) in state.protected.entries() {
+    (plan.target.timeline, plan.target.position) != key
+  }
 }
