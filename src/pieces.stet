@@ -1,11 +1,15 @@
 // Treats a list of pieces as a set of bytes. They may overlap, and be in any order.
-import ./positions { Piece }
+import ./positions { max_position, Piece, TimelineId }
 
 // Whether one of the pieces has a timeline's byte at a position.
 pub spec fn has_byte(pieces: [Piece], timeline: Int, position: Int) -> Bool {
   any piece in pieces {
     piece.timeline == timeline and piece.start <= position < piece.end
   }
+}
+
+pub fn every_position(timeline: TimelineId) -> Piece {
+  Piece { timeline, start: 0, end: max_position }
 }
 
 // Whether a piece shares a byte with any of the others.
@@ -61,6 +65,19 @@ pub fn subtract(whole: Piece, holes: [Piece]) -> List<Piece> {
 // Returns the bytes of `whole` that are in any of the parts, as the fewest pieces.
 pub fn merge(whole: Piece, parts: [Piece]) -> List<Piece> {
   subtract(whole, subtract(whole, parts))
+}
+
+// Whether `outer` has each of a timeline's bytes that `inner` has. Comparing them pair by pair
+// would be slow, since a timeline can have a gap for each protected point.
+pub fn covers(outer: [Piece], inner: [Piece], timeline: TimelineId) -> Bool {
+  claim result == every position in 0..max_position {
+    if has_byte(inner, timeline, position) { has_byte(outer, timeline, position) }
+  }
+
+  whole = every_position(timeline)
+  missed = subtract(whole, subtract(whole, inner) + outer)
+  prove if missed.size > 0 { has_byte(missed, timeline, missed[0].start) }
+  missed.is_empty()
 }
 
 // Counts a byte twice if two pieces have it.

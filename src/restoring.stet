@@ -52,7 +52,7 @@ pub fn plan(state: State, target: Target, now: Moment) -> Plan {
   found = plans.plan(state.tree(), state.backups.all().values(), point)
 
   // A plan from any other backup would need all of these pieces too.
-  if not found.pieces.all(piece => state.is_whole(piece)) { fail Refusal.trimmed }
+  if not state.has_log_for(found) { fail Refusal.trimmed }
   found
 }
 

@@ -76,9 +76,30 @@ pub State is saved_state.Stored {
     )
     tx.guard_rule("a chunk stays until all of it has been trimmed", only_trimmed_are_removed)
 
+    gaps_only_grow = after.gaps.all_changes(before.gaps, (id, _, _) => {
+      pieces.covers(after.gaps_in(id), before.gaps_in(id), id)
+    })
+
+    kept_gaps_only_grow = tx.keeps_rule("a trimmed byte stays trimmed", gaps_only_grow)
+    proved require kept_gaps_only_grow
+
+    plans_are_fixed = after.protected.all_changes(before.protected, (_, earlier, later) => {
+      earlier is none or later is none
+    })
+
+    kept_plans_are_fixed = tx.keeps_rule("a protected point keeps its plan", plans_are_fixed)
+    proved require kept_plans_are_fixed
+
+    new_plans_are_usable = after.protected.all_changes(before.protected, (_, _, later) => {
+      plan = later else return true
+      after.has_log_for(plan) and after.backups.get(plan.backup.name) == plan.backup
+    })
+
+    tx.guard_rule("a point is only protected with its log and its backup", new_plans_are_usable)
+
     gaps_are_unchanged = after.gaps.all_changes(before.gaps, (_, _, _) => false)
-    plans_are_whole = gaps_are_unchanged
-      or after.protected.all().values().all(plan => plan.pieces.all(piece => after.is_whole(piece)))
+    plans_are_whole =
+      gaps_are_unchanged or after.protected.all().values().all(plan => after.has_log_for(plan))
     tx.guard_rule("a protected point keeps its log", plans_are_whole)
 
     backups_are_kept = after.backups.all_old_rows(before.backups, backup => {
@@ -118,3 +139,5 @@ pub fn State.is_whole(self, piece: Piece) -> Bool {
 
   not pieces.overlaps(piece, @gaps_in(piece.timeline))
 }
+
+pub fn State.has_log_for(self, plan: Plan) -> Bool { plan.pieces.all(piece => @is_whole(piece)) }

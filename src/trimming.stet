@@ -15,6 +15,7 @@ const max_chunks_per_sweep = 1024
 pub fn trim(edit state: State, cutoff: Moment, now: Moment) -> Int {
   // **Protection.** No byte of a protected point's plan is trimmed.
   claim every (_, plan) in (old state).protected.entries() { keeps(old state, state, plan.pieces) }
+  claim only_adds_gaps(old state, state)
 
   moments.check_not_future(cutoff, now)
   horizon = moments.point_at_or_before(state, cutoff) else return 0
@@ -29,6 +30,14 @@ spec fn keeps(before: State, after: State, needed: [Piece]) -> Bool {
       before.is_trimmed(timeline, position)
     }
   }
+}
+
+spec fn only_adds_gaps(before: State, after: State) -> Bool {
+  identical(after, State { ..before, gaps: after.gaps })
+    and after.gaps.has_same_origin(before.gaps)
+    and every timeline: TimelineId, position: Position {
+      if before.is_trimmed(timeline, position) { after.is_trimmed(timeline, position) }
+    }
 }
 
 fn needed_by_protected_points(state: State) -> List<Piece> {
@@ -52,19 +61,20 @@ fn byte_after(point: Point) -> Piece? {
 
 fn trim_before(edit state: State, horizon: Point, needed: [Piece]) -> Int {
   claim keeps(old state, state, needed)
+  claim only_adds_gaps(old state, state)
 
   var trimmed_size = 0
   for id in 1..=horizon.timeline {
     invariant keeps(old state, state, needed)
+    invariant only_adds_gaps(old state, state)
 
     timeline = state.timeline(id)
     old_end = if id == horizon.timeline { horizon.position } else { timeline.end }
     if old_end == timeline.start { continue }
 
-    whole = Piece { timeline: id, start: timeline.start, end: timeline.end }
     earlier_gaps = state.gaps_in(id)
-    unneeded = pieces.subtract(Piece { ..whole, end: old_end }, needed)
-    gaps = pieces.merge(whole, earlier_gaps + unneeded)
+    unneeded = pieces.subtract(Piece { timeline: id, start: timeline.start, end: old_end }, needed)
+    gaps = pieces.merge(pieces.every_position(id), earlier_gaps + unneeded)
     if gaps != earlier_gaps {
       trimmed_size += pieces.total_size(gaps) - pieces.total_size(earlier_gaps)
       state.gaps.put(id, gaps)
