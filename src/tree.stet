@@ -148,6 +148,14 @@ pub fn Tree.rewind(self, reached: Point) -> Rewind {
     }
   }
 
+  // **Catching up.** It's told of every byte of that line from there on, once and in order. A
+  // server that's ahead of the follower lacks nothing.
+  claim if succeeds {
+    end = @timelines[@timelines.size - 1].end
+    has_no_gaps(result.missed, min(result.keep_until, end), end)
+      and every piece in result.missed { @is_on_line(piece, @timelines.size) }
+  }
+
   timeline = @timeline(reached.timeline)
   if reached.position < timeline.start { fail Refusal.range(timeline.start, timeline.end) }
 
