@@ -6,6 +6,7 @@ import ./plans { Backup, Name, Plan }
 import ./positions { Piece, Position, TimelineId }
 import ./refusal { Refusal }
 import ./tree { Timeline, Tree }
+import ./validity { is_valid }
 
 // What one append added. From `previous` until `written`, the log ended just before these bytes.
 pub data Chunk { previous: Moment, written: Moment, bytes: List<u8> }
@@ -107,6 +108,10 @@ pub State is saved_state.Stored {
     })
 
     tx.guard_rule("a protected point keeps its backup", backups_are_kept)
+
+    if not tx.skips_proof {
+      proved require if is_valid(before) { is_valid(after) }
+    }
   }
 }
 

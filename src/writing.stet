@@ -40,6 +40,8 @@ pub fn append(
   bytes: [u8],
   now: Moment,
 ) -> Position {
+  require not bytes.is_empty()
+
   // **Fencing.** Only the server that was promoted last is ever told that its bytes are safe.
   claim if succeeds {
     at.timeline == old state.newest() and (old state).timelines.row(at.timeline)?.writer == writer

@@ -1,0 +1,45 @@
+// What's true of every state that the commands can reach. A new store starts out valid, and
+// `State.rules` proves that each change keeps it so. None of this is checked as the server runs.
+import ./positions { Position, TimelineId }
+import ./state { State }
+
+pub spec fn is_valid(state: State) -> Bool {
+  has_ordered_timelines(state) and has_chunks_in_bounds(state) and has_ordered_chunks(state)
+}
+
+pub proof fn new_state_is_valid() { claim is_valid(State {}) }
+
+// Timelines are numbered from 1, and none has a time that's later than the next one's promotion.
+pub spec fn has_ordered_timelines(state: State) -> Bool {
+  (every id: TimelineId {
+    (state.timelines.row(id) is not none) == (id <= state.newest())
+  })
+    and every id: TimelineId, later_id: TimelineId {
+      if state.timelines.row(id) is some(timeline)
+          and state.timelines.row(later_id) is some(later) {
+        timeline.began <= timeline.latest and (later_id <= id or timeline.latest <= later.began)
+      }
+    }
+}
+
+// A chunk's bytes and times lie within its timeline's.
+pub spec fn has_chunks_in_bounds(state: State) -> Bool {
+  every id: TimelineId, start: Position {
+    if state.chunks.row((id, start)) is some(chunk) {
+      state.timelines.row(id) is some(timeline)
+        and timeline.start <= start < start + chunk.bytes.size <= timeline.end
+        and timeline.began <= chunk.previous <= chunk.written <= timeline.latest
+    }
+  }
+}
+
+// A timeline's chunks overlap neither in position nor in time.
+pub spec fn has_ordered_chunks(state: State) -> Bool {
+  every id: TimelineId, start: Position, later_start: Position {
+    if start < later_start
+        and state.chunks.row((id, start)) is some(chunk)
+        and state.chunks.row((id, later_start)) is some(later) {
+      start + chunk.bytes.size <= later_start and chunk.written <= later.previous
+    }
+  }
+}
