@@ -3,6 +3,7 @@
 import ./positions { Point, Position, TimelineId }
 import ./refusal { Refusal }
 import ./state { State }
+import ./validity { is_valid }
 
 const max_clock_skew = 5m
 
@@ -21,8 +22,61 @@ pub fn check_settled(state: State, moment: Moment) {
   if moment >= latest { fail Refusal.pending(latest) }
 }
 
+// Whether a timeline was the last to have been promoted by a moment.
+pub spec fn was_in_use(state: State, id: TimelineId, moment: Moment) -> Bool {
+  state.timelines.row(id) is some(timeline)
+    and timeline.began <= moment
+    and every other_id: TimelineId {
+      if state.timelines.row(other_id) is some(other) and other.began <= moment { other_id <= id }
+    }
+}
+
+// Whether what's stored shows that the database was at a point at a moment. Either nothing more was
+// written to its timeline, or the moment falls between the times of the appends on either side.
+pub spec fn was_at(state: State, point: Point, moment: Moment) -> Bool {
+  timeline = state.timelines.row(point.timeline) else return false
+  if not was_in_use(state, point.timeline, moment) { return false }
+  if timeline.latest <= moment { return point.position == timeline.end }
+
+  next = state.chunks.row((point.timeline, point.position)) else return false
+  next.previous <= moment < next.written
+}
+
+pub proof fn a_moment_has_one_point(state: State, point: Point, other: Point, moment: Moment) {
+  require is_valid(state), was_at(state, point, moment), was_at(state, other, moment)
+
+  claim point == other
+}
+
+// Whether each settled moment that meant a protected point is still settled, and still means it.
+pub spec fn keeps_protected_moments(before: State, after: State) -> Bool {
+  every (_, plan) in after.protected.entries() {
+    every moment: Moment {
+      if before.is_settled(moment) and was_at(before, plan.target, moment) {
+        after.is_settled(moment) and was_at(after, plan.target, moment)
+      }
+    }
+  }
+}
+
 // Returns where the database was at a moment, even if that branch was later abandoned.
 pub fn point_at(state: State, moment: Moment) -> Point {
+  claim if succeeds { was_at(state, result, moment) }
+
+  // **Moments.** Each stored append that was written by then ends at or before that point, and each
+  // later one starts at or after it.
+  claim if succeeds and is_valid(state) {
+    every id: TimelineId, start: Position {
+      if state.chunks.row((id, start)) is some(chunk) {
+        if chunk.written <= moment {
+          result.follows(id, start + chunk.bytes.size - 1)
+        } else {
+          not result.follows(id, start)
+        }
+      }
+    }
+  }
+
   timeline = timeline_at(state, moment) else fail Refusal.missing
   position = position_at(state, timeline, moment) else fail Refusal.trimmed
   Point { timeline, position }
@@ -37,7 +91,15 @@ pub fn point_at_or_before(state: State, moment: Moment) -> Point? {
 
 // Returns none for a moment before the first promotion.
 fn timeline_at(state: State, moment: Moment) -> TimelineId? {
+  claim every id: TimelineId { (result == id) == was_in_use(state, id, moment) }
+
   for row in state.timelines.all().reversed() {
+    invariant every id: TimelineId {
+      if state.timelines.row(id) is some(timeline) and timeline.began <= moment {
+        _rest.rows_left().has(id)
+      }
+    }
+
     if row.value().began <= moment { return row.key() }
   }
 
@@ -50,6 +112,10 @@ fn position_at(state: State, id: TimelineId, moment: Moment) -> Position? {
   if timeline.latest <= moment { return timeline.end }
 
   var later = state.chunks.all_by(it => it.written).under(id).after((id, moment))
-  next = try later.next()
-  if next.value().previous <= moment { next.key().1 } else { none }
+  row = try later.next()
+  next = row.value()
+
+  // A proof doesn't know which rows an index on disk gives.
+  if row.key().0 != id or next.written <= moment { panic("the index gives a later chunk") }
+  if next.previous <= moment { row.key().1 } else { none }
 }

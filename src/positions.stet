@@ -12,5 +12,10 @@ pub type TimelineId = Int where it >= 1
 // A place on a timeline. It stands for all of the log that leads there.
 pub data Point { timeline: TimelineId, position: Position }
 
+// Whether a point was reached after a timeline's byte was written, on whichever branch.
+pub spec fn Point.follows(self, timeline: Int, position: Int) -> Bool {
+  timeline < @timeline or (timeline == @timeline and position < @position)
+}
+
 // The bytes that were written to one timeline from `start` up to, but not including, `end`.
 pub data Piece { timeline: TimelineId, start: Position, end: Position } where start < end

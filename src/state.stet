@@ -1,6 +1,7 @@
 // The stored data, and the rules that every change to it has to follow.
 import server/saved_state
 import server/store
+import ./moments
 import ./pieces
 import ./plans { Backup, Name, Plan }
 import ./positions { Piece, Position, TimelineId }
@@ -111,6 +112,7 @@ pub State is saved_state.Stored {
 
     if not tx.skips_proof {
       proved require if is_valid(before) { is_valid(after) }
+      proved require if is_valid(before) { moments.keeps_protected_moments(before, after) }
     }
   }
 }
