@@ -14,8 +14,13 @@ pub fn every_position(timeline: TimelineId) -> Piece {
 
 // Whether a piece shares a byte with any of the others.
 pub fn overlaps(piece: Piece, others: [Piece]) -> Bool {
-  claim if not result {
-    every position in piece.start..piece.end { not has_byte(others, piece.timeline, position) }
+  claim result
+    == any position in piece.start..piece.end { has_byte(others, piece.timeline, position) }
+
+  prove every other in others {
+    if share_a_byte(piece, other) {
+      has_byte(others, piece.timeline, max(piece.start, other.start))
+    }
   }
 
   others.any(other => share_a_byte(piece, other))

@@ -73,7 +73,9 @@ pub State is saved_state.Stored {
       before.chunks,
       ((id, start), earlier, _) => {
         chunk = earlier else return true
-        after.gaps_in(id).any(gap => gap.start <= start and start + chunk.bytes.size <= gap.end)
+        after.gaps_in(id).any(
+          gap => gap.timeline == id and gap.start <= start and start + chunk.bytes.size <= gap.end
+        )
       },
     )
     tx.guard_rule("a chunk stays until all of it has been trimmed", only_trimmed_are_removed)
@@ -111,7 +113,8 @@ pub State is saved_state.Stored {
     tx.guard_rule("a protected point keeps its backup", backups_are_kept)
 
     if not tx.skips_proof {
-      proved require if is_valid(before) { is_valid(after) }
+      // A sweep is given its gap from outside the change, so this relies on the guard above.
+      proved require if is_valid(before) and only_trimmed_are_removed { is_valid(after) }
       proved require if is_valid(before) { moments.keeps_protected_moments(before, after) }
     }
   }
@@ -138,11 +141,27 @@ pub spec fn State.is_trimmed(self, id: TimelineId, position: Int) -> Bool {
   @gaps.row(id) is some(gaps) and pieces.has_byte(gaps, id, position)
 }
 
+// Whether a timeline's byte has been written, and hasn't been trimmed.
+pub spec fn State.is_readable(self, id: TimelineId, position: Int) -> Bool {
+  @timelines.row(id) is some(timeline)
+    and timeline.start <= position < timeline.end
+    and not @is_trimmed(id, position)
+}
+
+// The byte that a stored chunk has for a position, if it has one.
+pub spec fn State.byte_in_chunk(self, key: ChunkKey, position: Int) -> u8? {
+  chunk = @chunks.row(key) else return none
+  chunk.bytes.get(position - key.1)
+}
+
+pub spec fn State.has_stored(self, id: TimelineId, position: Int, byte: u8) -> Bool {
+  any start: Position { @byte_in_chunk((id, start), position) == byte }
+}
+
 // Whether none of a piece has been trimmed.
 pub fn State.is_whole(self, piece: Piece) -> Bool {
-  claim if result {
-    every position in piece.start..piece.end { not @is_trimmed(piece.timeline, position) }
-  }
+  claim result
+    == every position in piece.start..piece.end { not @is_trimmed(piece.timeline, position) }
 
   not pieces.overlaps(piece, @gaps_in(piece.timeline))
 }

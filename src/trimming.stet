@@ -86,6 +86,9 @@ fn trim_before(edit state: State, horizon: Point, needed: [Piece]) -> Int {
 
 // Removes some of the chunks that lie wholly in a gap. Returns false once no more can go.
 pub fn sweep(edit state: State, gap: Piece) -> Bool {
+  claim identical(state, State { ..old state, chunks: state.chunks })
+  claim state.chunks.has_same_origin((old state).chunks)
+
   // It never adds or edits a chunk.
   claim every key: ChunkKey {
     state.chunks.row(key) is none or identical(state.chunks.row(key), (old state).chunks.row(key))
@@ -110,6 +113,7 @@ pub fn sweep(edit state: State, gap: Piece) -> Bool {
   }
 
   for key in batch {
+    invariant state.chunks.has_same_origin((old state).chunks)
     invariant every other: ChunkKey {
       batch.has(other) or identical(state.chunks.row(other), (old state).chunks.row(other))
     }

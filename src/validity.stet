@@ -4,7 +4,10 @@ import ./positions { Position, TimelineId }
 import ./state { State }
 
 pub spec fn is_valid(state: State) -> Bool {
-  has_ordered_timelines(state) and has_chunks_in_bounds(state) and has_ordered_chunks(state)
+  has_ordered_timelines(state)
+    and has_chunks_in_bounds(state)
+    and has_ordered_chunks(state)
+    and has_untrimmed_bytes(state)
 }
 
 pub proof fn new_state_is_valid() { claim is_valid(State {}) }
@@ -42,4 +45,27 @@ pub spec fn has_ordered_chunks(state: State) -> Bool {
       start + chunk.bytes.size <= later_start and chunk.written <= later.previous
     }
   }
+}
+
+// Each byte that was written is in a chunk, unless it has been trimmed.
+pub spec fn has_untrimmed_bytes(state: State) -> Bool {
+  every id: TimelineId, position: Position {
+    if state.is_readable(id, position) {
+      any start: Position { state.byte_in_chunk((id, start), position) is not none }
+    }
+  }
+}
+
+pub proof fn a_position_has_one_byte(
+  state: State,
+  id: TimelineId,
+  position: Position,
+  byte: u8,
+  other: u8,
+) {
+  require is_valid(state),
+    state.has_stored(id, position, byte),
+    state.has_stored(id, position, other)
+
+  claim byte == other
 }
