@@ -37,7 +37,7 @@ pub fn run(caller: Caller, request: Request, body: [u8]) -> Reply {
       change_to_free((state, _) => restoring.forget_backup(edit state, name))
       replies.done()
     }
-    :backups => replies.backups(database.state().backups.all().values())
+    :backups => replies.backups(database.state().catalog())
     :plan(target) => {
       now = Clock.now()
       replies.plan(store.read_state(database.state(), state => restoring.plan(state, target, now)))

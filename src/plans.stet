@@ -1,4 +1,5 @@
 // Works out how to restore the database to a point.
+import ./pieces { has_byte }
 import ./positions { Piece, Point, Position }
 import ./refusal { Refusal }
 import ./tree { has_no_gaps, Tree }
@@ -14,10 +15,18 @@ pub data Backup { name: Name, start: Position, end: Point } where start <= end.p
 pub data Plan { target: Point, backup: Backup, pieces: List<Piece> }
 
 // Whether all of the history in a backup is the target's history too.
-spec fn leads_to(tree: Tree, backup: Backup, target: Point) -> Bool {
+pub spec fn leads_to(tree: Tree, backup: Backup, target: Point) -> Bool {
   backup.end.position <= target.position and every position in 0..backup.end.position {
     tree.owner(backup.end.timeline, position) == tree.owner(target.timeline, position)
   }
+}
+
+// Whether a plan goes from a backup of its target's own past, along the target's line, with no
+// gaps.
+pub spec fn Plan.reaches_target(self, tree: Tree) -> Bool {
+  leads_to(tree, @backup, @target)
+    and has_no_gaps(@pieces, @backup.start, @target.position)
+    and every piece in @pieces { tree.is_on_line(piece, @target.timeline) }
 }
 
 fn is_base_for(tree: Tree, backup: Backup, target: Point) -> Bool {
@@ -59,4 +68,32 @@ pub fn plan(tree: Tree, backups: [Backup], target: Point) -> Plan {
   tree.timeline(target.timeline).check_reaches(target.position)
   backup = nearest_backup(tree, backups, target) else fail Refusal.no_backup
   Plan { target, backup, pieces: tree.pieces(backup.start, target) }
+}
+
+// A plan's pieces have each byte of the line from its backup's start to its target, and no others.
+pub proof fn pieces_have_just_the_line(restore: Plan, tree: Tree) {
+  require restore.reaches_target(tree)
+
+  claim every position in restore.backup.start..restore.target.position {
+    has_byte(restore.pieces, tree.owner(restore.target.timeline, position), position)
+  }
+
+  claim every piece in restore.pieces {
+    restore.backup.start <= piece.start and piece.end <= restore.target.position
+  }
+
+  pieces_fill_their_range(restore.pieces, restore.backup.start, restore.target.position)
+}
+
+proof fn pieces_fill_their_range(run: [Piece], from: Int, to: Int) {
+  require has_no_gaps(run, from, to)
+
+  claim from <= to and every piece in run { from <= piece.start and piece.end <= to }
+  claim every position in from..to {
+    any piece in run { piece.start <= position < piece.end }
+  }
+
+  if run.last() is some(last) {
+    pieces_fill_their_range(run[..run.size - 1], from, last.start)
+  }
 }

@@ -4,11 +4,19 @@ import ./plans { Backup, Name, Plan }
 import ./positions { Point }
 import ./refusal { Refusal }
 import ./state { State }
+import ./tree { Tree }
 
 const max_backups = 10_000
 const max_protected_points = 10_000
 
 pub type Target = point(Point) | moment(Moment)
+
+spec fn Target.means(self, point: Point, state: State) -> Bool {
+  match self {
+    :point(given) => point == given
+    :moment(moment) => moments.was_at(state, point, moment)
+  }
+}
 
 // Adding the same backup again does nothing.
 pub fn add_backup(edit state: State, backup: Backup) {
@@ -27,19 +35,46 @@ pub fn add_backup(edit state: State, backup: Backup) {
 pub fn forget_backup(edit state: State, name: Name) {
   if not state.backups.has(name) { fail Refusal.missing }
   for row in state.protected.all() {
+    invariant every point: Name {
+      if state.protected.row(point)?.backup.name == name { _rest.rows_left().has(point) }
+    }
+
     if row.value().backup.name == name { fail Refusal.protected(row.key()) }
   }
 
   state.backups.remove(name)
 }
 
+// Whether the catalog has a backup of a point's past, and none of the log between them is trimmed.
+pub spec fn can_restore(state: State, tree: Tree, point: Point) -> Bool {
+  tree.has(point) and any (_, backup) in state.backups.entries() {
+    plans.leads_to(tree, backup, point) and has_log(state, tree, backup.start, point)
+  }
+}
+
+pub spec fn has_log(state: State, tree: Tree, from: Int, to: Point) -> Bool {
+  every position in from..to.position {
+    not state.is_trimmed(tree.owner(to.timeline, position), position)
+  }
+}
+
 pub fn plan(state: State, target: Target, now: Moment) -> Plan {
+  // The plan is for the target that was asked for, and reaches it from a backup in the catalog.
+  claim if succeeds {
+    target.means(result.target, state)
+      and result.reaches_target(state.tree())
+      and state.catalog().has(result.backup)
+  }
+
   // A plan never lists a byte that has been trimmed.
   claim if succeeds {
     every piece in result.pieces {
       every position in piece.start..piece.end { not state.is_trimmed(piece.timeline, position) }
     }
   }
+
+  // A position is refused only if there's no way to restore it.
+  claim if target is :point(given) { succeeds == can_restore(state, state.tree(), given) }
 
   point = match target {
     :point(given) => given
@@ -49,7 +84,10 @@ pub fn plan(state: State, target: Target, now: Moment) -> Plan {
     }
   }
 
-  found = plans.plan(state.tree(), state.backups.all().values(), point)
+  tree = state.tree()
+  found = plans.plan(tree, state.catalog(), point)
+  proof plans.pieces_have_just_the_line(found, tree)
+  prove state.has_log_for(found) == has_log(state, tree, found.backup.start, point)
 
   // A plan from any other backup would need all of these pieces too.
   if not state.has_log_for(found) { fail Refusal.trimmed }
@@ -61,6 +99,24 @@ pub fn plan(state: State, target: Target, now: Moment) -> Plan {
 pub fn protect(edit state: State, name: Name, target: Target, now: Moment) -> Plan {
   // **Late log.** A moment is protected only once nothing more can be written at or before it.
   claim if succeeds and target is :moment(moment) { state.is_settled(moment) }
+
+  // The plan that's returned is saved under that name, and is for the target that was asked for.
+  claim if succeeds {
+    state.protected.row(name) == result and target.means(result.target, state)
+  }
+
+  // A new point's plan reaches its target. A repeat or a refusal changes nothing.
+  claim if succeeds and (old state).protected.row(name) is none {
+    result.reaches_target((old state).tree())
+      and state.protected.differs_only_at((old state).protected, name)
+  } else {
+    identical(state, old state)
+  }
+
+  // A position that can be restored is refused only for its name or the quota.
+  claim if fails and target is :point(point) and can_restore(state, state.tree(), point) {
+    state.protected.row(name) is not none or state.protected.size() >= max_protected_points
+  }
 
   if target is :moment(moment) {
     moments.check_not_future(moment, now)  // This refusal comes before `pending`.

@@ -7,7 +7,7 @@ import ./plans { Backup, Name, Plan }
 import ./positions { Piece, Position, TimelineId }
 import ./refusal { Refusal }
 import ./tree { Timeline, Tree }
-import ./validity { is_valid }
+import ./validity { has_ordered_timelines, is_valid }
 
 // What one append added. From `previous` until `written`, the log ended just before these bytes.
 pub data Chunk { previous: Moment, written: Moment, bytes: List<u8> }
@@ -133,7 +133,19 @@ pub spec fn State.is_settled(self, moment: Moment) -> Bool {
   @newest() > 0 and @timelines.row(@newest()) is some(timeline) and moment < timeline.latest
 }
 
-pub fn State.tree(self) -> Tree { Tree { timelines: @timelines.all().values() } }
+pub fn State.tree(self) -> Tree {
+  claim if has_ordered_timelines(self) { @has_tree(result) }
+
+  proof validity.timelines_are_listed_by_number(self)
+  Tree { timelines: @timelines.all().values() }
+}
+
+pub spec fn State.has_tree(self, tree: Tree) -> Bool {
+  tree.timelines.size == @newest()
+    and every id in 1..=@newest() { @timelines.row(id) == tree.timelines[id - 1] }
+}
+
+pub fn State.catalog(self) -> List<Backup> { @backups.all().values() }
 
 pub fn State.gaps_in(self, id: TimelineId) -> List<Piece> { @gaps.get(id) else [] }
 

@@ -50,7 +50,7 @@ pub fn Tree.has(self, point: Point) -> Bool {
 
 // Which timeline's byte a line has at a position.
 pub spec fn Tree.owner(self, line: Int, position: Int) -> Int {
-  claim result <= line
+  claim min(1, line) <= result <= line
   decreases max(line, 0)
 
   timeline = @timelines.get(line - 1) else return line

@@ -19,7 +19,7 @@ pub fn trim(edit state: State, cutoff: Moment, now: Moment) -> Int {
 
   moments.check_not_future(cutoff, now)
   horizon = moments.point_at_or_before(state, cutoff) else return 0
-  needed_since_cutoff = retention.needed_from(state.tree(), state.backups.all().values(), horizon)
+  needed_since_cutoff = retention.needed_from(state.tree(), state.catalog(), horizon)
   trim_before(edit state, horizon, needed_by_protected_points(state) + needed_since_cutoff)
 }
 

@@ -1,5 +1,6 @@
 // What's true of every state that the commands can reach. A new store starts out valid, and
 // `State.rules` proves that each change keeps it so. None of this is checked as the server runs.
+import ./plans { Name }
 import ./positions { Position, TimelineId }
 import ./state { State }
 
@@ -8,6 +9,8 @@ pub spec fn is_valid(state: State) -> Bool {
     and has_chunks_in_bounds(state)
     and has_ordered_chunks(state)
     and has_untrimmed_bytes(state)
+    and has_backups_by_name(state)
+    and has_usable_plans(state)
 }
 
 pub proof fn new_state_is_valid() { claim is_valid(State {}) }
@@ -56,6 +59,23 @@ pub spec fn has_untrimmed_bytes(state: State) -> Bool {
   }
 }
 
+pub spec fn has_backups_by_name(state: State) -> Bool {
+  every name: Name {
+    if state.backups.row(name) is some(backup) { backup.name == name }
+  }
+}
+
+// Each protected point's backup is in the catalog, and none of its log has been trimmed.
+pub spec fn has_usable_plans(state: State) -> Bool {
+  every name: Name {
+    if state.protected.row(name) is some(plan) {
+      state.backups.row(plan.backup.name) == plan.backup and every piece in plan.pieces {
+        every position in piece.start..piece.end { not state.is_trimmed(piece.timeline, position) }
+      }
+    }
+  }
+}
+
 pub proof fn a_position_has_one_byte(
   state: State,
   id: TimelineId,
@@ -68,4 +88,27 @@ pub proof fn a_position_has_one_byte(
     state.has_stored(id, position, other)
 
   claim byte == other
+}
+
+pub proof fn timelines_are_listed_by_number(state: State) {
+  spec rows = state.timelines.entries()
+  claim if has_ordered_timelines(state) {
+    every index in 0..rows.size { rows[index].0 == index + 1 }
+  }
+
+  if has_ordered_timelines(state) {
+    prove every index in 1..rows.size { rows[index - 1].0 < rows[index].0 }
+    prove every index in 0..rows.size { rows[index].0 <= rows.size }
+    rising_ids_count_from_one(rows.map(row => Int(row.0)))
+  }
+}
+
+proof fn rising_ids_count_from_one(ids: [Int]) {
+  require every id in ids { 1 <= id <= ids.size }
+  require every index in 1..ids.size { ids[index - 1] < ids[index] }
+
+  claim every index in 0..ids.size { ids[index] == index + 1 }
+
+  prove every index in 0..ids.size { ids[index] >= index + 1 }
+  prove every back in 0..ids.size { ids[ids.size - 1 - back] <= ids.size - back }
 }
