@@ -1,12 +1,46 @@
 // Works out which old log the recent points still need. Planning a restore to each fork would take
 // minutes on a large tree, so this makes one pass down the tree and one pass up.
-import ./plans { Backup }
+part proofs/retention
+
+import ./pieces { has_byte }
+import ./plans { Backup, leads_to }
 import ./positions { Piece, Point, Position, TimelineId }
 import ./tree { Tree }
+
+// Whether a restore to a point can do without its line's byte at a position, because that comes
+// before one of its backups, or before the log began.
+pub spec fn can_skip(tree: Tree, backups: [Backup], point: Point, position: Int) -> Bool {
+  (tree.timelines.first() is some(first) and position < first.start)
+    or any backup in backups { leads_to(tree, backup, point) and position < backup.start }
+}
+
+// Whether `needed` has each byte from before the horizon that a restore to the target can't skip.
+pub spec fn has_replay(
+  needed: [Piece],
+  tree: Tree,
+  backups: [Backup],
+  horizon: Point,
+  target: Point,
+) -> Bool {
+  every position in 0..target.position {
+    owner = tree.owner(target.timeline, position)
+    if horizon.follows(owner, position) {
+      has_byte(needed, owner, position) or can_skip(tree, backups, target, position)
+    }
+  }
+}
 
 // Returns pieces that have all the log before the horizon which is replayed by a restore to the
 // horizon, or to any point that was written after it.
 pub fn needed_from(tree: Tree, backups: [Backup], horizon: Point) -> List<Piece> {
+  require tree.has(horizon)
+
+  claim every target: Point {
+    if tree.has(target) and not horizon.follows(target.timeline, target.position) {
+      has_replay(result, tree, backups, horizon, target)
+    }
+  }
+
   starts = ReplayStarts(tree, backups)
 
   // For each timeline, how far back the restores that pass through its fork have to go.
@@ -15,10 +49,32 @@ pub fn needed_from(tree: Tree, backups: [Backup], horizon: Point) -> List<Piece>
   })
 
   var needed = List<Piece>()
-  add_replay(edit needed, edit reach, tree, starts.of(horizon), horizon)
+  from = starts.of(horizon)
+  add_replay(edit needed, edit reach, tree, from, horizon)
   for index, timeline in reverse tree.timelines {
+    invariant reach.size == tree.timelines.size
+    invariant every later in horizon.timeline..reach.size { reach[later] <= starts.at_forks[later] }
+    invariant is_added(needed, reach, tree, from, horizon)
+    invariant has_forks_from(index, needed, reach, tree)
+
     fork = timeline.fork() else continue
     add_replay(edit needed, edit reach, tree, reach[index], fork)
+  }
+
+  proof offered_start_is_safe(starts, tree, backups, horizon, from)
+  prove every target: Point {
+    if tree.has(target) and not horizon.follows(target.timeline, target.position) {
+      has_replay(needed, tree, backups, horizon, target)
+    }
+  } by {
+    has_ancestors_log(needed, reach, tree, target.timeline)
+    spec start = if target.timeline == horizon.timeline {
+      from
+    } else {
+      starts.at_forks[target.timeline - 1]
+    }
+
+    prove can_skip(tree, backups, target, start - 1)
   }
 
   needed
@@ -32,6 +88,10 @@ fn add_replay(
   from: Position,
   to: Point,
 ) {
+  claim is_added(needed, reach, tree, from, to)
+  claim every piece in old needed { needed.has(piece) }
+  claim reach == (old reach).with_item_at(to.timeline - 1, min((old reach)[to.timeline - 1], from))
+
   index = to.timeline - 1
   start = max(from, tree.timelines[index].start)
   if start < to.position {
@@ -46,12 +106,26 @@ fn add_replay(
 type ReplayStarts { backups: Map<TimelineId, List<Backup>>, at_forks: List<Position> = [] }
 
 fn ReplayStarts.new(tree: Tree, backups: [Backup]) -> ReplayStarts {
+  claim result.at_forks.size == tree.timelines.size and result.describes(tree, backups)
+
   var starts = ReplayStarts {
     backups: backups.group_by(backup => oldest_timeline_with(tree, backup.end)),
   }
 
-  for timeline in tree.timelines {
+  for index, timeline in tree.timelines {
+    invariant starts.at_forks.size == index and starts.describes(tree, backups)
+
     start = if timeline.fork() is some(fork) { starts.of(fork) } else { timeline.start }
+    proof if timeline.fork() is some(fork) {
+      offered_start_is_safe(starts, tree, backups, fork, start)
+    }
+
+    prove can_skip(
+      tree,
+      backups,
+      Point { timeline: index + 1, position: timeline.start },
+      start - 1,
+    )
     starts.at_forks.push(start)
   }
 
@@ -59,6 +133,8 @@ fn ReplayStarts.new(tree: Tree, backups: [Backup]) -> ReplayStarts {
 }
 
 fn ReplayStarts.of(self, point: Point) -> Position {
+  claim @offers(point, result)
+
   var start = @at_forks[point.timeline - 1]
   own = @backups.get(point.timeline) else return start
   for backup in own {
@@ -70,8 +146,12 @@ fn ReplayStarts.of(self, point: Point) -> Position {
 
 // A point at the very start of a timeline is its parent's too.
 fn oldest_timeline_with(tree: Tree, point: Point) -> TimelineId {
+  claim has_same_past(tree, point, result)
+
   var id = point.timeline
   while tree.timelines[id - 1].fork() is some(fork) and fork.position == point.position {
+    invariant has_same_past(tree, point, id)
+
     id = fork.timeline
   }
 
