@@ -59,6 +59,18 @@ pub spec fn keeps_protected_moments(before: State, after: State) -> Bool {
   }
 }
 
+// Whether a moment keeps its point for as long as the byte after that isn't trimmed. An unsettled
+// moment only has to until the next append or promotion.
+pub spec fn keeps_untrimmed_moments(before: State, after: State) -> Bool {
+  every point: Point, moment: Moment {
+    if was_at(before, point, moment)
+        and not after.is_trimmed(point.timeline, point.position)
+        and (before.is_settled(moment) or identical(after.timelines, before.timelines)) {
+      was_at(after, point, moment)
+    }
+  }
+}
+
 // Returns where the database was at a moment, even if that branch was later abandoned.
 pub fn point_at(state: State, moment: Moment) -> Point {
   claim if succeeds { was_at(state, result, moment) }
@@ -84,6 +96,12 @@ pub fn point_at(state: State, moment: Moment) -> Point {
 
 // Like `point_at`, but for a moment that has been trimmed, it returns the start of its timeline.
 pub fn point_at_or_before(state: State, moment: Moment) -> Point? {
+  claim every later: Moment, point: Point {
+    if is_valid(state) and later >= moment and was_at(state, point, later) {
+      succeeds and not (result is some(found) and found.follows(point.timeline, point.position))
+    }
+  }
+
   timeline = try timeline_at(state, moment)
   position = position_at(state, timeline, moment) else state.timeline(timeline).start
   Point { timeline, position }

@@ -113,9 +113,13 @@ pub State is saved_state.Stored {
     tx.guard_rule("a protected point keeps its backup", backups_are_kept)
 
     if not tx.skips_proof {
-      // A sweep is given its gap from outside the change, so this relies on the guard above.
-      proved require if is_valid(before) and only_trimmed_are_removed { is_valid(after) }
       proved require if is_valid(before) { moments.keeps_protected_moments(before, after) }
+
+      // A sweep is given its gap from outside the change, so these rely on the guard above.
+      proved require if is_valid(before) and only_trimmed_are_removed { is_valid(after) }
+      proved require if is_valid(before) and only_trimmed_are_removed {
+        moments.keeps_untrimmed_moments(before, after)
+      }
     }
   }
 }

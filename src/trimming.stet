@@ -1,10 +1,16 @@
 // Trimming has two stages. `trim` records the gaps in one change, and from then on nothing reads or
 // plans through them. `sweep` then frees their chunks, a batch at a time.
+part proofs/trimming
+
 import ./moments
 import ./pieces { has_byte }
+import ./plans { Backup, leads_to }
 import ./positions { Piece, Point, Position, TimelineId }
+import ./restoring { can_restore }
 import ./retention
 import ./state { ChunkKey, State }
+import ./tree { Tree }
+import ./validity { has_ordered_timelines, is_valid }
 
 // A sweep stops at either limit, since appends wait for it.
 const max_sweep_size = 8 << 20
@@ -17,16 +23,58 @@ pub fn trim(edit state: State, cutoff: Moment, now: Moment) -> Int {
   claim every (_, plan) in (old state).protected.entries() { keeps(old state, state, plan.pieces) }
   claim only_adds_gaps(old state, state)
 
+  // **Cutoff.** Each moment from the cutoff on that could be restored still can be.
+  claim if is_valid(old state) {
+    tree = (old state).tree()
+    every moment: Moment, point: Point {
+      if moment >= cutoff and moments.was_at(old state, point, moment) {
+        moments.was_at(state, point, moment) and spares(old state, state, tree, point)
+      }
+    }
+  }
+
+  spec before = state
   moments.check_not_future(cutoff, now)
   horizon = moments.point_at_or_before(state, cutoff) else return 0
-  needed_since_cutoff = retention.needed_from(state.tree(), state.catalog(), horizon)
-  trim_before(edit state, horizon, needed_by_protected_points(state) + needed_since_cutoff)
+  tree = state.tree()
+  backups = state.catalog()
+  needed_since_cutoff = retention.needed_from(tree, backups, horizon)
+  size = trim_before(edit state, horizon, needed_by_protected_points(state) + needed_since_cutoff)
+
+  prove every point: Point {
+    if is_valid(before)
+        and tree.has(point)
+        and not horizon.follows(point.timeline, point.position) {
+      spares(before, state, tree, point)
+    }
+  } by {
+    keeping_a_replay_is_enough(before, state, tree, backups, point)
+  }
+
+  size
+}
+
+// Whether a point can still be restored if it could be before, and keeps the byte after it. That
+// byte holds its chunk on disk, so that a sweep leaves the point to be found by its time.
+spec fn spares(before: State, after: State, tree: Tree, point: Point) -> Bool {
+  after.is_trimmed(point.timeline, point.position)
+      == before.is_trimmed(point.timeline, point.position)
+    and if can_restore(before, tree, point) { can_restore(after, tree, point) }
 }
 
 // Whether a change trims none of these pieces' bytes.
 spec fn keeps(before: State, after: State, needed: [Piece]) -> Bool {
   every timeline: TimelineId, position: Position {
     if has_byte(needed, timeline, position) and after.is_trimmed(timeline, position) {
+      before.is_trimmed(timeline, position)
+    }
+  }
+}
+
+// Whether a change trims nothing that was written from the horizon on.
+spec fn keeps_from(before: State, after: State, horizon: Point) -> Bool {
+  every timeline: TimelineId, position: Position {
+    if not horizon.follows(timeline, position) and after.is_trimmed(timeline, position) {
       before.is_trimmed(timeline, position)
     }
   }
@@ -60,12 +108,14 @@ fn byte_after(point: Point) -> Piece? {
 }
 
 fn trim_before(edit state: State, horizon: Point, needed: [Piece]) -> Int {
-  claim keeps(old state, state, needed)
+  claim keeps(old state, state, needed) and keeps_from(old state, state, horizon)
   claim only_adds_gaps(old state, state)
+
+  claim if has_ordered_timelines(old state) and horizon.timeline <= old state.newest() { succeeds }
 
   var trimmed_size = 0
   for id in 1..=horizon.timeline {
-    invariant keeps(old state, state, needed)
+    invariant keeps(old state, state, needed) and keeps_from(old state, state, horizon)
     invariant only_adds_gaps(old state, state)
 
     timeline = state.timeline(id)

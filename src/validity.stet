@@ -9,7 +9,7 @@ pub spec fn is_valid(state: State) -> Bool {
     and has_chunks_in_bounds(state)
     and has_ordered_chunks(state)
     and has_untrimmed_bytes(state)
-    and has_backups_by_name(state)
+    and has_backups_in_bounds(state)
     and has_usable_plans(state)
 }
 
@@ -59,9 +59,12 @@ pub spec fn has_untrimmed_bytes(state: State) -> Bool {
   }
 }
 
-pub spec fn has_backups_by_name(state: State) -> Bool {
+// Each backup is filed under its own name, and starts no earlier than the log does.
+pub spec fn has_backups_in_bounds(state: State) -> Bool {
   every name: Name {
-    if state.backups.row(name) is some(backup) { backup.name == name }
+    if state.backups.row(name) is some(backup) {
+      backup.name == name and state.timelines.row(1) is some(first) and first.start <= backup.start
+    }
   }
 }
 

@@ -1,0 +1,42 @@
+part of trimming
+
+// If a point only loses bytes that it can skip, its nearest backup still restores it.
+proof fn keeping_a_replay_is_enough(
+  before: State,
+  after: State,
+  tree: Tree,
+  backups: [Backup],
+  point: Point,
+) {
+  require identical(after.backups, before.backups)
+  require identical(backups, before.backups.entries().map(((_, backup)) => backup))
+  require every position in 0..point.position {
+    owner = tree.owner(point.timeline, position)
+    if after.is_trimmed(owner, position) {
+      before.is_trimmed(owner, position) or retention.can_skip(tree, backups, point, position)
+    }
+  }
+
+  require every backup in backups {
+    tree.timelines.first() is some(first) and first.start <= backup.start
+  }
+
+  claim if can_restore(before, tree, point) { can_restore(after, tree, point) }
+
+  if nearest(tree, backups, point) is some(backup) and can_restore(before, tree, point) {
+    prove restoring.has_log(before, tree, backup.start, point)
+    prove restoring.has_log(after, tree, backup.start, point)
+  }
+}
+
+spec fn nearest(tree: Tree, backups: [Backup], point: Point) -> Backup? {
+  claim if result is some(found) { backups.has(found) and leads_to(tree, found, point) }
+  claim every backup in backups {
+    if leads_to(tree, backup, point) { result is some(found) and found.start >= backup.start }
+  }
+
+  last = backups.last() else return none
+  earlier = nearest(tree, backups[..backups.size - 1], point)
+  if not leads_to(tree, last, point) { return earlier }
+  if earlier is some(found) and found.start > last.start { found } else { last }
+}
