@@ -15,6 +15,15 @@ pub data Promotion { timeline: TimelineId, parent: TimelineId?, start: Position,
 pub fn promote(edit state: State, writer: Str, promotion: Promotion, now: Moment) {
   claim leaves_the_past_alone(old state, state, promotion.began)
 
+  // The newest timeline is then the one that was asked for.
+  claim if succeeds {
+    promotion.timeline == state.newest()
+      and state.timelines.row(promotion.timeline) is some(saved)
+      and (saved.parent, saved.start, saved.began)
+        == (promotion.parent, promotion.start, promotion.began)
+      and saved.writer == writer
+  }
+
   Promotion { timeline: id, parent, start, began } = promotion
   timeline = Timeline { parent, start, end: start, writer, began, latest: began }
   if id == state.newest() and state.timeline(id).has_same_promotion(timeline) { return }
@@ -52,6 +61,14 @@ pub fn append(
     result == at.position + bytes.size
       and state.chunks.row((at.timeline, at.position)) is some(stored)
       and stored.bytes == bytes
+  }
+
+  // New bytes are dated as the primary said, and a repeat changes nothing.
+  claim if succeeds and (old state).timelines.row(at.timeline)?.end == at.position {
+    state.chunks.row((at.timeline, at.position))?.written == written
+      and state.timelines.row(at.timeline)?.latest == written
+  } else {
+    identical(state, old state)
   }
 
   claim leaves_the_past_alone(old state, state, written)
