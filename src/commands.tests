@@ -1,6 +1,10 @@
-// Runs random histories on the state and on a slow model, and compares every answer. The model has
-// no tree and no ranges: each timeline and each backup has its own copy of its whole log.
+// Sends random histories to the commands and to a slow model, and compares every answer. The model
+// has no tree and no ranges: each timeline and each backup has its own copy of its whole log.
 import random
+import system { FakeDisk, FakeEnv, FakeLog }
+import time
+import server/saved_state_disk
+import ./client { ask, plan_in, send_as }
 import ./moments
 import ./plans { Backup, Plan }
 import ./positions { Piece, Point }
@@ -32,6 +36,8 @@ fn Model.tip(self) -> Point { at(@logs.size, @logs[@logs.size - 1].size) }
 
 fn Model.now(self) -> Moment { Moment.from_seconds(@tips.size - 1) }
 
+fn Model.latest(self) -> Moment { @recorded[@recorded.size - 1] }
+
 // Where replay starts, from the best backup for a point.
 fn Model.replay_start(self, point: Point) -> Int? {
   log = @log_to(point)
@@ -42,6 +48,11 @@ fn Model.replay_start(self, point: Point) -> Int? {
 fn Model.can_restore(self, point: Point) -> Bool {
   start = @replay_start(point) else return false
   not @log_to(point)[start..].any(byte => @trimmed.has(byte))
+}
+
+// The reply for a point that can't be restored.
+fn Model.refusal(self, point: Point) -> Str {
+  if @replay_start(point) is none { "ERR no-backup" } else { "ERR trimmed" }
 }
 
 fn Model.is_trimmed_after(self, point: Point) -> Bool {
@@ -71,12 +82,13 @@ fn Model.trim(edit self, recent: [Point]) {
 // ## Steps
 
 type Run {
-  state: State,
   rng: random.Rng,
   model: Model = Model {},
   points: List<Point> = [at(1, 0)],  // Every point that the database has been at, in order.
   cutoff: Int = 0,
 }
+
+fn words(point: Point) -> Text { "{point.timeline} {point.position}" }
 
 fn Run.any_point(edit self) -> Point {
   // Half are recent, so that lines grow long.
@@ -87,7 +99,8 @@ fn Run.any_point(edit self) -> Point {
 fn Run.append(edit self) {
   tip = @model.tip()
   bytes = List.filled_by(1 + @rng.below(4), _ => u8(@rng.below(256)))
-  _ = writing.append(edit @state, "rio", tip, @model.now(), bytes, @model.now())
+  request = "APPEND {words(tip)} {@model.now()} {bytes.size}"
+  expect send_as("rio", request, bytes) == "OK {tip.position + bytes.size}"
   @model.recorded.push(@model.now())
   for value in bytes {
     byte = Byte { timeline: tip.timeline, position: @model.tip().position, value }
@@ -100,14 +113,7 @@ fn Run.promote(edit self) {
   fork = @any_point()
   @model.logs.push(@model.log_to(fork))
   @points.push(@model.tip())
-  promotion = writing.Promotion {
-    timeline: @model.logs.size,
-    parent: fork.timeline,
-    start: fork.position,
-    began: @model.now(),
-  }
-
-  writing.promote(edit @state, "rio", promotion, @model.now())
+  expect send_as("rio", "PROMOTE {@model.logs.size} {words(fork)} {@model.now()}") == "OK"
   @model.recorded.push(@model.now())
 }
 
@@ -116,12 +122,15 @@ fn Run.add_or_forget_backup(edit self) {
   if not @model.backups.has(name) {
     end = @any_point()
     start = max(0, end.position - @rng.below(4))
-    restoring.add_backup(edit @state, Backup { name, start, end })
+    expect ask("BACKUP {name} {end.timeline} {start} {end.position}") == "OK"
     @model.backups[name] = ModelBackup { start, log: @model.log_to(end) }
   } else if @model.protected.any((_, point) => point.backup == name) {
-    expect restoring.forget_backup(edit @state, name) fails :protected(_)
+    reply = ask("FORGET {name}")
+    expect @model.protected.any(
+      (holder, point) => point.backup == name and reply == "ERR protected {holder}"
+    )
   } else {
-    restoring.forget_backup(edit @state, name)
+    expect ask("FORGET {name}") == "OK"
     @model.backups.swap_remove(name)
   }
 }
@@ -130,14 +139,13 @@ fn Run.protect_or_release(edit self) {
   name = "point-{@rng.below(4)}"
   target = @any_point()
   if @model.protected.has(name) {
-    restoring.release(edit @state, name)
+    expect ask("RELEASE {name}") == "OK"
     @model.protected.swap_remove(name)
   } else if @model.can_restore(target) {
-    backup = restoring.protect(edit @state, name, :point(target), @model.now()).backup
+    backup = plan_in(ask("PROTECT {name} {words(target)}")).backup
     @model.protected[name] = ModelPoint { backup: backup.name, start: backup.start, target }
   } else {
-    expect restoring.protect(edit @state, name, :point(target), @model.now()) fails :no_backup
-      | :trimmed
+    expect ask("PROTECT {name} {words(target)}") == @model.refusal(target)
   }
 }
 
@@ -150,21 +158,15 @@ fn Run.protect_moment(edit self) {
   second = if @rng.below(2) == 0 { max(0, seconds - @rng.below(4)) } else { @rng.below(seconds) }
   moment = Moment.from_seconds(second)
   target = @model.tips.get(second) else @model.tip()
-  is_settled = @model.recorded.any(time => time > moment)
-  plan = restoring.protect(edit @state, name, :moment(moment), @model.now()) catch refusal {
-    if is_settled {
-      expect refusal is :no_backup | :trimmed
-      expect not @model.can_restore(target) or @model.is_trimmed_after(target)
-    } else {
-      expect refusal is :pending(latest) and @model.recorded.last() == latest
-    }
-
-    return
+  reply = ask("PROTECT {name} {moment}")
+  if not @model.recorded.any(recorded => recorded > moment) {
+    expect reply == "ERR pending {time.format(@model.latest())}"
+  } else if reply is "ERR no-backup" | "ERR trimmed" {
+    expect not @model.can_restore(target) or @model.is_trimmed_after(target)
+  } else {
+    Backup { name: backup, start, .. } = plan_in(reply).backup
+    @model.protected[name] = ModelPoint { backup, start, target, second }
   }
-
-  expect is_settled
-  Backup { name: backup, start, .. } = plan.backup
-  @model.protected[name] = ModelPoint { backup, start, target, second }
 }
 
 // Moves the cutoff forward, which has to trim just what the model does.
@@ -174,15 +176,11 @@ fn Run.trim(edit self) {
   size_before = @model.trimmed.size
   @model.trim(@points[first_recent..])
 
-  size = trimming.trim(edit @state, Moment.from_seconds(@cutoff), @model.now())
-  expect size == @model.trimmed.size - size_before
-  for gap in @state.gaps.all().values().flat_map(gaps => gaps) {
-    while trimming.sweep(edit @state, gap) {}
-  }
+  expect ask("TRIM {Moment.from_seconds(@cutoff)}") == "OK {@model.trimmed.size - size_before}"
 
   // An earlier cutoff has nothing left to trim.
   earlier = Moment.from_seconds(@rng.below(@cutoff + 1))
-  expect trimming.trim(edit @state, earlier, @model.now()) == 0
+  expect ask("TRIM {earlier}") == "OK 0"
 }
 
 fn Run.step(edit self) {
@@ -211,7 +209,7 @@ fn Run.restore(self, plan: Plan) -> List<Byte> {
 }
 
 fn Run.fetch(self, piece: Piece) -> List<Byte> {
-  values = reading.read(@state, piece)
+  values = client.read(piece)
   List.filled_by(values.size, i => Byte {
     timeline: piece.timeline,
     position: piece.start + i,
@@ -220,15 +218,14 @@ fn Run.fetch(self, piece: Piece) -> List<Byte> {
 }
 
 fn Run.compare_plan(self, point: Point) {
-  target = restoring.Target.point(point)
+  reply = ask("PLAN {words(point)}")
   if @model.can_restore(point) {
-    plan = restoring.plan(@state, target, @model.now())
+    plan = plan_in(reply)
+    expect plan.target == point
     expect @model.replay_start(point) == plan.backup.start
     expect @restore(plan) == @model.log_to(point)
-  } else if @model.replay_start(point) is none {
-    expect restoring.plan(@state, target, @model.now()) fails :no_backup
   } else {
-    expect restoring.plan(@state, target, @model.now()) fails :trimmed
+    expect reply == @model.refusal(point)
   }
 }
 
@@ -238,24 +235,33 @@ fn Run.compare_rewind(self, point: Point) {
   var shared = 0
   while shared < min(own.size, current.size) and own[shared] == current[shared] { shared += 1 }
 
-  advice = @state.tree().rewind(point)
-  expect advice.keep_until == shared
-  missed = advice.missed.flat_map(
+  reply = ask("REWIND {words(point)}")
+  lines = reply.lines()
+  expect lines[0] == "OK {lines.size - 1}" and lines[1] == "keep {shared}"
+  missed = lines[2..].map(client.piece_in).flat_map(
     piece => List.filled_by(piece.end - piece.start, i => at(piece.timeline, piece.start + i))
   )
   expect missed == current[shared..].map(byte => at(byte.timeline, byte.position))
 }
 
+// PLAN only shows a moment's point if that can be restored, so this asks the store.
+fn point_at(moment: Moment) -> Point {
+  store.read_state(database.state(), state => moments.point_at(state, moment))
+}
+
 fn Run.compare_moment(self, second: Int) {
   tip = @model.tips[second]
-  found = moments.point_at(@state, Moment.from_seconds(second)) catch refusal {
+  moment = Moment.from_seconds(second)
+  found = point_at(moment) catch Refusal(refusal) {
     // A moment is forgotten only along with the append that came next.
     expect refusal == :trimmed and second < @cutoff
     expect @model.is_trimmed_after(tip)
+    expect ask("PLAN {moment}") == "ERR trimmed"
     return
   }
 
   expect found == tip
+  expect ask("PLAN {moment}") == ask("PLAN {words(tip)}")
 }
 
 // Whatever has arrived or been trimmed since, a protected moment restores the database as it was.
@@ -263,9 +269,9 @@ fn Run.compare_protected_moments(self) {
   for name, point in @model.protected {
     second = point.second else continue
     tip = @model.tips.get(second) else @model.tip()
-    plan = restoring.protected_plan(@state, name)
+    plan = plan_in(ask("POINT {name}"))
     expect plan.target == tip
-    expect moments.point_at(@state, Moment.from_seconds(second)) == tip
+    expect plan_in(ask("PLAN {Moment.from_seconds(second)}")).target == tip
     expect @restore(plan) == @model.log_to(tip)
   }
 }
@@ -273,7 +279,8 @@ fn Run.compare_protected_moments(self) {
 // A chunk that has been wholly trimmed mustn't go on taking space, unless it dates a protected
 // point.
 fn Run.compare_chunks(self) {
-  for ((timeline, start), chunk) in @state.chunks.all().to_list() {
+  chunks = store.read_state(database.state(), state => state.chunks.all().to_list())
+  for ((timeline, start), chunk) in chunks {
     if @model.targets_at_last_trim.has(at(timeline, start)) { continue }
     expect any i in 0..chunk.bytes.size {
       not @model.trimmed.has(Byte { timeline, position: start + i, value: chunk.bytes[i] })
@@ -281,25 +288,30 @@ fn Run.compare_chunks(self) {
   }
 }
 
+fn Run.compare_everything(self) {
+  for point in @points {
+    @compare_plan(point)
+    @compare_rewind(point)
+  }
+
+  for second in 0..@model.tips.size { @compare_moment(second) }
+  for name, point in @model.protected {
+    expect @restore(plan_in(ask("POINT {name}"))) == @model.log_to(point.target)
+  }
+
+  @compare_chunks()
+}
+
+with Fs, Disk, FileInfo, FileControl = FakeDisk.new(), Env = FakeEnv.new(), Log = FakeLog.new()
+
+// The store is a real one, so each change has to pass `State.rules` too.
 test "after any history, every plan, rewind and moment agrees with the model" (seed: u64) {
-  var trial = Run { state: State {}, rng: random.new(seed) }
-  first = writing.Promotion { timeline: 1, parent: none, start: 0, began: Moment.epoch() }
-  writing.promote(edit trial.state, "rio", first, Moment.epoch())
-
-  for _ in 0..3 {
-    for _ in 0..25 { trial.step() }
-
-    for point in trial.points {
-      trial.compare_plan(point)
-      trial.compare_rewind(point)
+  with saved_state.Store = saved_state_disk.open_in(database, "data") {
+    var trial = Run { rng: random.new(seed) }
+    expect send_as("rio", "PROMOTE 1 - 0 {Moment.epoch()}") == "OK"
+    for _ in 0..3 {
+      for _ in 0..25 { trial.step() }
+      trial.compare_everything()
     }
-
-    for second in 0..trial.model.tips.size { trial.compare_moment(second) }
-    for name, point in trial.model.protected {
-      plan = restoring.protected_plan(trial.state, name)
-      expect trial.restore(plan) == trial.model.log_to(point.target)
-    }
-
-    trial.compare_chunks()
   }
 }
