@@ -25,14 +25,16 @@ data Model {
   backups: Map<Text, ModelBackup> = Map(),
   protected: Map<Text, ModelPoint> = Map(),
   trimmed: Set<Byte> = Set(),
-  targets_at_last_trim: List<Point> = [],
+  appends: Map<Point, List<Byte>> = Map(),  // Those that are still on disk, by where they start.
 }
 
 fn Model.log_to(self, point: Point) -> List<Byte> {
   copy @logs[point.timeline - 1][..point.position]
 }
 
-fn Model.tip(self) -> Point { at(@logs.size, @logs[@logs.size - 1].size) }
+fn Model.end_of(self, timeline: Int) -> Point { at(timeline, @logs[timeline - 1].size) }
+
+fn Model.tip(self) -> Point { @end_of(@logs.size) }
 
 fn Model.now(self) -> Moment { Moment.from_seconds(@tips.size - 1) }
 
@@ -59,6 +61,21 @@ fn Model.is_trimmed_after(self, point: Point) -> Bool {
   @trimmed.any(byte => at(byte.timeline, byte.position) == point)
 }
 
+// A moment is forgotten only along with the append that came next.
+fn Model.remembers(self, second: Int) -> Bool {
+  tip = @tips[second]
+  @appends.has(tip) or tip == @end_of(tip.timeline)
+}
+
+// Whether a protected moment is dated by an append that's on disk for its sake alone.
+fn Model.holds_a_trimmed_append(self) -> Bool {
+  @protected.any((_, point) => {
+    point.second is not none
+      and @appends.get(point.target) is some(next)
+      and next.all(byte => @trimmed.has(byte))
+  })
+}
+
 // `recent` is every point that the database has been at since the cutoff.
 fn Model.trim(edit self, recent: [Point]) {
   var needed = Set<Byte>()
@@ -68,15 +85,16 @@ fn Model.trim(edit self, recent: [Point]) {
 
   for _, point in @protected { needed.extend(@log_to(point.target)[point.start..]) }
 
-  @targets_at_last_trim = @protected.map((_, point) => point.target)
-
+  targets = @protected.map((_, point) => point.target)
   for log in copy @logs {
     for byte in log {
       place = at(byte.timeline, byte.position)
-      is_at_target = @targets_at_last_trim.has(place)
-      if not (needed.has(byte) or recent.has(place) or is_at_target) { @trimmed.add(byte) }
+      if not (needed.has(byte) or recent.has(place) or targets.has(place)) { @trimmed.add(byte) }
     }
   }
+
+  trimmed = @trimmed
+  @appends.retain((start, bytes) => targets.has(start) or bytes.any(byte => not trimmed.has(byte)))
 }
 
 // ## Steps
@@ -105,6 +123,7 @@ fn Run.append(edit self) {
   for value in bytes {
     byte = Byte { timeline: tip.timeline, position: @model.tip().position, value }
     @model.logs[tip.timeline - 1].push(byte)
+    @model.appends.get_or_insert(tip, []).push(byte)
     @points.push(@model.tip())
   }
 }
@@ -117,13 +136,16 @@ fn Run.promote(edit self) {
   @model.recorded.push(@model.now())
 }
 
+fn Run.add_backup(edit self, name: Str, start: Int, end: Point) {
+  expect ask("BACKUP {name} {end.timeline} {start} {end.position}") == "OK"
+  @model.backups[name] = ModelBackup { start, log: @model.log_to(end) }
+}
+
 fn Run.add_or_forget_backup(edit self) {
   name = "backup-{@rng.below(8)}"
   if not @model.backups.has(name) {
     end = @any_point()
-    start = max(0, end.position - @rng.below(4))
-    expect ask("BACKUP {name} {end.timeline} {start} {end.position}") == "OK"
-    @model.backups[name] = ModelBackup { start, log: @model.log_to(end) }
+    @add_backup(name, max(0, end.position - @rng.below(4)), end)
   } else if @model.protected.any((_, point) => point.backup == name) {
     reply = ask("FORGET {name}")
     expect @model.protected.any(
@@ -135,12 +157,16 @@ fn Run.add_or_forget_backup(edit self) {
   }
 }
 
+fn Run.release(edit self, name: Str) {
+  expect ask("RELEASE {name}") == "OK"
+  @model.protected.swap_remove(name)
+}
+
 fn Run.protect_or_release(edit self) {
   name = "point-{@rng.below(4)}"
   target = @any_point()
   if @model.protected.has(name) {
-    expect ask("RELEASE {name}") == "OK"
-    @model.protected.swap_remove(name)
+    @release(name)
   } else if @model.can_restore(target) {
     backup = plan_in(ask("PROTECT {name} {words(target)}")).backup
     @model.protected[name] = ModelPoint { backup: backup.name, start: backup.start, target }
@@ -150,19 +176,37 @@ fn Run.protect_or_release(edit self) {
 }
 
 // Half are about the primary's present, so the steps that follow are log that was on its way.
-fn Run.protect_moment(edit self) {
-  name = "point-{@rng.below(4)}"
-  if @model.protected.has(name) { return }
-
+fn Run.protect_any_moment(edit self) {
   seconds = @model.tips.size
   second = if @rng.below(2) == 0 { max(0, seconds - @rng.below(4)) } else { @rng.below(seconds) }
+  name = "point-{@rng.below(4)}"
+  if not @model.protected.has(name) { @protect_moment(name, second) }
+}
+
+// Chance alone hardly ever protects a moment whose next byte is trimmed, since it needs a backup
+// just there. A later trim can then take the rest of the append that dates it.
+fn Run.protect_a_moment_at_a_gap(edit self) {
+  second = @model.tips.find_last_where(
+    tip => @model.is_trimmed_after(tip) and @model.appends.has(tip)
+  ) else return
+  name = "gap-{second}"
+  if @model.protected.has(name) { return @release(name) }
+
+  tip = @model.tips[second]
+  @add_backup(name, tip.position, tip)
+  @protect_moment(name, second)
+}
+
+fn Run.protect_moment(edit self, name: Str, second: Int) {
   moment = Moment.from_seconds(second)
   target = @model.tips.get(second) else @model.tip()
   reply = ask("PROTECT {name} {moment}")
   if not @model.recorded.any(recorded => recorded > moment) {
     expect reply == "ERR pending {time.format(@model.latest())}"
-  } else if reply is "ERR no-backup" | "ERR trimmed" {
-    expect not @model.can_restore(target) or @model.is_trimmed_after(target)
+  } else if not @model.remembers(second) {
+    expect reply == "ERR trimmed"
+  } else if not @model.can_restore(target) {
+    expect reply == @model.refusal(target)
   } else {
     Backup { name: backup, start, .. } = plan_in(reply).backup
     @model.protected[name] = ModelPoint { backup, start, target, second }
@@ -170,8 +214,8 @@ fn Run.protect_moment(edit self) {
 }
 
 // Moves the cutoff forward, which has to trim just what the model does.
-fn Run.trim(edit self) {
-  @cutoff += @rng.below(@model.tips.size - @cutoff)
+fn Run.trim(edit self, cutoff: Int) {
+  @cutoff = cutoff
   first_recent = @points.find(@model.tips[@cutoff]) else panic("each tip is a point")
   size_before = @model.trimmed.size
   @model.trim(@points[first_recent..])
@@ -183,15 +227,26 @@ fn Run.trim(edit self) {
   expect ask("TRIM {earlier}") == "OK 0"
 }
 
+// Leaves little but what's protected, and often cuts an append in two.
+fn Run.back_up_and_trim_to_now(edit self) {
+  second = @model.tips.size - 1
+  name = "latest-{second}"
+  tip = @model.tip()
+  if not @model.backups.has(name) { @add_backup(name, max(0, tip.position - @rng.below(4)), tip) }
+  @trim(second)
+}
+
 fn Run.step(edit self) {
   if @rng.below(2) == 0 { @model.tips.push(@model.tip()) }
-  match @rng.below(14) {
+  match @rng.below(17) {
     0..=4 => @append()
     5..=6 => @promote()
     7..=8 => @add_or_forget_backup()
     9..=10 => @protect_or_release()
-    11..=12 => @protect_moment()
-    else => @trim()
+    11..=12 => @protect_any_moment()
+    13..=14 => @protect_a_moment_at_a_gap()
+    15 => @back_up_and_trim_to_now()
+    else => @trim(@cutoff + @rng.below(@model.tips.size - @cutoff))
   }
 
   @model.tips[@model.tips.size - 1] = @model.tip()
@@ -252,16 +307,14 @@ fn point_at(moment: Moment) -> Point {
 fn Run.compare_moment(self, second: Int) {
   tip = @model.tips[second]
   moment = Moment.from_seconds(second)
-  found = point_at(moment) catch Refusal(refusal) {
-    // A moment is forgotten only along with the append that came next.
-    expect refusal == :trimmed and second < @cutoff
-    expect @model.is_trimmed_after(tip)
+  if @model.remembers(second) {
+    expect point_at(moment) == tip
+    expect ask("PLAN {moment}") == ask("PLAN {words(tip)}")
+  } else {
+    expect second < @cutoff
+    expect point_at(moment) fails Refusal(:trimmed)
     expect ask("PLAN {moment}") == "ERR trimmed"
-    return
   }
-
-  expect found == tip
-  expect ask("PLAN {moment}") == ask("PLAN {words(tip)}")
 }
 
 // Whatever has arrived or been trimmed since, a protected moment restores the database as it was.
@@ -279,13 +332,8 @@ fn Run.compare_protected_moments(self) {
 // A chunk that has been wholly trimmed mustn't go on taking space, unless it dates a protected
 // point.
 fn Run.compare_chunks(self) {
-  chunks = store.read_state(database.state(), state => state.chunks.all().to_list())
-  for ((timeline, start), chunk) in chunks {
-    if @model.targets_at_last_trim.has(at(timeline, start)) { continue }
-    expect any i in 0..chunk.bytes.size {
-      not @model.trimmed.has(Byte { timeline, position: start + i, value: chunk.bytes[i] })
-    }
-  }
+  keys = store.read_state(database.state(), state => state.chunks.all().keys())
+  expect keys.map(((timeline, start)) => at(timeline, start)) == @model.appends.keys()
 }
 
 fn Run.compare_everything(self) {
@@ -305,13 +353,28 @@ fn Run.compare_everything(self) {
 with Fs, Disk, FileInfo, FileControl = FakeDisk.new(), Env = FakeEnv.new(), Log = FakeLog.new()
 
 // The store is a real one, so each change has to pass `State.rules` too.
-test "after any history, every plan, rewind and moment agrees with the model" (seed: u64) {
-  with saved_state.Store = saved_state_disk.open_in(database, "data") {
+fn run_history(seed: u64) -> Model {
+  with saved_state.Store = saved_state_disk.open_in(database, "data/{seed}") {
     var trial = Run { rng: random.new(seed) }
     expect send_as("rio", "PROMOTE 1 - 0 {Moment.epoch()}") == "OK"
     for _ in 0..3 {
-      for _ in 0..25 { trial.step() }
+      for _ in 0..30 { trial.step() }
       trial.compare_everything()
     }
+
+    trial.model
   }
+}
+
+test "after any history, every plan, rewind and moment agrees with the model" (seed: u64) {
+  _ = run_history(seed)
+}
+
+test "the histories reach a protected moment whose next append is wholly trimmed" {
+  var reached = 0
+  for seed in 0..30 {
+    if run_history(u64(seed)).holds_a_trimmed_append() { reached += 1 }
+  }
+
+  expect reached > 0
 }
