@@ -7,7 +7,7 @@ import server/saved_state_disk
 import ./client { ask, plan_in, send_as }
 import ./moments
 import ./plans { Backup, Plan }
-import ./positions { Piece, Point }
+import ./positions { max_position, Piece, Point }
 import ./samples { at }
 
 // ## The model
@@ -19,8 +19,10 @@ data ModelBackup { start: Int, log: List<Byte> }
 data ModelPoint { backup: Text, start: Int, target: Point, second: Int? = none }
 
 data Model {
+  origin: Int,  // Where the log began.
   logs: List<List<Byte>> = [[]],
-  tips: List<Point> = [at(1, 0)],             // Where the database was at the end of each second.
+  writer: Text = "rio",                       // The server that was promoted last.
+  tips: List<Point>,                          // Where the database was at the end of each second.
   recorded: List<Moment> = [Moment.epoch()],  // The time of each promotion and append.
   backups: Map<Text, ModelBackup> = Map(),
   protected: Map<Text, ModelPoint> = Map(),
@@ -29,10 +31,14 @@ data Model {
 }
 
 fn Model.log_to(self, point: Point) -> List<Byte> {
-  copy @logs[point.timeline - 1][..point.position]
+  copy @logs[point.timeline - 1][..point.position - @origin]
 }
 
-fn Model.end_of(self, timeline: Int) -> Point { at(timeline, @logs[timeline - 1].size) }
+fn Model.log_between(self, start: Int, point: Point) -> List<Byte> {
+  @log_to(point).filter(byte => byte.position >= start)
+}
+
+fn Model.end_of(self, timeline: Int) -> Point { at(timeline, @origin + @logs[timeline - 1].size) }
 
 fn Model.tip(self) -> Point { @end_of(@logs.size) }
 
@@ -49,7 +55,7 @@ fn Model.replay_start(self, point: Point) -> Int? {
 
 fn Model.can_restore(self, point: Point) -> Bool {
   start = @replay_start(point) else return false
-  not @log_to(point)[start..].any(byte => @trimmed.has(byte))
+  not @log_between(start, point).any(byte => @trimmed.has(byte))
 }
 
 // The reply for a point that can't be restored.
@@ -80,10 +86,10 @@ fn Model.holds_a_trimmed_append(self) -> Bool {
 fn Model.trim(edit self, recent: [Point]) {
   var needed = Set<Byte>()
   for point in recent {
-    needed.extend(@log_to(point)[(@replay_start(point) else 0)..])
+    needed.extend(@log_between(@replay_start(point) else @origin, point))
   }
 
-  for _, point in @protected { needed.extend(@log_to(point.target)[point.start..]) }
+  for _, point in @protected { needed.extend(@log_between(point.start, point.target)) }
 
   targets = @protected.map((_, point) => point.target)
   for log in copy @logs {
@@ -99,11 +105,24 @@ fn Model.trim(edit self, recent: [Point]) {
 
 // ## Steps
 
+const servers: List<Text> = ["rio", "recife", "natal"]
+
 type Run {
   rng: random.Rng,
-  model: Model = Model {},
-  points: List<Point> = [at(1, 0)],  // Every point that the database has been at, in order.
+  model: Model,
+  points: List<Point>,  // Every point that the database has been at, in order.
   cutoff: Int = 0,
+}
+
+// Some logs soon pass a power of two, and some run out of positions.
+const origins: List<Int> = [0, 1, 7, 240, (1 << 32) - 20, max_position - 50]
+
+fn Run.begin(seed: u64) -> Run {
+  var rng = random.new(seed)
+  origin = origins[rng.below(origins.size)]
+  model = Model { origin, tips: [at(1, origin)] }
+  expect send_as(model.writer, "PROMOTE 1 - {origin} {model.now()}") == "OK"
+  Run { rng, model, points: [at(1, origin)] }
 }
 
 fn words(point: Point) -> Text { "{point.timeline} {point.position}" }
@@ -114,11 +133,26 @@ fn Run.any_point(edit self) -> Point {
   @points[@points.size - 1 - @rng.below(choices)]
 }
 
+fn Run.any_server(edit self) -> Text { servers[@rng.below(servers.size)] }
+
+fn Run.any_bytes(edit self) -> List<u8> {
+  List.filled_by(1 + @rng.below(4), _ => u8(@rng.below(256)))
+}
+
+fn send_append(server: Str, start: Point, written: Moment, bytes: [u8]) -> Text {
+  send_as(server, "APPEND {words(start)} {written} {bytes.size}", bytes)
+}
+
 fn Run.append(edit self) {
   tip = @model.tip()
-  bytes = List.filled_by(1 + @rng.below(4), _ => u8(@rng.below(256)))
-  request = "APPEND {words(tip)} {@model.now()} {bytes.size}"
-  expect send_as("rio", request, bytes) == "OK {tip.position + bytes.size}"
+  bytes = @any_bytes()
+  reply = send_append(@model.writer, tip, @model.now(), bytes)
+  if tip.position + bytes.size > max_position {
+    expect reply == "ERR full"
+    return
+  }
+
+  expect reply == "OK {tip.position + bytes.size}"
   @model.recorded.push(@model.now())
   for value in bytes {
     byte = Byte { timeline: tip.timeline, position: @model.tip().position, value }
@@ -128,12 +162,44 @@ fn Run.append(edit self) {
   }
 }
 
+// Any server sends an append that's deposed, repeated, misplaced or backdated. None changes the
+// model, so later comparisons show that it changed nothing in the store.
+fn Run.append_in_vain(edit self) {
+  server = @any_server()
+  start = @any_point()
+  stored = @model.appends.get(start).map(log => log.map(byte => byte.value))
+  bytes = if stored is some(same) and @rng.below(2) == 0 { same } else { @any_bytes() }
+  tip = @model.tip()
+  is_primary = server == @model.writer and start.timeline == tip.timeline
+  written = if is_primary and start == tip { @model.latest() - 1us } else { @model.now() }
+
+  expected = if not is_primary {
+    "ERR deposed {tip.timeline}"
+  } else if start.position + bytes.size > max_position {
+    "ERR full"
+  } else if start == tip {
+    "ERR backdated {time.format(@model.latest())}"
+  } else if stored == bytes {
+    "OK {start.position + bytes.size}"
+  } else {
+    "ERR expected {tip.position}"
+  }
+
+  expect send_append(server, start, written, bytes) == expected
+}
+
 fn Run.promote(edit self) {
   fork = @any_point()
   @model.logs.push(@model.log_to(fork))
   @points.push(@model.tip())
-  expect send_as("rio", "PROMOTE {@model.logs.size} {words(fork)} {@model.now()}") == "OK"
+  @model.writer = @any_server()
   @model.recorded.push(@model.now())
+  request = "PROMOTE {@model.logs.size} {words(fork)} {@model.now()}"
+  expect send_as(@model.writer, request) == "OK"
+
+  rival = @any_server()
+  expect send_as(rival, request)
+    == if rival == @model.writer { "OK" } else { "ERR stale {@model.logs.size}" }
 }
 
 fn Run.add_backup(edit self, name: Str, start: Int, end: Point) {
@@ -145,7 +211,7 @@ fn Run.add_or_forget_backup(edit self) {
   name = "backup-{@rng.below(8)}"
   if not @model.backups.has(name) {
     end = @any_point()
-    @add_backup(name, max(0, end.position - @rng.below(4)), end)
+    @add_backup(name, max(@model.origin, end.position - @rng.below(4)), end)
   } else if @model.protected.any((_, point) => point.backup == name) {
     reply = ask("FORGET {name}")
     expect @model.protected.any(
@@ -232,13 +298,16 @@ fn Run.back_up_and_trim_to_now(edit self) {
   second = @model.tips.size - 1
   name = "latest-{second}"
   tip = @model.tip()
-  if not @model.backups.has(name) { @add_backup(name, max(0, tip.position - @rng.below(4)), tip) }
+  if not @model.backups.has(name) {
+    @add_backup(name, max(@model.origin, tip.position - @rng.below(4)), tip)
+  }
+
   @trim(second)
 }
 
 fn Run.step(edit self) {
   if @rng.below(2) == 0 { @model.tips.push(@model.tip()) }
-  match @rng.below(17) {
+  match @rng.below(20) {
     0..=4 => @append()
     5..=6 => @promote()
     7..=8 => @add_or_forget_backup()
@@ -246,7 +315,8 @@ fn Run.step(edit self) {
     11..=12 => @protect_any_moment()
     13..=14 => @protect_a_moment_at_a_gap()
     15 => @back_up_and_trim_to_now()
-    else => @trim(@cutoff + @rng.below(@model.tips.size - @cutoff))
+    16 => @trim(@cutoff + @rng.below(@model.tips.size - @cutoff))
+    else => @append_in_vain()
   }
 
   @model.tips[@model.tips.size - 1] = @model.tip()
@@ -258,7 +328,7 @@ fn Run.step(edit self) {
 // Carries out a plan as a technician would, and returns the log that the database ends up with.
 fn Run.restore(self, plan: Plan) -> List<Byte> {
   var log = @model.backups.get(plan.backup.name)?.log else panic("the plan's backup was forgotten")
-  log.truncate(plan.backup.start)
+  log.truncate(plan.backup.start - @model.origin)
   for piece in plan.pieces { log += @fetch(piece) }
   log
 }
@@ -292,7 +362,7 @@ fn Run.compare_rewind(self, point: Point) {
 
   reply = ask("REWIND {words(point)}")
   lines = reply.lines()
-  expect lines[0] == "OK {lines.size - 1}" and lines[1] == "keep {shared}"
+  expect lines[0] == "OK {lines.size - 1}" and lines[1] == "keep {@model.origin + shared}"
   missed = lines[2..].map(client.piece_in).flat_map(
     piece => List.filled_by(piece.end - piece.start, i => at(piece.timeline, piece.start + i))
   )
@@ -355,10 +425,9 @@ with Fs, Disk, FileInfo, FileControl = FakeDisk.new(), Env = FakeEnv.new(), Log 
 // The store is a real one, so each change has to pass `State.rules` too.
 fn run_history(seed: u64) -> Model {
   with saved_state.Store = saved_state_disk.open_in(database, "data/{seed}") {
-    var trial = Run { rng: random.new(seed) }
-    expect send_as("rio", "PROMOTE 1 - 0 {Moment.epoch()}") == "OK"
+    var trial = Run.begin(seed)
     for _ in 0..3 {
-      for _ in 0..30 { trial.step() }
+      for _ in 0..35 { trial.step() }
       trial.compare_everything()
     }
 
