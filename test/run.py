@@ -151,7 +151,29 @@ def trim_under_many_forks():
             assert technician.ok(f"TRIM {NOON}") == half
 
 
+# Each point has a backup of its own, so a trim leaves a gap before every one.
+def trim_between_protected_points():
+    with follower("points"):
+        primary, technician = Client("server"), Client("technician")
+        primary.ok(f"PROMOTE 1 - 0 {NOON}")
+        primary.ok(f"APPEND 1 0 {NOON} {3 * QUOTA}", b"abc" * QUOTA)
+        with timed("filling the protected points"):
+            for n in range(QUOTA):
+                primary.ok(f"BACKUP backup-{n} 1 {3 * n + 1} {3 * n + 1}")
+                technician.lines(f"PROTECT point-{n} 1 {3 * n + 2}")
+        assert technician.send("PROTECT another 1 2") == "ERR full"
+
+        with timed("trimming between them"):
+            assert technician.ok(f"TRIM {NOON}") == QUOTA
+        technician.ok("RELEASE point-0")
+        with timed("trimming again"):
+            assert technician.ok(f"TRIM {NOON}") == 2
+        assert technician.send("READ 1 1 2") == "ERR trimmed"
+        assert technician.read(1, 4, 6) == b"bc"
+
+
 if __name__ == "__main__":
     kill_during_a_stream()
     fill_every_quota()
     trim_under_many_forks()
+    trim_between_protected_points()
