@@ -81,19 +81,4 @@ pub proof fn pieces_have_just_the_line(restore: Plan, tree: Tree) {
   claim every piece in restore.pieces {
     restore.backup.start <= piece.start and piece.end <= restore.target.position
   }
-
-  pieces_fill_their_range(restore.pieces, restore.backup.start, restore.target.position)
-}
-
-proof fn pieces_fill_their_range(run: [Piece], from: Int, to: Int) {
-  require has_no_gaps(run, from, to)
-
-  claim from <= to and every piece in run { from <= piece.start and piece.end <= to }
-  claim every position in from..to {
-    any piece in run { piece.start <= position < piece.end }
-  }
-
-  if run.last() is some(last) {
-    pieces_fill_their_range(run[..run.size - 1], from, last.start)
-  }
 }

@@ -52,7 +52,6 @@ pub fn needed_from(tree: Tree, backups: [Backup], horizon: Point) -> List<Piece>
   from = starts.of(horizon)
   add_replay(edit needed, edit reach, tree, from, horizon)
   for index, timeline in reverse tree.timelines {
-    invariant reach.size == tree.timelines.size
     invariant every later in horizon.timeline..reach.size { reach[later] <= starts.at_forks[later] }
     invariant is_added(needed, reach, tree, from, horizon)
     invariant has_forks_from(index, needed, reach, tree)
@@ -61,6 +60,8 @@ pub fn needed_from(tree: Tree, backups: [Backup], horizon: Point) -> List<Piece>
     add_replay(edit needed, edit reach, tree, reach[index], fork)
   }
 
+  // A target can skip all that the horizon or its own fork can, and `needed` has the rest of its
+  // line.
   proof offered_start_is_safe(starts, tree, backups, horizon, from)
   prove every target: Point {
     if tree.has(target) and not horizon.follows(target.timeline, target.position) {
@@ -68,13 +69,6 @@ pub fn needed_from(tree: Tree, backups: [Backup], horizon: Point) -> List<Piece>
     }
   } by {
     has_ancestors_log(needed, reach, tree, target.timeline)
-    spec start = if target.timeline == horizon.timeline {
-      from
-    } else {
-      starts.at_forks[target.timeline - 1]
-    }
-
-    prove can_skip(tree, backups, target, start - 1)
   }
 
   needed
@@ -150,8 +144,6 @@ fn oldest_timeline_with(tree: Tree, point: Point) -> TimelineId {
 
   var id = point.timeline
   while tree.timelines[id - 1].fork() is some(fork) and fork.position == point.position {
-    invariant has_same_past(tree, point, id)
-
     id = fork.timeline
   }
 

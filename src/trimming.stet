@@ -116,7 +116,6 @@ fn trim_before(edit state: State, horizon: Point, needed: [Piece]) -> Int {
   var trimmed_size = 0
   for id in 1..=horizon.timeline {
     invariant keeps(old state, state, needed) and keeps_from(old state, state, horizon)
-    invariant only_adds_gaps(old state, state)
 
     timeline = state.timeline(id)
     old_end = if id == horizon.timeline { horizon.position } else { timeline.end }

@@ -101,17 +101,5 @@ pub proof fn timelines_are_listed_by_number(state: State) {
 
   if has_ordered_timelines(state) {
     prove every index in 1..rows.size { rows[index - 1].0 < rows[index].0 }
-    prove every index in 0..rows.size { rows[index].0 <= rows.size }
-    rising_ids_count_from_one(rows.map(row => Int(row.0)))
   }
-}
-
-proof fn rising_ids_count_from_one(ids: [Int]) {
-  require every id in ids { 1 <= id <= ids.size }
-  require every index in 1..ids.size { ids[index - 1] < ids[index] }
-
-  claim every index in 0..ids.size { ids[index] == index + 1 }
-
-  prove every index in 0..ids.size { ids[index] >= index + 1 }
-  prove every back in 0..ids.size { ids[ids.size - 1 - back] <= ids.size - back }
 }

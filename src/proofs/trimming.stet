@@ -1,3 +1,4 @@
+// Why a point that keeps its replay can still be restored.
 part of trimming
 
 // If a point only loses bytes that it can skip, its nearest backup still restores it.
@@ -24,7 +25,6 @@ proof fn keeping_a_replay_is_enough(
   claim if can_restore(before, tree, point) { can_restore(after, tree, point) }
 
   if nearest(tree, backups, point) is some(backup) and can_restore(before, tree, point) {
-    prove restoring.has_log(before, tree, backup.start, point)
     prove restoring.has_log(after, tree, backup.start, point)
   }
 }
