@@ -328,6 +328,7 @@ fn Run.step(edit self) {
 // Carries out a plan as a technician would, and returns the log that the database ends up with.
 fn Run.restore(self, plan: Plan) -> List<Byte> {
   var log = @model.backups.get(plan.backup.name)?.log else panic("the plan's backup was forgotten")
+  expect @model.log_to(plan.backup.end) == log
   log.truncate(plan.backup.start - @model.origin)
   for piece in plan.pieces { log += @fetch(piece) }
   log
@@ -415,6 +416,10 @@ fn Run.compare_everything(self) {
   for second in 0..@model.tips.size { @compare_moment(second) }
   for name, point in @model.protected {
     expect @restore(plan_in(ask("POINT {name}"))) == @model.log_to(point.target)
+  }
+
+  for byte in @model.trimmed {
+    expect ask("READ {byte.timeline} {byte.position} {byte.position + 1}") == "ERR trimmed"
   }
 
   @compare_chunks()
