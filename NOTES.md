@@ -34,6 +34,7 @@
    moment means.
 8. Until that point is released, its plan restores the database as it was at that moment, whatever
    is trimmed.
+9. A protected point's plan is never replaced, and a trimmed byte never counts as stored again.
 
 ## Other rules that a user would notice
 - A moment covers whole appends, so a primary that batches its log makes restores by time coarser.
@@ -54,6 +55,8 @@
 - A trim keeps all of a line that was in use since the cutoff, if no backup of it ended by then. It
   also keeps the byte after each protected point, so that the point can still be found by its time.
   If that byte was trimmed already, its append stays on disk, unreadable, for the same purpose.
+- A trim with an earlier cutoff than the last one brings nothing back. It still frees the append
+  that a released point was holding, so that point's moment may be forgotten.
 - A server may branch from trimmed log, but its timeline can't be restored until it has a new backup.
   REWIND may likewise list pieces that READ then refuses as trimmed.
 - If a crash interrupts a trim, the next trim frees the rest of its space. Trimming isn't a secure

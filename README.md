@@ -98,19 +98,36 @@ A primary may be behind in sending its log. A moment is *settled* once the follo
 
 ## What's proved
 
-These take the store's library on trust.
+Writing and reading:
 
-- Only the server that was promoted last gets an append acknowledged, and the bytes that it sent are then the ones in the store. An older timeline never grows, and no timeline is removed or moved.
+- Only the server that was promoted last gets an append acknowledged, and the bytes that it sent are then the ones in the store. New bytes and promotions are saved with the times that the primary gave. An older timeline never grows, and no timeline is removed or moved.
 - No command overwrites stored bytes. New ones go only at their timeline's end.
-- A returning server is told to keep exactly those of its bytes that are in the newest timeline's history.
-- A plan starts from a backup of the target's own past. Its pieces run from that backup's start to the target without a gap, all on the target's line of ancestry, and none has been trimmed when the plan is made.
-- A trim never marks a byte of a protected point's plan as trimmed, and never frees the append that starts at that point, by which its time is found.
-- A moment is protected only if it's settled. It then stays settled, and an append or a promotion that's dated at or before it changes nothing.
+- A read returns the stored bytes from its piece's start: at least one, and none past the piece's end. It's refused exactly when part of the piece was never written or has been trimmed.
+- A returning server is told to keep exactly those of its bytes that are in the newest timeline's history. The pieces that it's told it lacks are all the rest of that history, once each and in order.
 
-Two more rules are checked on every change, and nothing is saved if one is broken. Bytes leave the disk only once they're marked as trimmed, and a protected point keeps its log and its backup.
+Restoring:
 
-The rest is only tested:
+- A plan is for the target that was asked for, and starts from a listed backup of the target's own past. Its pieces run from that backup's start to the target without a gap, all on the target's line of ancestry, and none has been trimmed when the plan is made.
+- A plan to a position is refused only if no backup and untrimmed log lead there.
+- A moment means at most one position, on the timeline that was promoted last by then. Each stored append that's dated at or before the moment was written before that position, and each later one after it.
 
-- Random histories are compared with a slow model. That covers finding the position for a moment, that a protected moment keeps its position and restores the database as it was then, keeping every moment from a trim's cutoff on, refusing a plan only when there's none, the pieces that a returning server lacks, and the bytes that a read returns.
-- Simulated crashes, power cuts, disk faults and races check that acknowledged writes survive. test/run.py also kills the built program in mid-stream.
-- Parsing, sign-in, roles and the wording of replies have example tests.
+Protecting and trimming:
+
+- An accepted `PROTECT` leaves the plan that it returns saved under its name, for the target that was asked for. No command replaces that plan, trims a byte of it or forgets its backup until the point is released.
+- A moment is protected only if it's settled. It then stays settled, and an append or a promotion that's dated at or before it changes nothing. Until the release, it means the same position after any command, since a trim never frees the append that starts at that point.
+- Each moment from a trim's cutoff on that could be restored before the trim still has a backup and all the log after it. It keeps its position too, unless an earlier trim with a later cutoff had taken its next byte.
+- A trimmed byte stays trimmed.
+
+### Where the proofs stop
+
+- They take the store's library on trust, and are about calls that return, so they don't rule out a panic.
+- They start from a parsed request and end at the answer's values. Parsing, passing a request to the right function and wording the reply are only tested.
+- Those on moments and on what protected points keep rest on the stored data being in order, as src/validity.stet defines it. That's proved of a new store and kept by every change, but a folder isn't checked for it when it's opened.
+- The append that dates a moment is looked up in an index on disk, which a proof can't see into. The row that it gives is checked on every call. That it misses none, so that a moment is refused only when it has to be, is only tested.
+- That bytes leave the disk only once they're marked as trimmed is checked on every change, and nothing is saved if it's broken. The proofs that the data stays in order, and that an unprotected moment keeps its position, rely on that check.
+
+### What's only tested
+
+- Random histories go through the parser, the commands and a real store, and are compared with a slow model. They have three servers, and logs that start at several places from 0 to near the last position. Beside what's proved, they cover which moments can still be found, that a trim frees all that it may, and that a saved plan still restores the database as it was after later failovers.
+- Simulated crashes, power cuts, disk faults and races check that acknowledged writes survive. test/run.py also kills the built program in mid-stream, and fills each quota.
+- That a valid append or promotion is accepted is tested in both. Parsing, sign-in, roles and the wording of replies have example tests.
