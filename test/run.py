@@ -16,6 +16,7 @@ EVENING = "2026-05-04T18:00:00Z"
 NIGHT = "2026-05-04T22:00:00Z"
 MAX_APPEND = 512 << 10
 QUOTA = 10_000
+MAX_WAIT = 10  # The seconds that one command may take, since a primary's appends wait behind it.
 
 
 @contextlib.contextmanager
@@ -31,10 +32,12 @@ def follower(folder):
 
 
 @contextlib.contextmanager
-def timed(label):
+def timed(label, limit=float("inf")):
     began = time.monotonic()
     yield
-    print(f"{label}: {time.monotonic() - began:.2f} s", flush=True)
+    seconds = time.monotonic() - began
+    print(f"{label}: {seconds:.2f} s", flush=True)
+    assert seconds <= limit, f"{label} took over {limit} s"
 
 
 class Client:
@@ -172,8 +175,24 @@ def trim_between_protected_points():
         assert technician.read(1, 4, 6) == b"bc"
 
 
+# There's one backup, so each point's plan crosses every failover before it.
+def trim_under_long_plans():
+    count = 3_000
+    with follower("plans"):
+        primary, technician = Client("server"), Client("technician")
+        for n in range(1, count + 1):
+            primary.ok(f"PROMOTE {n} {n - 1 or '-'} {n} {NOON}")
+            primary.ok(f"APPEND {n} {n} {NOON} 3", b"abc")
+        primary.ok("BACKUP base 1 1 1")
+        for n in range(1, count + 1):
+            assert len(technician.lines(f"PROTECT point-{n} {n} {n + 1}")) == n + 2
+        with timed("trimming under long plans", MAX_WAIT):
+            assert technician.ok(f"TRIM {NOON}") == count - 1
+
+
 if __name__ == "__main__":
     kill_during_a_stream()
     fill_every_quota()
     trim_under_many_forks()
     trim_between_protected_points()
+    trim_under_long_plans()
