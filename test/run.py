@@ -41,8 +41,8 @@ def timed(label, limit=float("inf")):
 
 
 class Client:
-    def __init__(self, role):
-        self.socket = socket.create_connection(("127.0.0.1", PORT), timeout=120)
+    def __init__(self, role, timeout=120):
+        self.socket = socket.create_connection(("127.0.0.1", PORT), timeout)
         self.replies = self.socket.makefile("rb")
         self.ok(f"AUTH {role} {TOKENS[role]}")
 
