@@ -103,11 +103,11 @@ pub State is saved_state.Stored {
 
     gaps_are_unchanged = after.gaps.all_changes(before.gaps, (_, _, _) => false)
     plans_are_whole =
-      gaps_are_unchanged or after.protected.all().values().all(plan => after.has_log_for(plan))
+      gaps_are_unchanged or after.protected.all().all(row => after.has_log_for(row.value()))
     tx.guard_rule("a protected point keeps its log", plans_are_whole)
 
     backups_are_kept = after.backups.all_old_rows(before.backups, backup => {
-      after.protected.all().values().all(plan => plan.backup != backup)
+      after.protected.all().all(row => row.value().backup != backup)
     })
 
     tx.guard_rule("a protected point keeps its backup", backups_are_kept)

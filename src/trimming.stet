@@ -4,7 +4,7 @@ part proofs/trimming
 
 import ./moments
 import ./pieces { has_byte }
-import ./plans { Backup, leads_to }
+import ./plans { Backup, leads_to, Name }
 import ./positions { Piece, Point, Position, TimelineId }
 import ./restoring { can_restore }
 import ./retention
@@ -88,15 +88,28 @@ spec fn only_adds_gaps(before: State, after: State) -> Bool {
     }
 }
 
+// Lists each piece once, since long plans have nearly all of theirs in common.
 fn needed_by_protected_points(state: State) -> List<Piece> {
   claim every (_, plan) in state.protected.entries() {
     every piece in plan.pieces { result.has(piece) }
   }
 
-  protected = state.protected.all().values()
+  var needed = Set<Piece>()
+  for row in state.protected.all() {
+    invariant every name: Name {
+      if state.protected.row(name) is some(earlier) and not _rest.rows_left().has(name) {
+        every piece in earlier.pieces { needed.has(piece) }
+      }
+    }
 
-  // The chunk after a target records when the database was there, so a plan by time needs it too.
-  protected.flat_map(plan => plan.pieces) + protected.filter_map(plan => byte_after(plan.target))
+    plan = row.value()
+    needed.extend(plan.pieces)
+
+    // The chunk after a target records when the database was there, so a plan by time needs it too.
+    if byte_after(plan.target) is some(byte) { needed.add(byte) }
+  }
+
+  needed.into_list()
 }
 
 fn byte_after(point: Point) -> Piece? {
@@ -113,6 +126,7 @@ fn trim_before(edit state: State, horizon: Point, needed: [Piece]) -> Int {
 
   claim if has_ordered_timelines(old state) and horizon.timeline <= old state.newest() { succeeds }
 
+  needed_on = needed.group_by(piece => piece.timeline)
   var trimmed_size = 0
   for id in 1..=horizon.timeline {
     invariant keeps(old state, state, needed) and keeps_from(old state, state, horizon)
@@ -122,7 +136,8 @@ fn trim_before(edit state: State, horizon: Point, needed: [Piece]) -> Int {
     if old_end == timeline.start { continue }
 
     earlier_gaps = state.gaps_in(id)
-    unneeded = pieces.subtract(Piece { timeline: id, start: timeline.start, end: old_end }, needed)
+    old_log = Piece { timeline: id, start: timeline.start, end: old_end }
+    unneeded = pieces.subtract(old_log, needed_on.get(id) else [])
     gaps = pieces.merge(pieces.every_position(id), earlier_gaps + unneeded)
     if gaps != earlier_gaps {
       trimmed_size += pieces.total_size(gaps) - pieces.total_size(earlier_gaps)
