@@ -20,6 +20,9 @@ spec fn Target.means(self, point: Point, state: State) -> Bool {
 
 // Adding the same backup again does nothing.
 pub fn add_backup(edit state: State, backup: Backup) {
+  claim changes_only_backup(old state, state, backup.name)
+  claim if succeeds { state.backups.row(backup.name) == backup }
+
   if state.backups.get(backup.name) is some(existing) {
     if existing != backup { fail Refusal.exists }
     return
@@ -33,6 +36,8 @@ pub fn add_backup(edit state: State, backup: Backup) {
 }
 
 pub fn forget_backup(edit state: State, name: Name) {
+  claim changes_only_backup(old state, state, name)
+
   if not state.backups.has(name) { fail Refusal.missing }
   for row in state.protected.all() {
     invariant every point: Name {
@@ -43,6 +48,11 @@ pub fn forget_backup(edit state: State, name: Name) {
   }
 
   state.backups.remove(name)
+}
+
+spec fn changes_only_backup(before: State, after: State, name: Name) -> Bool {
+  identical(after, State { ..before, backups: after.backups })
+    and after.backups.differs_only_at(before.backups, name)
 }
 
 // Whether the catalog has a backup of a point's past, and none of the log between them is trimmed.
@@ -107,8 +117,7 @@ pub fn protect(edit state: State, name: Name, target: Target, now: Moment) -> Pl
 
   // A new point's plan reaches its target. A repeat or a refusal changes nothing.
   claim if succeeds and (old state).protected.row(name) is none {
-    result.reaches_target((old state).tree())
-      and state.protected.differs_only_at((old state).protected, name)
+    result.reaches_target((old state).tree()) and changes_only_point(old state, state, name)
   } else {
     identical(state, old state)
   }
@@ -139,6 +148,13 @@ pub fn protected_plan(state: State, name: Name) -> Plan {
 }
 
 pub fn release(edit state: State, name: Name) {
+  claim changes_only_point(old state, state, name)
+
   if not state.protected.has(name) { fail Refusal.missing }
   state.protected.remove(name)
+}
+
+spec fn changes_only_point(before: State, after: State, name: Name) -> Bool {
+  identical(after, State { ..before, protected: after.protected })
+    and after.protected.differs_only_at(before.protected, name)
 }

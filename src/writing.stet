@@ -14,6 +14,7 @@ pub data Promotion { timeline: TimelineId, parent: TimelineId?, start: Position,
 // can send the same promotion again.
 pub fn promote(edit state: State, writer: Str, promotion: Promotion, now: Moment) {
   claim leaves_the_past_alone(old state, state, promotion.began)
+  claim identical(state, State { ..old state, timelines: state.timelines })
 
   // The newest timeline is then the one that was asked for.
   claim if succeeds {
@@ -72,6 +73,7 @@ pub fn append(
   }
 
   claim leaves_the_past_alone(old state, state, written)
+  claim identical(state, State { ..old state, timelines: state.timelines, chunks: state.chunks })
 
   timeline = state.timeline(at.timeline)
   if at.timeline != state.newest() or timeline.writer != writer {
