@@ -9,7 +9,7 @@ A TCP server that keeps every branch of a database's write log across failovers.
     export TECHNICIAN_TOKENS=ana:change-me-ana-0001
     tmp/main --listen 127.0.0.1:7400 --data data
 
-Give each server a name and a random token of its own, since the name is what identifies a writer. There's no TLS, so use a private network or a tunnel. After the first start, set `DATA_THERE=1`, so that the follower won't start empty if its folder goes missing. It keeps one copy of the log, on one machine.
+Give each server a name and a random token of its own, since the name is what identifies a writer. There's no TLS, so use a private network or a tunnel. After the first start, set `DATA_THERE=1`, so that the follower won't start empty if its folder goes missing. It keeps one copy of the log, on one machine, so back up its folder. It won't start from a journal that it can see is damaged, but one that's cut short after a crash looks like an unfinished write, and is opened without its end.
 
 Here rio writes six bytes, and recife takes over having seen only four. Each client has its own connection. The bytes of an append or a read have no line ending after them.
 
@@ -83,6 +83,8 @@ A request is a line of words, and the first is `AUTH server TOKEN` or `AUTH tech
 | `forbidden`, `full` | The role doesn't allow it, or a quota is used up. |
 | `denied`, `bad`, `busy`, `down` | Sign-in failed, the line is malformed, the follower is overloaded, or its disk failed or is full. These close the connection. |
 
+**A server mustn't write on a timeline until its `PROMOTE` has been accepted.** `REWIND` goes by the timeline's number, so it can't tell a refused server's bytes from the winner's.
+
 After `ERR down` or no reply, a write may or may not have happened, and it's safe to send it again.
 
 An append is at most 512 KiB, a position at most 2^62, and a name at most 256 printable ASCII characters with no spaces. There's room for 10,000 each of timelines, backups and protected points.
@@ -103,7 +105,7 @@ Writing and reading:
 - Only the server that was promoted last gets an append acknowledged, and the bytes that it sent are then the ones in the store. New bytes and promotions are saved with the times that the primary gave. An older timeline never grows, and no timeline is removed or moved.
 - No command overwrites stored bytes. New ones go only at their timeline's end.
 - A read returns the stored bytes from its piece's start: at least one, and none past the piece's end. It's refused exactly when part of the piece was never written or has been trimmed.
-- A returning server is told to keep exactly those of its bytes that are in the newest timeline's history. The pieces that it's told it lacks are all the rest of that history, once each and in order.
+- Going by the timeline that it names, a returning server is told to keep exactly those of its bytes that are in the newest timeline's history. The pieces that it's told it lacks are all the rest of that history, once each and in order.
 
 Restoring:
 
@@ -113,14 +115,15 @@ Restoring:
 
 Protecting and trimming:
 
-- An accepted `PROTECT` leaves the plan that it returns saved under its name, for the target that was asked for. No command replaces that plan, trims a byte of it or forgets its backup until the point is released.
+- An accepted `PROTECT` leaves the plan that it returns saved under its name, for the target that was asked for. No command replaces that plan, trims a byte of it or forgets its backup until the point is released. Nothing releases it but a `RELEASE` of its name.
 - A moment is protected only if it's settled. It then stays settled, and an append or a promotion that's dated at or before it changes nothing. Until the release, it means the same position after any command, since a trim never frees the append that starts at that point.
-- Each moment from a trim's cutoff on that could be restored before the trim still has a backup and all the log after it. It keeps its position too, unless an earlier trim with a later cutoff had taken its next byte.
-- A trimmed byte stays trimmed.
+- Each moment from a trim's cutoff on that could be restored before the trim still has a backup and all the log after it. It keeps its position too, unless an earlier trim with a later cutoff had taken its next byte. This doesn't cover a server that's later promoted from trimmed log, which needs a new backup.
+- Only `TRIM` trims a byte, and it then stays trimmed.
 
 ### Where the proofs stop
 
 - They take the store's library on trust, and are about calls that return, so they don't rule out a panic.
+- They take a backup's label on trust. Nothing checks that its files exist, or hold what it says.
 - They start from a parsed request and end at the answer's values. Parsing, passing a request to the right function and wording the reply are only tested.
 - Those on moments and on what protected points keep rest on the stored data being in order, as src/validity.stet defines it. That's proved of a new store and kept by every change, but a folder isn't checked for it when it's opened.
 - The append that dates a moment is looked up in an index on disk, which a proof can't see into. The row that it gives is checked on every call. That it misses none, so that a moment is refused only when it has to be, is only tested.
@@ -130,4 +133,5 @@ Protecting and trimming:
 
 - Random histories go through the parser, the commands and a real store, and are compared with a slow model. They have three servers, and logs that start at several places from 0 to near the last position. Beside what's proved, they cover which moments can still be found, that a trim frees all that it may, and that a saved plan still restores the database as it was after later failovers.
 - Simulated crashes, power cuts, disk faults and races check that acknowledged writes survive. test/run.py also kills the built program in mid-stream, and fills each quota.
+- test/crowded.py fills stores with timelines, backups and protected points all at once, and checks that each command is answered within ten seconds.
 - That a valid append or promotion is accepted is tested in both. Parsing, sign-in, roles and the wording of replies have example tests.
