@@ -1,41 +1,11 @@
 # Notes
 
 ## Open questions about the spec
-- **Should a trim leave room for a standby that's behind?** The follower doesn't know where standbys
-  are. If one is promoted from before the backup that a trim relied on, its appends are acknowledged,
-  but `PLAN` says `ERR trimmed` until it has a backup of its own, and those moments stay lost. We
-  accept that promotion, since refusing it would leave no primary. The alternative is to keep the log
-  from one more backup. For now, choose a cutoff that every standby has passed.
-- **Should a server whose promotion was refused be able to rewind from that timeline?** REWIND takes
-  the caller's word for its timeline. One that lost a race for a number, but wrote under it anyway,
-  is told to keep bytes that aren't the winner's. It has to ask about the place where it branched.
-  The alternative is for REWIND to name that place too, so that the follower can check it.
-- **What should work when the disk is full?** FORGET, RELEASE and TRIM draw on a small reserve, but
-  BACKUP and PROTECT get `ERR down`. So a technician can't protect a point before the trim that frees
-  space, or list the backup that would let it free more. They could use the reserve too, but might
-  then leave none for the trim.
-- **Does the follower hold the base backups?** The spec only has it list them. So it keeps a catalog
-  of their labels and positions, and trusts that the files are kept somewhere else. Any server can
-  add to it, even a deposed one, and the next trim then gives up the log before that backup. The
-  alternative is to trim only on backups that a technician has confirmed.
-- **Who decides on a failover?** Not the follower. Any server may promote itself, if it names the
-  next timeline's number. Of two that race for one number, the first wins. A deposed server is told
-  the newest number, so it can take over again unless its token is withdrawn.
-- **What is "a moment" when a branch was later abandoned?** We take it to be the database as its
-  users saw it then, so the plan goes to the abandoned branch. The times are the primary's own, since
-  it may send its log late.
-- **What may trimming remove?** The spec says both that acknowledged bytes survive and that there is
-  trimming. Nothing goes until a technician gives a cutoff, and then every moment from the cutoff
-  on stays restorable, as well as the protected points. Abandoned branches are trimmed like any other.
-- **What if a promoted server has more log than the follower got?** Branching there would leave a
-  hole, so it's refused. The server branches at the follower's end, and sends the rest on its new
-  timeline. The old primary is then told to rewind to that branch, though it may share later bytes.
-  The rest can't be dated before the promotion, so a settled moment in between is restored without
-  it. To avoid that, date the promotion at the follower's `latest`, and send the rest at its own times.
-- **What about a moment that was protected before it was settled?** Older versions allowed that, and
-  such a point may stop short of its moment. Points are saved as positions, without their times, so
-  the follower can't tell which those are, and leaves them alone. A technician can compare `POINT`
-  with `PLAN` for the moment, and protect it again if that log is still there.
+- **Should a standby be told when its position already can't be restored?** STANDBY only checks the
+  log that it lacks. Say a trim relied on a backup that ran from 4 to 8, and a server then first
+  reports 6. That's accepted, since it can catch up, but if it's promoted before it reaches 8, its
+  timeline needs a new backup. Refusing the report would leave its catching up unprotected. For now,
+  `PLAN` for the reported position tells.
 
 ## Rules that must always hold
 1. Bytes that were acknowledged survive a restart, and are never overwritten, even on an abandoned
@@ -47,14 +17,42 @@
 5. A restore to a settled moment has everything that was written by then, and nothing later. For an
    unsettled one, it has what has arrived so far. Bytes count as written at their append's time.
 6. Trimming never removes a piece needed to reach a protected restore point, or a moment from the
-   cutoff on. That doesn't cover a branch that's started later, from log that's already trimmed.
+   cutoff on. That doesn't cover a later branch from log that was trimmed while no report covered
+   it, as when a server with no report is promoted.
 7. Once protecting a moment is accepted, no later append or promotion changes which position that
    moment means.
 8. Until that point is released, its plan restores the database as it was at that moment, whatever
    is trimmed.
 9. A protected point's plan is never replaced, and a trimmed byte never counts as stored again.
+10. While a server's report stands, no trim removes log that it needs in order to catch up.
+11. While its report stands, no trim removes log needed to restore its reported position, or any
+    position that it would reach by catching up. So promoting it from there loses no restore to a
+    trim that ran in that time.
+12. An accepted report survives a restart, and stands until that server reports again, is promoted
+    or is dismissed.
 
 ## Other rules that a user would notice
+- The follower doesn't decide on a failover. Any server may promote itself, if it names the next
+  timeline's number, and of two that race for it, the first wins. A deposed server may be promoted
+  again, since that's how a failback works.
+- The follower holds only a catalog of the base backups. Their labels are trusted, from any server,
+  even a deposed one, and the next trim gives up log on the strength of them.
+- REWIND takes the caller's word for its timeline, and so does STANDBY. A server that wrote after a
+  refused promotion must ask about the place where it branched.
+- Bytes are dated by their append, with the primary's own time. A new primary can't branch past the
+  follower's end, or date the rest of its log before its promotion. So unless it dates that at the
+  follower's `latest`, a settled moment in between is restored without the rest. The old primary is
+  told to rewind to the branch, though it may share later bytes.
+- A moment means the database as its users saw it then, even if that branch was later abandoned.
+- Nothing is trimmed until a technician gives a cutoff. Abandoned branches are trimmed like any other.
+- On a full disk, BACKUP, PROTECT and STANDBY get `ERR down`. The reserve is for freeing space, by
+  FORGET, RELEASE, DISMISS and TRIM.
+- A point that an older build protected too early means the position that it lists, which may stop
+  short of the moment that was asked for.
+- STANDBYS orders names by their bytes, before they're encoded. DISMISS decodes its name, and one
+  that can't be decoded is a malformed line.
+- Any server may report, even the primary or one that was dismissed. A report outlasts its server's
+  token.
 - A moment covers whole appends, so a primary that batches its log makes restores by time coarser.
   A restore by position can stop at any byte, and the follower doesn't know where records end.
 - To PLAN and TRIM, a moment after the last append means the end of the log that has arrived so far.
@@ -69,8 +67,8 @@
 - A plan uses the backup that leaves the least to replay. A backup that ran past a fork is of no use
   to the other branch.
 - Only a target that can be restored now can be protected, and it keeps the plan that it had then.
-- FORGET is refused only for a protected point's backup, so it can leave other moments without one.
-  Trimming never forgets a backup.
+- FORGET is refused only for a protected point's backup, so it can leave other moments, or a
+  standby's position, without one. Trimming never forgets a backup.
 - A trim keeps all of a line that was in use since the cutoff, if no backup of it ended by then. It
   also keeps the byte after each protected point, so that the point can still be found by its time.
   If that byte was trimmed already, its append stays on disk, unreadable, for the same purpose.
