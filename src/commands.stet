@@ -9,6 +9,7 @@ import ./reading
 import ./refusal { Refusal }
 import ./replies { Reply }
 import ./restoring
+import ./standbys
 import ./state { database, State }
 import ./trimming
 import ./writing
@@ -29,6 +30,11 @@ pub fn run(caller: Caller, request: Request, body: [u8]) -> Reply {
     :read(piece) =>
       replies.log(store.read_state(database.state(), state => reading.read(state, piece)))
     :rewind(reached) => replies.rewind(database.state().tree().rewind(reached))
+    :standby(reached) => {
+      change((state, _) => standbys.report(edit state, caller.name, reached))
+      replies.done()
+    }
+    :standbys => replies.standbys(database.state().standbys.all().to_list())
     :add_backup(backup) => {
       change((state, _) => restoring.add_backup(edit state, backup))
       replies.done()

@@ -1,12 +1,15 @@
 // These tests run the real main on a simulated network, disk and clock. Each client has a
-// connection of its own name. The servers are rio and recife, and ana is a technician.
+// connection of its own name. The servers are rio, recife and natal, and ana is a technician.
 import tasks
 import server/scenarios { close, move_clock, power_loss, set_disk_fault, start, wait, write_bytes }
 
 with scenarios
 
 const noon = "2026-05-04T12:00:00.000Z"
-const clients: List<Text> = ["rio", "recife", "ana"]
+const clients: List<Text> = ["rio", "recife", "natal", "ana"]
+
+const server_tokens =
+  "rio:rio-0123456789abcdef,recife:recife-0123456789abcdef,natal:natal-0123456789abcdef"
 
 fn with_server(scenario: fn()) {
   scenarios.run(
@@ -14,7 +17,7 @@ fn with_server(scenario: fn()) {
     settings: [
       "--listen",
       "127.0.0.1:8090",
-      "SERVER_TOKENS=rio:rio-0123456789abcdef,recife:recife-0123456789abcdef",
+      "SERVER_TOKENS={server_tokens}",
       "TECHNICIAN_TOKENS=ana:ana-0123456789abcdef",
     ],
     () => {
@@ -503,5 +506,57 @@ test "a protected moment is still found by its time if the next byte had already
     expect send("ana", "RELEASE hearing") == "OK"
     expect send("ana", "TRIM {may_4("15:00")}") == "OK 0"
     expect send("ana", "PLAN {may_4("13:30")}") == "ERR trimmed"
+  })
+}
+
+// ## Standbys
+
+// The log is "abcdefgh", with backups at positions 0, 4 and 8.
+fn with_three_backups(scenario: fn()) {
+  with_server(() => {
+    expect send("rio", "PROMOTE 1 - 0 {may_4("00:00")}") == "OK"
+    expect send("rio", "BACKUP base 1 0 0") == "OK"
+    expect append("rio", "1 0", "abcd", may_4("01:00")) == "OK 4"
+    expect send("rio", "BACKUP mid 1 4 4") == "OK"
+    expect append("rio", "1 4", "efgh", may_4("02:00")) == "OK 8"
+    expect send("rio", "BACKUP new 1 8 8") == "OK"
+    scenario()
+  })
+}
+
+fn trim_at_nine() -> Text { send("ana", "TRIM {may_4("09:00")}") }
+
+test "a report comes from a server, and names a place that REWIND would accept" {
+  with_three_backups(() => {
+    expect send("ana", "STANDBY 1 2") == "ERR forbidden"
+    expect send("natal", "STANDBY 2 0") == "ERR missing"
+    expect send("recife", "PROMOTE 2 1 8 {may_4("03:00")}") == "OK"
+    expect send("natal", "STANDBY 2 4") == "ERR range 8 8"
+    expect send("ana", "STANDBYS") == "OK 0"
+    expect trim_at_nine() == "OK 8"
+  })
+}
+
+test "a report replaces the server's last one, unless it's refused" {
+  with_three_backups(() => {
+    expect trim_at_nine() == "OK 8"
+    expect send("recife", "PROMOTE 2 1 8 {may_4("10:00")}") == "OK"
+    for place in ["1 20", "2 8", "1 8"] {
+      expect send("natal", "STANDBY {place}") == "OK"
+      expect send("natal", "STANDBY 1 7") == "ERR trimmed"
+      expect send("rio", "STANDBYS") == "OK 1\nstandby natal {place}"
+    }
+  })
+}
+
+test "whatever fails, an acknowledged report is kept" {
+  with_three_backups(() => {
+    expect send("natal", "STANDBY 1 6") == "OK"
+    reply = simulate(() => send("natal", "STANDBY 1 2"))
+
+    cut_power_and_restart()
+    listed = send("ana", "STANDBYS")
+    expect listed == "OK 1\nstandby natal 1 2"
+      or (listed == "OK 1\nstandby natal 1 6" and reply != "OK")
   })
 }

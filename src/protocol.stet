@@ -13,6 +13,8 @@ pub type Request =
   | timelines
   | read(Piece)
   | rewind(reached: Point)
+  | standby(reached: Point)
+  | standbys
   | add_backup(Backup)
   | forget_backup(Name)
   | backups
@@ -47,6 +49,8 @@ pub fn parse(line: [u8]) -> Request? {
     ["TIMELINES"] => :timelines
     ["READ", timeline, start, end] => :read(try parse_piece(timeline, start, end))
     ["REWIND", timeline, position] => :rewind(try parse_point(timeline, position))
+    ["STANDBY", timeline, position] => :standby(try parse_point(timeline, position))
+    ["STANDBYS"] => :standbys
     ["BACKUP", name, timeline, start, end] =>
       :add_backup(try parse_backup(name, timeline, start, end))
     ["FORGET", name] => :forget_backup(try Name.of(name))

@@ -2,6 +2,7 @@ test "a value just inside its range is accepted" {
   line = each(
     "APPEND 1 4611686018427387904 2026-05-04T09:00:00-03:00 524288",
     "READ 1 0 1",
+    "STANDBY 1 4611686018427387904",
     "BACKUP s3://court/monday 1 5 5",
     "RELEASE {"x".repeat(256)}",
   )
@@ -23,6 +24,8 @@ test "a line that's incomplete or out of range is rejected" {
     "APPEND 1 0 2026-05-04T12:00:00Z 0",
     "APPEND 1 0 2026-05-04T12:00:00Z 524289",
     "READ 1 5 5",
+    "STANDBY 1",
+    "STANDBY 0 5",
     "BACKUP monday 1 6 5",
     "RELEASE {"x".repeat(257)}",
   )

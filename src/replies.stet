@@ -27,6 +27,12 @@ pub fn rewind(advice: Rewind) -> Reply {
   listing(["keep {advice.keep_until}"] + advice.missed.map(piece_line))
 }
 
+pub fn standbys(reports: [(Text, Point)]) -> Reply {
+  listing(reports.map(((server, reached)) => {
+    "standby {server.percent_encode()} {reached.timeline} {reached.position}"
+  }))
+}
+
 pub fn backups(catalog: [Backup]) -> Reply { listing(catalog.map(backup_line)) }
 
 pub fn plan(restore: Plan) -> Reply {

@@ -4,7 +4,7 @@ import server/store
 import ./moments
 import ./pieces
 import ./plans { Backup, Name, Plan }
-import ./positions { Piece, Position, TimelineId }
+import ./positions { Piece, Point, Position, TimelineId }
 import ./refusal { Refusal }
 import ./tree { Timeline, Tree }
 import ./validity { has_ordered_timelines, is_valid }
@@ -40,6 +40,8 @@ pub data State {
   backups: store.Table<Name, Backup> = store.Table(),
   // Each protected restore point keeps the plan that it had when it was protected.
   protected: store.Table<Name, Plan, store.InMemory, PlanIndexes> = store.Table(),
+  // Where each server last said that its own log ends, which may be past its timeline's end.
+  standbys: store.Table<Text, Point> = store.Table(),
 }
 
 pub State is store.Tables
