@@ -54,11 +54,12 @@ A request is a line of words, and the first is `AUTH server TOKEN` or `AUTH tech
 
 | Request | Who | What it does |
 |-|-|-|
-| `PROMOTE timeline parent position time` | server | Starts the next timeline, with the caller as its only writer. The first has the parent `-`. |
+| `PROMOTE timeline parent position time` | server | Starts the next timeline, with the caller as its only writer, and removes the caller's report. The first has the parent `-`. |
 | `APPEND timeline position time size`, then the bytes | server | Adds log whose last record was written at that time. Replies `OK end` once it's on disk. |
 | `REWIND timeline position` | anyone | Given the end of a server's own log, lists `keep position`, from which it has to discard, and each `piece timeline start end` that it then lacks. |
 | `STANDBY timeline position` | server | Reports the end of the caller's own log, in place of its last report. Replies `OK` once that's on disk. |
 | `STANDBYS` | anyone | Lists `standby name timeline position`, as reported, in order of name. Names are percent-encoded. |
+| `DISMISS name` | technician | Removes a server's report, given its name as that's listed. |
 | `READ timeline start end` | anyone | Replies `OK n` and the first n bytes of a piece. Ask again for the rest. |
 | `TIMELINES` | anyone | Lists `timeline parent start end began latest writer`. |
 | `BACKUP name timeline start end` | anyone | Records a base backup that was taken while the log grew from start to end. The timeline is the one that it ended on. |

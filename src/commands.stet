@@ -35,6 +35,10 @@ pub fn run(caller: Caller, request: Request, body: [u8]) -> Reply {
       replies.done()
     }
     :standbys => replies.standbys(database.state().standbys.all().to_list())
+    :dismiss(server) => {
+      change_to_free((state, _) => standbys.dismiss(edit state, server))
+      replies.done()
+    }
     :add_backup(backup) => {
       change((state, _) => restoring.add_backup(edit state, backup))
       replies.done()

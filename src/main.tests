@@ -529,6 +529,7 @@ fn trim_at_nine() -> Text { send("ana", "TRIM {may_4("09:00")}") }
 test "a report comes from a server, and names a place that REWIND would accept" {
   with_three_backups(() => {
     expect send("ana", "STANDBY 1 2") == "ERR forbidden"
+    expect send("natal", "DISMISS natal") == "ERR forbidden"
     expect send("natal", "STANDBY 2 0") == "ERR missing"
     expect send("recife", "PROMOTE 2 1 8 {may_4("03:00")}") == "OK"
     expect send("natal", "STANDBY 2 4") == "ERR range 8 8"
@@ -558,5 +559,43 @@ test "whatever fails, an acknowledged report is kept" {
     listed = send("ana", "STANDBYS")
     expect listed == "OK 1\nstandby natal 1 2"
       or (listed == "OK 1\nstandby natal 1 6" and reply != "OK")
+  })
+}
+
+test "a report ends with its server's own promotion, but not with a repeat of that" {
+  with_three_backups(() => {
+    promotion = "PROMOTE 2 1 6 {may_4("03:00")}"
+    for server in ["natal", "recife"] { expect send(server, "STANDBY 1 6") == "OK" }
+    expect send("natal", promotion) == "OK"
+    expect send("recife", promotion) == "ERR stale 2"
+
+    cut_power_and_restart()
+    expect send("ana", "STANDBYS") == "OK 1\nstandby recife 1 6"
+    expect send("natal", "STANDBY 2 6") == "OK"
+    expect send("natal", promotion) == "OK"
+    expect send("ana", "STANDBYS") == "OK 2\nstandby natal 2 6\nstandby recife 1 6"
+  })
+}
+
+test "a server is dismissed by its name as that's listed, even once it has no token" {
+  with_three_backups(() => {
+    longest = "%C3%A9".repeat(127) + "%25"
+    power_loss()
+    start([
+      "SERVER_TOKENS={"é".repeat(127)}%:rio-0123456789abcdef,"
+        + "são luís:recife-0123456789abcdef,santos:natal-0123456789abcdef",
+    ])
+    reconnect()
+    for server in ["rio", "recife", "natal"] { expect send(server, "STANDBY 1 6") == "OK" }
+
+    power_loss()
+    start(["SERVER_TOKENS={server_tokens}"])
+    reconnect()
+    names: List<Text> = ["santos", "s%C3%A3o%20lu%C3%ADs", longest]
+    expect send("ana", "STANDBYS") == "OK 3\n" + names.map(name => "standby {name} 1 6").join("\n")
+    for name in names { expect send("ana", "DISMISS {name}") == "OK" }
+
+    cut_power_and_restart()
+    expect send("ana", "STANDBYS") == "OK 0"
   })
 }

@@ -15,6 +15,7 @@ pub type Request =
   | rewind(reached: Point)
   | standby(reached: Point)
   | standbys
+  | dismiss(server: Text)
   | add_backup(Backup)
   | forget_backup(Name)
   | backups
@@ -51,6 +52,7 @@ pub fn parse(line: [u8]) -> Request? {
     ["REWIND", timeline, position] => :rewind(try parse_point(timeline, position))
     ["STANDBY", timeline, position] => :standby(try parse_point(timeline, position))
     ["STANDBYS"] => :standbys
+    ["DISMISS", server] => :dismiss(try server.percent_decode())
     ["BACKUP", name, timeline, start, end] =>
       :add_backup(try parse_backup(name, timeline, start, end))
     ["FORGET", name] => :forget_backup(try Name.of(name))

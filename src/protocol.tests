@@ -26,6 +26,8 @@ test "a line that's incomplete or out of range is rejected" {
     "READ 1 5 5",
     "STANDBY 1",
     "STANDBY 0 5",
+    "DISMISS",
+    "DISMISS 100%",
     "BACKUP monday 1 6 5",
     "RELEASE {"x".repeat(257)}",
   )

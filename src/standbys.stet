@@ -9,3 +9,8 @@ pub fn report(edit state: State, server: Text, reached: Point) {
   if not missed.all(piece => state.is_whole(piece)) { fail Refusal.trimmed }
   state.standbys.put(server, reached)
 }
+
+pub fn dismiss(edit state: State, server: Text) {
+  if not state.standbys.has(server) { fail Refusal.missing }
+  state.standbys.remove(server)
+}

@@ -14,7 +14,19 @@ pub data Promotion { timeline: TimelineId, parent: TimelineId?, start: Position,
 // can send the same promotion again.
 pub fn promote(edit state: State, writer: Str, promotion: Promotion, now: Moment) {
   claim leaves_the_past_alone(old state, state, promotion.began)
-  claim identical(state, State { ..old state, timelines: state.timelines })
+  claim identical(state, State {
+    ..old state,
+    timelines: state.timelines,
+    standbys: state.standbys,
+  })
+
+  // It ends its own server's report, and no other. A repeat or a refusal changes nothing.
+  claim if succeeds and promotion.timeline != old state.newest() {
+    state.standbys.row(writer) is none
+      and state.standbys.differs_only_at((old state).standbys, writer)
+  } else {
+    identical(state, old state)
+  }
 
   // The newest timeline is then the one that was asked for.
   claim if succeeds {
@@ -38,6 +50,7 @@ pub fn promote(edit state: State, writer: Str, promotion: Promotion, now: Moment
 
   check_time(state, began, now)
   state.timelines.insert(id, timeline)
+  state.standbys.remove(writer)
 }
 
 // Adds bytes to the newest timeline, and returns the position after them. If the reply is lost, the
