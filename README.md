@@ -70,7 +70,7 @@ A request is a line of words, and the first is `AUTH server TOKEN` or `AUTH tech
 | `POINT name` | anyone | Lists that plan again. |
 | `POINTS` | anyone | Lists `point name timeline position`. |
 | `RELEASE name` | technician | Ends a point's protection. |
-| `TRIM time` | technician | Removes the log that neither a protected point nor any moment from that time on needs. Replies `OK bytes`. |
+| `TRIM time` | technician | Removes the log that no protected point, no standby's report and no moment from that time on needs. Replies `OK bytes`. |
 
 | `ERR` | Meaning |
 |-|-|
@@ -100,6 +100,20 @@ A primary may be behind in sending its log. A moment is *settled* once the follo
 - `PROTECT` answers `ERR pending latest`, saves nothing and leaves the connection open. Try again once more log has arrived. Only `forbidden`, `future` and, before any promotion, `missing` come before this refusal.
 
 **If the database is idle, protect the position instead,** since nothing will arrive to settle the moment. Take the timeline and position from the primary, and send `PROTECT name TIMELINE POSITION`. `ERR range` then means that the follower doesn't have all of that log yet.
+
+### Standbys
+
+Have each standby send `STANDBY` when it starts, and again as its log grows. That's refused with `missing` or `range` as `REWIND` is, and with `trimmed` if some of the log that it lacks is gone. A refusal leaves its old report.
+
+For each report, a trim takes the `keep` position that `REWIND` would give at that time, counting a position past its timeline's end as that end. It keeps:
+
+- the log that a plan to the `keep` position needs, or all of the line before it if no backup leads there;
+- the server's own history from there to its reported position;
+- every piece that `REWIND` would list.
+
+A report stands until its server reports again, is promoted or is dismissed. It never expires, so `DISMISS` a server that's gone for good, or the log will go on growing for its sake.
+
+**A server with no report isn't covered, and may still be promoted from trimmed log.** Its appends are then acknowledged, but can't be restored until it has a new backup. A report also brings back nothing that was trimmed before it, and doesn't stop `FORGET`. To be sure that a standby's position can be restored, ask for its `PLAN`.
 
 ## What's proved
 

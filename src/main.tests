@@ -1,7 +1,9 @@
 // These tests run the real main on a simulated network, disk and clock. Each client has a
 // connection of its own name. The servers are rio, recife and natal, and ana is a technician.
 import tasks
-import server/scenarios { close, move_clock, power_loss, set_disk_fault, start, wait, write_bytes }
+import server/scenarios {
+  close, kill, move_clock, power_loss, set_disk_fault, start, wait, write_bytes,
+}
 
 with scenarios
 
@@ -597,5 +599,107 @@ test "a server is dismissed by its name as that's listed, even once it has no to
 
     cut_power_and_restart()
     expect send("ana", "STANDBYS") == "OK 0"
+  })
+}
+
+// ## Trimming around standbys
+
+test "a standby can catch up after a trim, or be promoted and restored" {
+  with_three_backups(() => {
+    expect send("natal", "STANDBY 1 6") == "OK"
+    expect trim_at_nine() == "OK 4"
+    expect send("ana", "READ 1 6 8") == "OK 2\ngh"
+    expect send("natal", "PROMOTE 2 1 6 {may_4("10:00")}") == "OK"
+    expect append("natal", "2 6", "XY", may_4("11:00")) == "OK 8"
+    expect send("ana", "PLAN {may_4("11:00")}")
+      == "OK 4\nbackup mid 1 4 4\npiece 1 4 6\npiece 2 6 8\ntarget 2 8"
+    expect send("ana", "STANDBYS") == "OK 0"
+  })
+}
+
+test "a trim frees log as a standby moves on, even past the follower's end" {
+  with_three_backups(() => {
+    expect send("natal", "STANDBY 1 2") == "OK"
+    kill()
+    start([])
+    reconnect()
+    expect send("ana", "STANDBYS") == "OK 1\nstandby natal 1 2"
+    expect trim_at_nine() == "OK 0"
+    for position in [6, 20] {
+      expect send("natal", "STANDBY 1 {position}") == "OK"
+      expect trim_at_nine() == "OK 4"
+    }
+
+    expect send("ana", "STANDBYS") == "OK 1\nstandby natal 1 20"
+  })
+}
+
+test "a trim spares a standby's own history on an abandoned branch" {
+  with_three_backups(() => {
+    expect send("recife", "PROMOTE 2 1 3 {may_4("03:00")}") == "OK"
+    expect append("recife", "2 3", "XYZ", may_4("04:00")) == "OK 6"
+    expect send("recife", "BACKUP two 2 6 6") == "OK"
+    expect send("rio", "STANDBY 1 7") == "OK"
+    expect trim_at_nine() == "OK 1"
+    expect send("ana", "READ 1 0 7") == "OK 7\nabcdefg"
+    expect send("ana", "READ 2 3 6") == "OK 3\nXYZ"
+    expect send("ana", "READ 1 7 8") == "ERR trimmed"
+  })
+}
+
+test "a trim allows for a failover that came after a report" {
+  with_three_backups(() => {
+    expect send("natal", "STANDBY 1 8") == "OK"
+    expect send("recife", "PROMOTE 2 1 5 {may_4("03:00")}") == "OK"
+    expect append("recife", "2 5", "XYZ", may_4("04:00")) == "OK 8"
+    expect send("recife", "BACKUP two 2 8 8") == "OK"
+    expect trim_at_nine() == "OK 4"
+    expect send("ana", "PLAN 2 6") == "OK 4\nbackup mid 1 4 4\npiece 1 4 5\npiece 2 5 6\ntarget 2 6"
+  })
+}
+
+test "a trim frees a dismissed standby's log, which can't be reported again" {
+  with_three_backups(() => {
+    expect send("recife", "STANDBY 1 6") == "OK"
+    expect send("natal", "STANDBY 1 2") == "OK"
+    expect send("ana", "STANDBYS") == "OK 2\nstandby natal 1 2\nstandby recife 1 6"
+    expect send("ana", "DISMISS natal") == "OK"
+    expect send("ana", "DISMISS natal") == "ERR missing"
+    expect trim_at_nine() == "OK 4"
+    expect send("natal", "STANDBY 1 2") == "ERR trimmed"
+    expect send("recife", "STANDBY 1 3") == "ERR trimmed"
+    expect send("ana", "STANDBYS") == "OK 1\nstandby recife 1 6"
+  })
+}
+
+test "a standby that no backup leads to keeps all of its line" {
+  with_three_backups(() => {
+    expect send("natal", "STANDBY 1 6") == "OK"
+    expect send("natal", "PROMOTE 3 1 6 {may_4("03:00")}") == "ERR stale 1"
+    expect send("ana", "STANDBYS") == "OK 1\nstandby natal 1 6"
+    for backup in ["base", "mid"] { expect send("ana", "FORGET {backup}") == "OK" }
+    expect trim_at_nine() == "OK 0"
+  })
+}
+
+test "a report brings back no restore that an earlier trim took" {
+  with_three_backups(() => {
+    for backup in ["mid", "new"] { expect send("ana", "FORGET {backup}") == "OK" }
+    expect send("rio", "BACKUP long 1 4 8") == "OK"
+    expect trim_at_nine() == "OK 4"
+    expect send("natal", "STANDBY 1 6") == "OK"
+    expect trim_at_nine() == "OK 0"
+    expect send("ana", "PLAN 1 6") == "ERR trimmed"
+  })
+}
+
+test "a report that's made during a trim is either refused or covered" {
+  with_three_backups(() => {
+    (reported, trimmed) = simulate(only: [], () => {
+      tasks.all(() => send("natal", "STANDBY 1 6"), () => trim_at_nine())
+    })
+
+    expect (reported, trimmed, send("ana", "READ 1 4 8")) is ("OK", "OK 4", "OK 4\nefgh")
+      | ("ERR trimmed", "OK 8", "ERR trimmed")
   })
 }

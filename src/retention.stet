@@ -1,5 +1,5 @@
-// Works out which old log the recent points still need. Planning a restore to each fork would take
-// minutes on a large tree, so this makes one pass down the tree and one pass up.
+// Works out which old log the recent points and the standbys still need. Planning a restore to each
+// would take minutes on a large tree, so this makes one pass down the tree and one pass up.
 part proofs/retention
 
 import ./pieces { has_byte }
@@ -51,14 +51,7 @@ pub fn needed_from(tree: Tree, backups: [Backup], horizon: Point) -> List<Piece>
   var needed = List<Piece>()
   from = starts.of(horizon)
   add_replay(edit needed, edit reach, tree, from, horizon)
-  for index, timeline in reverse tree.timelines {
-    invariant every later in horizon.timeline..reach.size { reach[later] <= starts.at_forks[later] }
-    invariant is_added(needed, reach, tree, from, horizon)
-    invariant has_forks_from(index, needed, reach, tree)
-
-    fork = timeline.fork() else continue
-    add_replay(edit needed, edit reach, tree, reach[index], fork)
-  }
+  add_ancestors(edit needed, edit reach, tree)
 
   // A target can skip all that the horizon or its own fork can, and `needed` has the rest of its
   // line.
@@ -71,6 +64,26 @@ pub fn needed_from(tree: Tree, backups: [Backup], horizon: Point) -> List<Piece>
     has_ancestors_log(needed, reach, tree, target.timeline)
   }
 
+  needed
+}
+
+// Returns the log that standbys need, given their reports. Each one's runs from the backup for the
+// place that it would rewind to, both to where it is and to the end of the newest timeline.
+pub fn needed_by_standbys(tree: Tree, backups: [Backup], reports: [Point]) -> List<Piece> {
+  if reports.is_empty() { return [] }
+
+  starts = ReplayStarts(tree, backups)
+  tip = tree.tip()
+  var needed = List<Piece>(), reach = tree.timelines.map(timeline => timeline.start)
+  for report in reports {
+    reached = tree.within_log(report)
+    kept = tree.point_on(tip.timeline, tree.shared_until(reached, tip.timeline))
+    from = starts.of(kept)
+    add_replay(edit needed, edit reach, tree, from, reached)
+    add_replay(edit needed, edit reach, tree, from, tip)
+  }
+
+  add_ancestors(edit needed, edit reach, tree)
   needed
 }
 
@@ -93,6 +106,22 @@ fn add_replay(
   }
 
   reach[index] = min(reach[index], from)
+}
+
+// Adds the rest of each replay that `add_replay` began.
+fn add_ancestors(edit needed: List<Piece>, edit reach: List<Position>, tree: Tree) {
+  require reach.size == tree.timelines.size
+
+  claim has_forks_from(0, needed, reach, tree)
+  claim every piece in old needed { needed.has(piece) }
+  claim every index in 0..reach.size { reach[index] <= (old reach)[index] }
+
+  for index, timeline in reverse tree.timelines {
+    invariant has_forks_from(index, needed, reach, tree)
+
+    fork = timeline.fork() else continue
+    add_replay(edit needed, edit reach, tree, reach[index], fork)
+  }
 }
 
 // Tells where the nearest backup of any point starts. A line with no backup yet is needed from the

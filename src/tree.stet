@@ -48,6 +48,20 @@ pub fn Tree.has(self, point: Point) -> Bool {
     and timeline.start <= point.position <= timeline.end
 }
 
+// The end of the newest timeline.
+pub fn Tree.tip(self) -> Point {
+  require not @timelines.is_empty()
+
+  Point { timeline: @timelines.size, position: @timelines[@timelines.size - 1].end }
+}
+
+// Takes a position that's past its timeline's end to mean that end.
+pub fn Tree.within_log(self, reached: Point) -> Point {
+  require reached.timeline <= @timelines.size
+
+  Point { ..reached, position: min(reached.position, @timelines[reached.timeline - 1].end) }
+}
+
 // Which timeline's byte a line has at a position.
 pub spec fn Tree.owner(self, line: Int, position: Int) -> Int {
   claim min(1, line) <= result <= line
@@ -59,6 +73,16 @@ pub spec fn Tree.owner(self, line: Int, position: Int) -> Int {
   } else {
     line
   }
+}
+
+// Returns a position of a line as a point on the ancestor that it belongs to.
+pub fn Tree.point_on(self, line: TimelineId, position: Position) -> Point {
+  require line <= @timelines.size
+
+  var id = line
+  while @timelines[id - 1].fork() is some(fork) and position < fork.position { id = fork.timeline }
+
+  Point { timeline: id, position }
 }
 
 // Returns how far the history that leads to a point is also a line's.
@@ -159,7 +183,7 @@ pub fn Tree.rewind(self, reached: Point) -> Rewind {
   timeline = @timeline(reached.timeline)
   if reached.position < timeline.start { fail Refusal.range(timeline.start, timeline.end) }
 
-  tip = Point { timeline: @timelines.size, position: @timeline(@timelines.size).end }
+  tip = @tip()
   keep_until = @shared_until(reached, tip.timeline)
   Rewind {
     keep_until,

@@ -16,8 +16,8 @@ import ./validity { has_ordered_timelines, is_valid }
 const max_sweep_size = 8 << 20
 const max_chunks_per_sweep = 1024
 
-// Gives up the log from before a cutoff, except what's needed to restore a protected point or any
-// moment from the cutoff on. Returns how many bytes that was.
+// Gives up the log from before a cutoff, except what a standby needs, and what's needed to restore
+// a protected point or any moment from the cutoff on. Returns how many bytes that was.
 pub fn trim(edit state: State, cutoff: Moment, now: Moment) -> Int {
   // **Protection.** No byte of a protected point's plan is trimmed.
   claim every (_, plan) in (old state).protected.entries() { keeps(old state, state, plan.pieces) }
@@ -38,8 +38,10 @@ pub fn trim(edit state: State, cutoff: Moment, now: Moment) -> Int {
   horizon = moments.point_at_or_before(state, cutoff) else return 0
   tree = state.tree()
   backups = state.catalog()
-  needed_since_cutoff = retention.needed_from(tree, backups, horizon)
-  size = trim_before(edit state, horizon, needed_by_protected_points(state) + needed_since_cutoff)
+  since_cutoff = retention.needed_from(tree, backups, horizon)
+  for_standbys = retention.needed_by_standbys(tree, backups, state.standbys.all().values())
+  needed = needed_by_protected_points(state) + since_cutoff + for_standbys
+  size = trim_before(edit state, horizon, needed)
 
   prove every point: Point {
     if is_valid(before)
