@@ -26,6 +26,7 @@ data Model {
   recorded: List<Moment> = [Moment.epoch()],  // The time of each promotion and append.
   backups: Map<Text, ModelBackup> = Map(),
   protected: Map<Text, ModelPoint> = Map(),
+  reports: Map<Text, Point> = Map(),
   trimmed: Set<Byte> = Set(),
   appends: Map<Point, List<Byte>> = Map(),  // Those that are still on disk, by where they start.
 }
@@ -82,6 +83,24 @@ fn Model.holds_a_trimmed_append(self) -> Bool {
   })
 }
 
+// A position past its timeline's end counts as that end.
+fn Model.within_log(self, report: Point) -> Point {
+  end = @end_of(report.timeline)
+  if report.position > end.position { end } else { report }
+}
+
+fn Model.keep_position(self, report: Point) -> Int {
+  own = @log_to(@within_log(report))
+  current = @log_to(@tip())
+  var shared = 0
+  while shared < min(own.size, current.size) and own[shared] == current[shared] { shared += 1 }
+  @origin + shared
+}
+
+fn Model.missed_by(self, report: Point) -> List<Byte> {
+  @log_between(@keep_position(report), @tip())
+}
+
 // `recent` is every point that the database has been at since the cutoff.
 fn Model.trim(edit self, recent: [Point]) {
   var needed = Set<Byte>()
@@ -90,6 +109,13 @@ fn Model.trim(edit self, recent: [Point]) {
   }
 
   for _, point in @protected { needed.extend(@log_between(point.start, point.target)) }
+
+  for _, report in @reports {
+    keep = at(@logs.size, @keep_position(report))
+    needed.extend(@log_between(@replay_start(keep) else @origin, keep))
+    needed.extend(@log_between(keep.position, @within_log(report)))
+    needed.extend(@missed_by(report))
+  }
 
   targets = @protected.map((_, point) => point.target)
   for log in copy @logs {
@@ -193,6 +219,7 @@ fn Run.promote(edit self) {
   @model.logs.push(@model.log_to(fork))
   @points.push(@model.tip())
   @model.writer = @any_server()
+  @model.reports.swap_remove(@model.writer)
   @model.recorded.push(@model.now())
   request = "PROMOTE {@model.logs.size} {words(fork)} {@model.now()}"
   expect send_as(@model.writer, request) == "OK"
@@ -305,6 +332,37 @@ fn Run.back_up_and_trim_to_now(edit self) {
   @trim(second)
 }
 
+// Some reports are from a server that has more of its timeline than the follower does.
+fn Run.report(edit self) {
+  server = @any_server()
+  point = @any_point()
+  ahead = if @rng.below(4) == 0 { @rng.below(12) } else { 0 }
+  report = at(point.timeline, min(point.position + ahead, max_position))
+  reply = send_as(server, "STANDBY {words(report)}")
+  if @model.missed_by(report).any(byte => @model.trimmed.has(byte)) {
+    expect reply == "ERR trimmed"
+  } else {
+    expect reply == "OK"
+    @model.reports[server] = report
+  }
+}
+
+fn Run.dismiss(edit self) {
+  server = @any_server()
+  expect ask("DISMISS {server}") == if @model.reports.has(server) { "OK" } else { "ERR missing" }
+  @model.reports.swap_remove(server)
+}
+
+fn Run.standby_step(edit self) {
+  match @rng.below(6) {
+    0..=1 => @report()
+    2 => @dismiss()
+    else => {}
+  }
+
+  @compare_reports()
+}
+
 fn Run.step(edit self) {
   if @rng.below(2) == 0 { @model.tips.push(@model.tip()) }
   match @rng.below(20) {
@@ -356,18 +414,18 @@ fn Run.compare_plan(self, point: Point) {
 }
 
 fn Run.compare_rewind(self, point: Point) {
-  own = @model.log_to(point)
-  current = @model.log_to(@model.tip())
-  var shared = 0
-  while shared < min(own.size, current.size) and own[shared] == current[shared] { shared += 1 }
-
   reply = ask("REWIND {words(point)}")
   lines = reply.lines()
-  expect lines[0] == "OK {lines.size - 1}" and lines[1] == "keep {@model.origin + shared}"
+  expect lines[0] == "OK {lines.size - 1}" and lines[1] == "keep {@model.keep_position(point)}"
   missed = lines[2..].map(client.piece_in).flat_map(
     piece => List.filled_by(piece.end - piece.start, i => at(piece.timeline, piece.start + i))
   )
-  expect missed == current[shared..].map(byte => at(byte.timeline, byte.position))
+  expect missed == @model.missed_by(point).map(byte => at(byte.timeline, byte.position))
+}
+
+fn Run.compare_reports(self) {
+  lines = @model.reports.map((server, report) => "\nstandby {server} {words(report)}")
+  expect ask("STANDBYS") == "OK {lines.size}{lines.sorted().join("")}"
 }
 
 // PLAN only shows a moment's point if that can be restored, so this asks the store.
@@ -428,11 +486,15 @@ fn Run.compare_everything(self) {
 with Fs, Disk, FileInfo, FileControl = FakeDisk.new(), Env = FakeEnv.new(), Log = FakeLog.new()
 
 // The store is a real one, so each change has to pass `State.rules` too.
-fn run_history(seed: u64) -> Model {
+fn run_history(seed: u64, has_standbys: Bool = false) -> Model {
   with saved_state.Store = saved_state_disk.open_in(database, "data/{seed}") {
     var trial = Run.begin(seed)
     for _ in 0..3 {
-      for _ in 0..35 { trial.step() }
+      for _ in 0..35 {
+        trial.step()
+        if has_standbys { trial.standby_step() }
+      }
+
       trial.compare_everything()
     }
 
@@ -442,6 +504,11 @@ fn run_history(seed: u64) -> Model {
 
 test "after any history, every plan, rewind and moment agrees with the model" (seed: u64) {
   _ = run_history(seed)
+}
+
+// These are histories of their own, since reports leave fewer gaps for the other rules to meet.
+test "with standbys too, each trim and every answer agrees with the model" (seed: u64) {
+  _ = run_history(seed, has_standbys: true)
 }
 
 test "the histories reach a protected moment whose next append is wholly trimmed" {
