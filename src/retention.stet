@@ -67,23 +67,91 @@ pub fn needed_from(tree: Tree, backups: [Backup], horizon: Point) -> List<Piece>
   needed
 }
 
+// Whether a standby is at a point, or would pass it as it rewinds and catches up.
+pub spec fn is_on_its_way(tree: Tree, report: Point, point: Point) -> Bool {
+  own = tree.timelines.get(report.timeline - 1) else return false
+  reached = Point { ..report, position: min(report.position, own.end) }
+  is_own = point.position <= reached.position and tree.has_same_past(point, reached.timeline)
+  tree.has(point)
+    and not tree.is_kept(reached, point.position)
+    and (is_own or tree.has_same_past(point, tree.timelines.size))
+}
+
+// That takes in the position that it reported, and every position in the pieces that REWIND lists.
+pub proof fn its_way_leaves_nothing_out(tree: Tree, report: Point) {
+  require tree.timelines.get(report.timeline - 1) is some(own) and own.start <= report.position
+
+  claim is_on_its_way(tree, report, tree.within_log(report))
+  claim if tree.rewind(report) returns advice {
+    every piece in advice.missed {
+      every position in piece.start..=piece.end {
+        is_on_its_way(tree, report, Point { timeline: piece.timeline, position })
+      }
+    }
+  }
+
+  owners_have_the_same_past(tree, tree.timelines.size)
+}
+
+// Whether `needed` has each byte that a standby lacks.
+pub spec fn has_missed_log(needed: [Piece], tree: Tree, report: Point) -> Bool {
+  every position: Position {
+    if tree.is_missed(report, position) {
+      has_byte(needed, tree.owner(tree.timelines.size, position), position)
+    }
+  }
+}
+
+// Whether `needed` has each byte that a restore to a point on a standby's way can't skip.
+pub spec fn has_restores(needed: [Piece], tree: Tree, backups: [Backup], report: Point) -> Bool {
+  every point: Point, position: Position {
+    if is_on_its_way(tree, report, point) and position < point.position {
+      has_byte(needed, tree.owner(point.timeline, position), position)
+        or can_skip(tree, backups, point, position)
+    }
+  }
+}
+
 // Returns the log that standbys need, given their reports. Each one's runs from the backup for the
 // place that it would rewind to, both to where it is and to the end of the newest timeline.
 pub fn needed_by_standbys(tree: Tree, backups: [Backup], reports: [Point]) -> List<Piece> {
+  claim every report in reports {
+    has_missed_log(result, tree, report) and has_restores(result, tree, backups, report)
+  }
+
   if reports.is_empty() { return [] }
 
   starts = ReplayStarts(tree, backups)
   tip = tree.tip()
   var needed = List<Piece>(), reach = tree.timelines.map(timeline => timeline.start)
-  for report in reports {
+  spec var froms = List<Position>()
+  for index, report in reports {
+    invariant reach.size == tree.timelines.size and froms.size == index
+    invariant every done in 0..index { suits_standby(tree, backups, reports[done], froms[done]) }
+    invariant every done in 0..index {
+      is_added(needed, reach, tree, froms[done], tree.within_log(reports[done]))
+        and is_added(needed, reach, tree, froms[done], tip)
+    }
+
     reached = tree.within_log(report)
     kept = tree.point_on(tip.timeline, tree.shared_until(reached, tip.timeline))
     from = starts.of(kept)
+    proof lines_begin_together(tree, reached.timeline)
+    proof lines_begin_together(tree, tip.timeline)
+    proof offered_start_is_safe(starts, tree, backups, kept, from)
+    proof start_for_keep_suits(tree, backups, report, kept, from)
+    spec froms += [from]
     add_replay(edit needed, edit reach, tree, from, reached)
     add_replay(edit needed, edit reach, tree, from, tip)
   }
 
   add_ancestors(edit needed, edit reach, tree)
+  prove every index, report in reports {
+    has_missed_log(needed, tree, report) and has_restores(needed, tree, backups, report)
+  } by {
+    two_replays_are_enough(needed, reach, tree, backups, report, froms[index])
+  }
+
   needed
 }
 
@@ -169,7 +237,7 @@ fn ReplayStarts.of(self, point: Point) -> Position {
 
 // A point at the very start of a timeline is its parent's too.
 fn oldest_timeline_with(tree: Tree, point: Point) -> TimelineId {
-  claim has_same_past(tree, point, result)
+  claim tree.has_same_past(point, result)
 
   var id = point.timeline
   while tree.timelines[id - 1].fork() is some(fork) and fork.position == point.position {

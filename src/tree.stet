@@ -57,7 +57,7 @@ pub fn Tree.tip(self) -> Point {
 
 // Takes a position that's past its timeline's end to mean that end.
 pub fn Tree.within_log(self, reached: Point) -> Point {
-  require reached.timeline <= @timelines.size
+  require @timelines.get(reached.timeline - 1) is some(own) and own.start <= reached.position
 
   Point { ..reached, position: min(reached.position, @timelines[reached.timeline - 1].end) }
 }
@@ -75,9 +75,17 @@ pub spec fn Tree.owner(self, line: Int, position: Int) -> Int {
   }
 }
 
+// Whether the history that leads to a point is also a line's.
+pub spec fn Tree.has_same_past(self, point: Point, line: Int) -> Bool {
+  every position in 0..point.position { @owner(point.timeline, position) == @owner(line, position) }
+}
+
 // Returns a position of a line as a point on the ancestor that it belongs to.
 pub fn Tree.point_on(self, line: TimelineId, position: Position) -> Point {
   require line <= @timelines.size
+
+  claim result.position == position and @has_same_past(result, line)
+  claim if @timelines[0].start <= position <= @timelines[line - 1].end { @has(result) }
 
   var id = line
   while @timelines[id - 1].fork() is some(fork) and position < fork.position { id = fork.timeline }
@@ -153,6 +161,18 @@ pub fn Tree.pieces(self, from: Position, to: Point) -> List<Piece> {
   }
 
   pieces.reversed()
+}
+
+// Whether the newest line has a byte at a position, and a server whose log ends at `reached` lacks
+// it.
+pub spec fn Tree.is_missed(self, reached: Point, position: Int) -> Bool {
+  @timelines.last() is some(newest) and position < newest.end and not @is_kept(reached, position)
+}
+
+// Whether that server has a byte at a position, and it belongs to the newest line.
+pub spec fn Tree.is_kept(self, reached: Point, position: Int) -> Bool {
+  position < reached.position
+    and @owner(reached.timeline, position) == @owner(@timelines.size, position)
 }
 
 // What a returning server has to do: discard its log from `keep_until` on, and then read `missed`.

@@ -33,6 +33,15 @@ pub fn trim(edit state: State, cutoff: Moment, now: Moment) -> Int {
     }
   }
 
+  // **Standbys.** No byte that a standby lacks is trimmed, and each point on its way that could be
+  // restored still can be.
+  claim if is_valid(old state) {
+    tree = (old state).tree()
+    every (_, report) in (old state).standbys.entries() {
+      leaves_room(old state, state, tree, report)
+    }
+  }
+
   spec before = state
   moments.check_not_future(cutoff, now)
   horizon = moments.point_at_or_before(state, cutoff) else return 0
@@ -53,7 +62,27 @@ pub fn trim(edit state: State, cutoff: Moment, now: Moment) -> Int {
     keeping_a_replay_is_enough(before, state, tree, backups, point)
   }
 
+  prove every (_, report) in before.standbys.entries() {
+    if is_valid(before) { leaves_room(before, state, tree, report) }
+  } by {
+    keeping_a_standbys_log_is_enough(before, state, tree, backups, needed, report)
+  }
+
   size
+}
+
+spec fn leaves_room(before: State, after: State, tree: Tree, report: Point) -> Bool {
+  (every position: Position {
+    if tree.is_missed(report, position) {
+      owner = tree.owner(tree.timelines.size, position)
+      if after.is_trimmed(owner, position) { before.is_trimmed(owner, position) }
+    }
+  })
+    and every point: Point {
+      if retention.is_on_its_way(tree, report, point) and can_restore(before, tree, point) {
+        can_restore(after, tree, point)
+      }
+    }
 }
 
 // Whether a point can still be restored if it could be before, and keeps the byte after it. That

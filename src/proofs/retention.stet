@@ -1,19 +1,12 @@
-// Why the two passes in `needed_from` miss nothing.
+// Why the two passes in `needed_from` and `needed_by_standbys` miss nothing.
 part of retention
 
 // ## The pass down the tree, which finds where each replay starts
 
-// Whether the history that leads to a point is also a line's.
-spec fn has_same_past(tree: Tree, point: Point, line: Int) -> Bool {
-  every position in 0..point.position {
-    tree.owner(point.timeline, position) == tree.owner(line, position)
-  }
-}
-
 // Each backup is filed under a line that has its history, and each fork's start is safe to use.
 spec fn ReplayStarts.describes(self, tree: Tree, backups: [Backup]) -> Bool {
   (every id, own in @backups {
-    every backup in own { backups.has(backup) and has_same_past(tree, backup.end, id) }
+    every backup in own { backups.has(backup) and tree.has_same_past(backup.end, id) }
   })
     and @at_forks.size <= tree.timelines.size
     and every index, start in @at_forks {
@@ -81,4 +74,77 @@ proof fn has_ancestors_log(needed: [Piece], reach: [Position], tree: Tree, line:
   if tree.timelines[line - 1].parent is some(parent) {
     has_ancestors_log(needed, reach, tree, parent)
   }
+}
+
+// ## Why two replays cover a standby
+
+// This is why no server is told to rewind to before the log began.
+proof fn lines_begin_together(tree: Tree, line: TimelineId) {
+  require line <= tree.timelines.size
+
+  claim tree.timelines[0].start <= tree.timelines[line - 1].start
+  claim every position in 0..tree.timelines[0].start { tree.owner(line, position) == 1 }
+  decreases line
+
+  if tree.timelines[line - 1].parent is some(parent) { lines_begin_together(tree, parent) }
+}
+
+proof fn owners_have_the_same_past(tree: Tree, line: TimelineId) {
+  require line <= tree.timelines.size
+
+  claim every position: Position, earlier: Position {
+    if earlier <= position {
+      tree.owner(tree.owner(line, position), earlier) == tree.owner(line, earlier)
+    }
+  }
+
+  decreases line
+
+  if tree.timelines[line - 1].parent is some(parent) { owners_have_the_same_past(tree, parent) }
+}
+
+// Whether a standby lacks nothing before a position, and no restore on its way needs any of that.
+spec fn suits_standby(tree: Tree, backups: [Backup], report: Point, from: Position) -> Bool {
+  tree.timelines.get(report.timeline - 1) is some(own)
+    and own.start <= report.position
+    and (every position in 0..max(from, tree.timelines[0].start) {
+      not tree.is_missed(report, position)
+    })
+    and every point: Point {
+      if is_on_its_way(tree, report, point) { can_skip(tree, backups, point, from - 1) }
+    }
+}
+
+// A backup that leads to the `keep` position leads to every point on the standby's way.
+proof fn start_for_keep_suits(
+  tree: Tree,
+  backups: [Backup],
+  report: Point,
+  kept: Point,
+  from: Position,
+) {
+  require tree.timelines.get(report.timeline - 1) is some(own) and own.start <= report.position
+  require tree.timelines[0].start <= kept.position
+  require tree.has_same_past(kept, tree.timelines.size), can_skip(tree, backups, kept, from - 1)
+  require every position in 0..kept.position { tree.is_kept(tree.within_log(report), position) }
+
+  claim suits_standby(tree, backups, report, from)
+}
+
+proof fn two_replays_are_enough(
+  needed: [Piece],
+  reach: [Position],
+  tree: Tree,
+  backups: [Backup],
+  report: Point,
+  from: Position,
+) {
+  require suits_standby(tree, backups, report, from), has_forks_from(0, needed, reach, tree)
+  require is_added(needed, reach, tree, from, tree.within_log(report))
+  require is_added(needed, reach, tree, from, tree.tip())
+
+  claim has_missed_log(needed, tree, report) and has_restores(needed, tree, backups, report)
+
+  has_ancestors_log(needed, reach, tree, report.timeline)
+  has_ancestors_log(needed, reach, tree, tree.timelines.size)
 }

@@ -29,6 +29,35 @@ proof fn keeping_a_replay_is_enough(
   }
 }
 
+proof fn keeping_a_standbys_log_is_enough(
+  before: State,
+  after: State,
+  tree: Tree,
+  backups: [Backup],
+  needed: [Piece],
+  report: Point,
+) {
+  require identical(after.backups, before.backups)
+  require identical(backups, before.backups.entries().map(((_, backup)) => backup))
+  require every backup in backups {
+    tree.timelines.first() is some(first) and first.start <= backup.start
+  }
+
+  require keeps(before, after, needed)
+  require retention.has_missed_log(needed, tree, report)
+  require retention.has_restores(needed, tree, backups, report)
+
+  claim leaves_room(before, after, tree, report)
+
+  prove every point: Point {
+    if retention.is_on_its_way(tree, report, point) and can_restore(before, tree, point) {
+      can_restore(after, tree, point)
+    }
+  } by {
+    keeping_a_replay_is_enough(before, after, tree, backups, point)
+  }
+}
+
 spec fn nearest(tree: Tree, backups: [Backup], point: Point) -> Backup? {
   claim if result is some(found) { backups.has(found) and leads_to(tree, found, point) }
   claim every backup in backups {
