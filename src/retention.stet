@@ -77,7 +77,7 @@ pub spec fn is_on_its_way(tree: Tree, report: Point, point: Point) -> Bool {
     and (is_own or tree.has_same_past(point, tree.timelines.size))
 }
 
-// That takes in the position that it reported, and every position in the pieces that REWIND lists.
+// A standby's way has the position that it reported, and all those in the pieces that REWIND lists.
 pub proof fn its_way_leaves_nothing_out(tree: Tree, report: Point) {
   require tree.timelines.get(report.timeline - 1) is some(own) and own.start <= report.position
 
@@ -127,6 +127,8 @@ pub fn needed_by_standbys(tree: Tree, backups: [Backup], reports: [Point]) -> Li
   spec var froms = List<Position>()
   for index, report in reports {
     invariant reach.size == tree.timelines.size and froms.size == index
+
+    // Each report so far has a start that suits it, and both of its replays are begun from there.
     invariant every done in 0..index { suits_standby(tree, backups, reports[done], froms[done]) }
     invariant every done in 0..index {
       is_added(needed, reach, tree, froms[done], tree.within_log(reports[done]))
@@ -185,6 +187,7 @@ fn add_ancestors(edit needed: List<Piece>, edit reach: List<Position>, tree: Tre
   claim every index in 0..reach.size { reach[index] <= (old reach)[index] }
 
   for index, timeline in reverse tree.timelines {
+    // A child is newer than its parent, so a timeline's reach is final by the time it's visited.
     invariant has_forks_from(index, needed, reach, tree)
 
     fork = timeline.fork() else continue
