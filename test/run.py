@@ -19,9 +19,14 @@ QUOTA = 10_000
 MAX_WAIT = 10  # The seconds that one command may take, since a primary's appends wait behind it.
 
 
+def standby_token(n):
+    return f"{n:016}"
+
+
 @contextlib.contextmanager
-def follower(folder):
+def follower(folder, standbys=0):
     tokens = {f"{role.upper()}_TOKENS": f"{token[:3]}:{token}" for role, token in TOKENS.items()}
+    tokens["SERVER_TOKENS"] += "".join(f",s{n}:{standby_token(n)}" for n in range(standbys))
     command = [os.environ["PROGRAM"], "--listen", f"127.0.0.1:{PORT}", "--data", folder]
     with subprocess.Popen(command, env=os.environ | tokens, stdout=subprocess.PIPE) as process:
         try:
@@ -41,10 +46,10 @@ def timed(label, limit=float("inf")):
 
 
 class Client:
-    def __init__(self, role, timeout=120):
+    def __init__(self, role, timeout=120, token=None):
         self.socket = socket.create_connection(("127.0.0.1", PORT), timeout)
         self.replies = self.socket.makefile("rb")
-        self.ok(f"AUTH {role} {TOKENS[role]}")
+        self.ok(f"AUTH {role} {token or TOKENS[role]}")
 
     def send(self, request, body=b""):
         self.socket.sendall(request.encode() + b"\n" + body)
@@ -190,9 +195,33 @@ def trim_under_long_plans():
             assert technician.ok(f"TRIM {NOON}") == count - 1
 
 
+# Reports have no quota, so this has about as many servers as one variable can hold tokens for. Each
+# is a byte past a fork, and has missed at least half of the failovers.
+def trim_under_many_standbys():
+    count = QUOTA // 2
+    with follower("standbys", count):
+        primary, technician = Client("server"), Client("technician")
+        for n in range(1, QUOTA + 1):
+            primary.ok(f"PROMOTE {n} {n - 1 or '-'} {n} {NOON}")
+            primary.ok(f"APPEND {n} {n} {NOON} 3", b"abc")
+            primary.ok(f"BACKUP backup-{n} {n} {n + 1} {n + 1}")
+        with timed("taking every standby's report"):
+            for n in range(count):
+                Client("server", MAX_WAIT, standby_token(n)).ok(f"STANDBY {n + 1} {n + 3}")
+        assert len(technician.lines("STANDBYS")) == count
+
+        # That frees the first byte, and those past a fork that no standby has.
+        with timed("trimming under many standbys", MAX_WAIT):
+            assert technician.ok(f"TRIM {NOON}") == 1 + 2 * (QUOTA - 1) - count
+        technician.ok("DISMISS s0")
+        assert technician.ok(f"TRIM {NOON}") == 2
+        assert primary.send("STANDBY 1 3") == "ERR trimmed"
+
+
 if __name__ == "__main__":
     kill_during_a_stream()
     fill_every_quota()
     trim_under_many_forks()
     trim_between_protected_points()
     trim_under_long_plans()
+    trim_under_many_standbys()
