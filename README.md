@@ -86,7 +86,7 @@ A request is a line of words, and the first is `AUTH server TOKEN` or `AUTH tech
 | `forbidden`, `full` | The role doesn't allow it, or a quota is used up. |
 | `denied`, `bad`, `busy`, `down` | Sign-in failed, the line is malformed, the follower is overloaded, or its disk failed or is full. These close the connection. |
 
-**A server mustn't write on a timeline until its `PROMOTE` has been accepted.** `REWIND` goes by the timeline's number, so it can't tell a refused server's bytes from the winner's.
+**A server mustn't write on a timeline until its `PROMOTE` has been accepted.** `REWIND` goes by the timeline's number, so it can't tell a refused server's bytes from the winner's. A server that wrote after a refused promotion must ask about the place where it branched, and report that place too.
 
 After `ERR down` or no reply, a write may or may not have happened, and it's safe to send it again.
 
@@ -114,6 +114,48 @@ For each report, a trim takes the `keep` position that `REWIND` would give at th
 A report stands until its server reports again, is promoted or is dismissed. It never expires, so `DISMISS` a server that's gone for good, or the log will go on growing for its sake.
 
 **A server with no report isn't covered, and may still be promoted from trimmed log.** Its appends are then acknowledged, but can't be restored until it has a new backup. A report also brings back nothing that was trimmed before it, and doesn't stop `FORGET`. To be sure that a standby's position can be restored, ask for its `PLAN`.
+
+### Promoting a server that's ahead of the follower
+
+A new primary often has log that the follower never got. It can't branch past the follower's end, and bytes are dated by their append, which can't come before the promotion. If it dated its promotion at the failover, the moments before that would be restored without those bytes. The safe steps are:
+
+1. Branch at the follower's end, which `TIMELINES` lists.
+2. Date the promotion at the follower's `latest`, from the last line of that listing.
+3. Send the rest on the new timeline, at its own times, before any new log.
+
+Here recife takes over at 05:00, with two more bytes than the follower, which were written at 03:00. A restore to 04:00 has them.
+
+    rio>    AUTH server change-me-rio-0001
+            OK
+    rio>    PROMOTE 1 - 0 2026-05-04T00:00:00Z
+            OK
+    rio>    APPEND 1 0 2026-05-04T02:00:00Z 8
+    rio>    abcdefgh
+            OK 8
+    rio>    BACKUP new 1 8 8
+            OK
+    recife> AUTH server change-me-recife-0001
+            OK
+    recife> PROMOTE 2 1 10 2026-05-04T05:00:00Z
+            ERR range 0 8
+    recife> TIMELINES
+            OK 1
+            1 - 0 8 2026-05-04T00:00:00.000Z 2026-05-04T02:00:00.000Z rio
+    recife> PROMOTE 2 1 8 2026-05-04T02:00:00.000Z
+            OK
+    recife> APPEND 2 8 2026-05-04T03:00:00Z 2
+    recife> ij
+            OK 10
+    recife> APPEND 2 10 2026-05-04T06:00:00Z 2
+    recife> kl
+            OK 12
+    ana>    AUTH technician change-me-ana-0001
+            OK
+    ana>    PROTECT hearing 2026-05-04T04:00:00Z
+            OK 3
+            backup new 1 8 8
+            piece 2 8 10
+            target 2 10
 
 ## What's proved
 

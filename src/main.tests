@@ -703,3 +703,52 @@ test "a report that's made during a trim is either refused or covered" {
       | ("ERR trimmed", "OK 8", "ERR trimmed")
   })
 }
+
+// ## A new primary that's ahead, and the examples in README.md
+
+test "a primary that's ahead of the follower can send the rest at its own times" {
+  with_three_backups(() => {
+    expect send("recife", "PROMOTE 2 1 10 {may_4("05:00")}") == "ERR range 0 8"
+    expect send("recife", "PROMOTE 2 1 8 {may_4("02:00")}") == "OK"
+    expect append("recife", "2 8", "ij", may_4("03:00")) == "OK 10"
+    expect append("recife", "2 10", "kl", may_4("06:00")) == "OK 12"
+    expect protect("hearing", "04:00") == "OK 3\nbackup new 1 8 8\npiece 2 8 10\ntarget 2 10"
+  })
+}
+
+const readme: [u8] = embed "../README.md"
+
+// A line that has a client's name is sent. The lines after it that have none are the whole reply.
+fn play(example: Str) {
+  var unread = List<Text>(), is_body = false
+  for line in example.lines() {
+    if line.cut('>') is (client, some(rest)) {
+      expect unread.is_empty()
+      text = rest.trim()
+      reply = write_bytes(client.trim(), if is_body { text } else { "{text}\n" }, 10s)
+      unread = reply.bytes().utf8_lossy().lines().map(part => "{part}")
+      is_body = text.starts_with("APPEND")
+    } else {
+      expect unread.remove(0) == line.trim()
+    }
+  }
+
+  expect unread.is_empty()
+}
+
+test "each example in README.md gets the replies that it shows" {
+  text = readme.utf8_lossy()
+  examples = text.split_text("\n\n").filter(block => block.starts_with("    rio>"))
+  expect examples.size == 2
+  example = examples[each(0, 1)]
+  scenarios.run(
+    main,
+    settings: [
+      "--listen",
+      "127.0.0.1:8090",
+      "SERVER_TOKENS=rio:change-me-rio-0001,recife:change-me-recife-0001",
+      "TECHNICIAN_TOKENS=ana:change-me-ana-0001",
+    ],
+    () => play(example),
+  )
+}
