@@ -9,7 +9,7 @@ A TCP server that keeps every branch of a database's write log across failovers.
     export TECHNICIAN_TOKENS=ana:change-me-ana-0001
     tmp/main --listen 127.0.0.1:7400 --data data
 
-Give each server a name and a random token of its own, since the name is what identifies a writer. There's no TLS, so use a private network or a tunnel. After the first start, set `DATA_THERE=1`, so that the follower won't start empty if its folder goes missing. It keeps one copy of the log, on one machine, so back up its folder. It won't start from a journal that it can see is damaged, but one that's cut short after a crash looks like an unfinished write, and is opened without its end.
+Give each server a name and a random token of its own, since the name is what identifies a writer. There's no TLS, so use a private network or a tunnel. After the first start, set `DATA_THERE=1`, so that the follower won't start empty if its folder goes missing. It keeps one copy of the log, on one machine, so back up its folder. It won't start from a journal that it can see is damaged, but one that's cut short after a crash looks like an unfinished write, and is opened without its end. A folder from an earlier build opens as it is, but going back to a build without `STANDBY` may take a backup.
 
 Here rio writes six bytes, and recife takes over having seen only four. Each client has its own connection. The bytes of an append or a read have no line ending after them.
 
@@ -179,18 +179,25 @@ Protecting and trimming:
 - Each moment from a trim's cutoff on that could be restored before the trim still has a backup and all the log after it. It keeps its position too, unless an earlier trim with a later cutoff had taken its next byte. This doesn't cover a server that's later promoted from trimmed log, which needs a new backup.
 - Only `TRIM` trims a byte, and it then stays trimmed.
 
+Standbys:
+
+- A report is accepted exactly when its timeline exists, its position isn't before that timeline's start, and none of the log that the server lacks has been trimmed. It's then saved as it was given. A refusal changes nothing.
+- Nothing replaces or removes a report but its server's next one, that server's own new promotion, or a `DISMISS` of its name.
+- While a report stands, no trim takes a byte that the server lacks at the time of that trim.
+- Its reported position, and each one that it would reach by catching up, can still be restored after a trim if it could be before. A position past its timeline's end counts as that end. This doesn't cover a later failover to log that was already trimmed.
+
 ### Where the proofs stop
 
 - They take the store's library on trust, and are about calls that return, so they don't rule out a panic.
 - They take a backup's label on trust. Nothing checks that its files exist, or hold what it says.
 - They start from a parsed request and end at the answer's values. Parsing, passing a request to the right function and wording the reply are only tested.
-- Those on moments and on what protected points keep rest on the stored data being in order, as src/validity.stet defines it. That's proved of a new store and kept by every change, but a folder isn't checked for it when it's opened.
+- Those on moments and on what protected points and standbys keep rest on the stored data being in order, as src/validity.stet defines it. That's proved of a new store and kept by every change, but a folder isn't checked for it when it's opened.
 - The append that dates a moment is looked up in an index on disk, which a proof can't see into. The row that it gives is checked on every call. That it misses none, so that a moment is refused only when it has to be, is only tested.
 - That bytes leave the disk only once they're marked as trimmed is checked on every change, and nothing is saved if it's broken. The proofs that the data stays in order, and that an unprotected moment keeps its position, rely on that check.
 
 ### What's only tested
 
-- Random histories go through the parser, the commands and a real store, and are compared with a slow model. They have three servers, and logs that start at several places from 0 to near the last position. Beside what's proved, they cover which moments can still be found, that a trim frees all that it may, and that a saved plan still restores the database as it was after later failovers.
-- Simulated crashes, power cuts, disk faults and races check that acknowledged writes survive. test/run.py also kills the built program in mid-stream, and fills each quota.
+- Random histories go through the parser, the commands and a real store, and are compared with a slow model. They have three servers, with and without reports, and logs that start at several places from 0 to near the last position. Beside what's proved, they cover which moments can still be found, that a trim frees all that it may, and that a saved plan still restores the database as it was after later failovers.
+- Simulated crashes, power cuts, disk faults and races check that acknowledged writes and reports survive. test/run.py also kills the built program in mid-stream, fills each quota, and trims under 5,000 standbys.
 - test/crowded.py fills stores with timelines, backups and protected points all at once, and checks that each command is answered within ten seconds.
-- That a valid append or promotion is accepted is tested in both. Parsing, sign-in, roles and the wording of replies have example tests.
+- That a valid append or promotion is accepted is tested in both. Parsing, sign-in, roles, a full disk and the wording of replies have example tests, and a test runs both conversations on this page.
