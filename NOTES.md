@@ -1,11 +1,7 @@
 # Notes
 
 ## Open questions about the spec
-- **Should a standby be told when its position already can't be restored?** STANDBY only checks the
-  log that it lacks. Say a trim relied on a backup that ran from 4 to 8, and a server then first
-  reports 6. That's accepted, since it can catch up, but if it's promoted before it reaches 8, its
-  timeline needs a new backup. Refusing the report would leave its catching up unprotected. For now,
-  `PLAN` for the reported position tells.
+None.
 
 ## Rules that must always hold
 1. Bytes that were acknowledged survive a restart, and are never overwritten, even on an abandoned
@@ -30,6 +26,10 @@
     trim that ran in that time.
 12. An accepted report survives a restart, and stands until that server reports again, is promoted
     or is dismissed.
+13. A settled moment is in a listed window exactly when PLAN would restore it.
+14. While a hold stands, nothing that's trimmed, forgotten, released or dismissed makes a restorable
+    moment in its period unrestorable.
+15. An accepted hold survives a restart, and stands unchanged until it's lifted.
 
 ## Other rules that a user would notice
 - The follower doesn't decide on a failover. Any server may promote itself, if it names the next
@@ -45,8 +45,15 @@
   told to rewind to the branch, though it may share later bytes.
 - A moment means the database as its users saw it then, even if that branch was later abandoned.
 - Nothing is trimmed until a technician gives a cutoff. Abandoned branches are trimmed like any other.
-- On a full disk, BACKUP, PROTECT and STANDBY get `ERR down`. The reserve is for freeing space, by
-  FORGET, RELEASE, DISMISS and TRIM.
+- On a full disk, BACKUP, PROTECT, HOLD and STANDBY get `ERR down`. The reserve is for freeing
+  space, by FORGET, RELEASE, LIFT, DISMISS and TRIM.
+- STANDBY checks only the log that a server lacks, so it may accept a position that an earlier trim
+  made unrestorable. PLAN for that position tells.
+- If the follower's clock is set back, PLAN may refuse a settled moment as `future`. WINDOWS then
+  leaves it out, and HOLD refuses a period that has it. A standing hold still keeps its log and its
+  backup, since it can be restored again once the clock is right.
+- A hold covers moments. A position that no moment of its period means, such as one in the middle
+  of an append, may lose its last backup to FORGET.
 - A point that an older build protected too early means the position that it lists, which may stop
   short of the moment that was asked for.
 - STANDBYS orders names by their bytes, before they're encoded. DISMISS decodes its name, and one
@@ -67,13 +74,15 @@
 - A plan uses the backup that leaves the least to replay. A backup that ran past a fork is of no use
   to the other branch.
 - Only a target that can be restored now can be protected, and it keeps the plan that it had then.
-- FORGET is refused only for a protected point's backup, so it can leave other moments, or a
-  standby's position, without one. Trimming never forgets a backup.
+- FORGET is refused only for a protected point's backup, or one that a held moment can't do without.
+  So it can leave other moments, or a standby's position, without one. Trimming never forgets a
+  backup.
 - A trim keeps all of a line that was in use since the cutoff, if no backup of it ended by then. It
   also keeps the byte after each protected point, so that the point can still be found by its time.
-  If that byte was trimmed already, its append stays on disk, unreadable, for the same purpose.
+  If that byte was trimmed already, its append stays on disk, unreadable, for the same purpose. So
+  does an append that dates a held moment.
 - A trim with an earlier cutoff than the last one brings nothing back. It still frees the append
-  that a released point was holding, so that point's moment may be forgotten.
+  that a released point or a lifted hold was keeping, so its moments may be forgotten.
 - A server may branch from trimmed log, but its timeline can't be restored until it has a new backup.
   REWIND may likewise list pieces that READ then refuses as trimmed.
 - If a crash interrupts a trim, the next trim frees the rest of its space. Trimming isn't a secure
