@@ -12,6 +12,7 @@ import ./restoring
 import ./standbys
 import ./state { database, State }
 import ./trimming
+import ./windows
 import ./writing
 
 // `body` is the bytes that followed the request's line.
@@ -61,6 +62,10 @@ pub fn run(caller: Caller, request: Request, body: [u8]) -> Reply {
     :point(name) => replies.plan(restoring.protected_plan(database.state(), name))
     :points =>
       replies.points(database.state().protected.all().map(row => (row.key(), row.value().target)))
+    :windows => {
+      now = Clock.now()
+      replies.windows(store.read_state(database.state(), state => windows.list(state, now)))
+    }
     :trim(cutoff) => replies.number(trim(cutoff))
   }
 }

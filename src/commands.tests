@@ -74,6 +74,27 @@ fn Model.remembers(self, second: Int) -> Bool {
   @appends.has(tip) or tip == @end_of(tip.timeline)
 }
 
+// After the last second, a moment means the end of the log.
+fn Model.can_restore_at(self, second: Int) -> Bool {
+  tip = @tips.get(second) else return @can_restore(@tip())
+  @remembers(second) and @can_restore(tip)
+}
+
+// Each window's first second, and the one after its last.
+fn Model.windows(self) -> List<(Int, Int)> {
+  var windows = List<(Int, Int)>()
+  for second in 0..@latest().seconds() {
+    if not @can_restore_at(second) { continue }
+    if edit windows.last() is some(last) and last.1 == second {
+      last.1 += 1
+    } else {
+      windows.push((second, second + 1))
+    }
+  }
+
+  windows
+}
+
 // Whether a protected moment is dated by an append that's on disk for its sake alone.
 fn Model.holds_a_trimmed_append(self) -> Bool {
   @protected.any((_, point) => {
@@ -379,6 +400,7 @@ fn Run.step(edit self) {
 
   @model.tips[@model.tips.size - 1] = @model.tip()
   @compare_protected_moments()
+  @compare_windows()
 }
 
 // ## Comparisons
@@ -426,6 +448,13 @@ fn Run.compare_rewind(self, point: Point) {
 fn Run.compare_reports(self) {
   lines = @model.reports.map((server, report) => "\nstandby {server} {words(report)}")
   expect ask("STANDBYS") == "OK {lines.size}{lines.sorted().join("")}"
+}
+
+fn time_of(second: Int) -> Text { time.format(Moment.from_seconds(second)) }
+
+fn Run.compare_windows(self) {
+  lines = @model.windows().map(((from, to)) => "\nwindow {time_of(from)} {time_of(to)}")
+  expect ask("WINDOWS") == "OK {lines.size}{lines.join("")}"
 }
 
 // PLAN only shows a moment's point if that can be restored, so this asks the store.

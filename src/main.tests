@@ -1,6 +1,7 @@
 // These tests run the real main on a simulated network, disk and clock. Each client has a
 // connection of its own name. The servers are rio, recife and natal, and ana is a technician.
 import tasks
+import time
 import server/scenarios {
   close, kill, move_clock, power_loss, set_disk_fault, start, wait, write_bytes,
 }
@@ -701,6 +702,75 @@ test "a report that's made during a trim is either refused or covered" {
 
     expect (reported, trimmed, send("ana", "READ 1 4 8")) is ("OK", "OK 4", "OK 4\nefgh")
       | ("ERR trimmed", "OK 8", "ERR trimmed")
+  })
+}
+
+// ## Windows
+
+// rio appends four bytes on each hour from 01:00 to 05:00, with backups at positions 0, 8 and 16.
+fn with_five_hours(scenario: fn()) {
+  with_server(() => {
+    expect send("rio", "PROMOTE 1 - 0 {may_4("00:00")}") == "OK"
+    for index, bytes in ["abcd", "efgh", "ijkl", "mnop", "qrst"] {
+      expect append("rio", "1 {4 * index}", bytes, may_4("0{index + 1}:00")) == "OK {4 * index + 4}"
+    }
+
+    for backup in ["base 1 0 0", "mid 1 8 8", "new 1 16 16"] {
+      expect send("rio", "BACKUP {backup}") == "OK"
+    }
+
+    scenario()
+  })
+}
+
+// Writes out each word that's a time of day, such as "10:00", as a reply would have it.
+fn dated(line: Str) -> Text {
+  line.words()
+    .map(word => {
+      if word.size == 5 and word[2] == ':' { "2026-05-04T{word}:00.000Z" } else { "{word}" }
+    })
+    .join(" ")
+}
+
+fn ask(request: Str) -> Text { send("ana", dated(request)) }
+
+fn listing(lines: [Str]) -> Text {
+  "OK {lines.size}" + lines.map(line => "\n{dated(line)}").join("")
+}
+
+test "the windows shrink as backups are forgotten and log is trimmed" {
+  with_five_hours(() => {
+    expect send("rio", "WINDOWS") == listing(["window 00:00 05:00"])
+    expect ask("FORGET base") == "OK"
+    expect ask("WINDOWS") == listing(["window 02:00 05:00"])
+    expect trim_at_nine() == "OK 16"
+    expect ask("WINDOWS") == listing(["window 04:00 05:00"])
+    expect ask("FORGET new") == "OK"
+    expect ask("WINDOWS") == "OK 0"
+  })
+}
+
+test "a window has only settled moments, and a failover doesn't split it" {
+  with_server(() => {
+    expect ask("WINDOWS") == "OK 0"
+    expect send("rio", dated("PROMOTE 1 - 0 00:00")) == "OK"
+    expect send("rio", "BACKUP base 1 0 0") == "OK"
+    expect append("rio", "1 0", "ab", may_4("00:00")) == "OK 2"
+    expect ask("WINDOWS") == "OK 0"
+    expect send("recife", dated("PROMOTE 2 1 1 01:00")) == "OK"
+    expect send("natal", dated("PROMOTE 3 1 2 01:00")) == "OK"
+    expect append("natal", "3 2", "c", "2026-05-04T02:00:00.000001Z") == "OK 3"
+    expect ask("WINDOWS") == listing(["window 00:00 2026-05-04T02:00:00.000001Z"])
+  })
+}
+
+test "a window ends where PLAN starts to refuse, if the follower's clock is set back" {
+  with_five_hours(() => {
+    now = time.parse(ask("PLAN 9999-01-01T00:00:00Z").trim_prefix("ERR future ")) else panic("now")
+    move_clock((time.parse(may_4("02:30")) else panic("a time")) - now)
+    expect ask("WINDOWS").starts_with("OK 1\n{dated("window 00:00")} 2026-05-04T02:35:")
+    expect ask("PLAN 02:35").ends_with("target 1 8")
+    expect ask("PLAN 02:36").starts_with("ERR future")
   })
 }
 

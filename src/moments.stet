@@ -1,8 +1,10 @@
 // Relates times to positions. Every promotion and append carries the primary's time, and those
 // never go back, so each moment belongs to one timeline and one position on it.
-import ./positions { Point, Position, TimelineId }
+import server/store
+import ./periods { end_of_time, Period }
+import ./positions { Point, Position, Stretch, TimelineId }
 import ./refusal { Refusal }
-import ./state { State }
+import ./state { Chunk, ChunkKey, State }
 import ./validity { is_valid }
 
 const max_clock_skew = 5m
@@ -12,6 +14,9 @@ const max_clock_skew = 5m
 pub fn check_not_future(moment: Moment, now: Moment) {
   if moment > now + max_clock_skew { fail Refusal.future(now) }
 }
+
+// The earliest moment that's refused for being in the future.
+pub fn first_future(now: Moment) -> Moment { now + max_clock_skew + 1us }
 
 // Until something later is recorded, log that's still on its way can move a moment's position.
 pub fn check_settled(state: State, moment: Moment) {
@@ -136,4 +141,32 @@ fn position_at(state: State, id: TimelineId, moment: Moment) -> Position? {
   // A proof doesn't know which rows an index on disk gives.
   if row.key().0 != id or next.written <= moment { panic("the index gives a later chunk") }
   if next.previous <= moment { row.key().1 } else { none }
+}
+
+// The moments that belong to a timeline. It has none if the next one began at the same time.
+pub fn period_in_use(state: State, id: TimelineId) -> Period? {
+  periods.between(state.timeline(id).began, state.timelines.get(id + 1)?.began else end_of_time)
+}
+
+// Returns the moments that mean a position in a stretch, which has to have no trimmed byte in it.
+// It reads at most the first and the last of the appends that start there.
+pub fn period_at(state: State, stretch: Stretch) -> Period? {
+  timeline = state.timeline(stretch.timeline)
+  in_use = try period_in_use(state, stretch.timeline)
+  is_at_end = stretch.last == timeline.end
+  if is_at_end and stretch.first == timeline.start { return in_use }
+
+  [first] = chunks_in(state, stretch).limit(1).values() else {
+    return if is_at_end { periods.between(timeline.latest, in_use.to) } else { none }
+  }
+
+  if is_at_end { return periods.between(first.previous, in_use.to) }
+  [last] = chunks_in(state, stretch).reversed().limit(1).values() else panic("the first is there")
+  periods.between(first.previous, last.written)
+}
+
+inline fn chunks_in(state: State, stretch: Stretch) -> store.Iter<ChunkKey, Chunk, store.OnDisk> {
+  state.chunks.all()
+    .from((stretch.timeline, stretch.first))
+    .through((stretch.timeline, stretch.last))
 }

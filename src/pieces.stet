@@ -1,5 +1,5 @@
 // Treats a list of pieces as a set of bytes. They may overlap, and be in any order.
-import ./positions { max_position, Piece, TimelineId }
+import ./positions { max_position, Piece, Point, Position, TimelineId }
 
 // Whether one of the pieces has a timeline's byte at a position.
 pub spec fn has_byte(pieces: [Piece], timeline: Int, position: Int) -> Bool {
@@ -83,6 +83,30 @@ pub fn covers(outer: [Piece], inner: [Piece], timeline: TimelineId) -> Bool {
   missed = subtract(whole, subtract(whole, inner) + outer)
   prove if missed.size > 0 { has_byte(missed, timeline, missed[0].start) }
   missed.is_empty()
+}
+
+// Returns how far forward one can go from a point, up to a limit, without passing a hole's byte.
+pub fn clear_until(holes: [Piece], from: Point, limit: Position) -> Position {
+  var until = limit
+  for hole in holes {
+    if hole.timeline == from.timeline and from.position < hole.end {
+      until = min(until, max(hole.start, from.position))
+    }
+  }
+
+  until
+}
+
+// The same, going back.
+pub fn clear_since(holes: [Piece], to: Point, limit: Position) -> Position {
+  var since = limit
+  for hole in holes {
+    if hole.timeline == to.timeline and hole.start < to.position {
+      since = max(since, min(hole.end, to.position))
+    }
+  }
+
+  since
 }
 
 // Counts a byte twice if two pieces have it.

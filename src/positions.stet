@@ -19,3 +19,10 @@ pub spec fn Point.follows(self, timeline: Int, position: Int) -> Bool {
 
 // The bytes that were written to one timeline from `start` up to, but not including, `end`.
 pub data Piece { timeline: TimelineId, start: Position, end: Position } where start < end
+
+// The positions on one timeline from `first` to `last`, including both.
+pub data Stretch { timeline: TimelineId, first: Position, last: Position } where first <= last
+
+pub fn Stretch.has(self, point: Point) -> Bool {
+  point.timeline == @timeline and @first <= point.position <= @last
+}

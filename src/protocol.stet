@@ -24,6 +24,7 @@ pub type Request =
   | release(Name)
   | point(Name)
   | points
+  | windows
   | trim(cutoff: Moment)
 
 // Parses a connection's first line into a role and a token.
@@ -62,6 +63,7 @@ pub fn parse(line: [u8]) -> Request? {
     ["RELEASE", name] => :release(try Name.of(name))
     ["POINT", name] => :point(try Name.of(name))
     ["POINTS"] => :points
+    ["WINDOWS"] => :windows
     ["TRIM", cutoff] => :trim(try time.parse(cutoff))
     else => none
   }

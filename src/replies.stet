@@ -1,5 +1,6 @@
 // The wording of replies.
 import time
+import ./periods { Period }
 import ./plans { Backup, Name, Plan }
 import ./positions { Piece, Point, TimelineId }
 import ./refusal { Refusal }
@@ -44,6 +45,10 @@ pub fn plan(restore: Plan) -> Reply {
 
 pub fn points(targets: [(Name, Point)]) -> Reply {
   listing(targets.map(((name, target)) => "point {name} {target.timeline} {target.position}"))
+}
+
+pub fn windows(restorable: [Period]) -> Reply {
+  listing(restorable.map(period => "window {time.format(period.from)} {time.format(period.to)}"))
 }
 
 fn backup_line(backup: Backup) -> Text {

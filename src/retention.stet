@@ -203,7 +203,7 @@ fn ReplayStarts.new(tree: Tree, backups: [Backup]) -> ReplayStarts {
   claim result.at_forks.size == tree.timelines.size and result.describes(tree, backups)
 
   var starts = ReplayStarts {
-    backups: backups.group_by(backup => oldest_timeline_with(tree, backup.end)),
+    backups: backups.group_by(backup => tree.oldest_timeline_with(backup.end)),
   }
 
   for index, timeline in tree.timelines {
@@ -236,16 +236,4 @@ fn ReplayStarts.of(self, point: Point) -> Position {
   }
 
   start
-}
-
-// A point at the very start of a timeline is its parent's too.
-fn oldest_timeline_with(tree: Tree, point: Point) -> TimelineId {
-  claim tree.has_same_past(point, result)
-
-  var id = point.timeline
-  while tree.timelines[id - 1].fork() is some(fork) and fork.position == point.position {
-    id = fork.timeline
-  }
-
-  id
 }

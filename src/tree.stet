@@ -93,6 +93,18 @@ pub fn Tree.point_on(self, line: TimelineId, position: Position) -> Point {
   Point { timeline: id, position }
 }
 
+// A point at the very start of a timeline is its parent's too.
+pub fn Tree.oldest_timeline_with(self, point: Point) -> TimelineId {
+  claim @has_same_past(point, result)
+
+  var id = point.timeline
+  while @timelines[id - 1].fork() is some(fork) and fork.position == point.position {
+    id = fork.timeline
+  }
+
+  id
+}
+
 // Returns how far the history that leads to a point is also a line's.
 pub fn Tree.shared_until(self, point: Point, line: TimelineId) -> Position {
   require point.timeline <= @timelines.size and line <= @timelines.size
