@@ -4,6 +4,7 @@ import server/rules
 import server/saved_state
 import server/store
 import ./access { Caller }
+import ./holds
 import ./protocol { Request }
 import ./reading
 import ./refusal { Refusal }
@@ -66,6 +67,15 @@ pub fn run(caller: Caller, request: Request, body: [u8]) -> Reply {
       now = Clock.now()
       replies.windows(store.read_state(database.state(), state => windows.list(state, now)))
     }
+    :hold(name, hold) => {
+      change((state, tx) => holds.add(edit state, name, hold, tx.now))
+      replies.done()
+    }
+    :lift(name) => {
+      change_to_free((state, _) => holds.lift(edit state, name))
+      replies.done()
+    }
+    :holds => replies.holds(database.state().holds.all().to_list())
     :trim(cutoff) => replies.number(trim(cutoff))
   }
 }

@@ -771,6 +771,78 @@ test "a window ends where PLAN starts to refuse, if the follower's clock is set 
     expect ask("WINDOWS").starts_with("OK 1\n{dated("window 00:00")} 2026-05-04T02:35:")
     expect ask("PLAN 02:35").ends_with("target 1 8")
     expect ask("PLAN 02:36").starts_with("ERR future")
+    expect ask("HOLD audit 01:00 03:00").starts_with("ERR future")
+    expect ask("HOLD audit 01:00 02:35") == "OK"
+  })
+}
+
+// ## Holds
+
+test "a hold comes from a technician, and its settled moments have to be restorable" {
+  with_five_hours(() => {
+    for request in ["HOLD a 01:00 02:00", "LIFT a"] {
+      expect send("rio", dated(request)) == "ERR forbidden"
+    }
+
+    expect ask("HOLD a 2062-05-04T12:00:00Z -").starts_with("ERR future 2027-")
+    expect ask("HOLD a 05:00 -") == pending("05:00")
+    expect ask("HOLD a 2026-05-03T23:00:00Z 01:00") == "ERR missing"
+    expect ask("FORGET base") == "OK"
+    expect ask("HOLD a 01:00 03:00") == "ERR no-backup"
+    expect ask("HOLD a 02:00 07:00") == "OK"
+    expect ask("HOLD a 2026-05-03T23:00:00-03:00 07:00") == "OK"
+
+    // The name is checked before the period.
+    for period in ["02:00 06:00", "02:00 -", "05:00 -", "2062-05-04T12:00:00Z -"] {
+      expect ask("HOLD a {period}") == "ERR exists"
+    }
+
+    expect send("rio", "HOLDS") == listing(["hold a 02:00 07:00"])
+    expect ask("HOLD b 03:00 03:00") == "ERR bad"
+  })
+}
+
+test "a period is refused as its earliest unrestorable moment is" {
+  with_server(() => { expect ask("HOLD audit 00:00 -") == "ERR missing" })
+  with_five_hours(() => {
+    expect ask("FORGET base") == "OK"
+    expect trim_at_nine() == "OK 16"
+    expect send("recife", dated("PROMOTE 2 1 6 06:00")) == "OK"
+    expect send("natal", dated("PROMOTE 3 1 10 07:00")) == "OK"
+    expect append("natal", "3 10", "X", may_4("08:00")) == "OK 11"
+    expect ask("HOLD audit 03:59 -") == "ERR trimmed"
+    expect ask("HOLD audit 04:00 -") == "ERR no-backup"
+    expect ask("HOLD audit 07:00 -") == "ERR trimmed"
+    expect ask("HOLD audit 04:00 2026-05-04T06:00:00.000001Z") == "ERR no-backup"
+    expect ask("HOLD audit 04:00 06:00") == "OK"
+  })
+}
+
+test "holds are listed by name, apart from the points, until they're lifted" {
+  with_five_hours(() => {
+    far = "9999-12-31T23:59:59.999999Z"
+    expect ask("PROTECT audit 1 0").starts_with("OK")
+    for hold in ["week 01:00 -", "audit 00:00 02:00", "Far 01:00 {far}"] {
+      expect ask("HOLD {hold}") == "OK"
+    }
+
+    expect ask("RELEASE week") == "ERR missing"
+    expect ask("LIFT audit") == "OK"
+    expect ask("LIFT audit") == "ERR missing"
+
+    cut_power_and_restart()
+    expect ask("HOLDS") == listing(["hold Far 01:00 {far}", "hold week 01:00 -"])
+    expect ask("POINTS") == "OK 1\npoint audit 1 0"
+  })
+}
+
+test "whatever fails, an acknowledged hold is kept" {
+  with_five_hours(() => {
+    reply = simulate(() => ask("HOLD audit 01:30 03:00"))
+
+    cut_power_and_restart()
+    listed = ask("HOLDS")
+    expect listed == listing(["hold audit 01:30 03:00"]) or (listed == "OK 0" and reply != "OK")
   })
 }
 

@@ -1,6 +1,7 @@
 // Parses a line into a request. README.md describes the protocol.
 import time
 import ./access { Role }
+import ./holds { Hold }
 import ./plans { Backup, Name }
 import ./positions { Piece, Point, Position, TimelineId }
 import ./restoring { Target }
@@ -25,6 +26,9 @@ pub type Request =
   | point(Name)
   | points
   | windows
+  | hold(Name, Hold)
+  | lift(Name)
+  | holds
   | trim(cutoff: Moment)
 
 // Parses a connection's first line into a role and a token.
@@ -64,6 +68,9 @@ pub fn parse(line: [u8]) -> Request? {
     ["POINT", name] => :point(try Name.of(name))
     ["POINTS"] => :points
     ["WINDOWS"] => :windows
+    ["HOLD", name, from, to] => :hold(try Name.of(name), try parse_hold(from, to))
+    ["LIFT", name] => :lift(try Name.of(name))
+    ["HOLDS"] => :holds
     ["TRIM", cutoff] => :trim(try time.parse(cutoff))
     else => none
   }
@@ -82,6 +89,14 @@ fn parse_backup(name: Str, timeline: Str, start_word: Str, end_word: Str) -> Bac
   end = try parse_point(timeline, end_word)
   if start > end.position { return none }
   Backup { name: try Name.of(name), start, end }
+}
+
+fn parse_hold(from_word: Str, to_word: Str) -> Hold? {
+  from = try time.parse(from_word)
+  if to_word == "-" { return Hold { from, to: none } }
+  to = try time.parse(to_word)
+  if to <= from { return none }
+  Hold { from, to }
 }
 
 fn parse_piece(timeline: Str, start_word: Str, end_word: Str) -> Piece? {

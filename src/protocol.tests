@@ -5,6 +5,8 @@ test "a value just inside its range is accepted" {
     "STANDBY 1 4611686018427387904",
     "BACKUP s3://court/monday 1 5 5",
     "RELEASE {"x".repeat(256)}",
+    "HOLD {"x".repeat(256)} 2026-05-04T12:00:00Z 2026-05-04T12:00:00.000001Z",
+    "HOLD audit 9999-12-31T23:59:59.999999Z -",
   )
   expect parse(line) is not none
 }
@@ -30,6 +32,12 @@ test "a line that's incomplete or out of range is rejected" {
     "DISMISS 100%",
     "BACKUP monday 1 6 5",
     "RELEASE {"x".repeat(257)}",
+    "HOLD audit 2026-05-04T12:00:00Z",
+    "HOLD audit - 2026-05-04T12:00:00Z",
+    "HOLD audit 2026-05-04T12:00:00Z 2026-05-04T09:00:00-03:00",
+    "HOLD audit 2026-05-04T12:00:00Z 2026-05-04T12:00:00.0000009Z",
+    "HOLD audit 2026-05-04T12:00:00Z 2026-05-04T11:00:00Z",
+    "LIFT {"x".repeat(257)}",
   )
   expect parse(line) is none
 }

@@ -1,5 +1,6 @@
 // The wording of replies.
 import time
+import ./holds { Hold }
 import ./periods { Period }
 import ./plans { Backup, Name, Plan }
 import ./positions { Piece, Point, TimelineId }
@@ -49,6 +50,13 @@ pub fn points(targets: [(Name, Point)]) -> Reply {
 
 pub fn windows(restorable: [Period]) -> Reply {
   listing(restorable.map(period => "window {time.format(period.from)} {time.format(period.to)}"))
+}
+
+pub fn holds(rows: [(Name, Hold)]) -> Reply {
+  listing(rows.map(((name, hold)) => {
+    to = if hold.to is some(end) { time.format(end) } else { "-" }
+    "hold {name} {time.format(hold.from)} {to}"
+  }))
 }
 
 fn backup_line(backup: Backup) -> Text {

@@ -1,6 +1,7 @@
 // The stored data, and the rules that every change to it has to follow.
 import server/saved_state
 import server/store
+import ./holds { Hold }
 import ./moments
 import ./pieces
 import ./plans { Backup, Name, Plan }
@@ -42,6 +43,8 @@ pub data State {
   protected: store.Table<Name, Plan, store.InMemory, PlanIndexes> = store.Table(),
   // Where each server last said that its own log ends, which may be past its timeline's end.
   standbys: store.Table<Text, Point> = store.Table(),
+  // The periods that have to stay restorable.
+  holds: store.Table<Name, Hold> = store.Table(),
 }
 
 pub State is store.Tables
@@ -113,6 +116,13 @@ pub State is saved_state.Stored {
     })
 
     tx.guard_rule("a protected point keeps its backup", backups_are_kept)
+
+    holds_are_fixed = after.holds.all_changes(before.holds, (_, earlier, later) => {
+      earlier is none or later is none
+    })
+
+    kept_holds_are_fixed = tx.keeps_rule("a hold keeps its period", holds_are_fixed)
+    proved require kept_holds_are_fixed
 
     if not tx.skips_proof {
       proved require if is_valid(before) { moments.keeps_protected_moments(before, after) }

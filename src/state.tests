@@ -24,6 +24,7 @@ fn sample() -> State {
   state.gaps.insert(1, [span(4, 7)])
   state.backups.insert("base", base)
   state.protected.insert("audit", plan_to(2))
+  state.holds.insert("order", Hold { from: Moment.epoch(), to: none })
   state
 }
 
@@ -86,4 +87,10 @@ test "a point can't be protected without its log or its backup" {
 
   backup = each(Backup { ..base, name: "unlisted" }, Backup { ..base, end: at(1, 1) })
   expect not is_allowed(state => state.protected.insert("hearing", Plan { ..plan_to(4), backup }))
+}
+
+test "a hold can be lifted, but its period can't be replaced" {
+  expect is_allowed(state => state.holds.remove("order"))
+  shorter = Hold { from: Moment.epoch(), to: Moment.epoch() + 1h }
+  expect not is_allowed(state => state.holds.put("order", shorter))
 }

@@ -1,0 +1,41 @@
+// Keeps the list of periods that have to stay restorable.
+import ./moments
+import ./periods { end_of_time, Period }
+import ./plans { Name }
+import ./refusal { Refusal }
+import ./restoring
+import ./state { State }
+import ./windows
+
+const max_holds = 1_000
+
+// It has no `to` if it has no end.
+pub data Hold { from: Moment, to: Moment? } where from < (to else end_of_time)
+
+pub fn Hold.period(self) -> Period { Period { from: @from, to: @to else end_of_time } }
+
+// Holds a period whose settled moments can all be restored now. Holding it again under the same
+// name does nothing.
+pub fn add(edit state: State, name: Name, hold: Hold, now: Moment) {
+  if state.holds.get(name) is some(existing) {
+    if existing != hold { fail Refusal.exists }
+    return
+  }
+
+  moments.check_not_future(hold.from, now)
+  moments.check_settled(state, hold.from)
+  latest = state.timeline(state.newest()).latest
+  settled = Period { from: hold.from, to: min(hold.period().to, latest) }
+  if periods.subtract(settled, windows.list(state, now)).first() is some(hole) {
+    _ = restoring.plan(state, :moment(hole.from), now)
+    panic("a plan is refused for a settled moment that's in no window")
+  }
+
+  if state.holds.size() >= max_holds { fail Refusal.full }
+  state.holds.insert(name, hold)
+}
+
+pub fn lift(edit state: State, name: Name) {
+  if not state.holds.has(name) { fail Refusal.missing }
+  state.holds.remove(name)
+}
