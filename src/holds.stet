@@ -2,6 +2,7 @@
 import ./moments
 import ./periods { end_of_time, Period }
 import ./plans { Name }
+import ./positions { Position, Stretch, TimelineId }
 import ./refusal { Refusal }
 import ./restoring
 import ./state { State }
@@ -38,4 +39,30 @@ pub fn add(edit state: State, name: Name, hold: Hold, now: Moment) {
 pub fn lift(edit state: State, name: Name) {
   if not state.holds.has(name) { fail Refusal.missing }
   state.holds.remove(name)
+}
+
+pub fn held_periods(state: State) -> List<Period> {
+  state.holds.all().values().map(hold => hold.period())
+}
+
+// For each hold and each timeline, returns the first and last positions that its moments mean.
+pub fn held_stretches(state: State) -> List<Stretch> {
+  held = held_periods(state)
+  var stretches = List<Stretch>()
+  for timeline in 1..=state.newest() {
+    in_use = moments.period_in_use(state, timeline) else continue
+
+    // Long holds have most timelines in common, and each position is looked up on disk.
+    for period in Set.of(held.filter_map(whole => whole.within(in_use))) {
+      first = held_position(state, timeline, period.from)
+      last = held_position(state, timeline, period.to - 1us)
+      stretches.push(Stretch { timeline, first, last })
+    }
+  }
+
+  stretches
+}
+
+fn held_position(state: State, timeline: TimelineId, moment: Moment) -> Position {
+  moments.position_at(state, timeline, moment) else panic("a held moment can always be found")
 }

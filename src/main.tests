@@ -846,6 +846,109 @@ test "whatever fails, an acknowledged hold is kept" {
   })
 }
 
+// ## Trimming and forgetting around holds
+
+test "a trim spares a held period until it's lifted" {
+  with_five_hours(() => {
+    expect ask("HOLD audit 01:30 03:00") == "OK"
+    kill()
+    start([])
+    reconnect()
+    expect ask("HOLDS") == listing(["hold audit 01:30 03:00"])
+    expect trim_at_nine() == "OK 7"
+    expect ask("WINDOWS") == listing(["window 00:00 03:00", "window 04:00 05:00"])
+    expect ask("PLAN 02:59") == listing(["backup mid 1 8 8", "target 1 8"])
+    expect ask("PLAN 03:00") == "ERR trimmed"
+    expect ask("LIFT audit") == "OK"
+    expect ask("LIFT audit") == "ERR missing"
+    expect trim_at_nine() == "OK 9"
+  })
+}
+
+test "a hold covers each timeline that was in use in its period" {
+  with_five_hours(() => {
+    expect send("recife", dated("PROMOTE 2 1 6 06:00")) == "OK"
+    expect append("recife", "2 6", "XY", may_4("07:00")) == "OK 8"
+    expect append("recife", "2 8", "ZW", may_4("08:00")) == "OK 10"
+    expect send("recife", "BACKUP two 2 10 10") == "OK"
+    expect ask("HOLD audit 04:30 06:30") == "OK"
+    expect trim_at_nine() == "OK 13"
+    expect ask("WINDOWS") == listing(["window 00:00 02:00", "window 04:00 07:00"])
+    expect ask("PLAN 05:30") == listing(["backup new 1 16 16", "piece 1 16 20", "target 1 20"])
+    expect ask("PLAN 06:15") == listing(["backup base 1 0 0", "piece 1 0 6", "target 2 6"])
+  })
+}
+
+test "a hold with no end keeps what arrives later, and a promotion can leave a hole in it" {
+  with_five_hours(() => {
+    expect ask("HOLD all 04:00 -") == "OK"
+    expect ask("HOLDS") == listing(["hold all 04:00 -"])
+    expect append("rio", "1 20", "uv", may_4("06:00")) == "OK 22"
+    expect send("rio", "BACKUP last 1 22 22") == "OK"
+    expect trim_at_nine() == "OK 16"
+    expect send("natal", dated("PROMOTE 2 1 6 07:00")) == "OK"
+    expect append("natal", "2 6", "XY", may_4("08:00")) == "OK 8"
+    expect send("natal", "BACKUP two 2 8 8") == "OK"
+    expect append("natal", "2 8", "Z", may_4("08:30")) == "OK 9"
+    expect ask("WINDOWS") == listing(["window 04:00 07:00", "window 08:00 08:30"])
+    expect ask("HOLD all 04:00 -") == "OK"
+    expect ask("HOLD again 04:00 -") == "ERR trimmed"
+  })
+}
+
+test "a hold that ends in the future keeps what arrives until then" {
+  with_five_hours(() => {
+    expect ask("HOLD morning 04:00 06:30") == "OK"
+    expect append("rio", "1 20", "uv", may_4("06:00")) == "OK 22"
+    expect append("rio", "1 22", "wx", may_4("07:00")) == "OK 24"
+    expect append("rio", "1 24", "yz", may_4("08:00")) == "OK 26"
+    expect send("rio", "BACKUP last 1 26 26") == "OK"
+    expect trim_at_nine() == "OK 19"
+    expect ask("WINDOWS") == listing(["window 04:00 07:00"])
+  })
+}
+
+test "a held moment is still found by its time if the next byte had already been trimmed" {
+  with_five_hours(() => {
+    windows = listing(["window 02:00 03:00", "window 04:00 05:00"])
+    expect ask("BACKUP odd 1 10 10") == "OK"
+    expect ask("PROTECT p 1 10") == listing(["backup odd 1 10 10", "target 1 10"])
+    expect trim_at_nine() == "OK 15"
+    expect ask("WINDOWS") == windows
+    expect ask("HOLD audit 02:00 03:00") == "OK"
+    expect ask("RELEASE p") == "OK"
+    expect trim_at_nine() == "OK 1"
+    expect ask("PLAN 02:30") == listing(["backup mid 1 8 8", "target 1 8"])
+    expect ask("WINDOWS") == windows
+
+    expect ask("LIFT audit") == "OK"
+    expect trim_at_nine() == "OK 0"
+    expect ask("WINDOWS") == listing(["window 04:00 05:00"])
+  })
+}
+
+test "two holds that meet don't keep the append between them" {
+  with_five_hours(() => {
+    for hold in ["before 01:00 02:00", "after 02:00 03:00"] { expect ask("HOLD {hold}") == "OK" }
+    expect trim_at_nine() == "OK 10"
+    expect ask("READ 1 5 8") == "ERR trimmed"
+    expect ask("WINDOWS") == listing(["window 00:00 03:00", "window 04:00 05:00"])
+  })
+}
+
+// A hold may also land between a trim and its sweep, which then has to leave the append.
+test "a period that's held during a trim is either refused or kept" {
+  with_five_hours(() => {
+    expect send("second desk", "AUTH technician ana-0123456789abcdef") == "OK"
+    (held, _) = simulate(only: [], () => {
+      tasks.all(() => send("second desk", dated("HOLD audit 02:00 03:00")), () => trim_at_nine())
+    })
+
+    expect (held, ask("PLAN 02:30")) is ("OK", "OK 2\nbackup mid 1 8 8\ntarget 1 8")
+      | ("ERR trimmed", "ERR trimmed")
+  })
+}
+
 // ## A new primary that's ahead, and the examples in README.md
 
 test "a primary that's ahead of the follower can send the rest at its own times" {

@@ -130,7 +130,7 @@ fn timeline_at(state: State, moment: Moment) -> TimelineId? {
 }
 
 // Returns none if the chunk that would tell is gone.
-fn position_at(state: State, id: TimelineId, moment: Moment) -> Position? {
+pub fn position_at(state: State, id: TimelineId, moment: Moment) -> Position? {
   timeline = state.timeline(id)
   if timeline.latest <= moment { return timeline.end }
 

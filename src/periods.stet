@@ -13,6 +13,10 @@ pub fn between(from: Moment, to: Moment) -> Period? {
 
 pub fn Period.overlaps(self, other: Period) -> Bool { @from < other.to and other.from < @to }
 
+pub fn Period.within(self, other: Period) -> Period? {
+  between(max(@from, other.from), min(@to, other.to))
+}
+
 // Returns what's left of a period once the holes are cut out of it, as the fewest periods, in
 // order.
 pub fn subtract(whole: Period, holes: [Period]) -> List<Period> {

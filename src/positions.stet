@@ -26,3 +26,7 @@ pub data Stretch { timeline: TimelineId, first: Position, last: Position } where
 pub fn Stretch.has(self, point: Point) -> Bool {
   point.timeline == @timeline and @first <= point.position <= @last
 }
+
+pub fn Stretch.first_point(self) -> Point { Point { timeline: @timeline, position: @first } }
+
+pub fn Stretch.last_point(self) -> Point { Point { timeline: @timeline, position: @last } }

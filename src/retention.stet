@@ -1,10 +1,10 @@
-// Works out which old log the recent points and the standbys still need. Planning a restore to each
-// would take minutes on a large tree, so this makes one pass down the tree and one pass up.
+// Works out which old log the recent points, the standbys and the holds still need. Planning a
+// restore to each would take minutes on a large tree, so this makes one pass down it and one up.
 part proofs/retention
 
 import ./pieces { has_byte }
 import ./plans { Backup, leads_to }
-import ./positions { Piece, Point, Position, TimelineId }
+import ./positions { Piece, Point, Position, Stretch, TimelineId }
 import ./tree { Tree }
 
 // Whether a restore to a point can do without its line's byte at a position, because that comes
@@ -154,6 +154,21 @@ pub fn needed_by_standbys(tree: Tree, backups: [Backup], reports: [Point]) -> Li
     two_replays_are_enough(needed, reach, tree, backups, report, froms[index])
   }
 
+  needed
+}
+
+// Returns the log that leads from the nearest backup of each stretch's first position to its last.
+pub fn needed_by_stretches(tree: Tree, backups: [Backup], stretches: [Stretch]) -> List<Piece> {
+  if stretches.is_empty() { return [] }
+
+  starts = ReplayStarts(tree, backups)
+  var needed = List<Piece>(), reach = tree.timelines.map(timeline => timeline.start)
+  for stretch in stretches {
+    from = starts.of(stretch.first_point())
+    add_replay(edit needed, edit reach, tree, from, stretch.last_point())
+  }
+
+  add_ancestors(edit needed, edit reach, tree)
   needed
 }
 

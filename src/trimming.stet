@@ -2,13 +2,15 @@
 // plans through them. `sweep` then frees their chunks, a batch at a time.
 part proofs/trimming
 
+import ./holds
 import ./moments
+import ./periods { Period }
 import ./pieces { has_byte }
 import ./plans { Backup, leads_to, Name }
 import ./positions { Piece, Point, Position, TimelineId }
 import ./restoring { can_restore }
 import ./retention
-import ./state { ChunkKey, State }
+import ./state { Chunk, ChunkKey, State }
 import ./tree { Tree }
 import ./validity { has_ordered_timelines, is_valid }
 
@@ -17,7 +19,8 @@ const max_sweep_size = 8 << 20
 const max_chunks_per_sweep = 1024
 
 // Gives up the log from before a cutoff, except what a standby needs, and what's needed to restore
-// a protected point or any moment from the cutoff on. Returns how many bytes that was.
+// a protected point, a held moment or any moment from the cutoff on. Returns how many bytes that
+// was.
 pub fn trim(edit state: State, cutoff: Moment, now: Moment) -> Int {
   // **Protection.** No byte of a protected point's plan is trimmed.
   claim every (_, plan) in (old state).protected.entries() { keeps(old state, state, plan.pieces) }
@@ -49,7 +52,8 @@ pub fn trim(edit state: State, cutoff: Moment, now: Moment) -> Int {
   backups = state.catalog()
   since_cutoff = retention.needed_from(tree, backups, horizon)
   for_standbys = retention.needed_by_standbys(tree, backups, state.standbys.all().values())
-  needed = needed_by_protected_points(state) + since_cutoff + for_standbys
+  for_holds = needed_by_holds(state, tree, backups)
+  needed = needed_by_protected_points(state) + since_cutoff + for_standbys + for_holds
   size = trim_before(edit state, horizon, needed)
 
   prove every point: Point {
@@ -143,6 +147,12 @@ fn needed_by_protected_points(state: State) -> List<Piece> {
   needed.into_list()
 }
 
+fn needed_by_holds(state: State, tree: Tree, backups: [Backup]) -> List<Piece> {
+  held = holds.held_stretches(state)
+  retention.needed_by_stretches(tree, backups, held)
+    + held.filter_map(stretch => byte_after(stretch.last_point()))
+}
+
 fn byte_after(point: Point) -> Piece? {
   Piece {
     timeline: point.timeline,
@@ -195,13 +205,16 @@ pub fn sweep(edit state: State, gap: Piece) -> Bool {
     identical(state.chunks.row(key), (old state).chunks.row(key))
   }
 
+  held = holds.held_periods(state)
   var batch = List<ChunkKey>(), batch_size = 0
   for row in state.chunks.all().from((gap.timeline, gap.start)).before((gap.timeline, gap.end)) {
     invariant every key in batch { no_point_is_at(state, key) }
 
     if state.protected.count_by(it => it.target, row.key()) > 0 { continue }
-    size = row.value().bytes.size
+    chunk = row.value()
+    size = chunk.bytes.size
     if row.key().1 + size > gap.end { break }
+    if dates_any(chunk, held) { continue }
     batch.push(row.key())
     batch_size += size
     if batch_size >= max_sweep_size or batch.size >= max_chunks_per_sweep { break }
@@ -217,6 +230,12 @@ pub fn sweep(edit state: State, gap: Piece) -> Bool {
   }
 
   not batch.is_empty()
+}
+
+// Whether a chunk is what shows where the database was at some moment of these periods.
+fn dates_any(chunk: Chunk, held: [Period]) -> Bool {
+  dated = periods.between(chunk.previous, chunk.written) else return false
+  held.any(period => period.overlaps(dated))
 }
 
 spec fn no_point_is_at(state: State, key: ChunkKey) -> Bool {
