@@ -6,6 +6,7 @@ import ./positions { Position, Stretch, TimelineId }
 import ./refusal { Refusal }
 import ./restoring
 import ./state { State }
+import ./stretches
 import ./windows
 
 const max_holds = 1_000
@@ -41,6 +42,19 @@ pub fn lift(edit state: State, name: Name) {
   state.holds.remove(name)
 }
 
+// Returns the first hold that has a moment, settled or not, which only this backup restores.
+pub fn first_to_need(state: State, backup: Name) -> Name? {
+  if state.holds.size() == 0 { return none }
+
+  lost = stretches.restorable_only_from(state, state.tree(), backup)
+    .filter_map(stretch => moments.period_at(state, stretch))
+  for (name, hold) in state.holds.all().to_list() {
+    if lost.any(period => period.overlaps(hold.period())) { return name }
+  }
+
+  none
+}
+
 pub fn held_periods(state: State) -> List<Period> {
   state.holds.all().values().map(hold => hold.period())
 }
@@ -48,7 +62,7 @@ pub fn held_periods(state: State) -> List<Period> {
 // For each hold and each timeline, returns the first and last positions that its moments mean.
 pub fn held_stretches(state: State) -> List<Stretch> {
   held = held_periods(state)
-  var stretches = List<Stretch>()
+  var found = List<Stretch>()
   for timeline in 1..=state.newest() {
     in_use = moments.period_in_use(state, timeline) else continue
 
@@ -56,11 +70,11 @@ pub fn held_stretches(state: State) -> List<Stretch> {
     for period in Set.of(held.filter_map(whole => whole.within(in_use))) {
       first = held_position(state, timeline, period.from)
       last = held_position(state, timeline, period.to - 1us)
-      stretches.push(Stretch { timeline, first, last })
+      found.push(Stretch { timeline, first, last })
     }
   }
 
-  stretches
+  found
 }
 
 fn held_position(state: State, timeline: TimelineId, moment: Moment) -> Position {

@@ -773,6 +773,11 @@ test "a window ends where PLAN starts to refuse, if the follower's clock is set 
     expect ask("PLAN 02:36").starts_with("ERR future")
     expect ask("HOLD audit 01:00 03:00").starts_with("ERR future")
     expect ask("HOLD audit 01:00 02:35") == "OK"
+
+    // The hold's moments will be restorable again once the clock is right.
+    move_clock(-24h)
+    expect ask("WINDOWS") == "OK 0"
+    expect ask("FORGET base") == "ERR held audit"
   })
 }
 
@@ -876,6 +881,8 @@ test "a hold covers each timeline that was in use in its period" {
     expect ask("WINDOWS") == listing(["window 00:00 02:00", "window 04:00 07:00"])
     expect ask("PLAN 05:30") == listing(["backup new 1 16 16", "piece 1 16 20", "target 1 20"])
     expect ask("PLAN 06:15") == listing(["backup base 1 0 0", "piece 1 0 6", "target 2 6"])
+    for backup in ["new", "base"] { expect ask("FORGET {backup}") == "ERR held audit" }
+    expect ask("FORGET mid") == "OK"
   })
 }
 
@@ -886,6 +893,7 @@ test "a hold with no end keeps what arrives later, and a promotion can leave a h
     expect append("rio", "1 20", "uv", may_4("06:00")) == "OK 22"
     expect send("rio", "BACKUP last 1 22 22") == "OK"
     expect trim_at_nine() == "OK 16"
+    expect ask("FORGET new") == "ERR held all"
     expect send("natal", dated("PROMOTE 2 1 6 07:00")) == "OK"
     expect append("natal", "2 6", "XY", may_4("08:00")) == "OK 8"
     expect send("natal", "BACKUP two 2 8 8") == "OK"
@@ -893,6 +901,7 @@ test "a hold with no end keeps what arrives later, and a promotion can leave a h
     expect ask("WINDOWS") == listing(["window 04:00 07:00", "window 08:00 08:30"])
     expect ask("HOLD all 04:00 -") == "OK"
     expect ask("HOLD again 04:00 -") == "ERR trimmed"
+    expect ask("FORGET two") == "ERR held all"
   })
 }
 
@@ -946,6 +955,55 @@ test "a period that's held during a trim is either refused or kept" {
 
     expect (held, ask("PLAN 02:30")) is ("OK", "OK 2\nbackup mid 1 8 8\ntarget 1 8")
       | ("ERR trimmed", "ERR trimmed")
+  })
+}
+
+test "a held moment's backup can be forgotten only if another will do" {
+  with_five_hours(() => {
+    expect ask("HOLD audit 02:30 03:30") == "OK"
+    expect ask("FORGET mid") == "OK"
+    expect ask("FORGET base") == "ERR held audit"
+    expect ask("BACKUP mid 1 8 8") == "OK"
+    expect trim_at_nine() == "OK 11"
+    expect ask("FORGET base") == "OK"
+    expect ask("FORGET mid") == "ERR held audit"
+    expect ask("PROTECT hearing 02:30") == listing(["backup mid 1 8 8", "target 1 8"])
+    expect ask("FORGET mid") == "ERR protected hearing"
+  })
+}
+
+test "a refusal names the first hold that would lose a moment, even one that isn't settled" {
+  with_five_hours(() => {
+    for hold in ["z 04:00 -", "a 04:00 06:00", "m 04:00 2026-05-04T06:00:00.000001Z"] {
+      expect ask("HOLD {hold}") == "OK"
+    }
+
+    expect trim_at_nine() == "OK 16"
+    expect send("natal", dated("PROMOTE 2 1 6 06:00")) == "OK"
+    expect send("natal", "BACKUP two 2 6 6") == "OK"
+    expect ask("FORGET two") == "ERR held m"
+    expect ask("FORGET new") == "ERR held a"
+  })
+}
+
+test "a backup can be forgotten if it only serves positions that no held moment means" {
+  with_five_hours(() => {
+    expect ask("FORGET base") == "OK"
+    expect ask("BACKUP odd 1 5 5") == "OK"
+    expect ask("HOLD all 02:00 -") == "OK"
+    expect ask("FORGET odd") == "OK"
+  })
+}
+
+test "of two backups that a hold could use, only one is forgotten when both are asked at once" {
+  with_five_hours(() => {
+    expect send("second desk", "AUTH technician ana-0123456789abcdef") == "OK"
+    expect ask("HOLD audit 02:30 03:30") == "OK"
+    replies = simulate(only: [], () => {
+      tasks.all(() => send("second desk", "FORGET base"), () => ask("FORGET mid"))
+    })
+
+    expect replies is ("OK", "ERR held audit") | ("ERR held audit", "OK")
   })
 }
 

@@ -16,6 +16,7 @@ pub type Refusal =
   | no_backup  // No backup leads to the target.
   | trimmed  // It needs log that has been trimmed.
   | protected(point: Text)  // That restore point needs the backup.
+  | held(hold: Text)  // A moment in that hold's period needs the backup.
   | full  // A quota is used up.
 
 // What the client is sent after "ERR".
@@ -34,6 +35,7 @@ pub fn Refusal.words(self) -> Text {
     :no_backup => "no-backup"
     :trimmed => "trimmed"
     :protected(point) => "protected {point}"
+    :held(hold) => "held {hold}"
     :full => "full"
   }
 }

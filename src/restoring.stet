@@ -1,4 +1,5 @@
 // Keeps the catalog of backups and protected restore points, and plans restores from what's stored.
+import ./holds
 import ./moments
 import ./plans { Backup, Name, Plan }
 import ./positions { Point }
@@ -47,6 +48,7 @@ pub fn forget_backup(edit state: State, name: Name) {
     if row.value().backup.name == name { fail Refusal.protected(row.key()) }
   }
 
+  if holds.first_to_need(state, name) is some(hold) { fail Refusal.held(hold) }
   state.backups.remove(name)
 }
 

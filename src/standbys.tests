@@ -34,6 +34,7 @@ test "on a full disk, a server can be dismissed and a hold lifted, but nothing n
 
     expect ask("STANDBYS") == "OK 1\nstandby natal 1 2"
     expect ask("DISMISS natal") == "OK"
+    expect ask("FORGET base") == "ERR held order"
     expect ask("LIFT order") == "OK"
     expect ask("TRIM {now}") == "OK 4"
   }

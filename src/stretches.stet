@@ -2,7 +2,7 @@
 // makes one pass down the tree. A position can be restored if a whole backup ends there, or if the
 // one before it can be and the byte between them isn't trimmed.
 import ./pieces
-import ./plans { Backup }
+import ./plans { Backup, Name }
 import ./positions { Piece, Point, Position, Stretch, TimelineId }
 import ./state { State }
 import ./tree { Tree }
@@ -25,6 +25,27 @@ pub fn restorable(state: State, tree: Tree, backups: [Backup]) -> List<Stretch> 
   }
 
   found.flat_map(own => own)
+}
+
+// Returns every position that can be restored now, and couldn't be without a backup.
+pub fn restorable_only_from(state: State, tree: Tree, name: Name) -> List<Stretch> {
+  backups = state.catalog()
+  others = backups.filter(backup => backup.name != name)
+  kept_on = restorable(state, tree, others).group_by(kept => kept.timeline)
+  restorable(state, tree, backups).filter_map(stretch => {
+    if kept_on.get(stretch.timeline) is some(kept) { part_before(stretch, kept) } else { stretch }
+  })
+}
+
+// Once another backup restores one position of a stretch, it restores the rest too.
+fn part_before(stretch: Stretch, kept: [Stretch]) -> Stretch? {
+  var last = stretch.last
+  for other in kept {
+    if other.has(stretch.first_point()) { return none }
+    if stretch.first < other.first { last = min(last, other.first - 1) }
+  }
+
+  Stretch { ..stretch, last }
 }
 
 // Extends each position to the next gap, or else to the timeline's end.
