@@ -18,6 +18,9 @@ data ModelBackup { start: Int, log: List<Byte> }
 // It has a `second` if it was protected as a moment.
 data ModelPoint { backup: Text, start: Int, target: Point, second: Int? = none }
 
+// In seconds.
+data ModelHold { from: Int, to: Int? }
+
 data Model {
   origin: Int,  // Where the log began.
   logs: List<List<Byte>> = [[]],
@@ -27,6 +30,7 @@ data Model {
   backups: Map<Text, ModelBackup> = Map(),
   protected: Map<Text, ModelPoint> = Map(),
   reports: Map<Text, Point> = Map(),
+  holds: Map<Text, ModelHold> = Map(),
   trimmed: Set<Byte> = Set(),
   appends: Map<Point, List<Byte>> = Map(),  // Those that are still on disk, by where they start.
 }
@@ -95,6 +99,41 @@ fn Model.windows(self) -> List<(Int, Int)> {
   windows
 }
 
+// Leaves out the seconds after the last, which mean the same as that.
+fn Model.seconds_of(self, hold: ModelHold) -> List<Int> {
+  List
+    .filled_by(@tips.size, second => second)
+    .filter(second => hold.from <= second and second < (hold.to else @tips.size))
+}
+
+fn Model.held_points(self, hold: ModelHold) -> List<Point> {
+  @seconds_of(hold).map(second => @tips[second])
+}
+
+fn Model.restorable_held_seconds(self) -> List<Int> {
+  seconds = @holds.values().flat_map(hold => @seconds_of(hold))
+  seconds.filter(second => @can_restore_at(second))
+}
+
+fn Model.first_hold_to_need(self, backup: Str) -> Text? {
+  var without = copy self
+  without.backups.swap_remove(backup)
+  @holds.keys().sorted().first_where(name => {
+    @seconds_of(@holds[name]).any(second => {
+      @can_restore_at(second) and not without.can_restore_at(second)
+    })
+  })
+}
+
+// Whether a held moment is dated by an append that's on disk for its sake alone.
+fn Model.has_a_hold_on_a_trimmed_append(self) -> Bool {
+  @holds.values().flat_map(hold => @held_points(hold)).any(point => {
+    @appends.get(point) is some(next)
+      and next.all(byte => @trimmed.has(byte))
+      and not @protected.any((_, protected) => protected.target == point)
+  })
+}
+
 // Whether a protected moment is dated by an append that's on disk for its sake alone.
 fn Model.holds_a_trimmed_append(self) -> Bool {
   @protected.any((_, point) => {
@@ -138,7 +177,16 @@ fn Model.trim(edit self, recent: [Point]) {
     needed.extend(@missed_by(report))
   }
 
-  targets = @protected.map((_, point) => point.target)
+  var targets = @protected.map((_, point) => point.target)
+  for _, hold in @holds {
+    for _, points in @held_points(hold).group_by(point => point.timeline) {
+      (first, last) = (points[0], points[points.size - 1])
+      needed.extend(@log_between(@replay_start(first) else @origin, first))
+      needed.extend(@log_between(first.position, last))
+      targets += points
+    }
+  }
+
   for log in copy @logs {
     for byte in log {
       place = at(byte.timeline, byte.position)
@@ -260,11 +308,19 @@ fn Run.add_or_forget_backup(edit self) {
   if not @model.backups.has(name) {
     end = @any_point()
     @add_backup(name, max(@model.origin, end.position - @rng.below(4)), end)
-  } else if @model.protected.any((_, point) => point.backup == name) {
+  } else {
+    @forget(name)
+  }
+}
+
+fn Run.forget(edit self, name: Str) {
+  if @model.protected.any((_, point) => point.backup == name) {
     reply = ask("FORGET {name}")
     expect @model.protected.any(
       (holder, point) => point.backup == name and reply == "ERR protected {holder}"
     )
+  } else if @model.first_hold_to_need(name) is some(hold) {
+    expect ask("FORGET {name}") == "ERR held {hold}"
   } else {
     expect ask("FORGET {name}") == "OK"
     @model.backups.swap_remove(name)
@@ -382,6 +438,89 @@ fn Run.standby_step(edit self) {
   }
 
   @compare_reports()
+}
+
+// Most start in a window, or else few would be accepted.
+fn Run.any_hold(edit self) -> ModelHold {
+  windows = @model.windows()
+  (low, high) = if @rng.below(4) > 0 and @rng.choice(windows) is some(window) {
+    window
+  } else {
+    (-1, @model.tips.size)
+  }
+
+  from = low + @rng.below(high - low)
+  ModelHold { from, to: if @rng.below(5) == 0 { none } else { from + 1 + @rng.below(8) } }
+}
+
+fn hold_words(hold: ModelHold) -> Text {
+  "{time_of(hold.from)} {if hold.to is some(to) { time_of(to) } else { "-" }}"
+}
+
+fn Run.hold(edit self, hold: ModelHold) {
+  name = "hold-{@rng.below(4)}"
+  reply = ask("HOLD {name} {hold_words(hold)}")
+  latest = @model.latest()
+  hole = @model.seconds_of(hold)
+    .filter(second => second < latest.seconds() and not @model.can_restore_at(second))
+  if @model.holds.get(name) is some(existing) {
+    expect reply == if existing == hold { "OK" } else { "ERR exists" }
+    expect ask("HOLD {name} {hold_words(existing)}") == "OK"
+  } else if hold.from < 0 {
+    expect reply == "ERR missing"
+  } else if hold.from >= latest.seconds() {
+    expect reply == "ERR pending {time.format(latest)}"
+  } else if hole.first() is some(second) {
+    expect reply
+      == if @model.remembers(second) { @model.refusal(@model.tips[second]) } else { "ERR trimmed" }
+  } else {
+    expect reply == "OK"
+    @model.holds[name] = hold
+  }
+}
+
+// As with a protected point, this hardly ever happens by chance.
+fn Run.hold_a_moment_at_a_gap(edit self) {
+  second = @model.tips.find_last_where(
+    tip => @model.is_trimmed_after(tip) and @model.appends.has(tip)
+  ) else return
+  name = "held-{second}"
+  tip = @model.tips[second]
+  if not @model.backups.has(name) { @add_backup(name, tip.position, tip) }
+  @hold(ModelHold { from: second, to: second + 1 })
+}
+
+fn Run.lift(edit self) {
+  name = "hold-{@rng.below(4)}"
+  expect ask("LIFT {name}") == if @model.holds.has(name) { "OK" } else { "ERR missing" }
+  @model.holds.swap_remove(name)
+}
+
+fn Run.hold_step(edit self) {
+  match @rng.below(8) {
+    0..=1 => @hold(@any_hold())
+    2 => @hold_a_moment_at_a_gap()
+    3..=4 => @lift()
+    5 => if @rng.choice(@model.backups.keys()) is some(name) { @forget(name) }
+    else => {}
+  }
+
+  lines = @model.holds.map((name, hold) => "\nhold {name} {hold_words(hold)}")
+  expect ask("HOLDS") == "OK {lines.size}{lines.sorted().join("")}"
+  @compare_windows()
+}
+
+// Whatever the model says of trimming and forgetting, a held moment mustn't be lost. Only a write
+// can change what the last second means.
+fn Run.keep_held_moments(edit self, step: fn(edit Run)) {
+  before = copy @model
+  step(edit self)
+  for second in before.restorable_held_seconds() {
+    is_held = @model.holds.any((_, hold) => @model.seconds_of(hold).has(second))
+    if is_held and (second < before.latest().seconds() or @model.recorded == before.recorded) {
+      expect plan_in(ask("PLAN {time_of(second)}")).target == before.tips[second]
+    }
+  }
 }
 
 fn Run.step(edit self) {
@@ -515,13 +654,16 @@ fn Run.compare_everything(self) {
 with Fs, Disk, FileInfo, FileControl = FakeDisk.new(), Env = FakeEnv.new(), Log = FakeLog.new()
 
 // The store is a real one, so each change has to pass `State.rules` too.
-fn run_history(seed: u64, has_standbys: Bool = false) -> Model {
+fn run_history(seed: u64, has_standbys: Bool = false, has_holds: Bool = false) -> Model {
   with saved_state.Store = saved_state_disk.open_in(database, "data/{seed}") {
     var trial = Run.begin(seed)
     for _ in 0..3 {
       for _ in 0..35 {
-        trial.step()
-        if has_standbys { trial.standby_step() }
+        trial.keep_held_moments(run => {
+          run.step()
+          if has_standbys { run.standby_step() }
+          if has_holds { run.hold_step() }
+        })
       }
 
       trial.compare_everything()
@@ -538,6 +680,19 @@ test "after any history, every plan, rewind and moment agrees with the model" (s
 // These are histories of their own, since reports leave fewer gaps for the other rules to meet.
 test "with standbys too, each trim and every answer agrees with the model" (seed: u64) {
   _ = run_history(seed, has_standbys: true)
+}
+
+test "with holds too, each trim and every answer agrees with the model" (seed: u64) {
+  _ = run_history(seed, has_standbys: seed % 4 == 0, has_holds: true)
+}
+
+test "the histories reach a held moment whose next append is wholly trimmed" {
+  var reached = 0
+  for seed in 0..30 {
+    if run_history(u64(seed), has_holds: true).has_a_hold_on_a_trimmed_append() { reached += 1 }
+  }
+
+  expect reached > 0
 }
 
 test "the histories reach a protected moment whose next append is wholly trimmed" {
