@@ -84,10 +84,9 @@ fn trim(cutoff: Moment) -> Int {
   trimmed_size = change_to_free((state, tx) => trimming.trim(edit state, cutoff, tx.now))
 
   // Old gaps are swept too, in case a crash interrupted an earlier trim.
-  for gaps in database.state().gaps.all().values() {
-    for gap in gaps {
-      while change_to_free((state, _) => trimming.sweep(edit state, gap)) {}
-    }
+  every_gap = database.state().gaps.all().values().flat_map(own => own)
+  for gaps in every_gap.chunks(trimming.max_gaps_per_sweep) {
+    while change_to_free((state, _) => trimming.sweep(edit state, gaps)) {}
   }
 
   trimmed_size

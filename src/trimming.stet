@@ -18,6 +18,9 @@ import ./validity { has_ordered_timelines, is_valid }
 const max_sweep_size = 8 << 20
 const max_chunks_per_sweep = 1024
 
+// Each sweep waits for the disk, so one for every gap would take too long when there are thousands.
+pub const max_gaps_per_sweep = 32
+
 // Gives up the log from before a cutoff, except what a standby needs, and what's needed to restore
 // a protected point, a held moment or any moment from the cutoff on. Returns how many bytes that
 // was.
@@ -189,8 +192,8 @@ fn trim_before(edit state: State, horizon: Point, needed: [Piece]) -> Int {
   trimmed_size
 }
 
-// Removes some of the chunks that lie wholly in a gap. Returns false once no more can go.
-pub fn sweep(edit state: State, gap: Piece) -> Bool {
+// Removes some of the chunks that lie wholly in these gaps. Returns false once no more can go.
+pub fn sweep(edit state: State, gaps: [Piece]) -> Bool {
   claim identical(state, State { ..old state, chunks: state.chunks })
   claim state.chunks.has_same_origin((old state).chunks)
 
@@ -205,21 +208,7 @@ pub fn sweep(edit state: State, gap: Piece) -> Bool {
     identical(state.chunks.row(key), (old state).chunks.row(key))
   }
 
-  held = holds.held_periods(state)
-  var batch = List<ChunkKey>(), batch_size = 0
-  for row in state.chunks.all().from((gap.timeline, gap.start)).before((gap.timeline, gap.end)) {
-    invariant every key in batch { no_point_is_at(state, key) }
-
-    if state.protected.count_by(it => it.target, row.key()) > 0 { continue }
-    chunk = row.value()
-    size = chunk.bytes.size
-    if row.key().1 + size > gap.end { break }
-    if dates_any(chunk, held) { continue }
-    batch.push(row.key())
-    batch_size += size
-    if batch_size >= max_sweep_size or batch.size >= max_chunks_per_sweep { break }
-  }
-
+  batch = chunks_to_free(state, gaps)
   for key in batch {
     invariant state.chunks.has_same_origin((old state).chunks)
     invariant every other: ChunkKey {
@@ -230,6 +219,30 @@ pub fn sweep(edit state: State, gap: Piece) -> Bool {
   }
 
   not batch.is_empty()
+}
+
+fn chunks_to_free(state: State, gaps: [Piece]) -> List<ChunkKey> {
+  claim every key in result { no_point_is_at(state, key) }
+
+  held = holds.held_periods(state)
+  var batch = List<ChunkKey>(), batch_size = 0
+  for gap in gaps {
+    invariant every key in batch { no_point_is_at(state, key) }
+
+    for row in state.chunks.all().from((gap.timeline, gap.start)).before((gap.timeline, gap.end)) {
+      invariant every key in batch { no_point_is_at(state, key) }
+
+      if state.protected.count_by(it => it.target, row.key()) > 0 { continue }
+      chunk = row.value()
+      if row.key().1 + chunk.bytes.size > gap.end { break }
+      if dates_any(chunk, held) { continue }
+      batch.push(row.key())
+      batch_size += chunk.bytes.size
+      if batch_size >= max_sweep_size or batch.size >= max_chunks_per_sweep { return batch }
+    }
+  }
+
+  batch
 }
 
 // Whether a chunk is what shows where the database was at some moment of these periods.
