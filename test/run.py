@@ -2,6 +2,7 @@
 # Runs the built server at its largest sizes and quotas, and kills it in the middle of a stream.
 # The test runner sets PROGRAM and PORT.
 import contextlib
+import datetime
 import os
 import random
 import socket
@@ -16,6 +17,7 @@ EVENING = "2026-05-04T18:00:00Z"
 NIGHT = "2026-05-04T22:00:00Z"
 MAX_APPEND = 512 << 10
 QUOTA = 10_000
+MAX_HOLDS = 1_000
 MAX_WAIT = 10  # The seconds that one command may take, since a primary's appends wait behind it.
 
 
@@ -73,6 +75,21 @@ class Client:
             assert 1 <= size <= MAX_APPEND
             log += self.replies.read(size)
         return log
+
+
+def at(second):
+    moment = datetime.datetime(2026, 5, 4) + datetime.timedelta(seconds=second)
+    return f"{moment.isoformat()}.000Z"
+
+
+def expect(client, request, reply):
+    with timed(request, MAX_WAIT):
+        assert client.send(request) == reply
+
+
+def expect_lines(client, request, lines):
+    with timed(request, MAX_WAIT):
+        assert client.lines(request) == lines
 
 
 def kill_during_a_stream():
