@@ -46,7 +46,7 @@ pub fn lift(edit state: State, name: Name) {
 pub fn first_to_need(state: State, backup: Name) -> Name? {
   if state.holds.size() == 0 { return none }
 
-  lost = stretches.restorable_only_from(state, state.tree(), backup)
+  lost = stretches.restorable_only_from(state, state.tree(), state.catalog(), backup)
     .filter_map(stretch => moments.period_at(state, stretch))
   for (name, hold) in state.holds.all().to_list() {
     if lost.any(period => period.overlaps(hold.period())) { return name }

@@ -1,5 +1,7 @@
 // Relates times to positions. Every promotion and append carries the primary's time, and those
 // never go back, so each moment belongs to one timeline and one position on it.
+part proofs/moments
+
 import server/store
 import ./periods { end_of_time, Period }
 import ./positions { Point, Position, Stretch, TimelineId }
@@ -145,24 +147,103 @@ pub fn position_at(state: State, id: TimelineId, moment: Moment) -> Position? {
 
 // The moments that belong to a timeline. It has none if the next one began at the same time.
 pub fn period_in_use(state: State, id: TimelineId) -> Period? {
+  claim succeeds == (state.timelines.row(id) is not none)
+  claim if succeeds and is_valid(state) {
+    every moment: Moment {
+      (result is some(period) and period.has(moment))
+        == (moment < end_of_time and was_in_use(state, id, moment))
+    }
+  }
+
   periods.between(state.timeline(id).began, state.timelines.get(id + 1)?.began else end_of_time)
+}
+
+pub spec fn was_in(state: State, stretch: Stretch, moment: Moment) -> Bool {
+  any point: Point { stretch.has(point) and was_at(state, point, moment) }
 }
 
 // Returns the moments that mean a position in a stretch, which has to have no trimmed byte in it.
 // It reads at most the first and the last of the appends that start there.
 pub fn period_at(state: State, stretch: Stretch) -> Period? {
+  claim if is_valid(state) and state.has_all_of(stretch) {
+    succeeds and every moment: Moment {
+      (result is some(period) and period.has(moment))
+        == (moment < end_of_time and was_in(state, stretch, moment))
+    }
+  }
+
   timeline = state.timeline(stretch.timeline)
   in_use = try period_in_use(state, stretch.timeline)
   is_at_end = stretch.last == timeline.end
-  if is_at_end and stretch.first == timeline.start { return in_use }
+  spec is_sound = is_valid(state) and state.has_all_of(stretch)
+  if is_at_end and stretch.first == timeline.start {
+    prove every moment: Moment {
+      if is_sound and in_use.has(moment) { was_in(state, stretch, moment) }
+    } by {
+      a_whole_timeline_has_every_moment(state, stretch, moment)
+    }
 
-  [first] = chunks_in(state, stretch).limit(1).values() else {
+    return in_use
+  }
+
+  (start, first) = first_chunk_in(state, stretch) else {
+    prove every moment: Moment {
+      if is_sound and is_at_end and in_use.has(moment) and timeline.latest <= moment {
+        was_at(state, stretch.last_point(), moment)
+      }
+    }
+
     return if is_at_end { periods.between(timeline.latest, in_use.to) } else { none }
   }
 
-  if is_at_end { return periods.between(first.previous, in_use.to) }
-  [last] = chunks_in(state, stretch).reversed().limit(1).values() else panic("the first is there")
-  periods.between(first.previous, last.written)
+  (end, to) = if is_at_end {
+    (timeline.end, in_use.to)
+  } else {
+    (last_start, last) = last_chunk_in(state, stretch) else panic("the first chunk is there")
+    (last_start, last.written)
+  }
+
+  prove every moment: Moment {
+    if is_sound and first.previous <= moment < to { was_in(state, stretch, moment) }
+  } by {
+    prove in_use.has(moment)
+    appends_leave_no_moment_out(
+      state,
+      Point { timeline: stretch.timeline, position: start },
+      end,
+      moment,
+    )
+  }
+
+  periods.between(first.previous, to)
+}
+
+fn first_chunk_in(state: State, stretch: Stretch) -> (Position, Chunk)? {
+  claim if result is some((start, chunk)) { starts_in(state, stretch, start, chunk) }
+  claim every position in stretch.first..=stretch.last {
+    if state.chunks.row((stretch.timeline, position)) is not none {
+      result is some((start, _)) and start <= position
+    }
+  }
+
+  [((_, start), chunk)] = chunks_in(state, stretch).limit(1).to_list() else return none
+  (start, chunk)
+}
+
+fn last_chunk_in(state: State, stretch: Stretch) -> (Position, Chunk)? {
+  claim if result is some((start, chunk)) { starts_in(state, stretch, start, chunk) }
+  claim every position in stretch.first..=stretch.last {
+    if state.chunks.row((stretch.timeline, position)) is not none {
+      result is some((start, _)) and start >= position
+    }
+  }
+
+  [((_, start), chunk)] = chunks_in(state, stretch).reversed().limit(1).to_list() else return none
+  (start, chunk)
+}
+
+spec fn starts_in(state: State, stretch: Stretch, start: Position, chunk: Chunk) -> Bool {
+  stretch.first <= start <= stretch.last and state.chunks.row((stretch.timeline, start)) == chunk
 }
 
 inline fn chunks_in(state: State, stretch: Stretch) -> store.Iter<ChunkKey, Chunk, store.OnDisk> {

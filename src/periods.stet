@@ -4,11 +4,22 @@
 pub data Period { from: Moment, to: Moment } where from < to
 
 // Stands for no end. It's thousands of years after the last time that a request can name.
-pub const end_of_time: Moment = Moment.from_seconds(500_000_000_000)
+pub const end_of_time: Moment = Moment.checked_from_micros(1 << 59) else panic("the last Moment")
 
 // Returns none unless `to` is after `from`.
 pub fn between(from: Moment, to: Moment) -> Period? {
   if from < to { Period { from, to } } else { none }
+}
+
+pub spec fn Period.has(self, moment: Moment) -> Bool { @from <= moment < @to }
+
+pub spec fn has_moment(periods: [Period], moment: Moment) -> Bool {
+  any period in periods { period.has(moment) }
+}
+
+// Whether the periods are in order, and no two of them touch.
+pub spec fn are_apart(periods: [Period]) -> Bool {
+  every index in 1..periods.size { periods[index - 1].to < periods[index].from }
 }
 
 pub fn Period.overlaps(self, other: Period) -> Bool { @from < other.to and other.from < @to }
@@ -20,9 +31,28 @@ pub fn Period.within(self, other: Period) -> Period? {
 // Returns what's left of a period once the holes are cut out of it, as the fewest periods, in
 // order.
 pub fn subtract(whole: Period, holes: [Period]) -> List<Period> {
+  claim are_apart(result)
+  claim every moment: Moment {
+    has_moment(result, moment) == (whole.has(moment) and not has_moment(holes, moment))
+  }
+
   sorted = holes.filter(hole => hole.overlaps(whole)).sorted_by(hole => hole.from)
+  prove every moment: Moment {
+    if whole.has(moment) { has_moment(sorted, moment) == has_moment(holes, moment) }
+  }
+
   var left = List<Period>(), next = whole.from
-  for hole in sorted {
+  for index, hole in sorted {
+    invariant whole.from <= next and are_apart(left)
+    invariant every period in left {
+      whole.from <= period.from and period.to <= whole.to and period.to < next
+    }
+
+    invariant every earlier in sorted[..index] { earlier.to <= next }
+    invariant every moment: Moment {
+      if whole.from <= moment < next { has_moment(left, moment) != has_moment(sorted, moment) }
+    }
+
     if next < hole.from { left.push(Period { from: next, to: hole.from }) }
     next = max(next, hole.to)
   }

@@ -87,6 +87,10 @@ pub fn covers(outer: [Piece], inner: [Piece], timeline: TimelineId) -> Bool {
 
 // Returns how far forward one can go from a point, up to a limit, without passing a hole's byte.
 pub fn clear_until(holes: [Piece], from: Point, limit: Position) -> Position {
+  claim min(from.position, limit) <= result <= limit
+  claim result == limit or has_byte(holes, from.timeline, result)
+  claim every position in from.position..result { not has_byte(holes, from.timeline, position) }
+
   var until = limit
   for hole in holes {
     if hole.timeline == from.timeline and from.position < hole.end {
@@ -99,6 +103,10 @@ pub fn clear_until(holes: [Piece], from: Point, limit: Position) -> Position {
 
 // The same, going back.
 pub fn clear_since(holes: [Piece], to: Point, limit: Position) -> Position {
+  claim limit <= result <= max(to.position, limit)
+  claim result == limit or has_byte(holes, to.timeline, result - 1)
+  claim every position in result..to.position { not has_byte(holes, to.timeline, position) }
+
   var since = limit
   for hole in holes {
     if hole.timeline == to.timeline and hole.start < to.position {

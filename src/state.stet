@@ -5,7 +5,7 @@ import ./holds { Hold }
 import ./moments
 import ./pieces
 import ./plans { Backup, Name, Plan }
-import ./positions { Piece, Point, Position, TimelineId }
+import ./positions { Piece, Point, Position, Stretch, TimelineId }
 import ./refusal { Refusal }
 import ./tree { Timeline, Tree }
 import ./validity { has_ordered_timelines, is_valid }
@@ -192,6 +192,16 @@ pub fn State.is_whole(self, piece: Piece) -> Bool {
     == every position in piece.start..piece.end { not @is_trimmed(piece.timeline, position) }
 
   not pieces.overlaps(piece, @gaps_in(piece.timeline))
+}
+
+// Whether all of the log in a stretch was written, and none has been trimmed.
+pub spec fn State.has_all_of(self, stretch: Stretch) -> Bool {
+  @timelines.row(stretch.timeline) is some(timeline)
+    and timeline.start <= stretch.first
+    and stretch.last <= timeline.end
+    and every position in stretch.first..stretch.last {
+      not @is_trimmed(stretch.timeline, position)
+    }
 }
 
 pub fn State.has_log_for(self, plan: Plan) -> Bool { plan.pieces.all(piece => @is_whole(piece)) }

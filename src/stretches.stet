@@ -1,51 +1,191 @@
 // Works out which positions can be restored. Planning a restore to each would never end, so this
 // makes one pass down the tree. A position can be restored if a whole backup ends there, or if the
 // one before it can be and the byte between them isn't trimmed.
-import ./pieces
-import ./plans { Backup, Name }
+part proofs/stretches
+
+import ./pieces { has_byte }
+import ./plans { Backup, leads_to, Name }
 import ./positions { Piece, Point, Position, Stretch, TimelineId }
+import ./restoring { has_log }
+import ./retention
 import ./state { State }
 import ./tree { Tree }
 
-// Returns every position that one of these backups restores. No stretch has a trimmed byte in it.
+// Whether one of these backups is of a point's past, and none of the log between them is trimmed.
+pub spec fn restores(state: State, tree: Tree, backups: [Backup], point: Point) -> Bool {
+  tree.has(point) and any backup in backups {
+    leads_to(tree, backup, point) and has_log(state, tree, backup.start, point)
+  }
+}
+
+pub spec fn has_point(stretches: [Stretch], point: Point) -> Bool {
+  any stretch in stretches { stretch.has(point) }
+}
+
+// Whether all of the log in a stretch was written, and none has been trimmed.
+pub spec fn is_stored(state: State, tree: Tree, stretch: Stretch) -> Bool {
+  tree.has(stretch.first_point())
+    and tree.has(stretch.last_point())
+    and follows_whole_log(state, stretch.last_point(), stretch.first)
+}
+
+pub spec fn are_in_bounds(tree: Tree, backups: [Backup]) -> Bool {
+  every backup in backups {
+    tree.has(backup.end) and tree.timelines[0].start <= backup.start
+  }
+}
+
+// Returns every position that one of these backups restores.
 pub fn restorable(state: State, tree: Tree, backups: [Backup]) -> List<Stretch> {
+  claim if are_in_bounds(tree, backups) {
+    (every stretch in result { is_stored(state, tree, stretch) }) and every point: Point {
+      has_point(result, point) == restores(state, tree, backups, point)
+    }
+  }
+
   gaps = Gaps(state, tree)
-  whole_backups = backups.filter(backup => gaps.whole_from(tree, backup.end) <= backup.start)
-  backups_on = whole_backups.group_by(backup => tree.oldest_timeline_with(backup.end))
+  whole = backups.filter(backup => gaps.has_log_of(tree, backup))
+  backups_on = by_timeline(tree, whole)
+  proof if are_in_bounds(tree, backups) {
+    grouping_whole_backups_files_them(backups_on, whole, state, tree, backups)
+  }
 
   var found = List<List<Stretch>>()
   for index, timeline in tree.timelines {
-    var firsts = List<Position>()
-    if backups_on.get(index + 1) is some(own) { firsts = own.map(backup => backup.end.position) }
-    if timeline.fork() is some(fork) and found[fork.timeline - 1].any(kept => kept.has(fork)) {
-      firsts.push(timeline.start)
+    invariant found.size == index
+    invariant if are_in_bounds(tree, backups) {
+      every done, own in found { are_right_for(own, state, tree, backups, done + 1) }
     }
 
-    found.push(stretches_from(gaps.on[index], index + 1, firsts.sorted(), timeline.end))
+    is_fork_restorable =
+      timeline.fork() is some(fork) and found[fork.timeline - 1].any(kept => kept.has(fork))
+    firsts = first_positions(tree, index + 1, backups_on, is_fork_restorable)
+    proof if are_in_bounds(tree, backups) {
+      these_are_the_firsts(firsts, backups_on, state, tree, backups, index + 1, is_fork_restorable)
+    }
+
+    own = stretches_from(gaps.on[index], index + 1, firsts, timeline.end)
+    proof if are_in_bounds(tree, backups) {
+      extended_firsts_are_right(own, firsts, gaps.on[index], state, tree, backups, index + 1)
+    }
+
+    found.push(own)
   }
 
-  found.flat_map(own => own)
+  prove every point: Point {
+    if are_in_bounds(tree, backups) and restores(state, tree, backups, point) {
+      has_point(found[point.timeline - 1], point)
+    }
+  }
+
+  joined(found)
+}
+
+fn joined(lists: [List<Stretch>]) -> List<Stretch> {
+  claim every list in lists {
+    every stretch in list { result.has(stretch) }
+  }
+
+  claim every stretch in result {
+    any list in lists { list.has(stretch) }
+  }
+
+  lists.flat_map(list => list)
 }
 
 // Returns every position that can be restored now, and couldn't be without a backup.
-pub fn restorable_only_from(state: State, tree: Tree, name: Name) -> List<Stretch> {
-  backups = state.catalog()
+pub fn restorable_only_from(
+  state: State,
+  tree: Tree,
+  backups: [Backup],
+  name: Name,
+) -> List<Stretch> {
+  spec rest = backups.filter(backup => backup.name != name)
+  claim if are_in_bounds(tree, backups) {
+    (every stretch in result { is_stored(state, tree, stretch) }) and every point: Point {
+      has_point(result, point)
+        == (restores(state, tree, backups, point) and not restores(state, tree, rest, point))
+    }
+  }
+
   others = backups.filter(backup => backup.name != name)
-  kept_on = restorable(state, tree, others).group_by(kept => kept.timeline)
-  restorable(state, tree, backups).filter_map(stretch => {
-    if kept_on.get(stretch.timeline) is some(kept) { part_before(stretch, kept) } else { stretch }
-  })
+  kept = restorable(state, tree, others)
+  now = restorable(state, tree, backups)
+  prove every stretch in now {
+    if are_in_bounds(tree, backups) { keeps_the_rest(kept, stretch) }
+  } by {
+    a_restore_carries_to_the_rest(kept, state, tree, others, stretch)
+  }
+
+  parts_before(now, kept)
 }
 
-// Once another backup restores one position of a stretch, it restores the rest too.
+// Returns the part of each stretch that comes before the first of its positions that's kept.
+fn parts_before(stretches: [Stretch], kept: [Stretch]) -> List<Stretch> {
+  claim every part in result {
+    any stretch in stretches {
+      stretch.has(part.first_point()) and stretch.has(part.last_point())
+    }
+  }
+
+  claim if every stretch in stretches { keeps_the_rest(kept, stretch) } {
+    every point: Point {
+      has_point(result, point) == (has_point(stretches, point) and not has_point(kept, point))
+    }
+  }
+
+  stretches.filter_map(stretch => part_before(stretch, kept))
+}
+
 fn part_before(stretch: Stretch, kept: [Stretch]) -> Stretch? {
+  claim if result is some(part) {
+    stretch.has(part.first_point()) and stretch.has(part.last_point())
+  }
+
+  claim if keeps_the_rest(kept, stretch) {
+    every point: Point {
+      (result is some(part) and part.has(point))
+        == (stretch.has(point) and not has_point(kept, point))
+    }
+  }
+
   var last = stretch.last
-  for other in kept {
-    if other.has(stretch.first_point()) { return none }
-    if stretch.first < other.first { last = min(last, other.first - 1) }
+  for index, other in kept {
+    invariant stretch.first <= last <= stretch.last
+    invariant last == stretch.last
+      or any cut in kept { cut.timeline == stretch.timeline and cut.first == last + 1 }
+    invariant every earlier in kept[..index] {
+      earlier.timeline != stretch.timeline or earlier.last < stretch.first or last < earlier.first
+    }
+
+    if other.timeline != stretch.timeline or other.last < stretch.first { continue }
+    if other.first <= stretch.first { return none }
+    last = min(last, other.first - 1)
   }
 
   Stretch { ..stretch, last }
+}
+
+fn by_timeline(tree: Tree, backups: [Backup]) -> Map<TimelineId, List<Backup>> {
+  claim is_grouped(result, tree, backups)
+
+  backups.group_by(backup => tree.oldest_timeline_with(backup.end))
+}
+
+// Returns the positions on a timeline that can be restored without replaying any more of it.
+fn first_positions(
+  tree: Tree,
+  timeline: TimelineId,
+  backups_on: Map<TimelineId, List<Backup>>,
+  is_fork_restorable: Bool,
+) -> List<Position> {
+  claim result.is_sorted() and lists_firsts(result, tree, timeline, backups_on, is_fork_restorable)
+
+  var firsts = List<Position>()
+  if backups_on.get(timeline) is some(own) { firsts = own.map(backup => backup.end.position) }
+  if is_fork_restorable { firsts.push(tree.timelines[timeline - 1].start) }
+  firsts.sort()
+  firsts
 }
 
 // Extends each position to the next gap, or else to the timeline's end.
@@ -55,8 +195,16 @@ fn stretches_from(
   firsts: [Position],
   end: Position,
 ) -> List<Stretch> {
+  claim if firsts.is_sorted() and every first in firsts { first <= end } {
+    extends(result, firsts, gaps, timeline, end)
+  }
+
   var stretches = List<Stretch>()
-  for first in firsts {
+  for index, first in firsts {
+    invariant if firsts.is_sorted() and every each in firsts { each <= end } {
+      extends(stretches, firsts[..index], gaps, timeline, end)
+    }
+
     if stretches.last() is some(previous) and first <= previous.last { continue }
     last = pieces.clear_until(gaps, Point { timeline, position: first }, end)
     stretches.push(Stretch { timeline, first, last })
@@ -69,9 +217,14 @@ fn stretches_from(
 type Gaps { on: List<List<Piece>> = [], at_forks: List<Position> = [] }
 
 fn Gaps.new(state: State, tree: Tree) -> Gaps {
+  claim result.on.size == tree.timelines.size and result.describes(state, tree)
+
   var gaps = Gaps {}
   for index, timeline in tree.timelines {
+    invariant gaps.on.size == index and gaps.describes(state, tree)
+
     from = if timeline.fork() is some(fork) { gaps.whole_from(tree, fork) } else { timeline.start }
+    prove is_whole_from(state, tree, Point { timeline: index + 1, position: timeline.start }, from)
     gaps.at_forks.push(from)
     gaps.on.push(state.gaps_in(index + 1))
   }
@@ -80,8 +233,25 @@ fn Gaps.new(state: State, tree: Tree) -> Gaps {
 }
 
 fn Gaps.whole_from(self, tree: Tree, point: Point) -> Position {
+  claim every state: State {
+    if @describes(state, tree) and tree.has(point) { is_whole_from(state, tree, point, result) }
+  }
+
   index = point.timeline - 1
   start = tree.timelines[index].start
   from = pieces.clear_since(@on[index], point, start)
   if from > start { from } else { @at_forks[index] }
+}
+
+// Whether none of the log that was written while a backup ran has been trimmed.
+fn Gaps.has_log_of(self, tree: Tree, backup: Backup) -> Bool {
+  claim every state: State {
+    if @describes(state, tree)
+        and tree.has(backup.end)
+        and tree.timelines[0].start <= backup.start {
+      result == has_log(state, tree, backup.start, backup.end)
+    }
+  }
+
+  @whole_from(tree, backup.end) <= backup.start
 }

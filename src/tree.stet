@@ -96,6 +96,10 @@ pub fn Tree.point_on(self, line: TimelineId, position: Position) -> Point {
 // A point at the very start of a timeline is its parent's too.
 pub fn Tree.oldest_timeline_with(self, point: Point) -> TimelineId {
   claim @has_same_past(point, result)
+  claim if @has(point) {
+    @has(Point { ..point, timeline: result })
+      and result == @owner(point.timeline, point.position - 1)
+  }
 
   var id = point.timeline
   while @timelines[id - 1].fork() is some(fork) and fork.position == point.position {

@@ -8,6 +8,7 @@ pub spec fn is_valid(state: State) -> Bool {
   has_ordered_timelines(state)
     and has_chunks_in_bounds(state)
     and has_ordered_chunks(state)
+    and has_chained_times(state)
     and has_untrimmed_bytes(state)
     and has_backups_in_bounds(state)
     and has_usable_plans(state)
@@ -50,6 +51,29 @@ pub spec fn has_ordered_chunks(state: State) -> Bool {
   }
 }
 
+// A timeline's times run from its promotion, through each append in turn, to its `latest`.
+pub spec fn has_chained_times(state: State) -> Bool {
+  (every id: TimelineId {
+    if state.timelines.row(id) is some(timeline) and timeline.start == timeline.end {
+      timeline.began == timeline.latest
+    }
+  })
+    and (every id: TimelineId, start: Position {
+      if state.timelines.row(id) is some(timeline)
+          and state.chunks.row((id, start)) is some(chunk) {
+        (start != timeline.start or chunk.previous == timeline.began)
+          and (start + chunk.bytes.size != timeline.end or chunk.written == timeline.latest)
+      }
+    })
+    and every id: TimelineId, start: Position, next_start: Position {
+      if state.chunks.row((id, start)) is some(chunk)
+          and state.chunks.row((id, next_start)) is some(next)
+          and next_start == start + chunk.bytes.size {
+        next.previous == chunk.written
+      }
+    }
+}
+
 // Each byte that was written is in a chunk, unless it has been trimmed.
 pub spec fn has_untrimmed_bytes(state: State) -> Bool {
   every id: TimelineId, position: Position {
@@ -59,11 +83,15 @@ pub spec fn has_untrimmed_bytes(state: State) -> Bool {
   }
 }
 
-// Each backup is filed under its own name, and starts no earlier than the log does.
+// Each backup is filed under its own name, starts no earlier than the log does, and ends within it.
 pub spec fn has_backups_in_bounds(state: State) -> Bool {
   every name: Name {
     if state.backups.row(name) is some(backup) {
-      backup.name == name and state.timelines.row(1) is some(first) and first.start <= backup.start
+      backup.name == name
+        and state.timelines.row(1) is some(first)
+        and first.start <= backup.start
+        and state.timelines.row(backup.end.timeline) is some(own)
+        and own.start <= backup.end.position <= own.end
     }
   }
 }

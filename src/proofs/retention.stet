@@ -79,11 +79,11 @@ proof fn has_ancestors_log(needed: [Piece], reach: [Position], tree: Tree, line:
 // ## Why two replays cover a standby
 
 // This is why no server is told to rewind to before the log began.
-proof fn lines_begin_together(tree: Tree, line: TimelineId) {
+pub proof fn lines_begin_together(tree: Tree, line: TimelineId) {
   require line <= tree.timelines.size
 
   claim tree.timelines[0].start <= tree.timelines[line - 1].start
-  claim every position in 0..tree.timelines[0].start { tree.owner(line, position) == 1 }
+  claim every position in -1..tree.timelines[0].start { tree.owner(line, position) == 1 }
   decreases line
 
   if tree.timelines[line - 1].parent is some(parent) { lines_begin_together(tree, parent) }

@@ -1,0 +1,50 @@
+// Why two appends are enough to date a stretch.
+part of moments
+
+// The appends in a stretch follow each other with no time between them, so one of them has any
+// moment from the first one's on. `last` is the timeline's end, or an append after that moment.
+proof fn appends_leave_no_moment_out(state: State, start: Point, last: Position, moment: Moment) {
+  require is_valid(state), was_in_use(state, start.timeline, moment), start.position <= last
+  require state.chunks.row((start.timeline, start.position)) is some(chunk)
+    and chunk.previous <= moment
+  require state.timelines.row(start.timeline)?.end == last
+    or (state.chunks.row((start.timeline, last)) is some(later) and moment < later.written)
+  require every position in start.position..last { not state.is_trimmed(start.timeline, position) }
+
+  claim any point: Point {
+    point.timeline == start.timeline
+      and start.position <= point.position <= last
+      and was_at(state, point, moment)
+  }
+
+  decreases last - start.position
+
+  if state.chunks.row((start.timeline, start.position)) is some(chunk) {
+    next = Point { ..start, position: start.position + chunk.bytes.size }
+    if moment < chunk.written {
+      prove was_at(state, start, moment)
+    } else if state.timelines.row(start.timeline)?.end == next.position {
+      prove was_at(state, next, moment)
+    } else {
+      prove next.position == last or state.is_readable(next.timeline, next.position)
+      prove state.chunks.row((next.timeline, next.position)) is not none
+      appends_leave_no_moment_out(state, next, last, moment)
+    }
+  }
+}
+
+proof fn a_whole_timeline_has_every_moment(state: State, stretch: Stretch, moment: Moment) {
+  require is_valid(state), state.has_all_of(stretch), was_in_use(state, stretch.timeline, moment)
+  require state.timelines.row(stretch.timeline) is some(timeline)
+    and (stretch.first, stretch.last) == (timeline.start, timeline.end)
+
+  claim was_in(state, stretch, moment)
+
+  if stretch.first == stretch.last {
+    prove was_at(state, stretch.first_point(), moment)
+  } else {
+    prove state.is_readable(stretch.timeline, stretch.first)
+    prove state.chunks.row((stretch.timeline, stretch.first)) is not none
+    appends_leave_no_moment_out(state, stretch.first_point(), stretch.last, moment)
+  }
+}
