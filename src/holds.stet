@@ -7,7 +7,8 @@ import ./refusal { Refusal }
 import ./restoring
 import ./state { State }
 import ./stretches
-import ./windows
+import ./validity { is_valid }
+import ./windows { is_restorable }
 
 const max_holds = 1_000
 
@@ -19,6 +20,28 @@ pub fn Hold.period(self) -> Period { Period { from: @from, to: @to else end_of_t
 // Holds a period whose settled moments can all be restored now. Holding it again under the same
 // name does nothing.
 pub fn add(edit state: State, name: Name, hold: Hold, now: Moment) {
+  // It's saved as it was given. A repeat or a refusal changes nothing.
+  claim if succeeds { state.holds.row(name) == hold }
+  claim if succeeds and (old state).holds.row(name) is none {
+    changes_only_hold(old state, state, name)
+  } else {
+    identical(state, old state)
+  }
+
+  // A new hold is accepted exactly when there's room, it starts at a settled moment, and each of
+  // its settled moments can be restored.
+  claim if is_valid(old state) and (old state).holds.row(name) is none {
+    tree = (old state).tree()
+    succeeds
+      == ((old state).holds.size() < 1_000
+        and (old state).is_settled(hold.from)
+        and every moment: Moment {
+          if hold.period().has(moment) and (old state).is_settled(moment) {
+            moment <= now + 5m and is_restorable(old state, tree, moment)
+          }
+        })
+  }
+
   if state.holds.get(name) is some(existing) {
     if existing != hold { fail Refusal.exists }
     return
@@ -28,7 +51,9 @@ pub fn add(edit state: State, name: Name, hold: Hold, now: Moment) {
   moments.check_settled(state, hold.from)
   latest = state.timeline(state.newest()).latest
   settled = Period { from: hold.from, to: min(hold.period().to, latest) }
-  if periods.subtract(settled, windows.list(state, now)).first() is some(hole) {
+  holes = periods.subtract(settled, windows.list(state, now))
+  if holes.first() is some(hole) {
+    prove periods.has_moment(holes, hole.from)
     _ = restoring.plan(state, :moment(hole.from), now)
     panic("a plan is refused for a settled moment that's in no window")
   }
@@ -38,16 +63,26 @@ pub fn add(edit state: State, name: Name, hold: Hold, now: Moment) {
 }
 
 pub fn lift(edit state: State, name: Name) {
+  claim succeeds == ((old state).holds.row(name) is not none)
+  claim state.holds.row(name) is none and changes_only_hold(old state, state, name)
+
   if not state.holds.has(name) { fail Refusal.missing }
   state.holds.remove(name)
+}
+
+spec fn changes_only_hold(before: State, after: State, name: Name) -> Bool {
+  identical(after, State { ..before, holds: after.holds })
+    and after.holds.differs_only_at(before.holds, name)
 }
 
 // Returns the first hold that has a moment, settled or not, which only this backup restores.
 pub fn first_to_need(state: State, backup: Name) -> Name? {
   if state.holds.size() == 0 { return none }
 
-  lost = stretches.restorable_only_from(state, state.tree(), state.catalog(), backup)
-    .filter_map(stretch => moments.period_at(state, stretch))
+  lost = windows.periods_at(
+    state,
+    stretches.restorable_only_from(state, state.tree(), state.catalog(), backup),
+  )
   for (name, hold) in state.holds.all().to_list() {
     if lost.any(period => period.overlaps(hold.period())) { return name }
   }

@@ -6,6 +6,7 @@ import ./positions { Point }
 import ./refusal { Refusal }
 import ./state { State }
 import ./tree { Tree }
+import ./windows
 
 const max_backups = 10_000
 const max_protected_points = 10_000
@@ -85,6 +86,11 @@ pub fn plan(state: State, target: Target, now: Moment) -> Plan {
     }
   }
 
+  // There's no plan for a moment that WINDOWS leaves out as unrestorable, or as in the future.
+  claim if succeeds and target is :moment(moment) {
+    moment <= now + 5m and windows.is_restorable(state, state.tree(), moment)
+  }
+
   // A position is refused only if there's no way to restore it.
   claim if target is :point(given) { succeeds == can_restore(state, state.tree(), given) }
 
@@ -103,6 +109,7 @@ pub fn plan(state: State, target: Target, now: Moment) -> Plan {
 
   // A plan from any other backup would need all of these pieces too.
   if not state.has_log_for(found) { fail Refusal.trimmed }
+  prove can_restore(state, tree, point)
   found
 }
 

@@ -1,16 +1,80 @@
 // Works out which moments can be restored.
-import ./moments
-import ./periods { Period }
+part proofs/windows
+
+import ./moments { was_at }
+import ./periods { end_of_time, has_moment, Period }
+import ./plans { Backup }
+import ./positions { Point, Stretch }
+import ./restoring { can_restore }
 import ./state { State }
-import ./stretches
+import ./stretches { has_point }
+import ./tree { Tree }
+import ./validity { is_valid }
+
+// Whether what's stored shows where the database was at a moment, and that place can be restored.
+pub spec fn is_restorable(state: State, tree: Tree, moment: Moment) -> Bool {
+  any point: Point {
+    was_at(state, point, moment) and can_restore(state, tree, point)
+  }
+}
 
 // Returns the longest unbroken periods of settled moments that can be restored, oldest first.
 pub fn list(state: State, now: Moment) -> List<Period> {
+  // **Windows.** They have each settled moment that can be restored, and no other moment.
+  claim if is_valid(state) {
+    tree = state.tree()
+    succeeds and periods.are_apart(result) and every moment: Moment {
+      has_moment(result, moment)
+        == (state.is_settled(moment) and moment <= now + 5m and is_restorable(state, tree, moment))
+    }
+  }
+
   if state.newest() == 0 { return [] }
 
   // The follower's clock is only behind `latest` if it has been set back.
   end = min(state.timeline(state.newest()).latest, moments.first_future(now))
   settled = periods.between(state.timeline(1).began, end) else return []
-  restorable = stretches.restorable(state, state.tree(), state.catalog())
-  periods.merge(settled, restorable.filter_map(stretch => moments.period_at(state, stretch)))
+  periods.merge(settled, restorable_periods(state, state.tree()))
+}
+
+fn restorable_periods(state: State, tree: Tree) -> List<Period> {
+  claim if is_valid(state) and state.has_tree(tree) {
+    succeeds and every moment: Moment {
+      has_moment(result, moment) == (moment < end_of_time and is_restorable(state, tree, moment))
+    }
+  }
+
+  backups = state.catalog()
+  proof if is_valid(state) and state.has_tree(tree) {
+    the_catalog_restores_what_can_be(state, tree, backups)
+  }
+
+  periods_at(state, stretches.restorable(state, tree, backups))
+}
+
+// Returns the moments that mean a position in any of these stretches.
+pub fn periods_at(state: State, stored: [Stretch]) -> List<Period> {
+  spec is_sound = is_valid(state) and every stretch in stored { state.has_all_of(stretch) }
+  claim if is_sound {
+    succeeds and every moment: Moment {
+      has_moment(result, moment)
+        == (moment < end_of_time
+          and any point: Point { has_point(stored, point) and was_at(state, point, moment) })
+    }
+  }
+
+  var found = List<Period>()
+  for index, stretch in stored {
+    invariant if is_sound {
+      every moment: Moment {
+        has_moment(found, moment)
+          == (moment < end_of_time
+            and any done in stored[..index] { moments.was_in(state, done, moment) })
+      }
+    }
+
+    if moments.period_at(state, stretch) is some(period) { found.push(period) }
+  }
+
+  found
 }
