@@ -1,12 +1,15 @@
 // Keeps the list of periods that have to stay restorable.
-import ./moments
-import ./periods { end_of_time, Period }
-import ./plans { Name }
-import ./positions { Position, Stretch, TimelineId }
+part proofs/holds
+
+import ./moments { was_at }
+import ./periods { end_of_time, has_moment, Period }
+import ./plans { Backup, leads_to, Name }
+import ./positions { Point, Position, Stretch, TimelineId }
 import ./refusal { Refusal }
-import ./restoring
+import ./restoring { can_restore, has_log }
 import ./state { State }
-import ./stretches
+import ./stretches { has_point }
+import ./tree { Tree }
 import ./validity { is_valid }
 import ./windows { is_restorable }
 
@@ -53,7 +56,7 @@ pub fn add(edit state: State, name: Name, hold: Hold, now: Moment) {
   settled = Period { from: hold.from, to: min(hold.period().to, latest) }
   holes = periods.subtract(settled, windows.list(state, now))
   if holes.first() is some(hole) {
-    prove periods.has_moment(holes, hole.from)
+    prove has_moment(holes, hole.from)
     _ = restoring.plan(state, :moment(hole.from), now)
     panic("a plan is refused for a settled moment that's in no window")
   }
@@ -75,43 +78,164 @@ spec fn changes_only_hold(before: State, after: State, name: Name) -> Bool {
     and after.holds.differs_only_at(before.holds, name)
 }
 
+pub spec fn is_held(state: State, moment: Moment) -> Bool {
+  any (_, hold) in state.holds.entries() { hold.period().has(moment) }
+}
+
+// Whether each held moment that could be restored before a change still can be.
+pub spec fn are_honored(before: State, after: State, tree: Tree) -> Bool {
+  every moment: Moment {
+    if is_held(before, moment) and is_restorable(before, tree, moment) {
+      is_restorable(after, tree, moment)
+    }
+  }
+}
+
+// Whether a moment can be restored now, and couldn't be without a backup.
+pub spec fn needs_backup(state: State, tree: Tree, moment: Moment, name: Name) -> Bool {
+  any point: Point {
+    was_at(state, point, moment)
+      and can_restore(state, tree, point)
+      and not can_restore_without(state, tree, name, point)
+  }
+}
+
+spec fn can_restore_without(state: State, tree: Tree, name: Name, point: Point) -> Bool {
+  tree.has(point) and any (other, backup) in state.backups.entries() {
+    other != name and leads_to(tree, backup, point) and has_log(state, tree, backup.start, point)
+  }
+}
+
+pub spec fn Hold.needs(self, state: State, tree: Tree, backup: Name) -> Bool {
+  any moment: Moment {
+    @period().has(moment) and needs_backup(state, tree, moment, backup)
+  }
+}
+
 // Returns the first hold that has a moment, settled or not, which only this backup restores.
 pub fn first_to_need(state: State, backup: Name) -> Name? {
-  if state.holds.size() == 0 { return none }
-
-  lost = windows.periods_at(
-    state,
-    stretches.restorable_only_from(state, state.tree(), state.catalog(), backup),
-  )
-  for (name, hold) in state.holds.all().to_list() {
-    if lost.any(period => period.overlaps(hold.period())) { return name }
+  claim if is_valid(state) {
+    tree = state.tree()
+    succeeds and match result {
+      some(name) => state.holds.row(name) is some(hold) and hold.needs(state, tree, backup)
+      none => every (_, hold) in state.holds.entries() { not hold.needs(state, tree, backup) }
+    }
   }
 
-  none
+  if state.holds.size() == 0 { return none }
+
+  lost = periods_that_need(state, state.tree(), backup)
+  (name, _) = try state.holds.all()
+    .to_list()
+    .first_where(((_, hold)) => { periods.overlaps(hold.period(), lost) })
+
+  name
+}
+
+fn periods_that_need(state: State, tree: Tree, name: Name) -> List<Period> {
+  claim if is_valid(state) and state.has_tree(tree) {
+    succeeds and every moment: Moment {
+      has_moment(result, moment)
+        == (moment < end_of_time and needs_backup(state, tree, moment, name))
+    }
+  }
+
+  backups = state.catalog()
+  proof if is_valid(state) and state.has_tree(tree) {
+    windows.the_catalog_restores_what_can_be(state, tree, backups)
+    the_rest_restore_without_it(
+      state,
+      tree,
+      backups,
+      backups.filter(backup => backup.name != name),
+      name,
+    )
+  }
+
+  windows.periods_at(state, stretches.restorable_only_from(state, tree, backups, name))
 }
 
 pub fn held_periods(state: State) -> List<Period> {
+  claim every moment: Moment { has_moment(result, moment) == is_held(state, moment) }
+
   state.holds.all().values().map(hold => hold.period())
 }
 
 // For each hold and each timeline, returns the first and last positions that its moments mean.
 pub fn held_stretches(state: State) -> List<Stretch> {
+  claim if succeeds and is_valid(state) {
+    (every stretch in result { is_written(state, stretch) })
+      and every moment: Moment, point: Point {
+        if is_held(state, moment) and was_at(state, point, moment) { has_point(result, point) }
+      }
+  }
+
   held = held_periods(state)
   var found = List<Stretch>()
-  for timeline in 1..=state.newest() {
-    in_use = moments.period_in_use(state, timeline) else continue
-
-    // Long holds have most timelines in common, and each position is looked up on disk.
-    for period in Set.of(held.filter_map(whole => whole.within(in_use))) {
-      first = held_position(state, timeline, period.from)
-      last = held_position(state, timeline, period.to - 1us)
-      found.push(Stretch { timeline, first, last })
+  for index in 0..state.newest() {
+    invariant if is_valid(state) {
+      (every stretch in found { is_written(state, stretch) })
+        and every moment: Moment, point: Point {
+          if point.timeline <= index and has_moment(held, moment) and was_at(state, point, moment) {
+            has_point(found, point)
+          }
+        }
     }
+
+    found += stretches_on(state, index + 1, held)
+  }
+
+  found
+}
+
+pub spec fn is_written(state: State, stretch: Stretch) -> Bool {
+  state.timelines.row(stretch.timeline) is some(timeline)
+    and timeline.start <= stretch.first
+    and stretch.last <= timeline.end
+}
+
+fn stretches_on(state: State, timeline: TimelineId, held: [Period]) -> List<Stretch> {
+  claim if succeeds and is_valid(state) {
+    (every stretch in result { is_written(state, stretch) })
+      and every moment: Moment, point: Point {
+        if point.timeline == timeline
+            and has_moment(held, moment)
+            and was_at(state, point, moment) {
+          has_point(result, point)
+        }
+      }
+  }
+
+  in_use = moments.period_in_use(state, timeline) else return []
+
+  // Long holds have most timelines in common, and each position is looked up on disk.
+  parts = periods.parts_within(in_use, held)
+  var found = List<Stretch>()
+  for index, part in parts {
+    invariant if is_valid(state) {
+      (every stretch in found { is_written(state, stretch) })
+        and every moment: Moment, point: Point {
+          if has_moment(parts[..index], moment) and was_at(state, point, moment) {
+            has_point(found, point)
+          }
+        }
+    }
+
+    prove has_moment(parts, part.from) and has_moment(parts, part.to - 1us)
+    first = held_position(state, timeline, part.from)
+    last = held_position(state, timeline, part.to - 1us)
+    stretch = Stretch { timeline, first, last }
+    proof if is_valid(state) { positions_follow_the_clock(state, stretch, part) }
+    found.push(stretch)
   }
 
   found
 }
 
 fn held_position(state: State, timeline: TimelineId, moment: Moment) -> Position {
+  claim if succeeds and moments.was_in_use(state, timeline, moment) {
+    was_at(state, Point { timeline, position: result }, moment)
+  }
+
   moments.position_at(state, timeline, moment) else panic("a held moment can always be found")
 }

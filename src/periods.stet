@@ -22,10 +22,29 @@ pub spec fn are_apart(periods: [Period]) -> Bool {
   every index in 1..periods.size { periods[index - 1].to < periods[index].from }
 }
 
-pub fn Period.overlaps(self, other: Period) -> Bool { @from < other.to and other.from < @to }
+// Whether a period shares a moment with any of the others.
+pub fn overlaps(period: Period, others: [Period]) -> Bool {
+  claim result == any moment: Moment { period.has(moment) and has_moment(others, moment) }
 
-pub fn Period.within(self, other: Period) -> Period? {
-  between(max(@from, other.from), min(@to, other.to))
+  prove every other in others {
+    first = max(period.from, other.from)
+    if share_a_moment(period, other) { period.has(first) and has_moment(others, first) }
+  }
+
+  others.any(other => share_a_moment(period, other))
+}
+
+fn share_a_moment(a: Period, b: Period) -> Bool { a.from < b.to and b.from < a.to }
+
+// Returns the part of each period that's within `whole`. Equal parts are listed once.
+pub fn parts_within(whole: Period, periods: [Period]) -> List<Period> {
+  claim every moment: Moment {
+    has_moment(result, moment) == (whole.has(moment) and has_moment(periods, moment))
+  }
+
+  parts =
+    periods.filter_map(period => between(max(period.from, whole.from), min(period.to, whole.to)))
+  Set.of(parts).into_list()
 }
 
 // Returns what's left of a period once the holes are cut out of it, as the fewest periods, in
@@ -36,7 +55,7 @@ pub fn subtract(whole: Period, holes: [Period]) -> List<Period> {
     has_moment(result, moment) == (whole.has(moment) and not has_moment(holes, moment))
   }
 
-  sorted = holes.filter(hole => hole.overlaps(whole)).sorted_by(hole => hole.from)
+  sorted = holes.filter(hole => share_a_moment(whole, hole)).sorted_by(hole => hole.from)
   prove every moment: Moment {
     if whole.has(moment) { has_moment(sorted, moment) == has_moment(holes, moment) }
   }

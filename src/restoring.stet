@@ -6,6 +6,7 @@ import ./positions { Point }
 import ./refusal { Refusal }
 import ./state { State }
 import ./tree { Tree }
+import ./validity { is_valid }
 import ./windows
 
 const max_backups = 10_000
@@ -40,6 +41,17 @@ pub fn add_backup(edit state: State, backup: Backup) {
 pub fn forget_backup(edit state: State, name: Name) {
   claim changes_only_backup(old state, state, name)
 
+  // **Holds.** Each held moment that could be restored still can be.
+  claim if is_valid(old state) { holds.are_honored(old state, state, (old state).tree()) }
+
+  // A backup is refused only if a protected point or a hold needs it.
+  claim if fails and is_valid(state) and state.backups.row(name) is not none {
+    tree = state.tree()
+    (any (_, kept) in state.protected.entries() { kept.backup.name == name })
+      or any (_, hold) in state.holds.entries() { hold.needs(state, tree, name) }
+  }
+
+  spec before = state
   if not state.backups.has(name) { fail Refusal.missing }
   for row in state.protected.all() {
     invariant every point: Name {
@@ -51,6 +63,7 @@ pub fn forget_backup(edit state: State, name: Name) {
 
   if holds.first_to_need(state, name) is some(hold) { fail Refusal.held(hold) }
   state.backups.remove(name)
+  proof holds.forgetting_takes_what_needed_it(before, state, before.tree(), name)
 }
 
 spec fn changes_only_backup(before: State, after: State, name: Name) -> Bool {
@@ -158,6 +171,7 @@ pub fn protected_plan(state: State, name: Name) -> Plan {
 
 pub fn release(edit state: State, name: Name) {
   claim changes_only_point(old state, state, name)
+  claim every tree: Tree { holds.are_honored(old state, state, tree) }
 
   if not state.protected.has(name) { fail Refusal.missing }
   state.protected.remove(name)

@@ -157,18 +157,52 @@ pub fn needed_by_standbys(tree: Tree, backups: [Backup], reports: [Point]) -> Li
   needed
 }
 
+// Whether `needed` has each byte that a restore to a point in a stretch can't skip.
+pub spec fn has_restores_in(
+  needed: [Piece],
+  tree: Tree,
+  backups: [Backup],
+  stretch: Stretch,
+) -> Bool {
+  every point: Point, position: Position {
+    if stretch.has(point) and position < point.position {
+      has_byte(needed, tree.owner(point.timeline, position), position)
+        or can_skip(tree, backups, point, position)
+    }
+  }
+}
+
 // Returns the log that leads from the nearest backup of each stretch's first position to its last.
 pub fn needed_by_stretches(tree: Tree, backups: [Backup], stretches: [Stretch]) -> List<Piece> {
+  claim every stretch in stretches {
+    if tree.has(stretch.first_point()) { has_restores_in(result, tree, backups, stretch) }
+  }
+
   if stretches.is_empty() { return [] }
 
   starts = ReplayStarts(tree, backups)
   var needed = List<Piece>(), reach = tree.timelines.map(timeline => timeline.start)
-  for stretch in stretches {
+  spec var froms = List<Position>()
+  for index, stretch in stretches {
+    invariant reach.size == tree.timelines.size and froms.size == index
+    invariant every done in 0..index { starts.offers(stretches[done].first_point(), froms[done]) }
+    invariant every done in 0..index {
+      is_added(needed, reach, tree, froms[done], stretches[done].last_point())
+    }
+
     from = starts.of(stretch.first_point())
+    spec froms += [from]
     add_replay(edit needed, edit reach, tree, from, stretch.last_point())
   }
 
   add_ancestors(edit needed, edit reach, tree)
+  prove every index, stretch in stretches {
+    if tree.has(stretch.first_point()) { has_restores_in(needed, tree, backups, stretch) }
+  } by {
+    offered_start_is_safe(starts, tree, backups, stretch.first_point(), froms[index])
+    one_replay_is_enough(needed, reach, tree, backups, stretch, froms[index])
+  }
+
   needed
 }
 

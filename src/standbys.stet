@@ -1,4 +1,5 @@
 // Keeps each standby's report of where its log ends, so that a trim can leave room for it.
+import ./holds
 import ./pieces { has_byte }
 import ./positions { Point, Position }
 import ./refusal { Refusal }
@@ -48,6 +49,7 @@ pub fn report(edit state: State, server: Text, reached: Point) {
 pub fn dismiss(edit state: State, server: Text) {
   claim succeeds == ((old state).standbys.row(server) is not none)
   claim state.standbys.row(server) is none and changes_only_report(old state, state, server)
+  claim every tree: Tree { holds.are_honored(old state, state, tree) }
 
   if not state.standbys.has(server) { fail Refusal.missing }
   state.standbys.remove(server)

@@ -48,6 +48,9 @@ pub fn trim(edit state: State, cutoff: Moment, now: Moment) -> Int {
     }
   }
 
+  // **Holds.** Each held moment that could be restored still can be.
+  claim if is_valid(old state) { holds.are_honored(old state, state, (old state).tree()) }
+
   spec before = state
   moments.check_not_future(cutoff, now)
   horizon = moments.point_at_or_before(state, cutoff) else return 0
@@ -73,6 +76,10 @@ pub fn trim(edit state: State, cutoff: Moment, now: Moment) -> Int {
     if is_valid(before) { leaves_room(before, state, tree, report) }
   } by {
     keeping_a_standbys_log_is_enough(before, state, tree, backups, needed, report)
+  }
+
+  proof if is_valid(before) {
+    keeping_the_held_log_is_enough(before, state, tree, backups, needed)
   }
 
   size
@@ -151,9 +158,17 @@ fn needed_by_protected_points(state: State) -> List<Piece> {
 }
 
 fn needed_by_holds(state: State, tree: Tree, backups: [Backup]) -> List<Piece> {
+  claim if succeeds and is_valid(state) and state.has_tree(tree) {
+    has_held_restores(result, state, tree, backups)
+  }
+
   held = holds.held_stretches(state)
-  retention.needed_by_stretches(tree, backups, held)
-    + held.filter_map(stretch => byte_after(stretch.last_point()))
+  replays = retention.needed_by_stretches(tree, backups, held)
+  prove if is_valid(state) and state.has_tree(tree) {
+    has_held_restores(replays, state, tree, backups)
+  }
+
+  replays + held.filter_map(stretch => byte_after(stretch.last_point()))
 }
 
 fn byte_after(point: Point) -> Piece? {
@@ -208,6 +223,15 @@ pub fn sweep(edit state: State, gaps: [Piece]) -> Bool {
     identical(state.chunks.row(key), (old state).chunks.row(key))
   }
 
+  // It leaves each chunk that dates a held moment, for the same reason.
+  claim every tree: Tree { holds.are_honored(old state, state, tree) }
+  claim every key: ChunkKey {
+    if dates_a_held_moment(old state, key) {
+      identical(state.chunks.row(key), (old state).chunks.row(key))
+    }
+  }
+
+  spec before = state
   batch = chunks_to_free(state, gaps)
   for key in batch {
     invariant state.chunks.has_same_origin((old state).chunks)
@@ -218,19 +242,20 @@ pub fn sweep(edit state: State, gaps: [Piece]) -> Bool {
     state.chunks.remove(key)
   }
 
+  proof keeping_the_held_chunks_is_enough(before, state)
   not batch.is_empty()
 }
 
 fn chunks_to_free(state: State, gaps: [Piece]) -> List<ChunkKey> {
-  claim every key in result { no_point_is_at(state, key) }
+  claim every key in result { is_spare(state, key) }
 
   held = holds.held_periods(state)
   var batch = List<ChunkKey>(), batch_size = 0
   for gap in gaps {
-    invariant every key in batch { no_point_is_at(state, key) }
+    invariant every key in batch { is_spare(state, key) }
 
     for row in state.chunks.all().from((gap.timeline, gap.start)).before((gap.timeline, gap.end)) {
-      invariant every key in batch { no_point_is_at(state, key) }
+      invariant every key in batch { is_spare(state, key) }
 
       if state.protected.count_by(it => it.target, row.key()) > 0 { continue }
       chunk = row.value()
@@ -248,7 +273,17 @@ fn chunks_to_free(state: State, gaps: [Piece]) -> List<ChunkKey> {
 // Whether a chunk is what shows where the database was at some moment of these periods.
 fn dates_any(chunk: Chunk, held: [Period]) -> Bool {
   dated = periods.between(chunk.previous, chunk.written) else return false
-  held.any(period => period.overlaps(dated))
+  periods.overlaps(dated, held)
+}
+
+spec fn is_spare(state: State, key: ChunkKey) -> Bool {
+  no_point_is_at(state, key) and not dates_a_held_moment(state, key)
+}
+
+spec fn dates_a_held_moment(state: State, key: ChunkKey) -> Bool {
+  state.chunks.row(key) is some(chunk) and any moment: Moment {
+    chunk.previous <= moment < chunk.written and holds.is_held(state, moment)
+  }
 }
 
 spec fn no_point_is_at(state: State, key: ChunkKey) -> Bool {

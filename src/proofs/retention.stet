@@ -1,4 +1,4 @@
-// Why the two passes in `needed_from` and `needed_by_standbys` miss nothing.
+// Why the two passes in each of the `needed_` functions miss nothing.
 part of retention
 
 // ## The pass down the tree, which finds where each replay starts
@@ -147,4 +147,24 @@ proof fn two_replays_are_enough(
 
   has_ancestors_log(needed, reach, tree, report.timeline)
   has_ancestors_log(needed, reach, tree, tree.timelines.size)
+}
+
+// ## Why one replay covers a stretch
+
+// A backup that leads to a stretch's first position leads to all the rest.
+proof fn one_replay_is_enough(
+  needed: [Piece],
+  reach: [Position],
+  tree: Tree,
+  backups: [Backup],
+  stretch: Stretch,
+  from: Position,
+) {
+  require can_skip(tree, backups, stretch.first_point(), from - 1)
+  require is_added(needed, reach, tree, from, stretch.last_point())
+  require has_forks_from(0, needed, reach, tree)
+
+  claim has_restores_in(needed, tree, backups, stretch)
+
+  has_ancestors_log(needed, reach, tree, stretch.timeline)
 }

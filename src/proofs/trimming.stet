@@ -58,6 +58,61 @@ proof fn keeping_a_standbys_log_is_enough(
   }
 }
 
+// Whether `needed` has each byte that a restore to a held moment can't skip.
+spec fn has_held_restores(needed: [Piece], state: State, tree: Tree, backups: [Backup]) -> Bool {
+  every moment: Moment, point: Point, position: Position {
+    if holds.is_held(state, moment)
+        and moments.was_at(state, point, moment)
+        and position < point.position {
+      has_byte(needed, tree.owner(point.timeline, position), position)
+        or retention.can_skip(tree, backups, point, position)
+    }
+  }
+}
+
+proof fn keeping_the_held_log_is_enough(
+  before: State,
+  after: State,
+  tree: Tree,
+  backups: [Backup],
+  needed: [Piece],
+) {
+  require identical(after, State { ..before, gaps: after.gaps })
+  require identical(backups, before.backups.entries().map(((_, backup)) => backup))
+  require every backup in backups {
+    tree.timelines.first() is some(first) and first.start <= backup.start
+  }
+
+  require keeps(before, after, needed), has_held_restores(needed, before, tree, backups)
+
+  claim holds.are_honored(before, after, tree)
+
+  prove every moment: Moment, point: Point {
+    if holds.is_held(before, moment)
+        and moments.was_at(before, point, moment)
+        and can_restore(before, tree, point) {
+      moments.was_at(after, point, moment) and can_restore(after, tree, point)
+    }
+  } by {
+    keeping_a_replay_is_enough(before, after, tree, backups, point)
+  }
+}
+
+proof fn keeping_the_held_chunks_is_enough(before: State, after: State) {
+  require identical(after, State { ..before, chunks: after.chunks })
+  require every key: ChunkKey {
+    if dates_a_held_moment(before, key) { identical(after.chunks.row(key), before.chunks.row(key)) }
+  }
+
+  claim every tree: Tree { holds.are_honored(before, after, tree) }
+
+  prove every moment: Moment, point: Point {
+    if holds.is_held(before, moment) and moments.was_at(before, point, moment) {
+      moments.was_at(after, point, moment)
+    }
+  }
+}
+
 spec fn nearest(tree: Tree, backups: [Backup], point: Point) -> Backup? {
   claim if result is some(found) { backups.has(found) and leads_to(tree, found, point) }
   claim every backup in backups {
