@@ -9,7 +9,7 @@ A TCP server that keeps every branch of a database's write log across failovers.
     export TECHNICIAN_TOKENS=ana:change-me-ana-0001
     tmp/main --listen 127.0.0.1:7400 --data data
 
-Give each server a name and a random token of its own, since the name is what identifies a writer. There's no TLS, so use a private network or a tunnel. After the first start, set `DATA_THERE=1`, so that the follower won't start empty if its folder goes missing. It keeps one copy of the log, on one machine, so back up its folder. It won't start from a journal that it can see is damaged, but one that's cut short after a crash looks like an unfinished write, and is opened without its end. A folder from an earlier build opens as it is, but going back to a build without `STANDBY` may take a backup.
+Give each server a name and a random token of its own, since the name is what identifies a writer. There's no TLS, so use a private network or a tunnel. After the first start, set `DATA_THERE=1`, so that the follower won't start empty if its folder goes missing. It keeps one copy of the log, on one machine, so back up its folder. It won't start from a journal that it can see is damaged, but one that's cut short after a crash looks like an unfinished write, and is opened without its end. A folder from an earlier build opens as it is, but going back to a build without `HOLD` may take a backup.
 
 Here rio writes six bytes, and recife takes over having seen only four. Each client has its own connection. The bytes of an append or a read have no line ending after them.
 
@@ -50,7 +50,7 @@ Here rio writes six bytes, and recife takes over having seen only four. Each cli
 
 ## The protocol
 
-A request is a line of words, and the first is `AUTH server TOKEN` or `AUTH technician TOKEN`. A position counts bytes of log, and a range leaves out its end. A time is in RFC 3339, with an offset. A target is either `TIMELINE POSITION` or a time. A listing is `OK n` followed by n lines.
+A request is a line of words, and the first is `AUTH server TOKEN` or `AUTH technician TOKEN`. A position counts bytes of log, and a range or a period leaves out its end. A time is in RFC 3339, with an offset. A target is either `TIMELINE POSITION` or a time. A listing is `OK n` followed by n lines.
 
 | Request | Who | What it does |
 |-|-|-|
@@ -64,13 +64,17 @@ A request is a line of words, and the first is `AUTH server TOKEN` or `AUTH tech
 | `TIMELINES` | anyone | Lists `timeline parent start end began latest writer`. |
 | `BACKUP name timeline start end` | anyone | Records a base backup that was taken while the log grew from start to end. The timeline is the one that it ended on. |
 | `BACKUPS` | anyone | Lists `backup name timeline start end`. |
-| `FORGET name` | technician | Takes a backup out of the catalog. |
+| `FORGET name` | technician | Takes a backup out of the catalog, unless a protected point or a hold needs it. |
 | `PLAN target` | anyone | Lists a backup, the pieces to replay on it, and the target. |
 | `PROTECT name target` | technician | Makes a protected restore point, and lists its plan. |
 | `POINT name` | anyone | Lists that plan again. |
 | `POINTS` | anyone | Lists `point name timeline position`. |
 | `RELEASE name` | technician | Ends a point's protection. |
-| `TRIM time` | technician | Removes the log that no protected point, no standby's report and no moment from that time on needs. Replies `OK bytes`. |
+| `WINDOWS` | anyone | Lists `window from to`, oldest first: the longest unbroken periods of settled moments that can be restored. |
+| `HOLD name from to` | technician | Keeps a period restorable. `to` may be in the future, or `-` for no end. Replies `OK` once that's on disk. |
+| `HOLDS` | anyone | Lists `hold name from to`, in order of name. |
+| `LIFT name` | technician | Ends a hold. |
+| `TRIM time` | technician | Removes the log that no protected point, no hold, no standby's report and no moment from that time on needs. Replies `OK bytes`. |
 
 | `ERR` | Meaning |
 |-|-|
@@ -78,11 +82,12 @@ A request is a line of words, and the first is `AUTH server TOKEN` or `AUTH tech
 | `stale newest` | The promotion isn't for the timeline after the newest. |
 | `expected end` | The append isn't at the timeline's end, and doesn't repeat an earlier one. |
 | `backdated latest`, `future now` | The time is before the last one recorded, or over five minutes ahead of the follower's clock. |
-| `pending latest` | The moment can't be protected yet, since the last time recorded isn't later than it. |
+| `pending latest` | The moment can't yet be protected or start a hold, since the last time recorded isn't later than it. |
 | `range start end` | A position is outside those bounds. |
 | `missing`, `exists` | There's no such timeline, moment or name, or the name is taken. |
 | `no-backup`, `trimmed` | No backup leads to the target, or some of the log is gone. |
 | `protected name` | That restore point needs the backup. |
+| `held name` | A moment in that hold's period needs the backup. |
 | `forbidden`, `full` | The role doesn't allow it, or a quota is used up. |
 | `denied`, `bad`, `busy`, `down` | Sign-in failed, the line is malformed, the follower is overloaded, or its disk failed or is full. These close the connection. |
 
@@ -90,7 +95,7 @@ A request is a line of words, and the first is `AUTH server TOKEN` or `AUTH tech
 
 After `ERR down` or no reply, a write may or may not have happened, and it's safe to send it again.
 
-An append is at most 512 KiB, a position at most 2^62, and a name at most 256 printable ASCII characters with no spaces. There's room for 10,000 each of timelines, backups and protected points.
+An append is at most 512 KiB, a position at most 2^62, and a name at most 256 printable ASCII characters with no spaces. There's room for 10,000 each of timelines, backups and protected points, and for 1,000 holds.
 
 ### Recent moments
 
@@ -100,6 +105,74 @@ A primary may be behind in sending its log. A moment is *settled* once the follo
 - `PROTECT` answers `ERR pending latest`, saves nothing and leaves the connection open. Try again once more log has arrived. Only `forbidden`, `future` and, before any promotion, `missing` come before this refusal.
 
 **If the database is idle, protect the position instead,** since nothing will arrive to settle the moment. Take the timeline and position from the primary, and send `PROTECT name TIMELINE POSITION`. `ERR range` then means that the follower doesn't have all of that log yet.
+
+### Windows and holds
+
+A moment is *restorable* if `PLAN` gives a plan for that time. `WINDOWS` shows which settled moments are, so it never goes past the follower's `latest`. It reads at most two appends for each unbroken run of log, however long that is, so a monitor can call it every minute.
+
+A hold keeps a whole period restorable, including log that arrives later in it. Holds may overlap, have names apart from the points', and never expire. A `to` that isn't after `from` is `ERR bad`. After the role, `HOLD` checks these in order:
+
+1. If the name is taken, the same period gives `OK` and changes nothing, and another gives `exists`.
+2. `from` gets `future`, `missing` or `pending`, as it would from `PROTECT`.
+3. If a settled moment in the period isn't restorable, the reply is `PLAN`'s refusal for the earliest one.
+4. With 1,000 holds, it's `full`.
+
+For each hold and each timeline, even an abandoned one, a trim takes the first and last positions that the period's moments mean at that time. It keeps:
+
+- the log that a plan to the first position needs, or all of the line before it if no backup leads there;
+- the log from the first position to the last, and the byte after that.
+
+`FORGET` answers `ERR held name` if a moment in a hold's period, settled or not, is restorable now and wouldn't be without that backup. It names the first such hold, and `ERR protected` comes first. If another backup will do, this one can go.
+
+**A hold never refuses an append or a promotion, so a later promotion from a position that can't be restored leaves a hole in it.** The hole lasts until the new timeline reaches a backup of its own, and `WINDOWS` shows it. Have standbys report, so that trims leave room for their promotion.
+
+### Keeping the last seven days
+
+Trimming to seven days ago and keeping seven nightly backups isn't enough, since the oldest of those hours need the backup from before them. Keep a hold with no end, and move it forward each day:
+
+1. `HOLD` from seven days ago to `-`, under a new name.
+2. Only if that gave `OK`, `LIFT` yesterday's hold.
+3. `TRIM` to seven days ago.
+4. `FORGET` the old backups. Keep the files of any that gets `ERR held`.
+
+If a promotion has left a hole in the week, step 1 is refused. Leave yesterday's hold standing until the hole is over seven days old, or hold each period that `WINDOWS` lists, the current one with no end.
+
+Here the hold is made on 8 May, and moved on the 9th.
+
+    rio>    AUTH server change-me-rio-0001
+            OK
+    rio>    PROMOTE 1 - 0 2026-05-01T00:00:00Z
+            OK
+    rio>    BACKUP may-01 1 0 0
+            OK
+    rio>    APPEND 1 0 2026-05-01T12:00:00Z 2
+    rio>    ab
+            OK 2
+    rio>    BACKUP may-02 1 2 2
+            OK
+    rio>    APPEND 1 2 2026-05-08T00:00:00Z 2
+    rio>    cd
+            OK 4
+    ana>    AUTH technician change-me-ana-0001
+            OK
+    ana>    HOLD since-may-01 2026-05-01T00:00:00Z -
+            OK
+    ana>    FORGET may-01
+            ERR held since-may-01
+    rio>    APPEND 1 4 2026-05-09T00:00:00Z 2
+    rio>    ef
+            OK 6
+    ana>    HOLD since-may-02 2026-05-02T00:00:00Z -
+            OK
+    ana>    LIFT since-may-01
+            OK
+    ana>    TRIM 2026-05-02T00:00:00Z
+            OK 2
+    ana>    FORGET may-01
+            OK
+    ana>    WINDOWS
+            OK 1
+            window 2026-05-01T12:00:00.000Z 2026-05-09T00:00:00.000Z
 
 ### Standbys
 
@@ -186,18 +259,27 @@ Standbys:
 - While a report stands, no trim takes a byte that the server lacks at the time of that trim.
 - Its reported position, and each one that it would reach by catching up, can still be restored after a trim if it could be before. A position past its timeline's end counts as that end. This doesn't cover a later failover to log that was already trimmed.
 
+Windows and holds:
+
+- The windows are in order, and none is empty or touches the next. They have exactly the settled moments whose position the stored appends show, and which a backup and untrimmed log lead to. They leave out a moment that's over five minutes ahead of the follower's clock.
+- Every settled moment that `PLAN` restores is in a window. That `PLAN` finds each moment in a window is only tested, since it uses an index.
+- A new hold is accepted exactly when there's room for it, it starts at a settled moment, and all of its settled moments are in a window. It's then saved as it was given. A repeat or a refusal changes nothing. Which refusal is given is only tested.
+- No command changes a hold's period, and nothing ends it but a `LIFT` of its name.
+- A held moment that has a known position, a backup and the log between them still has all three after any `TRIM`, `FORGET`, `RELEASE` or `DISMISS`.
+- `FORGET` refuses a listed backup only if a protected point uses it, or a held moment can't be restored without it. That it names the first such hold is only tested.
+
 ### Where the proofs stop
 
 - They take the store's library on trust, and are about calls that return, so they don't rule out a panic.
 - They take a backup's label on trust. Nothing checks that its files exist, or hold what it says.
 - They start from a parsed request and end at the answer's values. Parsing, passing a request to the right function and wording the reply are only tested.
-- Those on moments and on what protected points and standbys keep rest on the stored data being in order, as src/validity.stet defines it. That's proved of a new store and kept by every change, but a folder isn't checked for it when it's opened.
+- Those on moments and windows, and on what protected points, holds and standbys keep, rest on the stored data being in order, as src/validity.stet defines it. That's proved of a new store and kept by every change, but a folder isn't checked for it when it's opened.
 - The append that dates a moment is looked up in an index on disk, which a proof can't see into. The row that it gives is checked on every call. That it misses none, so that a moment is refused only when it has to be, is only tested.
 - That bytes leave the disk only once they're marked as trimmed is checked on every change, and nothing is saved if it's broken. The proofs that the data stays in order, and that an unprotected moment keeps its position, rely on that check.
 
 ### What's only tested
 
-- Random histories go through the parser, the commands and a real store, and are compared with a slow model. They have three servers, with and without reports, and logs that start at several places from 0 to near the last position. Beside what's proved, they cover which moments can still be found, that a trim frees all that it may, and that a saved plan still restores the database as it was after later failovers.
-- Simulated crashes, power cuts, disk faults and races check that acknowledged writes and reports survive. test/run.py also kills the built program in mid-stream, fills each quota, and trims under 5,000 standbys.
-- test/crowded.py fills stores with timelines, backups and protected points all at once, and checks that each command is answered within ten seconds.
-- That a valid append or promotion is accepted is tested in both. Parsing, sign-in, roles, a full disk and the wording of replies have example tests, and a test runs both conversations on this page.
+- Random histories go through the parser, the commands and a real store, and are compared with a slow model. They have three servers, with and without reports and holds, and logs that start at several places from 0 to near the last position. Beside what's proved, they cover which moments can still be found, that a trim keeps the byte after a held period and frees all that it may, and that a saved plan still restores the database as it was after later failovers.
+- Simulated crashes, power cuts, disk faults and races check that acknowledged writes, reports and holds survive. test/run.py also kills the built program in mid-stream, fills each quota, and trims under 5,000 standbys.
+- test/crowded.py fills stores with timelines, backups and protected points all at once, and checks that each command is answered within ten seconds. test/long_holds.py and test/many_windows.py do so with all four quotas full. Their appends are small. Large ones at the ends of windows add about a millisecond for each window.
+- That a valid append or promotion is accepted is tested in both. Parsing, sign-in, roles, a full disk and the wording of replies have example tests, and a test runs the three conversations on this page.

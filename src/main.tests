@@ -1042,8 +1042,8 @@ fn play(example: Str) {
 test "each example in README.md gets the replies that it shows" {
   text = readme.utf8_lossy()
   examples = text.split_text("\n\n").filter(block => block.starts_with("    rio>"))
-  expect examples.size == 2
-  example = examples[each(0, 1)]
+  expect examples.size == 3
+  example = examples[each(0..3)]
   scenarios.run(
     main,
     settings: [
