@@ -149,6 +149,9 @@ pub fn protect(edit state: State, name: Name, target: Target, now: Moment) -> Pl
     state.protected.row(name) is not none or state.protected.size() >= max_protected_points
   }
 
+  claim if is_valid(old state) { is_valid(state) }
+
+  spec before = state
   if target is :moment(moment) {
     moments.check_not_future(moment, now)  // This refusal comes before `pending`.
     moments.check_settled(state, moment)
@@ -162,6 +165,11 @@ pub fn protect(edit state: State, name: Name, target: Target, now: Moment) -> Pl
 
   if state.protected.size() >= max_protected_points { fail Refusal.full }
   state.protected.insert(name, new_plan)
+  prove if is_valid(before) { is_valid(state) } by {
+    prove validity.has_usable_plans(state)
+    validity.usable_plans_keep_it_valid(before, state)
+  }
+
   new_plan
 }
 

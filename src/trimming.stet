@@ -56,30 +56,18 @@ pub fn trim(edit state: State, cutoff: Moment, now: Moment) -> Int {
   horizon = moments.point_at_or_before(state, cutoff) else return 0
   tree = state.tree()
   backups = state.catalog()
-  since_cutoff = retention.needed_from(tree, backups, horizon)
-  for_standbys = retention.needed_by_standbys(tree, backups, state.standbys.all().values())
-  for_holds = needed_by_holds(state, tree, backups)
-  needed = needed_by_protected_points(state) + since_cutoff + for_standbys + for_holds
+  needed = needed_log(state, tree, backups, horizon)
   size = trim_before(edit state, horizon, needed)
 
-  prove every point: Point {
-    if is_valid(before)
-        and tree.has(point)
-        and not horizon.follows(point.timeline, point.position) {
-      spares(before, state, tree, point)
-    }
-  } by {
-    keeping_a_replay_is_enough(before, state, tree, backups, point)
+  proof if is_valid(before) {
+    keeping_the_recent_log_is_enough(before, state, tree, backups, needed, horizon)
+    keeping_the_held_log_is_enough(before, state, tree, backups, needed)
   }
 
   prove every (_, report) in before.standbys.entries() {
     if is_valid(before) { leaves_room(before, state, tree, report) }
   } by {
     keeping_a_standbys_log_is_enough(before, state, tree, backups, needed, report)
-  }
-
-  proof if is_valid(before) {
-    keeping_the_held_log_is_enough(before, state, tree, backups, needed)
   }
 
   size
@@ -131,6 +119,32 @@ spec fn only_adds_gaps(before: State, after: State) -> Bool {
     and every timeline: TimelineId, position: Position {
       if before.is_trimmed(timeline, position) { after.is_trimmed(timeline, position) }
     }
+}
+
+// Returns the log from before the horizon that a trim has to keep.
+fn needed_log(state: State, tree: Tree, backups: [Backup], horizon: Point) -> List<Piece> {
+  claim if succeeds {
+    every (_, plan) in state.protected.entries() {
+      every piece in plan.pieces { result.has(piece) }
+    }
+  }
+
+  claim if succeeds { has_recent_restores(result, tree, backups, horizon) }
+  claim if succeeds {
+    every (_, report) in state.standbys.entries() {
+      retention.has_missed_log(result, tree, report)
+        and retention.has_restores(result, tree, backups, report)
+    }
+  }
+
+  claim if succeeds and is_valid(state) and state.has_tree(tree) {
+    has_held_restores(result, state, tree, backups)
+  }
+
+  since_cutoff = retention.needed_from(tree, backups, horizon)
+  for_standbys = retention.needed_by_standbys(tree, backups, state.standbys.all().values())
+  for_holds = needed_by_holds(state, tree, backups)
+  needed_by_protected_points(state) + since_cutoff + for_standbys + for_holds
 }
 
 // Lists each piece once, since long plans have nearly all of theirs in common.

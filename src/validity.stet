@@ -107,6 +107,13 @@ pub spec fn has_usable_plans(state: State) -> Bool {
   }
 }
 
+pub proof fn usable_plans_keep_it_valid(before: State, after: State) {
+  require is_valid(before), has_usable_plans(after)
+  require identical(after, State { ..before, protected: after.protected })
+
+  claim is_valid(after)
+}
+
 pub proof fn a_position_has_one_byte(
   state: State,
   id: TimelineId,

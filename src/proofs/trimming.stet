@@ -29,6 +29,52 @@ proof fn keeping_a_replay_is_enough(
   }
 }
 
+// Whether `needed` has the old log that a restore to the horizon, or to a later point, can't skip.
+spec fn has_recent_restores(
+  needed: [Piece],
+  tree: Tree,
+  backups: [Backup],
+  horizon: Point,
+) -> Bool {
+  every point: Point {
+    if tree.has(point) and not horizon.follows(point.timeline, point.position) {
+      retention.has_replay(needed, tree, backups, horizon, point)
+    }
+  }
+}
+
+proof fn keeping_the_recent_log_is_enough(
+  before: State,
+  after: State,
+  tree: Tree,
+  backups: [Backup],
+  needed: [Piece],
+  horizon: Point,
+) {
+  require only_adds_gaps(before, after)
+  require identical(backups, before.backups.entries().map(((_, backup)) => backup))
+  require every backup in backups {
+    tree.timelines.first() is some(first) and first.start <= backup.start
+  }
+
+  require keeps(before, after, needed), keeps_from(before, after, horizon)
+  require has_recent_restores(needed, tree, backups, horizon)
+
+  claim every point: Point {
+    if tree.has(point) and not horizon.follows(point.timeline, point.position) {
+      spares(before, after, tree, point)
+    }
+  }
+
+  prove every point: Point {
+    if tree.has(point) and not horizon.follows(point.timeline, point.position) {
+      spares(before, after, tree, point)
+    }
+  } by {
+    keeping_a_replay_is_enough(before, after, tree, backups, point)
+  }
+}
+
 proof fn keeping_a_standbys_log_is_enough(
   before: State,
   after: State,
