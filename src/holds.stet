@@ -221,12 +221,9 @@ fn stretches_on(state: State, timeline: TimelineId, held: [Period]) -> List<Stre
         }
     }
 
-    prove has_moment(parts, part.from) and has_moment(parts, part.to - 1us)
     first = held_position(state, timeline, part.from)
     last = held_position(state, timeline, part.to - 1us)
-    stretch = Stretch { timeline, first, last }
-    proof if is_valid(state) { positions_follow_the_clock(state, stretch, part) }
-    found.push(stretch)
+    found.push(Stretch { timeline, first, last })
   }
 
   found

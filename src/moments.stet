@@ -206,7 +206,6 @@ pub fn period_at(state: State, stretch: Stretch) -> Period? {
   prove every moment: Moment {
     if is_sound and first.previous <= moment < to { was_in(state, stretch, moment) }
   } by {
-    prove in_use.has(moment)
     appends_leave_no_moment_out(
       state,
       Point { timeline: stretch.timeline, position: start },

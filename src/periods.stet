@@ -26,11 +26,6 @@ pub spec fn are_apart(periods: [Period]) -> Bool {
 pub fn overlaps(period: Period, others: [Period]) -> Bool {
   claim result == any moment: Moment { period.has(moment) and has_moment(others, moment) }
 
-  prove every other in others {
-    first = max(period.from, other.from)
-    if share_a_moment(period, other) { period.has(first) and has_moment(others, first) }
-  }
-
   others.any(other => share_a_moment(period, other))
 }
 
@@ -56,10 +51,6 @@ pub fn subtract(whole: Period, holes: [Period]) -> List<Period> {
   }
 
   sorted = holes.filter(hole => share_a_moment(whole, hole)).sorted_by(hole => hole.from)
-  prove every moment: Moment {
-    if whole.has(moment) { has_moment(sorted, moment) == has_moment(holes, moment) }
-  }
-
   var left = List<Period>(), next = whole.from
   for index, hole in sorted {
     invariant whole.from <= next and are_apart(left)

@@ -166,7 +166,6 @@ pub fn protect(edit state: State, name: Name, target: Target, now: Moment) -> Pl
   if state.protected.size() >= max_protected_points { fail Refusal.full }
   state.protected.insert(name, new_plan)
   prove if is_valid(before) { is_valid(state) } by {
-    prove validity.has_usable_plans(state)
     validity.usable_plans_keep_it_valid(before, state)
   }
 

@@ -185,7 +185,6 @@ pub fn needed_by_stretches(tree: Tree, backups: [Backup], stretches: [Stretch]) 
   spec var froms = List<Position>()
   for index, stretch in stretches {
     invariant reach.size == tree.timelines.size and froms.size == index
-    invariant every done in 0..index { starts.offers(stretches[done].first_point(), froms[done]) }
     invariant every done in 0..index {
       is_added(needed, reach, tree, froms[done], stretches[done].last_point())
     }

@@ -52,7 +52,6 @@ pub fn restorable(state: State, tree: Tree, backups: [Backup]) -> List<Stretch> 
 
   var found = List<List<Stretch>>()
   for index, timeline in tree.timelines {
-    invariant found.size == index
     invariant if are_in_bounds(tree, backups) {
       every done, own in found { are_right_for(own, state, tree, backups, done + 1) }
     }
@@ -150,14 +149,7 @@ fn part_before(stretch: Stretch, kept: [Stretch]) -> Stretch? {
   }
 
   var last = stretch.last
-  for index, other in kept {
-    invariant stretch.first <= last <= stretch.last
-    invariant last == stretch.last
-      or any cut in kept { cut.timeline == stretch.timeline and cut.first == last + 1 }
-    invariant every earlier in kept[..index] {
-      earlier.timeline != stretch.timeline or earlier.last < stretch.first or last < earlier.first
-    }
-
+  for other in kept {
     if other.timeline != stretch.timeline or other.last < stretch.first { continue }
     if other.first <= stretch.first { return none }
     last = min(last, other.first - 1)
@@ -200,11 +192,7 @@ fn stretches_from(
   }
 
   var stretches = List<Stretch>()
-  for index, first in firsts {
-    invariant if firsts.is_sorted() and every each in firsts { each <= end } {
-      extends(stretches, firsts[..index], gaps, timeline, end)
-    }
-
+  for first in firsts {
     if stretches.last() is some(previous) and first <= previous.last { continue }
     last = pieces.clear_until(gaps, Point { timeline, position: first }, end)
     stretches.push(Stretch { timeline, first, last })
@@ -221,10 +209,7 @@ fn Gaps.new(state: State, tree: Tree) -> Gaps {
 
   var gaps = Gaps {}
   for index, timeline in tree.timelines {
-    invariant gaps.on.size == index and gaps.describes(state, tree)
-
     from = if timeline.fork() is some(fork) { gaps.whole_from(tree, fork) } else { timeline.start }
-    prove is_whole_from(state, tree, Point { timeline: index + 1, position: timeline.start }, from)
     gaps.at_forks.push(from)
     gaps.on.push(state.gaps_in(index + 1))
   }

@@ -247,14 +247,7 @@ pub fn sweep(edit state: State, gaps: [Piece]) -> Bool {
 
   spec before = state
   batch = chunks_to_free(state, gaps)
-  for key in batch {
-    invariant state.chunks.has_same_origin((old state).chunks)
-    invariant every other: ChunkKey {
-      batch.has(other) or identical(state.chunks.row(other), (old state).chunks.row(other))
-    }
-
-    state.chunks.remove(key)
-  }
+  for key in batch { state.chunks.remove(key) }
 
   proof keeping_the_held_chunks_is_enough(before, state)
   not batch.is_empty()

@@ -64,15 +64,7 @@ pub fn periods_at(state: State, stored: [Stretch]) -> List<Period> {
   }
 
   var found = List<Period>()
-  for index, stretch in stored {
-    invariant if is_sound {
-      every moment: Moment {
-        has_moment(found, moment)
-          == (moment < end_of_time
-            and any done in stored[..index] { moments.was_in(state, done, moment) })
-      }
-    }
-
+  for stretch in stored {
     if moments.period_at(state, stretch) is some(period) { found.push(period) }
   }
 

@@ -30,17 +30,4 @@ pub proof fn forgetting_takes_what_needed_it(before: State, after: State, tree: 
   prove every point: Point {
     if can_restore_without(before, tree, name, point) { can_restore(after, tree, point) }
   }
-
-  prove every point: Point, moment: Moment {
-    if was_at(before, point, moment) { was_at(after, point, moment) }
-  }
-}
-
-proof fn positions_follow_the_clock(state: State, stretch: Stretch, period: Period) {
-  require is_valid(state), was_at(state, stretch.first_point(), period.from)
-  require was_at(state, stretch.last_point(), period.to - 1us)
-
-  claim every moment: Moment, point: Point {
-    if period.has(moment) and was_at(state, point, moment) { stretch.has(point) }
-  }
 }

@@ -22,12 +22,14 @@ proof fn appends_leave_no_moment_out(state: State, start: Point, last: Position,
   if state.chunks.row((start.timeline, start.position)) is some(chunk) {
     next = Point { ..start, position: start.position + chunk.bytes.size }
     if moment < chunk.written {
+      // This append is the first that's later than the moment.
       prove was_at(state, start, moment)
     } else if state.timelines.row(start.timeline)?.end == next.position {
+      // Nothing more was written to this timeline.
       prove was_at(state, next, moment)
     } else {
+      // The next append is still stored, and its times begin where this one's end.
       prove next.position == last or state.is_readable(next.timeline, next.position)
-      prove state.chunks.row((next.timeline, next.position)) is not none
       appends_leave_no_moment_out(state, next, last, moment)
     }
   }
@@ -40,11 +42,7 @@ proof fn a_whole_timeline_has_every_moment(state: State, stretch: Stretch, momen
 
   claim was_in(state, stretch, moment)
 
-  if stretch.first == stretch.last {
-    prove was_at(state, stretch.first_point(), moment)
-  } else {
-    prove state.is_readable(stretch.timeline, stretch.first)
-    prove state.chunks.row((stretch.timeline, stretch.first)) is not none
+  if stretch.first < stretch.last {
     appends_leave_no_moment_out(state, stretch.first_point(), stretch.last, moment)
   }
 }

@@ -259,21 +259,6 @@ proof fn extended_firsts_are_right(
     every point: Point {
       if stretch.has(point) { restores(state, tree, backups, point) }
     }
-  } by {
-    a_stretch_is_restored_with_its_first(state, tree, backups, stretch)
-  }
-}
-
-proof fn a_stretch_is_restored_with_its_first(
-  state: State,
-  tree: Tree,
-  backups: [Backup],
-  stretch: Stretch,
-) {
-  require is_stored(state, tree, stretch), restores(state, tree, backups, stretch.first_point())
-
-  claim every point: Point {
-    if stretch.has(point) { restores(state, tree, backups, point) }
   }
 }
 
@@ -315,6 +300,5 @@ proof fn a_restore_carries_to_the_rest(
   } by {
     rest = Stretch { ..stretch, first: max(stretch.first, other.first) }
     prove has_point(kept, rest.first_point())
-    a_stretch_is_restored_with_its_first(state, tree, backups, rest)
   }
 }

@@ -151,12 +151,6 @@ proof fn keeping_the_held_chunks_is_enough(before: State, after: State) {
   }
 
   claim every tree: Tree { holds.are_honored(before, after, tree) }
-
-  prove every moment: Moment, point: Point {
-    if holds.is_held(before, moment) and moments.was_at(before, point, moment) {
-      moments.was_at(after, point, moment)
-    }
-  }
 }
 
 spec fn nearest(tree: Tree, backups: [Backup], point: Point) -> Backup? {
