@@ -108,7 +108,7 @@ A primary may be behind in sending its log. A moment is *settled* once the follo
 
 ### Windows and holds
 
-A moment is *restorable* if `PLAN` gives a plan for that time. `WINDOWS` shows which settled moments are, so it never goes past the follower's `latest`. It reads at most two appends for each unbroken run of log, however long that is, so a monitor can call it every minute.
+A moment is *restorable* if `PLAN` gives a plan for that time. `WINDOWS` shows which settled moments are, so it never goes past the follower's `latest`. It reads at most two appends for each unbroken run of log on a timeline, however long that is, so a monitor can call it every minute.
 
 A hold keeps a whole period restorable, including log that arrives later in it. Holds may overlap, have names apart from the points', and never expire. A `to` that isn't after `from` is `ERR bad`. After the role, `HOLD` checks these in order:
 

@@ -18,7 +18,16 @@ const max_holds = 1_000
 // It has no `to` if it has no end.
 pub data Hold { from: Moment, to: Moment? } where from < (to else end_of_time)
 
-pub fn Hold.period(self) -> Period { Period { from: @from, to: @to else end_of_time } }
+pub fn Hold.period(self) -> Period {
+  // It includes `from` and leaves out `to`. The other claims on holds rest on this.
+  claim every moment: Moment {
+    if moment < end_of_time {
+      result.has(moment) == (@from <= moment and not (@to is some(to) and to <= moment))
+    }
+  }
+
+  Period { from: @from, to: @to else end_of_time }
+}
 
 // Holds a period whose settled moments can all be restored now. Holding it again under the same
 // name does nothing.
