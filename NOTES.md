@@ -89,6 +89,9 @@ None.
   erase: the bytes can stay in the store's files until those are merged.
 - A protected point's plan is held in memory, with a piece for each failover since its backup. With
   one backup and the quotas of timelines and points both full, that comes to about 1.4 GB.
+- WINDOWS and HOLD read the first and last append of each window, and writes wait for a HOLD. With
+  512 KiB appends that's about a millisecond a window, so 10,000 such windows, which hold 10 GB of
+  log, would take about the whole ten seconds that a command may.
 - TIMELINES percent-encodes a writer's name, and all times in replies are in UTC.
 - A connection is closed after ten idle minutes, or if a request takes over a minute to arrive or its
   line is over 1,024 bytes.

@@ -281,5 +281,5 @@ Windows and holds:
 
 - Random histories go through the parser, the commands and a real store, and are compared with a slow model. They have three servers, with and without reports and holds, and logs that start at several places from 0 to near the last position. Beside what's proved, they cover which moments can still be found, that a trim keeps the byte after a held period and frees all that it may, and that a saved plan still restores the database as it was after later failovers.
 - Simulated crashes, power cuts, disk faults and races check that acknowledged writes, reports and holds survive. test/run.py also kills the built program in mid-stream, fills each quota, and trims under 5,000 standbys.
-- test/crowded.py fills stores with timelines, backups and protected points all at once, and checks that each command is answered within ten seconds. test/long_holds.py and test/many_windows.py do so with all four quotas full. Their appends are small. Large ones at the ends of windows add about a millisecond for each window.
+- test/crowded.py fills stores with timelines, backups and protected points all at once, and checks that each command is answered within ten seconds. test/long_holds.py and test/many_windows.py do so with all four quotas full. Their appends are small, so they leave out the cost of large ones, which NOTES.md gives.
 - That a valid append or promotion is accepted is tested in both. Parsing, sign-in, roles, a full disk and the wording of replies have example tests, and a test runs the three conversations on this page.
