@@ -1,7 +1,10 @@
 # Notes
 
 ## Open questions about the spec
-None.
+- The ticket has PRUNE take out every backup but the newest `count`, and doesn't mention protected
+  points or holds. Where that would break rule 8 or 14, the rule wins: PRUNE leaves that backup in
+  the catalog, doesn't list it, and takes out the rest. Should it refuse altogether instead, or say
+  which ones it left? For now BACKUPS shows them, and FORGET says why.
 
 ## Rules that must always hold
 1. Bytes that were acknowledged survive a restart, and are never overwritten, even on an abandoned
@@ -27,9 +30,12 @@ None.
 12. An accepted report survives a restart, and stands until that server reports again, is promoted
     or is dismissed.
 13. A settled moment is in a listed window exactly when PLAN would restore it.
-14. While a hold stands, nothing that's trimmed, forgotten, released or dismissed makes a restorable
-    moment in its period unrestorable.
+14. While a hold stands, nothing that's trimmed, forgotten, pruned, released or dismissed makes a
+    restorable moment in its period unrestorable.
 15. An accepted hold survives a restart, and stands unchanged until it's lifted.
+16. PRUNE's reply lists exactly the backups that left the catalog.
+17. PRUNE never takes out one of the newest `count` backups.
+18. After a crash, a PRUNE has happened either wholly or not at all, and wholly if it was answered.
 
 ## Other rules that a user would notice
 - The follower doesn't decide on a failover. Any server may promote itself, if it names the next
@@ -77,6 +83,10 @@ None.
 - FORGET is refused only for a protected point's backup, or one that a held moment can't do without.
   So it can leave other moments, or a standby's position, without one. Trimming never forgets a
   backup.
+- PRUNE takes out what a FORGET of each older backup would, sent oldest first. So if either of two
+  would do for a hold, the newer stays. A standby's report keeps no backup from it.
+- The newest `count` are counted over the whole catalog, including backups that a protected point or
+  a hold needs, and those that restore nothing.
 - A trim keeps all of a line that was in use since the cutoff, if no backup of it ended by then. It
   also keeps the byte after each protected point, so that the point can still be found by its time.
   If that byte was trimmed already, its append stays on disk, unreadable, for the same purpose. So
