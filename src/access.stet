@@ -35,7 +35,7 @@ pub fn Role.may(self, request: Request) -> Bool {
   match request {
     :promote(_) | :append(_, _, _) | :standby(_) => self is :server
     :dismiss(_) | :forget_backup(_) | :protect(_, _) | :release(_) | :trim(_) => self is :technician
-    :hold(_, _) | :lift(_) => self is :technician
+    :hold(_, _) | :lift(_) | :prune(_) => self is :technician
     :add_backup(_) => true
     :timelines | :read(_) | :rewind(_) | :standbys | :backups | :plan(_) | :point(_) | :points =>
       true

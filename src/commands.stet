@@ -6,6 +6,7 @@ import server/store
 import ./access { Caller }
 import ./holds
 import ./protocol { Request }
+import ./pruning
 import ./reading
 import ./refusal { Refusal }
 import ./replies { Reply }
@@ -49,6 +50,7 @@ pub fn run(caller: Caller, request: Request, body: [u8]) -> Reply {
       change_to_free((state, _) => restoring.forget_backup(edit state, name))
       replies.done()
     }
+    :prune(count) => replies.backups(change_to_free((state, _) => pruning.prune(edit state, count)))
     :backups => replies.backups(database.state().catalog())
     :plan(target) => {
       now = Clock.now()

@@ -4,6 +4,7 @@ import ./access { Role }
 import ./holds { Hold }
 import ./plans { Backup, Name }
 import ./positions { Piece, Point, Position, TimelineId }
+import ./pruning { KeepCount }
 import ./restoring { Target }
 import ./state { ChunkSize }
 import ./writing { Promotion }
@@ -19,6 +20,7 @@ pub type Request =
   | dismiss(server: Text)
   | add_backup(Backup)
   | forget_backup(Name)
+  | prune(KeepCount)
   | backups
   | plan(Target)
   | protect(Name, Target)
@@ -61,6 +63,7 @@ pub fn parse(line: [u8]) -> Request? {
     ["BACKUP", name, timeline, start, end] =>
       :add_backup(try parse_backup(name, timeline, start, end))
     ["FORGET", name] => :forget_backup(try Name.of(name))
+    ["PRUNE", count] => :prune(try KeepCount.of(try count.parse_digits(10)))
     ["BACKUPS"] => :backups
     ["PLAN", ..] => :plan(try parse_target(words[1..]))
     ["PROTECT", name, ..] => :protect(try Name.of(name), try parse_target(words[2..]))

@@ -38,6 +38,9 @@ test "a line that's incomplete or out of range is rejected" {
     "HOLD audit 2026-05-04T12:00:00Z 2026-05-04T12:00:00.0000009Z",
     "HOLD audit 2026-05-04T12:00:00Z 2026-05-04T11:00:00Z",
     "LIFT {"x".repeat(257)}",
+    "PRUNE +1",
+    "PRUNE 1.0",
+    "PRUNE 18446744073709551617",
   )
   expect parse(line) is none
 }
