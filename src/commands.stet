@@ -1,12 +1,14 @@
 // Carries out a request, and words its reply. A write is answered only once it's on disk, and a
 // read sees only what's on disk.
+import error
 import server/rules
 import server/saved_state
 import server/store
 import ./access { Caller }
 import ./holds
+import ./plans { Backup }
 import ./protocol { Request }
-import ./pruning
+import ./pruning { KeepCount }
 import ./reading
 import ./refusal { Refusal }
 import ./replies { Reply }
@@ -50,7 +52,7 @@ pub fn run(caller: Caller, request: Request, body: [u8]) -> Reply {
       change_to_free((state, _) => restoring.forget_backup(edit state, name))
       replies.done()
     }
-    :prune(count) => replies.backups(change_to_free((state, _) => pruning.prune(edit state, count)))
+    :prune(count) => replies.backups(prune(count))
     :backups => replies.backups(database.state().catalog())
     :plan(target) => {
       now = Clock.now()
@@ -80,6 +82,18 @@ pub fn run(caller: Caller, request: Request, body: [u8]) -> Reply {
     :holds => replies.holds(database.state().holds.all().to_list())
     :trim(cutoff) => replies.number(trim(cutoff))
   }
+}
+
+fn prune(count: KeepCount) -> List<Backup> {
+  // The store turns to its reserve only once a write has found the disk full. This one can be large
+  // enough to be that write.
+  prune_once(count) catch error.Error { status: 507, effect: :not_applied, .. } {
+    prune_once(count)
+  }
+}
+
+fn prune_once(count: KeepCount) -> List<Backup> {
+  change_to_free((state, _) => pruning.prune(edit state, count))
 }
 
 fn trim(cutoff: Moment) -> Int {
