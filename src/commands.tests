@@ -13,7 +13,7 @@ import ./samples { at }
 // ## The model
 
 data Byte { timeline: Int, position: Int, value: u8 }
-data ModelBackup { start: Int, log: List<Byte> }
+data ModelBackup { start: Int, end: Point, log: List<Byte> }
 
 // It has a `second` if it was protected as a moment.
 data ModelPoint { backup: Text, start: Int, target: Point, second: Int? = none }
@@ -123,6 +123,29 @@ fn Model.first_hold_to_need(self, backup: Str) -> Text? {
       @can_restore_at(second) and not without.can_restore_at(second)
     })
   })
+}
+
+fn Model.is_older(self, name: Str, other_name: Str) -> Bool {
+  (one, other) = (@backups[name], @backups[other_name])
+  if one.end.timeline != other.end.timeline { return one.end.timeline < other.end.timeline }
+  if one.end.position != other.end.position { return one.end.position < other.end.position }
+  if one.start != other.start { return one.start < other.start }
+  name < other_name
+}
+
+// Returns the reply.
+fn Model.prune(edit self, count: Int) -> Text {
+  var names = @backups.keys(), lines = List<Text>()
+  names.sort_with((name, other) => @is_older(name, other))
+  for name in names.first_items(max(0, names.size - count)) {
+    if @protected.any((_, point) => point.backup == name) { continue }
+    if @first_hold_to_need(name) is not none { continue }
+    ModelBackup { start, end, .. } = @backups[name]
+    lines.push("\nbackup {name} {end.timeline} {start} {end.position}")
+    @backups.swap_remove(name)
+  }
+
+  "OK {lines.size}{lines.join("")}"
 }
 
 // Whether a held moment is dated by an append that's on disk for its sake alone.
@@ -300,7 +323,7 @@ fn Run.promote(edit self) {
 
 fn Run.add_backup(edit self, name: Str, start: Int, end: Point) {
   expect ask("BACKUP {name} {end.timeline} {start} {end.position}") == "OK"
-  @model.backups[name] = ModelBackup { start, log: @model.log_to(end) }
+  @model.backups[name] = ModelBackup { start, end, log: @model.log_to(end) }
 }
 
 fn Run.add_or_forget_backup(edit self) {
@@ -510,6 +533,22 @@ fn Run.hold_step(edit self) {
   @compare_windows()
 }
 
+// Backups come faster than they're pruned, so that there are often several that a hold could use.
+fn Run.prune_step(edit self) {
+  for _ in 0..2 {
+    name = "nightly-{@rng.below(20)}"
+    end = @any_point()
+    if not @model.backups.has(name) {
+      @add_backup(name, max(@model.origin, end.position - @rng.below(4)), end)
+    }
+  }
+
+  if @rng.below(5) > 0 { return }
+  count = 1 + @rng.below(4)
+  expect ask("PRUNE {count}") == @model.prune(count)
+  expect database.state().backups.all().keys().join(" ") == @model.backups.keys().sorted().join(" ")
+}
+
 // Whatever the model says of trimming and forgetting, a held moment mustn't be lost. Only a write
 // can change what the last second means.
 fn Run.keep_held_moments(edit self, step: fn(edit Run)) {
@@ -654,7 +693,12 @@ fn Run.compare_everything(self) {
 with Fs, Disk, FileInfo, FileControl = FakeDisk.new(), Env = FakeEnv.new(), Log = FakeLog.new()
 
 // The store is a real one, so each change has to pass `State.rules` too.
-fn run_history(seed: u64, has_standbys: Bool = false, has_holds: Bool = false) -> Model {
+fn run_history(
+  seed: u64,
+  has_standbys: Bool = false,
+  has_holds: Bool = false,
+  has_prunes: Bool = false,
+) -> Model {
   with saved_state.Store = saved_state_disk.open_in(database, "data/{seed}") {
     var trial = Run.begin(seed)
     for _ in 0..3 {
@@ -663,6 +707,7 @@ fn run_history(seed: u64, has_standbys: Bool = false, has_holds: Bool = false) -
           run.step()
           if has_standbys { run.standby_step() }
           if has_holds { run.hold_step() }
+          if has_prunes { run.prune_step() }
         })
       }
 
@@ -684,6 +729,10 @@ test "with standbys too, each trim and every answer agrees with the model" (seed
 
 test "with holds too, each trim and every answer agrees with the model" (seed: u64) {
   _ = run_history(seed, has_standbys: seed % 4 == 0, has_holds: true)
+}
+
+test "with prunes too, every answer agrees with the model" (seed: u64) {
+  _ = run_history(seed, has_standbys: seed % 4 == 0, has_holds: true, has_prunes: true)
 }
 
 test "the histories reach a held moment whose next append is wholly trimmed" {
