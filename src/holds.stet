@@ -150,18 +150,31 @@ fn periods_that_need(state: State, tree: Tree, name: Name) -> List<Period> {
   }
 
   backups = state.catalog()
+  rest = backups.filter(backup => backup.name != name)
   proof if is_valid(state) and state.has_tree(tree) {
     windows.the_catalog_restores_what_can_be(state, tree, backups)
-    the_rest_restore_without_it(
-      state,
-      tree,
-      backups,
-      backups.filter(backup => backup.name != name),
-      name,
-    )
+    the_rest_restore_without_it(state, tree, backups, rest, name)
   }
 
-  windows.periods_at(state, stretches.restorable_only_from(state, tree, backups, name))
+  windows.periods_at(state, stretches.restorable_only_from(state, tree, backups, rest))
+}
+
+// Returns points that a held moment means, and that would be lost if only `rest` were left in the
+// catalog. It has just the first in each stretch, since whatever restores that restores the others.
+pub fn points_at_risk(state: State, tree: Tree, rest: [Backup]) -> List<Point> {
+  held = held_periods(state)
+  var points = List<Point>()
+  for stretch in stretches.restorable_only_from(state, tree, state.catalog(), rest) {
+    if first_held_point(state, stretch, held) is some(point) { points.push(point) }
+  }
+
+  points
+}
+
+fn first_held_point(state: State, stretch: Stretch, held: [Period]) -> Point? {
+  period = try moments.period_at(state, stretch)
+  moment = try periods.first_within(period, held)
+  Point { timeline: stretch.timeline, position: held_position(state, stretch.timeline, moment) }
 }
 
 pub fn held_periods(state: State) -> List<Period> {

@@ -42,6 +42,14 @@ pub fn parts_within(whole: Period, periods: [Period]) -> List<Period> {
   Set.of(parts).into_list()
 }
 
+// Returns the earliest moment of `whole` that's in any of the periods.
+pub fn first_within(whole: Period, periods: [Period]) -> Moment? {
+  periods
+    .filter(period => share_a_moment(whole, period))
+    .map(period => max(period.from, whole.from))
+    .min()
+}
+
 // Returns what's left of a period once the holes are cut out of it, as the fewest periods, in
 // order.
 pub fn subtract(whole: Period, holes: [Period]) -> List<Period> {

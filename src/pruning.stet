@@ -1,7 +1,7 @@
 // Takes the old backups out of the catalog, all in one change.
-import ./plans { Backup }
-import ./refusal { Refusal }
-import ./restoring
+import ./covering
+import ./holds
+import ./plans { Backup, Name }
 import ./state { State }
 
 pub type KeepCount = Int where 1 <= it <= 10_000
@@ -12,15 +12,9 @@ pub fn prune(edit state: State, count: KeepCount) -> List<Backup> {
   backups = oldest_first(state.catalog())
   if backups.size <= count { return [] }
 
-  var pruned = List<Backup>()
-  for backup in backups[..backups.size - count] {
-    restoring.forget_backup(edit state, backup.name) catch Refusal(:protected(_) | :held(_)) {
-      continue
-    }
-
-    pruned.push(backup)
-  }
-
+  unprotected = without_protected(state, backups[..backups.size - count])
+  pruned = without_held(state, unprotected)
+  for backup in pruned { state.backups.remove(backup.name) }
   pruned
 }
 
@@ -28,4 +22,23 @@ fn oldest_first(backups: [Backup]) -> List<Backup> {
   backups.sorted_by(
     backup => (backup.end.timeline, backup.end.position, backup.start, backup.name[..])
   )
+}
+
+fn without_protected(state: State, backups: [Backup]) -> List<Backup> {
+  protected = Set.of(state.protected.all().map(row => row.value().backup.name))
+  without(backups, protected)
+}
+
+// Leaves out those that the holds would need, if these were forgotten in turn.
+fn without_held(state: State, backups: [Backup]) -> List<Backup> {
+  if state.holds.size() == 0 { return backups }
+
+  tree = state.tree()
+  rest = without(state.catalog(), Set.of(backups.map(backup => backup.name)))
+  at_risk = holds.points_at_risk(state, tree, rest)
+  without(backups, covering.needed_for(state, tree, backups, at_risk))
+}
+
+fn without(backups: [Backup], names: Set<Name>) -> List<Backup> {
+  backups.filter(backup => not names.has(backup.name))
 }

@@ -111,8 +111,9 @@ pub State is saved_state.Stored {
       gaps_are_unchanged or after.protected.all().all(row => after.has_log_for(row.value()))
     tx.guard_rule("a protected point keeps its log", plans_are_whole)
 
-    backups_are_kept = after.backups.all_old_rows(before.backups, backup => {
-      after.protected.all().all(row => row.value().backup != backup)
+    backups_are_only_added = after.backups.all_old_rows(before.backups, _ => false)
+    backups_are_kept = backups_are_only_added or after.protected.all().all(row => {
+      after.backups.get(row.value().backup.name) == row.value().backup
     })
 
     tx.guard_rule("a protected point keeps its backup", backups_are_kept)

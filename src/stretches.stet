@@ -4,7 +4,7 @@
 part proofs/stretches
 
 import ./pieces { has_byte }
-import ./plans { Backup, leads_to, Name }
+import ./plans { Backup, leads_to }
 import ./positions { Piece, Point, Position, Stretch, TimelineId }
 import ./restoring { has_log }
 import ./retention
@@ -92,28 +92,27 @@ fn joined(lists: [List<Stretch>]) -> List<Stretch> {
   lists.flat_map(list => list)
 }
 
-// Returns every position that can be restored now, and couldn't be without a backup.
+// Returns every position that one of `backups` restores, and none of `rest` does.
 pub fn restorable_only_from(
   state: State,
   tree: Tree,
   backups: [Backup],
-  name: Name,
+  rest: [Backup],
 ) -> List<Stretch> {
-  spec rest = backups.filter(backup => backup.name != name)
-  claim if are_in_bounds(tree, backups) {
+  spec is_sound = are_in_bounds(tree, backups) and are_in_bounds(tree, rest)
+  claim if is_sound {
     (every stretch in result { is_stored(state, tree, stretch) }) and every point: Point {
       has_point(result, point)
         == (restores(state, tree, backups, point) and not restores(state, tree, rest, point))
     }
   }
 
-  others = backups.filter(backup => backup.name != name)
-  kept = restorable(state, tree, others)
+  kept = restorable(state, tree, rest)
   now = restorable(state, tree, backups)
   prove every stretch in now {
-    if are_in_bounds(tree, backups) { keeps_the_rest(kept, stretch) }
+    if is_sound { keeps_the_rest(kept, stretch) }
   } by {
-    a_restore_carries_to_the_rest(kept, state, tree, others, stretch)
+    a_restore_carries_to_the_rest(kept, state, tree, rest, stretch)
   }
 
   parts_before(now, kept)
@@ -199,6 +198,12 @@ fn stretches_from(
   }
 
   stretches
+}
+
+// For each point, returns the earliest position from which the log that leads to it is whole.
+pub fn whole_from(state: State, tree: Tree, points: [Point]) -> List<Position> {
+  gaps = Gaps(state, tree)
+  points.map(point => gaps.whole_from(tree, point))
 }
 
 // Tells how far back any point's line goes before it meets a gap.

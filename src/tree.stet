@@ -75,6 +75,22 @@ pub spec fn Tree.owner(self, line: Int, position: Int) -> Int {
   }
 }
 
+// Returns each line's owner at a position, in order of timeline.
+pub fn Tree.owners_at(self, position: Int) -> List<TimelineId> {
+  var owners = List<TimelineId>()
+  for index, timeline in @timelines {
+    owner = if timeline.parent is some(parent) and position < timeline.start {
+      owners[parent - 1]
+    } else {
+      index + 1
+    }
+
+    owners.push(owner)
+  }
+
+  owners
+}
+
 // Whether the history that leads to a point is also a line's.
 pub spec fn Tree.has_same_past(self, point: Point, line: Int) -> Bool {
   every position in 0..point.position { @owner(point.timeline, position) == @owner(line, position) }

@@ -46,5 +46,8 @@ test "cousins diverge at the earlier of their forks" {
   expect tree.rewind(Point { timeline: 4, position: 230 }).keep_until == min(fork, 150)
 }
 
+expect sample().owners_at(149) == [1, 1, 1, 1]
+expect sample().owners_at(150) == [1, 2, 2, 2]
+
 expect rewind_from(5, 200) fails :missing
 expect rewind_from(2, 149) fails :range(150, 180)

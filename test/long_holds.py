@@ -40,6 +40,14 @@ def hold_every_timeline():
         expect(technician, "FORGET backup-2", "OK")
         expect(technician, "LIFT all", "OK")
 
+        # The holds need the first backup on every timeline, and the points need the others.
+        expect(technician, "PRUNE 1", "OK 0")
+        for n in range(3, QUOTA + 1):
+            technician.ok(f"RELEASE point-{n}")
+        pruned = [f"backup backup-{n} {n} {n + 3} {n + 3}" for n in range(3, QUOTA)]
+        expect_lines(technician, "PRUNE 1", pruned)
+        expect_lines(technician, "WINDOWS", [f"window {at(2)} {latest}"])
+
 
 if __name__ == "__main__":
     hold_every_timeline()

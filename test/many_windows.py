@@ -35,6 +35,14 @@ def hold_between_gaps():
         expect(technician, f"FORGET backup-{MAX_HOLDS}", "OK")
         expect_lines(technician, "WINDOWS", windows[:MAX_HOLDS] + windows[MAX_HOLDS + 1 :])
 
+        # With no points left, a prune leaves just the held windows.
+        for line in technician.lines("POINTS"):
+            technician.ok(f"RELEASE {line.split()[1]}")
+        unheld = [n for n in range(MAX_HOLDS - 1, QUOTA - 1) if n != MAX_HOLDS]
+        pruned = [f"backup backup-{n} 1 {4 * n + 2} {4 * n + 2}" for n in unheld]
+        expect_lines(technician, "PRUNE 1", pruned)
+        expect_lines(technician, "WINDOWS", windows[: MAX_HOLDS - 1] + windows[-1:])
+
 
 if __name__ == "__main__":
     hold_between_gaps()
