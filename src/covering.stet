@@ -1,14 +1,55 @@
 // Chooses which of some backups have to stay, so that some points can still be restored. Trying the
 // catalog without each one in turn would take minutes when it's full.
-import ./plans { Backup, Name }
+import ./plans { Backup, leads_to, Name }
 import ./positions { Point, Position }
+import ./restoring { has_log }
 import ./state { State }
 import ./stretches
-import ./tree { Tree }
+import ./tree { lines_that_share_a_byte_share_its_past, Tree }
+
+pub spec fn serves(state: State, tree: Tree, backup: Backup, point: Point) -> Bool {
+  leads_to(tree, backup, point) and has_log(state, tree, backup.start, point)
+}
+
+pub spec fn have_distinct_names(backups: [Backup]) -> Bool {
+  every index in 0..backups.size {
+    every earlier in 0..index { backups[earlier].name != backups[index].name }
+  }
+}
 
 // Drops each backup in turn, unless it's the last that's left for one of the points. Returns the
 // names of those that stay.
 pub fn needed_for(state: State, tree: Tree, backups: [Backup], points: [Point]) -> Set<Name> {
+  spec is_sound = stretches.are_in_bounds(tree, backups)
+    and have_distinct_names(backups)
+    and every point in points { tree.has(point) }
+
+  // No point is lost.
+  claim if is_sound {
+    every point in points {
+      if any backup in backups { serves(state, tree, backup, point) } {
+        any backup in backups {
+          result.has(backup.name) and serves(state, tree, backup, point)
+        }
+      }
+    }
+  }
+
+  // Each one that stays is the only one left for some point.
+  claim if is_sound {
+    every backup in backups {
+      if result.has(backup.name) {
+        any point in points {
+          serves(state, tree, backup, point) and every other in backups {
+            if result.has(other.name) and serves(state, tree, other, point) {
+              other.name == backup.name
+            }
+          }
+        }
+      }
+    }
+  }
+
   if points.is_empty() { return Set() }
 
   whole_from = stretches.whole_from(state, tree, points)
@@ -16,12 +57,55 @@ pub fn needed_for(state: State, tree: Tree, backups: [Backup], points: [Point]) 
   // Each point starts out relying on the last backup that restores it.
   var relies_on = List<Size?>.filled(points.size, none)
   for index, backup in backups {
+    invariant relies_on.size == points.size
+    invariant if is_sound {
+      every at, point in points {
+        (if relies_on[at] is some(own) { own < index and serves(state, tree, backups[own], point) })
+          and every other in 0..index {
+            if serves(state, tree, backups[other], point) {
+              relies_on[at] is some(own) and other <= own
+            }
+          }
+      }
+    }
+
     rely_on(edit relies_on, index, restored_by(tree, backup, points, whole_from))
   }
 
   // A backup that stays takes over all the points that it restores, which can free a later one.
+  spec last = relies_on
   var needed = Set<Name>()
   for index, backup in backups {
+    invariant relies_on.size == points.size
+    invariant if is_sound {
+      every later in index..backups.size { not needed.has(backups[later].name) }
+    }
+
+    invariant if is_sound {
+      every at, point in points {
+        if relies_on[at] is some(own) and own < index {
+          needed.has(backups[own].name) and serves(state, tree, backups[own], point)
+        } else {
+          relies_on[at] == last[at] and every earlier in 0..index {
+            not (needed.has(backups[earlier].name) and serves(state, tree, backups[earlier], point))
+          }
+        }
+      }
+    }
+
+    invariant if is_sound {
+      every kept in 0..index {
+        if needed.has(backups[kept].name) {
+          any at, point in points {
+            last[at] == kept and every earlier in 0..kept {
+              not (needed.has(backups[earlier].name)
+                and serves(state, tree, backups[earlier], point))
+            }
+          }
+        }
+      }
+    }
+
     if not relies_on.has(index) { continue }
     needed.add(backup.name)
     rely_on(edit relies_on, index, restored_by(tree, backup, points, whole_from))
@@ -31,6 +115,11 @@ pub fn needed_for(state: State, tree: Tree, backups: [Backup], points: [Point]) 
 }
 
 fn rely_on(edit relies_on: List<Size?>, backup: Size, is_restored: [Bool]) {
+  claim relies_on.size == old relies_on.size
+  claim every index in 0..relies_on.size {
+    relies_on[index] == if is_restored[index] { some(backup) } else { (old relies_on)[index] }
+  }
+
   for index in 0..relies_on.size {
     if is_restored[index] { relies_on[index] = backup }
   }
@@ -38,9 +127,28 @@ fn rely_on(edit relies_on: List<Size?>, backup: Size, is_restored: [Bool]) {
 
 // Tells which points a backup restores, given how far back each one's log is whole.
 fn restored_by(tree: Tree, backup: Backup, points: [Point], whole_from: [Position]) -> List<Bool> {
+  claim result.size == points.size
+  claim every state: State {
+    if stretches.tells_whole_log(whole_from, state, tree, points)
+        and tree.has(backup.end)
+        and tree.timelines[0].start <= backup.start {
+      every index, point in points {
+        if tree.has(point) { result[index] == serves(state, tree, backup, point) }
+      }
+    }
+  }
+
   // Lines that share the backup's last byte share all of its past.
   owners = tree.owners_at(backup.end.position - 1)
   own = owners[backup.end.timeline - 1]
+  prove every point in points {
+    if tree.has(point) {
+      tree.has_same_past(backup.end, point.timeline) == (owners[point.timeline - 1] == own)
+    }
+  } by {
+    lines_that_share_a_byte_share_its_past(tree, backup.end, point.timeline)
+  }
+
   List.filled_by(points.size, index => {
     owners[points[index].timeline - 1] == own
       and backup.end.position <= points[index].position

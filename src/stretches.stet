@@ -200,8 +200,17 @@ fn stretches_from(
   stretches
 }
 
+// Whether the log that leads to each point is whole from its start on, and from nowhere earlier.
+pub spec fn tells_whole_log(starts: [Position], state: State, tree: Tree, points: [Point]) -> Bool {
+  starts.size == points.size and every index, point in points {
+    if tree.has(point) { is_whole_from(state, tree, point, starts[index]) }
+  }
+}
+
 // For each point, returns the earliest position from which the log that leads to it is whole.
 pub fn whole_from(state: State, tree: Tree, points: [Point]) -> List<Position> {
+  claim tells_whole_log(result, state, tree, points)
+
   gaps = Gaps(state, tree)
   points.map(point => gaps.whole_from(tree, point))
 }

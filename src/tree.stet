@@ -77,6 +77,9 @@ pub spec fn Tree.owner(self, line: Int, position: Int) -> Int {
 
 // Returns each line's owner at a position, in order of timeline.
 pub fn Tree.owners_at(self, position: Int) -> List<TimelineId> {
+  claim result.size == @timelines.size
+  claim every index, owner in result { owner == @owner(index + 1, position) }
+
   var owners = List<TimelineId>()
   for index, timeline in @timelines {
     owner = if timeline.parent is some(parent) and position < timeline.start {
@@ -94,6 +97,22 @@ pub fn Tree.owners_at(self, position: Int) -> List<TimelineId> {
 // Whether the history that leads to a point is also a line's.
 pub spec fn Tree.has_same_past(self, point: Point, line: Int) -> Bool {
   every position in 0..point.position { @owner(point.timeline, position) == @owner(line, position) }
+}
+
+pub proof fn lines_that_share_a_byte_share_its_past(tree: Tree, point: Point, line: TimelineId) {
+  require point.timeline <= tree.timelines.size and line <= tree.timelines.size
+
+  spec last = point.position - 1
+  claim tree.has_same_past(point, line)
+    == (tree.owner(point.timeline, last) == tree.owner(line, last))
+
+  decreases point.timeline + line
+
+  if point.timeline > line and tree.timelines[point.timeline - 1].parent is some(parent) {
+    lines_that_share_a_byte_share_its_past(tree, Point { ..point, timeline: parent }, line)
+  } else if tree.timelines[line - 1].parent is some(parent) {
+    lines_that_share_a_byte_share_its_past(tree, point, parent)
+  }
 }
 
 // Returns a position of a line as a point on the ancestor that it belongs to.
