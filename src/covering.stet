@@ -17,6 +17,42 @@ pub spec fn have_distinct_names(backups: [Backup]) -> Bool {
   }
 }
 
+// Whether the kept backups restore each of the points that any backup does.
+pub spec fn are_enough(
+  kept: Set<Name>,
+  state: State,
+  tree: Tree,
+  backups: [Backup],
+  points: [Point],
+) -> Bool {
+  every point in points {
+    if any backup in backups { serves(state, tree, backup, point) } {
+      any backup in backups { kept.has(backup.name) and serves(state, tree, backup, point) }
+    }
+  }
+}
+
+// Whether each kept backup is the only one of them that restores some point.
+pub spec fn are_all_needed(
+  kept: Set<Name>,
+  state: State,
+  tree: Tree,
+  backups: [Backup],
+  points: [Point],
+) -> Bool {
+  every backup in backups {
+    if kept.has(backup.name) {
+      any point in points {
+        serves(state, tree, backup, point) and every other in backups {
+          if kept.has(other.name) and serves(state, tree, other, point) {
+            other.name == backup.name
+          }
+        }
+      }
+    }
+  }
+}
+
 // Drops each backup in turn, unless it's the last that's left for one of the points. Returns the
 // names of those that stay.
 pub fn needed_for(state: State, tree: Tree, backups: [Backup], points: [Point]) -> Set<Name> {
@@ -24,31 +60,8 @@ pub fn needed_for(state: State, tree: Tree, backups: [Backup], points: [Point]) 
     and have_distinct_names(backups)
     and every point in points { tree.has(point) }
 
-  // No point is lost.
-  claim if is_sound {
-    every point in points {
-      if any backup in backups { serves(state, tree, backup, point) } {
-        any backup in backups {
-          result.has(backup.name) and serves(state, tree, backup, point)
-        }
-      }
-    }
-  }
-
-  // Each one that stays is the only one left for some point.
-  claim if is_sound {
-    every backup in backups {
-      if result.has(backup.name) {
-        any point in points {
-          serves(state, tree, backup, point) and every other in backups {
-            if result.has(other.name) and serves(state, tree, other, point) {
-              other.name == backup.name
-            }
-          }
-        }
-      }
-    }
-  }
+  claim if is_sound { are_enough(result, state, tree, backups, points) }
+  claim if is_sound { are_all_needed(result, state, tree, backups, points) }
 
   if points.is_empty() { return Set() }
 

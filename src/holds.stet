@@ -91,6 +91,11 @@ pub spec fn is_held(state: State, moment: Moment) -> Bool {
   any (_, hold) in state.holds.entries() { hold.period().has(moment) }
 }
 
+// Whether a held moment means a point.
+pub spec fn is_held_at(state: State, point: Point) -> Bool {
+  any moment: Moment { is_held(state, moment) and was_at(state, point, moment) }
+}
+
 // Whether each held moment that could be restored before a change still can be.
 pub spec fn are_honored(before: State, after: State, tree: Tree) -> Bool {
   every moment: Moment {
@@ -159,12 +164,56 @@ fn periods_that_need(state: State, tree: Tree, name: Name) -> List<Period> {
   windows.periods_at(state, stretches.restorable_only_from(state, tree, backups, rest))
 }
 
+pub spec fn is_at_risk(state: State, tree: Tree, rest: [Backup], point: Point) -> Bool {
+  is_held_at(state, point)
+    and can_restore(state, tree, point)
+    and not stretches.restores(state, tree, rest, point)
+}
+
+// Whether these points are at risk, and any other that is has whole log from one of them.
+pub spec fn are_first_at_risk(firsts: [Point], state: State, tree: Tree, rest: [Backup]) -> Bool {
+  (every first in firsts { is_at_risk(state, tree, rest, first) }) and every point: Point {
+    if is_at_risk(state, tree, rest, point) {
+      any first in firsts {
+        first.timeline == point.timeline
+          and stretches.follows_whole_log(state, point, first.position)
+      }
+    }
+  }
+}
+
 // Returns points that a held moment means, and that would be lost if only `rest` were left in the
 // catalog. It has just the first in each stretch, since whatever restores that restores the others.
 pub fn points_at_risk(state: State, tree: Tree, rest: [Backup]) -> List<Point> {
+  spec is_sound = is_valid(state) and state.has_tree(tree) and stretches.are_in_bounds(tree, rest)
+  claim if is_sound { succeeds and are_first_at_risk(result, state, tree, rest) }
+
+  backups = state.catalog()
+  proof if is_sound {
+    windows.the_catalog_restores_what_can_be(state, tree, backups)
+  }
+
+  first_held_points(state, stretches.restorable_only_from(state, tree, backups, rest))
+}
+
+fn first_held_points(state: State, stored: [Stretch]) -> List<Point> {
+  spec is_sound = is_valid(state) and every stretch in stored { state.has_all_of(stretch) }
+  claim if is_sound {
+    succeeds
+      and (every first in result { has_point(stored, first) and is_held_at(state, first) })
+      and every point: Point {
+        if has_point(stored, point) and is_held_at(state, point) {
+          any first in result {
+            first.timeline == point.timeline
+              and stretches.follows_whole_log(state, point, first.position)
+          }
+        }
+      }
+  }
+
   held = held_periods(state)
   var points = List<Point>()
-  for stretch in stretches.restorable_only_from(state, tree, state.catalog(), rest) {
+  for stretch in stored {
     if first_held_point(state, stretch, held) is some(point) { points.push(point) }
   }
 
@@ -172,6 +221,19 @@ pub fn points_at_risk(state: State, tree: Tree, rest: [Backup]) -> List<Point> {
 }
 
 fn first_held_point(state: State, stretch: Stretch, held: [Period]) -> Point? {
+  spec is_sound = is_valid(state)
+    and state.has_all_of(stretch)
+    and every moment: Moment { has_moment(held, moment) == is_held(state, moment) }
+  claim if is_sound {
+    succeeds and if result is some(first) { stretch.has(first) and is_held_at(state, first) }
+  }
+
+  claim every point: Point {
+    if is_sound and stretch.has(point) and is_held_at(state, point) {
+      succeeds and result is some(first) and first.position <= point.position
+    }
+  }
+
   period = try moments.period_at(state, stretch)
   moment = try periods.first_within(period, held)
   Point { timeline: stretch.timeline, position: held_position(state, stretch.timeline, moment) }

@@ -44,6 +44,13 @@ pub fn parts_within(whole: Period, periods: [Period]) -> List<Period> {
 
 // Returns the earliest moment of `whole` that's in any of the periods.
 pub fn first_within(whole: Period, periods: [Period]) -> Moment? {
+  claim if result is some(first) { whole.has(first) and has_moment(periods, first) }
+  claim every moment: Moment {
+    if whole.has(moment) and has_moment(periods, moment) {
+      result is some(first) and first <= moment
+    }
+  }
+
   periods
     .filter(period => share_a_moment(whole, period))
     .map(period => max(period.from, whole.from))

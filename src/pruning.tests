@@ -5,7 +5,6 @@ import server/rules
 import server/saved_state
 import server/saved_state_disk
 import ./client { ask, send_as }
-import ./restoring
 import ./samples { at }
 import ./state { database }
 

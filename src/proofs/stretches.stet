@@ -63,7 +63,7 @@ spec fn are_firsts(
     }
 }
 
-spec fn follows_whole_log(state: State, point: Point, first: Int) -> Bool {
+pub spec fn follows_whole_log(state: State, point: Point, first: Int) -> Bool {
   first <= point.position
     and every position in first..point.position { not state.is_trimmed(point.timeline, position) }
 }

@@ -1,0 +1,160 @@
+// Why a prune loses no held moment, and leaves no older backup that it could take out.
+part of pruning
+
+proof fn the_catalog_lists_each_backup_once(state: State, catalog: [Backup]) {
+  require validity.has_backups_in_bounds(state)
+  require identical(catalog, state.backups.entries().map(((_, backup)) => backup))
+
+  claim are_listed(state, catalog) and have_distinct_names(catalog)
+  claim every (_, backup) in state.backups.entries() { catalog.has(backup) }
+
+  spec rows = state.backups.entries()
+  prove every index in 0..rows.size { catalog[index].name == rows[index].0 }
+}
+
+proof fn those_after_it_are_newer(sorted: [Backup], index: Size) {
+  require are_oldest_first(sorted), index < sorted.size
+
+  claim count_newer(sorted, sorted[index]) == sorted.size - 1 - index
+
+  count_join(sorted[..index + 1], sorted[index + 1..], other => is_older(sorted[index], other))
+  prove count_newer(sorted[..index + 1], sorted[index]) == 0
+  prove count_newer(sorted[index + 1..], sorted[index]) == sorted.size - 1 - index
+}
+
+// Whether the holds can do without all of `spare`, and then need each of the other candidates.
+spec fn are_the_spare_ones(
+  spare: [Backup],
+  candidates: [Backup],
+  state: State,
+  tree: Tree,
+) -> Bool {
+  (every backup in spare { candidates.has(backup) })
+    and (every point: Point {
+      if holds.is_held_at(state, point) and can_restore(state, tree, point) {
+        can_restore_without(state, tree, spare, point)
+      }
+    })
+    and every backup in candidates {
+      spare.has(backup) or any point: Point { is_last_for(state, tree, spare, backup, point) }
+    }
+}
+
+spec fn can_restore_without(state: State, tree: Tree, spare: [Backup], point: Point) -> Bool {
+  any (_, backup) in state.backups.entries() {
+    not spare.has(backup) and serves(state, tree, backup, point)
+  }
+}
+
+// Whether a point is held, and would have just one backup without the spare ones.
+spec fn is_last_for(
+  state: State,
+  tree: Tree,
+  spare: [Backup],
+  backup: Backup,
+  point: Point,
+) -> Bool {
+  holds.is_held_at(state, point)
+    and tree.has(point)
+    and serves(state, tree, backup, point)
+    and every (name, other) in state.backups.entries() {
+      if serves(state, tree, other, point) { spare.has(other) or name == backup.name }
+    }
+}
+
+proof fn covering_the_first_points_is_enough(
+  spare: [Backup],
+  candidates: [Backup],
+  rest: [Backup],
+  firsts: [Point],
+  needed: Set<Name>,
+  state: State,
+  tree: Tree,
+) {
+  require validity.has_backups_in_bounds(state),
+    are_listed(state, candidates),
+    are_listed(state, rest)
+  require every (_, backup) in state.backups.entries() {
+    rest.has(backup) != candidates.has(backup)
+  }
+
+  require holds.are_first_at_risk(firsts, state, tree, rest)
+  require covering.are_enough(needed, state, tree, candidates, firsts)
+  require covering.are_all_needed(needed, state, tree, candidates, firsts)
+  require every backup: Backup {
+    spare.has(backup) == (candidates.has(backup) and not needed.has(backup.name))
+  }
+
+  claim are_the_spare_ones(spare, candidates, state, tree)
+
+  prove every first in firsts { can_restore_without(state, tree, spare, first) }
+  prove every point: Point {
+    if holds.is_at_risk(state, tree, rest, point) { can_restore_without(state, tree, spare, point) }
+  }
+}
+
+proof fn removing_unprotected_backups_keeps_it_valid(
+  before: State,
+  after: State,
+  removed: [Backup],
+) {
+  require is_valid(before), only_removes(before, after, removed)
+  require every backup in removed { not is_protected(before, backup.name) }
+
+  claim is_valid(after)
+}
+
+proof fn removing_the_spare_ones_suits_the_holds(
+  before: State,
+  after: State,
+  tree: Tree,
+  candidates: [Backup],
+  spare: [Backup],
+) {
+  require only_removes(before, after, spare), are_listed(before, candidates)
+  require are_the_spare_ones(spare, candidates, before, tree)
+
+  claim holds.are_honored(before, after, tree)
+  claim every backup in candidates {
+    spare.has(backup)
+      or any (_, hold) in after.holds.entries() { hold.needs(after, tree, backup.name) }
+  }
+
+  prove every point: Point {
+    if tree.has(point) and can_restore_without(before, tree, spare, point) {
+      can_restore(after, tree, point)
+    }
+  }
+
+  prove every backup in candidates {
+    every point: Point {
+      if not spare.has(backup) and is_last_for(before, tree, spare, backup, point) {
+        any (_, hold) in after.holds.entries() { hold.needs(after, tree, backup.name) }
+      }
+    }
+  } by {
+    a_hold_needs_the_last_backup(before, after, tree, spare, backup, point)
+  }
+}
+
+proof fn a_hold_needs_the_last_backup(
+  before: State,
+  after: State,
+  tree: Tree,
+  spare: [Backup],
+  backup: Backup,
+  point: Point,
+) {
+  require only_removes(before, after, spare), before.backups.row(backup.name) == backup
+  require not spare.has(backup), is_last_for(before, tree, spare, backup, point)
+
+  claim any (_, hold) in after.holds.entries() { hold.needs(after, tree, backup.name) }
+
+  prove after.backups.row(backup.name) == backup
+  prove can_restore(after, tree, point)
+  prove every moment: Moment {
+    if moments.was_at(before, point, moment) {
+      moments.was_at(after, point, moment) and holds.needs_backup(after, tree, moment, backup.name)
+    }
+  }
+}
