@@ -52,7 +52,10 @@
 - A moment means the database as its users saw it then, even if that branch was later abandoned.
 - Nothing is trimmed until a technician gives a cutoff. Abandoned branches are trimmed like any other.
 - On a full disk, BACKUP, PROTECT, HOLD and STANDBY get `ERR down`. The reserve is for freeing
-  space, by FORGET, RELEASE, LIFT, DISMISS and TRIM.
+  space, by FORGET, PRUNE, RELEASE, LIFT, DISMISS and TRIM.
+- If another program takes the space that the store gives up from its reserve, about a megabyte is
+  left. A PRUNE of more names than that holds (2,000 of the longest fit, and 4,000 don't) then gets
+  `ERR down`, and changes nothing. A higher count takes out fewer.
 - STANDBY checks only the log that a server lacks, so it may accept a position that an earlier trim
   made unrestorable. PLAN for that position tells.
 - If the follower's clock is set back, PLAN may refuse a settled moment as `future`. WINDOWS then
@@ -102,6 +105,8 @@
 - WINDOWS and HOLD read the first and last append of each window, and writes wait for a HOLD. With
   512 KiB appends that's about a millisecond a window, so 10,000 such windows, which hold 10 GB of
   log, would take about the whole ten seconds that a command may.
+- While a hold stands, PRUNE reads up to three appends for each run of log that only its older
+  backups restore, and writes wait for it. With 512 KiB appends, 10,000 such runs took 7.4 seconds.
 - TIMELINES percent-encodes a writer's name, and all times in replies are in UTC.
 - A connection is closed after ten idle minutes, or if a request takes over a minute to arrive or its
   line is over 1,024 bytes.

@@ -65,6 +65,7 @@ A request is a line of words, and the first is `AUTH server TOKEN` or `AUTH tech
 | `BACKUP name timeline start end` | anyone | Records a base backup that was taken while the log grew from start to end. The timeline is the one that it ended on. |
 | `BACKUPS` | anyone | Lists `backup name timeline start end`. |
 | `FORGET name` | technician | Takes a backup out of the catalog, unless a protected point or a hold needs it. |
+| `PRUNE count` | technician | Keeps the newest `count` backups, and takes out each older one that no protected point or hold needs. Once that's on disk, lists those that it took out, oldest first, as `backup name timeline start end`. |
 | `PLAN target` | anyone | Lists a backup, the pieces to replay on it, and the target. |
 | `PROTECT name target` | technician | Makes a protected restore point, and lists its plan. |
 | `POINT name` | anyone | Lists that plan again. |
@@ -126,6 +127,14 @@ For each hold and each timeline, even an abandoned one, a trim takes the first a
 
 **A hold never refuses an append or a promotion, so a later promotion from a position that can't be restored leaves a hole in it.** The hole lasts until the new timeline reaches a backup of its own, and `WINDOWS` shows it. Have standbys report, so that trims leave room for their promotion.
 
+### Pruning the catalog
+
+`PRUNE` takes a count from 1 to 10,000. Of two backups, the newer is the one on the timeline with the higher number, then the one with the greater end, then the greater start, and then the name that's later in `BACKUPS`. It doesn't matter when they were recorded, or whether their log has been trimmed.
+
+It does what a `FORGET` of each older backup would, sent oldest first, but all at once or not at all. **A backup that a protected point or a hold needs stays in the catalog, so delete only the files of those that are listed.** If either of two would do for a hold, the newer stays. Any other moment, or a standby's position, may be left with no backup.
+
+It removes no log, and the names that it frees can be used again. It works on a full disk, within the reserve that NOTES.md describes. If its reply is lost, sending it again won't list what the first one took out, so compare your files with `BACKUPS`.
+
 ### Keeping the last seven days
 
 Trimming to seven days ago and keeping seven nightly backups isn't enough, since the oldest of those hours need the backup from before them. Keep a hold with no end, and move it forward each day:
@@ -133,7 +142,7 @@ Trimming to seven days ago and keeping seven nightly backups isn't enough, since
 1. `HOLD` from seven days ago to `-`, under a new name.
 2. Only if that gave `OK`, `LIFT` yesterday's hold.
 3. `TRIM` to seven days ago.
-4. `FORGET` the old backups. Keep the files of any that gets `ERR held`.
+4. `PRUNE 7`, and delete the files of those that it lists. Or `FORGET` each old backup, and keep the files of any that's refused.
 
 If a promotion has left a hole in the week, step 1 is refused. Leave yesterday's hold standing until the hole is over seven days old, or hold each period that `WINDOWS` lists, the current one with no end.
 
@@ -265,21 +274,27 @@ Windows and holds:
 - Every settled moment that `PLAN` restores is in a window. That `PLAN` finds each moment in a window is only tested, since it uses an index.
 - A new hold is accepted exactly when there's room for it, it starts at a settled moment, and all of its settled moments are in a window. It's then saved as it was given. A repeat or a refusal changes nothing. Which refusal is given is only tested.
 - No command changes a hold's period, and nothing ends it but a `LIFT` of its name.
-- A held moment that has a known position, a backup and the log between them still has all three after any `TRIM`, `FORGET`, `RELEASE` or `DISMISS`.
+- A held moment that has a known position, a backup and the log between them still has all three after any `TRIM`, `FORGET`, `PRUNE`, `RELEASE` or `DISMISS`.
 - `FORGET` refuses a listed backup only if a protected point uses it, or a held moment can't be restored without it. That it names the first such hold is only tested.
+
+Pruning:
+
+- `PRUNE` lists exactly the backups that left the catalog, once each and oldest first, and changes nothing else.
+- It never takes out one of the newest `count`, or a protected point's backup.
+- An older backup stays only if a protected point uses it, or a held moment can't be restored from the others that stay. That it's the newer of two that would do is only tested.
 
 ### Where the proofs stop
 
 - They take the store's library on trust, and are about calls that return, so they don't rule out a panic.
 - They take a backup's label on trust. Nothing checks that its files exist, or hold what it says.
 - They start from a parsed request and end at the answer's values. Parsing, passing a request to the right function and wording the reply are only tested.
-- Those on moments and windows, and on what protected points, holds and standbys keep, rest on the stored data being in order, as src/validity.stet defines it. That's proved of a new store and kept by every change, but a folder isn't checked for it when it's opened.
+- Those on moments, windows and pruning, and on what protected points, holds and standbys keep, rest on the stored data being in order, as src/validity.stet defines it. That's proved of a new store and kept by every change, but a folder isn't checked for it when it's opened.
 - The append that dates a moment is looked up in an index on disk, which a proof can't see into. The row that it gives is checked on every call. That it misses none, so that a moment is refused only when it has to be, is only tested.
 - That bytes leave the disk only once they're marked as trimmed is checked on every change, and nothing is saved if it's broken. The proofs that the data stays in order, and that an unprotected moment keeps its position, rely on that check.
 
 ### What's only tested
 
-- Random histories go through the parser, the commands and a real store, and are compared with a slow model. They have three servers, with and without reports and holds, and logs that start at several places from 0 to near the last position. Beside what's proved, they cover which moments can still be found, that a trim keeps the byte after a held period and frees all that it may, and that a saved plan still restores the database as it was after later failovers.
-- Simulated crashes, power cuts, disk faults and races check that acknowledged writes, reports and holds survive. test/run.py also kills the built program in mid-stream, fills each quota, and trims under 5,000 standbys.
-- test/crowded.py fills stores with timelines, backups and protected points all at once, and checks that each command is answered within ten seconds. test/long_holds.py and test/many_windows.py do so with all four quotas full. Their appends are small, so they leave out the cost of large ones, which NOTES.md gives.
+- Random histories go through the parser, the commands and a real store, and are compared with a slow model. They have three servers, with and without reports, holds and prunes, and logs that start at several places from 0 to near the last position. Beside what's proved, they cover which moments can still be found, that a trim keeps the byte after a held period and frees all that it may, and that a saved plan still restores the database as it was after later failovers.
+- Simulated crashes, power cuts, disk faults and races check that acknowledged writes, reports and holds survive, and that a prune happens wholly or not at all. test/run.py also kills the built program in mid-stream, fills each quota, and trims under 5,000 standbys.
+- test/crowded.py fills stores with timelines, backups and protected points all at once, and checks that each command is answered within ten seconds. test/long_holds.py and test/many_windows.py do so with all four quotas full, and test/full_catalog.py for `PRUNE` with the longest names. Their appends are small, so they leave out the cost of large ones, which NOTES.md gives.
 - That a valid append or promotion is accepted is tested in both. Parsing, sign-in, roles, a full disk and the wording of replies have example tests, and a test runs the three conversations on this page.
