@@ -70,7 +70,6 @@ pub fn needed_for(state: State, tree: Tree, backups: [Backup], points: [Point]) 
   // Each point starts out relying on the last backup that restores it.
   var relies_on = List<Size?>.filled(points.size, none)
   for index, backup in backups {
-    invariant relies_on.size == points.size
     invariant if is_sound {
       every at, point in points {
         (if relies_on[at] is some(own) { own < index and serves(state, tree, backups[own], point) })
@@ -89,7 +88,6 @@ pub fn needed_for(state: State, tree: Tree, backups: [Backup], points: [Point]) 
   spec last = relies_on
   var needed = Set<Name>()
   for index, backup in backups {
-    invariant relies_on.size == points.size
     invariant if is_sound {
       every later in index..backups.size { not needed.has(backups[later].name) }
     }

@@ -73,7 +73,6 @@ pub fn prune(edit state: State, count: KeepCount) -> List<Backup> {
   pruned = without_held(state, unprotected)
   remove(edit state, pruned)
   proof if is_valid(before) {
-    removing_unprotected_backups_keeps_it_valid(before, state, pruned)
     removing_the_spare_ones_suits_the_holds(before, state, before.tree(), unprotected, pruned)
   }
 

@@ -7,19 +7,12 @@ proof fn the_catalog_lists_each_backup_once(state: State, catalog: [Backup]) {
 
   claim are_listed(state, catalog) and have_distinct_names(catalog)
   claim every (_, backup) in state.backups.entries() { catalog.has(backup) }
-
-  spec rows = state.backups.entries()
-  prove every index in 0..rows.size { catalog[index].name == rows[index].0 }
 }
 
 proof fn those_after_it_are_newer(sorted: [Backup], index: Size) {
   require are_oldest_first(sorted), index < sorted.size
 
   claim count_newer(sorted, sorted[index]) == sorted.size - 1 - index
-
-  count_join(sorted[..index + 1], sorted[index + 1..], other => is_older(sorted[index], other))
-  prove count_newer(sorted[..index + 1], sorted[index]) == 0
-  prove count_newer(sorted[index + 1..], sorted[index]) == sorted.size - 1 - index
 }
 
 // Whether the holds can do without all of `spare`, and then need each of the other candidates.
@@ -91,17 +84,6 @@ proof fn covering_the_first_points_is_enough(
   prove every point: Point {
     if holds.is_at_risk(state, tree, rest, point) { can_restore_without(state, tree, spare, point) }
   }
-}
-
-proof fn removing_unprotected_backups_keeps_it_valid(
-  before: State,
-  after: State,
-  removed: [Backup],
-) {
-  require is_valid(before), only_removes(before, after, removed)
-  require every backup in removed { not is_protected(before, backup.name) }
-
-  claim is_valid(after)
 }
 
 proof fn removing_the_spare_ones_suits_the_holds(
