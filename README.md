@@ -241,6 +241,8 @@ Here recife takes over at 05:00, with two more bytes than the follower, which we
 
 ## What's proved
 
+These rules are about what each command answers and saves. That what's saved survives a crash is only tested, as are sign-in and roles.
+
 Writing and reading:
 
 - Only the server that was promoted last gets an append acknowledged, and the bytes that it sent are then the ones in the store. New bytes and promotions are saved with the times that the primary gave. An older timeline never grows, and no timeline is removed or moved.
@@ -252,13 +254,13 @@ Restoring:
 
 - A plan is for the target that was asked for, and starts from a listed backup of the target's own past. Its pieces run from that backup's start to the target without a gap, all on the target's line of ancestry, and none has been trimmed when the plan is made.
 - A plan to a position is refused only if no backup and untrimmed log lead there.
-- A moment means at most one position, on the timeline that was promoted last by then. Each stored append that's dated at or before the moment was written before that position, and each later one after it.
+- A moment means at most one position, on the timeline that was promoted last by then. That position comes after each stored append that's dated at or before the moment, and before each later one, in the order of writing.
 
 Protecting and trimming:
 
 - An accepted `PROTECT` leaves the plan that it returns saved under its name, for the target that was asked for. No command replaces that plan, trims a byte of it or forgets its backup until the point is released. Nothing releases it but a `RELEASE` of its name.
-- A moment is protected only if it's settled. It then stays settled, and an append or a promotion that's dated at or before it changes nothing. Until the release, it means the same position after any command, since a trim never frees the append that starts at that point.
-- Each moment from a trim's cutoff on that could be restored before the trim still has a backup and all the log after it. It keeps its position too, unless an earlier trim with a later cutoff had taken its next byte. This doesn't cover a server that's later promoted from trimmed log, which needs a new backup.
+- A moment is protected only if it's settled. It then stays settled, and an append or a promotion that's dated at or before it changes nothing. Until the release, it means the same position after any command.
+- Each moment from a trim's cutoff on that could be restored before the trim still has a backup, and all the log from there to that moment. It also keeps its position, unless an earlier trim had taken the byte after it. In that case, `PLAN` may then work only for the position, and not for the time. This doesn't cover a server that's later promoted from trimmed log, which needs a new backup.
 - Only `TRIM` trims a byte, and it then stays trimmed.
 
 Standbys:
@@ -266,12 +268,12 @@ Standbys:
 - A report is accepted exactly when its timeline exists, its position isn't before that timeline's start, and none of the log that the server lacks has been trimmed. It's then saved as it was given. A refusal changes nothing.
 - Nothing replaces or removes a report but its server's next one, that server's own new promotion, or a `DISMISS` of its name.
 - While a report stands, no trim takes a byte that the server lacks at the time of that trim.
-- Its reported position, and each one that it would reach by catching up, can still be restored after a trim if it could be before. A position past its timeline's end counts as that end. This doesn't cover a later failover to log that was already trimmed.
+- Its reported position, and each one that it would reach by catching up, can still be restored after a trim if it could be before. A position past its timeline's end counts as that end. This doesn't cover a later failover to log that was already trimmed, and `FORGET` or `PRUNE` may still take its backup.
 
 Windows and holds:
 
-- The windows are in order, and none is empty or touches the next. They have exactly the settled moments whose position the stored appends show, and which a backup and untrimmed log lead to. They leave out a moment that's over five minutes ahead of the follower's clock.
-- Every settled moment that `PLAN` restores is in a window. That `PLAN` finds each moment in a window is only tested, since it uses an index.
+- The windows are in order, and none is empty or touches the next. They have exactly the settled moments that have a known position, a backup and the log between them. They leave out a moment that's over five minutes ahead of the follower's clock.
+- Every settled moment that `PLAN` restores is in a window. That `PLAN` finds each moment in a window is only tested.
 - A new hold is accepted exactly when there's room for it, it starts at a settled moment, and all of its settled moments are in a window. It's then saved as it was given. A repeat or a refusal changes nothing. Which refusal is given is only tested.
 - No command changes a hold's period, and nothing ends it but a `LIFT` of its name.
 - A held moment that has a known position, a backup and the log between them still has all three after any `TRIM`, `FORGET`, `PRUNE`, `RELEASE` or `DISMISS`.
@@ -281,20 +283,24 @@ Pruning:
 
 - `PRUNE` lists exactly the backups that left the catalog, once each and oldest first, and changes nothing else.
 - It never takes out one of the newest `count`, or a protected point's backup.
-- An older backup stays only if a protected point uses it, or a held moment can't be restored from the others that stay. That it's the newer of two that would do is only tested.
+- An older backup stays only if a protected point uses it, or a held moment couldn't be restored without it. Which one stays, when either of two would do, is only tested.
+
+**The newest backups may restore nothing that you need,** as when they're on an abandoned branch or their log has been trimmed. Keep a hold with no end, so that `PRUNE` can't take the live database's last usable backup.
 
 ### Where the proofs stop
 
-- They take the store's library on trust, and are about calls that return, so they don't rule out a panic.
+- They take the store's library and the disk on trust. Log that's damaged on disk is noticed only when it's read, so `PLAN` and `WINDOWS` may still count it as restorable.
+- They're about commands that finish, so they don't rule out a panic or a long wait.
 - They take a backup's label on trust. Nothing checks that its files exist, or hold what it says.
-- They start from a parsed request and end at the answer's values. Parsing, passing a request to the right function and wording the reply are only tested.
-- Those on moments, windows and pruning, and on what protected points, holds and standbys keep, rest on the stored data being in order, as src/validity.stet defines it. That's proved of a new store and kept by every change, but a folder isn't checked for it when it's opened.
-- The append that dates a moment is looked up in an index on disk, which a proof can't see into. The row that it gives is checked on every call. That it misses none, so that a moment is refused only when it has to be, is only tested.
+- They start from a parsed request and end at the answer's values. Parsing, passing a request to the right function and wording the reply are only tested. So are the commands that just list what's saved, such as `POINT` and `BACKUPS`.
+- That `PROMOTE` refuses to branch outside its parent's log is only tested. The proofs on plans and rewinding rely on it, so it's checked on every call, and a command panics if it finds such a branch.
+- Most of them rest on the stored data being in order, as src/validity.stet defines it. That's proved of a new store and kept by every change, but a folder isn't checked for it when it's opened.
+- The append that dates a moment is looked up in an index on disk, which a proof can't see into. The append that it finds is checked on every call. That it never misses one is only tested.
 - That bytes leave the disk only once they're marked as trimmed is checked on every change, and nothing is saved if it's broken. The proofs that the data stays in order, and that an unprotected moment keeps its position, rely on that check.
 
 ### What's only tested
 
 - Random histories go through the parser, the commands and a real store, and are compared with a slow model. They have three servers, with and without reports, holds and prunes, and logs that start at several places from 0 to near the last position. Beside what's proved, they cover which moments can still be found, that a trim keeps the byte after a held period and frees all that it may, and that a saved plan still restores the database as it was after later failovers.
 - Simulated crashes, power cuts, disk faults and races check that acknowledged writes, reports and holds survive, and that a prune happens wholly or not at all. test/run.py also kills the built program in mid-stream, fills each quota, and trims under 5,000 standbys.
-- test/crowded.py fills stores with timelines, backups and protected points all at once, and checks that each command is answered within ten seconds. test/long_holds.py and test/many_windows.py do so with all four quotas full, and test/full_catalog.py for `PRUNE` with the longest names. Their appends are small, so they leave out the cost of large ones, which NOTES.md gives.
+- test/crowded.py fills stores with timelines, backups and protected points all at once, and checks that each command is answered within ten seconds. test/long_holds.py and test/many_windows.py do so with all four quotas full, and test/full_catalog.py for `PRUNE` with the longest names. Their appends are few and small. NOTES.md gives the cost of large ones, and REVIEWS.md has a trim of many that takes longer.
 - That a valid append or promotion is accepted is tested in both. Parsing, sign-in, roles, a full disk and the wording of replies have example tests, and a test runs the three conversations on this page.
