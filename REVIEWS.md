@@ -32,3 +32,52 @@ Three more were reproduced, which the owner has already decided to keep:
 - A deposed server's false backup label makes TRIM give up real log. It now also makes `PRUNE 1` list every real backup for deletion.
 - A server that lost a promotion, and wrote anyway, is told by REWIND to keep those bytes.
 - A promotion that's dated at the failover leaves the new primary's late log out of earlier moments.
+
+## 2027-01-08, at e594b62 (a second look)
+
+Four bugs, one of them in README.md's instructions. The follower lost no acknowledged byte, and gave no wrong plan.
+
+### What was tried
+- README.md's daily steps, for 20 days from a fresh store, with three schedules of backups.
+- Going on appending and trimming after damage to a file, and copying the folder of a running follower.
+- Trims with an earlier cutoff than the last, of 16 GiB, and under 10,000 plans that each cross 10,000 timelines.
+- These showed nothing wrong:
+  - Folders from four earlier builds, after a kill and after a stop, and going back to those builds.
+  - 20 take-overs (`STET_TAKE_OVER`) in mid-stream.
+  - Three servers, with two connections each, that raced through 5,500 promotions and 38,000 appends.
+  - 20,000 pipelined appends whose bytes look like requests.
+  - 2,000 silent strangers, and 200 clients that never read their listings, with 256 MB of memory.
+  - Times at the years 0, 1969 and 9999, and servers' names with accents, spaces, `+` and `%`.
+
+### Bugs, worst first
+
+**1. On a new follower, the steps in "Keeping the last seven days" delete backups that those days need.**
+- **Input.** Promote at 12:00 on 2026-05-04, record the backup `first`, append every hour, and record a backup at 02:00 each night. Follow the four steps at 09:00 each day. Step 1 gives `ERR missing` for the first week, which skips only step 2.
+- **Right answer.** Every moment of the last seven days since the promotion stays restorable. The ticket on holds asked for steps that do that.
+- **What it did.** On 11 May, `PRUNE 7` listed `first` for deletion, which lost 14 hours of that week. With one extra backup on 9 May, up to 41 hours were missing, and no hold was accepted until 17 May. With two backups a night, none was ever accepted: on 24 May, step 1 still gave `ERR no-backup`, and `WINDOWS` went back only 79 hours. Each reply was right by its own rule.
+
+**2. A TRIM that meets damaged log panics, and so does each one after it.**
+- **Input.** After `PROMOTE 1 - 0 2026-05-04T00:00:00Z` and `BACKUP base 1 0 0`, send 12,000 appends of 8,192 bytes, dated a second apart. Stop the follower, flip one bit in the middle of the lowest-numbered `store/*.table` of over 1 MB, and start it. Send `BACKUP z 1 98304000 98304000` and `TRIM 2026-05-04T04:00:00Z`.
+- **Right answer.** `OK 98304000`, since nothing needs the damaged log, or at least the `ERR down` that README.md gives for a failed disk.
+- **What it did.** It logged a panic (`damaged_row`), and reset the connection with no reply. The trim had taken effect, since `READ 1 0 1` gave `ERR trimmed`. A repeat was reset too, even after a restart. Gap 1 below has what follows.
+
+**3. With the quotas full, a TRIM holds up the primary's appends for up to 26 seconds (minor).**
+- **Input.** For n from 1 to 10,000, promote timeline n from n − 1 at position n, dated 2n seconds into 2026-05-04, and append three bytes a second later. Send `BACKUP base 1 1 1`, and protect `10000 10001` under 10,000 names. Then trim to 01:23:20, 02:46:40 and 04:10:00, restart, and trim to 05:16:40 and 05:33:20.
+- **Right answer.** Each within ten seconds, as the ticket on holds requires "with every quota full".
+- **What it did.** They took 5, 14, 14, 15 and 26 s. Unlike in the first review's slow trim, an append waited all that time.
+
+**4. A TRIM to a moment that's already trimmed leaves older log that nothing needs (minor).**
+- **Input.** Start as the PRUNE ticket's cases do. Send `HOLD audit 01:30 03:00`, `TRIM 09:00`, `LIFT audit` and `TRIM 03:00`.
+- **Right answer.** `OK 9`. README.md has TRIM remove what no point, hold, report or moment from the cutoff on needs, and that's all that the hold kept.
+- **What it did.** `OK 0`, and `READ 1 0 9` still gave the bytes. The earlier cutoff `TRIM 02:30` then gave `OK 8`. A released point's log stays in the same way.
+
+### Known gaps, for the owner to decide
+Each was reproduced.
+
+1. **One damaged bit in old log later stops all appends.** README.md says only that such log may still be counted as restorable. After bug 2's damage, about 570 MB more was acknowledged, and then appends got `ERR down`. Neither trimming the damaged log nor a restart helped. `WINDOWS`, `BACKUP` and `PROMOTE` still gave `OK`, so until something reads that log or appends stop, only the follower's own log tells. Should a technician have a way to give up damaged log?
+2. **A plain copy of a running follower's folder may not open.** README.md says to "back up its folder", and not how. Of 25 copies by `cp -a` during appends, all ended with status 0, and 7 were then refused at startup for a missing or damaged table. Should README.md say to stop it first, or name `stet deploy backup` (not tried)?
+3. **A failback can strand a standby whose report stands.** Start as the PRUNE ticket's cases do. recife sends `PROMOTE 2 1 6` at 06:00, and appends two bytes at 07:00. natal sends `STANDBY 2 8`, and `TRIM 07:00` gives `OK 14`. rio, which has no report, sends `PROMOTE 3 1 20` at 08:00. `REWIND 2 8` then lists `piece 1 6 20`, which `READ` refuses as trimmed. Should such a promotion be refused, or warned of?
+4. **The limits on a machine are understated.**
+   - The first review's slow TRIM doesn't need small appends: 15 GiB of the largest took 40 s, while appends went on.
+   - Bug 3's store took 2.5 GB of memory, where NOTES.md says about 1.4 GB. With `STET_MEMORY=2G`, it panicked at startup.
+   - 16 GiB of log kept 310 files open, and wouldn't start under a hard limit of 128. A store that outgrows the limit answers appends with `ERR down`. README.md doesn't mention this.
