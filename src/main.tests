@@ -1135,6 +1135,33 @@ test "a newer backup won't do for a hold if some of its own log has been trimmed
   })
 }
 
+// Timeline 2 leaves rio's at position 6, so only `base` leads to it.
+fn fail_over_to(server: Str) {
+  expect send(server, dated("PROMOTE 2 1 6 06:00")) == "OK"
+  expect append(server, "2 6", "XY", may_4("07:00")) == "OK 8"
+}
+
+test "a prune leaves the new primary's only backup, though an abandoned branch has newer ones" {
+  with_five_hours(() => {
+    fail_over_to("recife")
+    expect ask("PRUNE 2") == "OK 0"
+    expect ask("PRUNE 1") == listing([mid_line])
+    expect ask("PLAN 07:00") == listing([base_line, "piece 1 0 6", "piece 2 6 8", "target 2 8"])
+    expect ask("BACKUP after 2 8 8") == "OK"
+    expect ask("PRUNE 1") == listing([base_line, new_line])
+  })
+}
+
+test "a prune leaves the primary's last usable backup, though FORGET can take it" {
+  with_five_hours(() => {
+    expect trim_at_nine() == "OK 16"
+    expect ask("BACKUP slow 1 12 20") == "OK"
+    expect ask("PRUNE 1") == listing([base_line, mid_line])
+    expect ask("PLAN 05:00") == listing([new_line, "piece 1 16 20", "target 1 20"])
+    expect ask("FORGET new") == "OK"
+  })
+}
+
 test "a standby's report keeps no backup from a prune" {
   with_five_hours(() => {
     expect send("natal", "STANDBY 1 2") == "OK"
