@@ -125,6 +125,14 @@ fn Model.first_hold_to_need(self, backup: Str) -> Text? {
   })
 }
 
+fn Model.live_points(self) -> List<Point> { [@tip()] }
+
+fn Model.is_last_for_a_live_point(self, backup: Str) -> Bool {
+  var without = copy self
+  without.backups.swap_remove(backup)
+  @live_points().any(point => @can_restore(point) and not without.can_restore(point))
+}
+
 fn Model.is_older(self, name: Str, other_name: Str) -> Bool {
   (one, other) = (@backups[name], @backups[other_name])
   if one.end.timeline != other.end.timeline { return one.end.timeline < other.end.timeline }
@@ -140,6 +148,7 @@ fn Model.prune(edit self, count: Int) -> Text {
   for name in names.first_items(max(0, names.size - count)) {
     if @protected.any((_, point) => point.backup == name) { continue }
     if @first_hold_to_need(name) is not none { continue }
+    if @is_last_for_a_live_point(name) { continue }
     ModelBackup { start, end, .. } = @backups[name]
     lines.push("\nbackup {name} {end.timeline} {start} {end.position}")
     @backups.swap_remove(name)

@@ -55,6 +55,16 @@ pub fn prune(edit state: State, count: KeepCount) -> List<Backup> {
   // **Holds.** Each held moment that could be restored still can be.
   claim if is_valid(old state) { holds.are_honored(old state, state, (old state).tree()) }
 
+  // **The live database.** The newest timeline's end can still be restored if it could be before.
+  claim if is_valid(old state) {
+    tree = (old state).tree()
+    every point: Point {
+      if tree.is_tip(point) and can_restore(old state, tree, point) {
+        can_restore(state, tree, point)
+      }
+    }
+  }
+
   // An older backup stays only if a protected point or a hold needs it, now that the rest are gone.
   claim if is_valid(old state) {
     catalog = (old state).catalog()

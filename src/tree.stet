@@ -55,6 +55,10 @@ pub fn Tree.tip(self) -> Point {
   Point { timeline: @timelines.size, position: @timelines[@timelines.size - 1].end }
 }
 
+pub spec fn Tree.is_tip(self, point: Point) -> Bool {
+  point.timeline == @timelines.size and @timelines.last()?.end == point.position
+}
+
 // Takes a position that's past its timeline's end to mean that end.
 pub fn Tree.within_log(self, reached: Point) -> Point {
   require @timelines.get(reached.timeline - 1) is some(own) and own.start <= reached.position
