@@ -1,11 +1,5 @@
 # Notes
 
-## Open questions about the spec
-- The ticket has PRUNE take out every backup but the newest `count`, and doesn't mention protected
-  points or holds. Where that would break rule 8 or 14, the rule wins: PRUNE leaves that backup in
-  the catalog, doesn't list it, and takes out the rest. Should it refuse altogether instead, or say
-  which ones it left? For now BACKUPS shows them, and FORGET says why.
-
 ## Rules that must always hold
 1. Bytes that were acknowledged survive a restart, and are never overwritten, even on an abandoned
    branch.
@@ -36,6 +30,9 @@
 16. PRUNE's reply lists exactly the backups that left the catalog.
 17. PRUNE never takes out one of the newest `count` backups.
 18. After a crash, a PRUNE has happened either wholly or not at all, and wholly if it was answered.
+19. If the newest timeline's end can be restored before a PRUNE, it can be afterwards.
+20. Apart from the newest `count`, a PRUNE leaves only backups that a protected point, a hold or
+    the newest timeline's end needs.
 
 ## Other rules that a user would notice
 - The follower doesn't decide on a failover. Any server may promote itself, if it names the next
@@ -86,10 +83,9 @@
 - FORGET is refused only for a protected point's backup, or one that a held moment can't do without.
   So it can leave other moments, or a standby's position, without one. Trimming never forgets a
   backup.
-- PRUNE takes out what a FORGET of each older backup would, sent oldest first. So if either of two
-  would do for a hold, the newer stays. A standby's report keeps no backup from it.
-- The newest `count` are counted over the whole catalog, including backups that a protected point or
-  a hold needs, and those that restore nothing.
+- A standby's report keeps no backup from PRUNE.
+- The newest `count` are counted over the whole catalog, including backups that would have stayed
+  anyway, and those that restore nothing.
 - A trim keeps all of a line that was in use since the cutoff, if no backup of it ended by then. It
   also keeps the byte after each protected point, so that the point can still be found by its time.
   If that byte was trimmed already, its append stays on disk, unreadable, for the same purpose. So

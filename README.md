@@ -65,7 +65,7 @@ A request is a line of words, and the first is `AUTH server TOKEN` or `AUTH tech
 | `BACKUP name timeline start end` | anyone | Records a base backup that was taken while the log grew from start to end. The timeline is the one that it ended on. |
 | `BACKUPS` | anyone | Lists `backup name timeline start end`. |
 | `FORGET name` | technician | Takes a backup out of the catalog, unless a protected point or a hold needs it. |
-| `PRUNE count` | technician | Keeps the newest `count` backups, and takes out each older one that no protected point or hold needs. Once that's on disk, lists those that it took out, oldest first, as `backup name timeline start end`. |
+| `PRUNE count` | technician | Keeps the newest `count` backups, and takes out each older one unless a protected point, a hold or the newest timeline's end needs it. Once that's on disk, lists those that it took out, oldest first, as `backup name timeline start end`. |
 | `PLAN target` | anyone | Lists a backup, the pieces to replay on it, and the target. |
 | `PROTECT name target` | technician | Makes a protected restore point, and lists its plan. |
 | `POINT name` | anyone | Lists that plan again. |
@@ -131,7 +131,12 @@ For each hold and each timeline, even an abandoned one, a trim takes the first a
 
 `PRUNE` takes a count from 1 to 10,000. Of two backups, the newer is the one on the timeline with the higher number, then the one with the greater end, then the greater start, and then the name that's later in `BACKUPS`. It doesn't matter when they were recorded, or whether their log has been trimmed.
 
-It does what a `FORGET` of each older backup would, sent oldest first, but all at once or not at all. **A backup that a protected point or a hold needs stays in the catalog, so delete only the files of those that are listed.** If either of two would do for a hold, the newer stays. Any other moment, or a standby's position, may be left with no backup.
+It goes through the older backups, oldest first, and saves the result all at once or not at all. A backup stays if a protected point uses it, or if one of these can be restored now and couldn't be without it:
+
+- a held moment;
+- the newest timeline's end.
+
+**Those that stay aren't listed, so delete only the files of those that are.** If either of two would do, the newer stays. Any other moment, or a standby's position, may be left with no backup.
 
 It removes no log, and the names that it frees can be used again. It works on a full disk, within the reserve that NOTES.md describes. If its reply is lost, sending it again won't list what the first one took out, so compare your files with `BACKUPS`.
 
@@ -283,9 +288,8 @@ Pruning:
 
 - `PRUNE` lists exactly the backups that left the catalog, once each and oldest first, and changes nothing else.
 - It never takes out one of the newest `count`, or a protected point's backup.
-- An older backup stays only if a protected point uses it, or a held moment couldn't be restored without it. Which one stays, when either of two would do, is only tested.
-
-**The newest backups may restore nothing that you need,** as when they're on an abandoned branch or their log has been trimmed. Keep a hold with no end, so that `PRUNE` can't take the live database's last usable backup.
+- If the newest timeline's end can be restored before a `PRUNE`, it can be afterwards.
+- An older backup stays only if a protected point uses it, or if a held moment or that end couldn't be restored without it. Which one stays, when either of two would do, is only tested.
 
 ### Where the proofs stop
 

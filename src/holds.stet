@@ -114,7 +114,7 @@ pub spec fn needs_backup(state: State, tree: Tree, moment: Moment, name: Name) -
   }
 }
 
-spec fn can_restore_without(state: State, tree: Tree, name: Name, point: Point) -> Bool {
+pub spec fn can_restore_without(state: State, tree: Tree, name: Name, point: Point) -> Bool {
   tree.has(point) and any (other, backup) in state.backups.entries() {
     other != name and leads_to(tree, backup, point) and has_log(state, tree, backup.start, point)
   }
@@ -164,39 +164,8 @@ fn periods_that_need(state: State, tree: Tree, name: Name) -> List<Period> {
   windows.periods_at(state, stretches.restorable_only_from(state, tree, backups, rest))
 }
 
-pub spec fn is_at_risk(state: State, tree: Tree, rest: [Backup], point: Point) -> Bool {
-  is_held_at(state, point)
-    and can_restore(state, tree, point)
-    and not stretches.restores(state, tree, rest, point)
-}
-
-// Whether these points are at risk, and any other that is has whole log from one of them.
-pub spec fn are_first_at_risk(firsts: [Point], state: State, tree: Tree, rest: [Backup]) -> Bool {
-  (every first in firsts { is_at_risk(state, tree, rest, first) }) and every point: Point {
-    if is_at_risk(state, tree, rest, point) {
-      any first in firsts {
-        first.timeline == point.timeline
-          and stretches.follows_whole_log(state, point, first.position)
-      }
-    }
-  }
-}
-
-// Returns points that a held moment means, and that would be lost if only `rest` were left in the
-// catalog. It has just the first in each stretch, since whatever restores that restores the others.
-pub fn points_at_risk(state: State, tree: Tree, rest: [Backup]) -> List<Point> {
-  spec is_sound = is_valid(state) and state.has_tree(tree) and stretches.are_in_bounds(tree, rest)
-  claim if is_sound { succeeds and are_first_at_risk(result, state, tree, rest) }
-
-  backups = state.catalog()
-  proof if is_sound {
-    windows.the_catalog_restores_what_can_be(state, tree, backups)
-  }
-
-  first_held_points(state, stretches.restorable_only_from(state, tree, backups, rest))
-}
-
-fn first_held_points(state: State, stored: [Stretch]) -> List<Point> {
+// Returns the first point of each stretch that a held moment means.
+pub fn first_held_points(state: State, stored: [Stretch]) -> List<Point> {
   spec is_sound = is_valid(state) and every stretch in stored { state.has_all_of(stretch) }
   claim if is_sound {
     succeeds
@@ -212,6 +181,8 @@ fn first_held_points(state: State, stored: [Stretch]) -> List<Point> {
   }
 
   held = held_periods(state)
+  if held.is_empty() { return [] }  // Dating a stretch reads the disk.
+
   var points = List<Point>()
   for stretch in stored {
     if first_held_point(state, stretch, held) is some(point) { points.push(point) }

@@ -7,6 +7,7 @@ import ./moments
 import ./plans { Backup, Name }
 import ./positions { Point }
 import ./restoring { can_restore }
+import ./risks { must_stay_restorable }
 import ./state { State }
 import ./stretches
 import ./tree { Tree }
@@ -31,8 +32,8 @@ spec fn count_newer(backups: [Backup], backup: Backup) -> Int {
   backups.count(other => is_older(backup, other))
 }
 
-// Forgets each backup but the newest `count`, oldest first, unless a protected point or a hold
-// needs it. Returns those that it took out.
+// Forgets each backup but the newest `count`, oldest first, unless a protected point, a hold or the
+// newest timeline's end needs it. Returns those that it took out.
 pub fn prune(edit state: State, count: KeepCount) -> List<Backup> {
   // **The reply.** It has just the backups that left, oldest first, and nothing else changes.
   claim if is_valid(old state) {
@@ -56,34 +57,28 @@ pub fn prune(edit state: State, count: KeepCount) -> List<Backup> {
   claim if is_valid(old state) { holds.are_honored(old state, state, (old state).tree()) }
 
   // **The live database.** The newest timeline's end can still be restored if it could be before.
-  claim if is_valid(old state) {
-    tree = (old state).tree()
-    every point: Point {
-      if tree.is_tip(point) and can_restore(old state, tree, point) {
-        can_restore(state, tree, point)
-      }
-    }
-  }
+  claim if is_valid(old state) { keeps_live_points(old state, state, (old state).tree()) }
 
-  // An older backup stays only if a protected point or a hold needs it, now that the rest are gone.
+  // An older backup stays only if one of those needs it, now that the rest are gone.
   claim if is_valid(old state) {
     catalog = (old state).catalog()
     tree = (old state).tree()
     every (name, backup) in state.backups.entries() {
       count_newer(catalog, backup) < count
         or is_protected(state, name)
-        or any (_, hold) in state.holds.entries() { hold.needs(state, tree, name) }
+        or is_needed(state, tree, name)
     }
   }
 
   spec before = state
+  tree = state.tree()
   backups = state.catalog()
   proof if is_valid(state) { the_catalog_lists_each_backup_once(state, backups) }
   unprotected = without_protected(state, all_but_newest(backups, count))
-  pruned = without_held(state, unprotected)
+  pruned = without_needed(state, tree, unprotected)
   remove(edit state, pruned)
   proof if is_valid(before) {
-    removing_the_spare_ones_suits_the_holds(before, state, before.tree(), unprotected, pruned)
+    removing_the_spare_ones_leaves_the_needed(before, state, tree, unprotected, pruned)
   }
 
   pruned
@@ -107,6 +102,21 @@ spec fn are_listed(state: State, backups: [Backup]) -> Bool {
 
 spec fn is_protected(state: State, backup: Name) -> Bool {
   any (_, plan) in state.protected.entries() { plan.backup.name == backup }
+}
+
+spec fn keeps_live_points(before: State, after: State, tree: Tree) -> Bool {
+  every point: Point {
+    if tree.is_tip(point) and can_restore(before, tree, point) { can_restore(after, tree, point) }
+  }
+}
+
+// Whether a held moment or the newest timeline's end can be restored, but not without this backup.
+spec fn is_needed(state: State, tree: Tree, backup: Name) -> Bool {
+  (any (_, hold) in state.holds.entries() { hold.needs(state, tree, backup) }) or any point: Point {
+    tree.is_tip(point)
+      and can_restore(state, tree, point)
+      and not holds.can_restore_without(state, tree, backup, point)
+  }
 }
 
 fn remove(edit state: State, backups: [Backup]) {
@@ -167,20 +177,20 @@ fn without_protected(state: State, backups: [Backup]) -> List<Backup> {
   without(backups, protected)
 }
 
-// Leaves out those that the holds would need, if these were forgotten in turn.
-fn without_held(state: State, backups: [Backup]) -> List<Backup> {
-  spec is_sound = is_valid(state) and are_listed(state, backups) and are_oldest_first(backups)
+// Leaves out those that would be needed, if these were forgotten in turn.
+fn without_needed(state: State, tree: Tree, backups: [Backup]) -> List<Backup> {
+  spec is_sound = is_valid(state)
+    and state.has_tree(tree)
+    and are_listed(state, backups)
+    and are_oldest_first(backups)
   claim if is_sound {
-    succeeds
-      and are_oldest_first(result)
-      and are_the_spare_ones(result, backups, state, state.tree())
+    succeeds and are_oldest_first(result) and are_the_spare_ones(result, backups, state, tree)
   }
 
-  if state.holds.size() == 0 { return backups }
+  if backups.is_empty() { return [] }
 
-  tree = state.tree()
   rest = all_others(state, backups)
-  at_risk = holds.points_at_risk(state, tree, rest)
+  at_risk = risks.points_at_risk(state, tree, rest)
   needed = covering.needed_for(state, tree, backups, at_risk)
   spare = without(backups, needed)
   proof if is_sound {

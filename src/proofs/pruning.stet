@@ -1,4 +1,5 @@
-// Why a prune loses no held moment, and leaves no older backup that it could take out.
+// Why a prune loses no point that must stay restorable, and leaves no older backup that it could
+// take out.
 part of pruning
 
 proof fn the_catalog_lists_each_backup_once(state: State, catalog: [Backup]) {
@@ -15,7 +16,8 @@ proof fn those_after_it_are_newer(sorted: [Backup], index: Size) {
   claim count_newer(sorted, sorted[index]) == sorted.size - 1 - index
 }
 
-// Whether the holds can do without all of `spare`, and then need each of the other candidates.
+// Whether the points that must stay restorable can do without all of `spare`, and then need each of
+// the other candidates.
 spec fn are_the_spare_ones(
   spare: [Backup],
   candidates: [Backup],
@@ -24,7 +26,7 @@ spec fn are_the_spare_ones(
 ) -> Bool {
   (every backup in spare { candidates.has(backup) })
     and (every point: Point {
-      if holds.is_held_at(state, point) and can_restore(state, tree, point) {
+      if must_stay_restorable(state, tree, point) and can_restore(state, tree, point) {
         can_restore_without(state, tree, spare, point)
       }
     })
@@ -39,7 +41,7 @@ spec fn can_restore_without(state: State, tree: Tree, spare: [Backup], point: Po
   }
 }
 
-// Whether a point is held, and would have just one backup without the spare ones.
+// Whether a point must stay restorable, and would have just one backup without the spare ones.
 spec fn is_last_for(
   state: State,
   tree: Tree,
@@ -47,7 +49,7 @@ spec fn is_last_for(
   backup: Backup,
   point: Point,
 ) -> Bool {
-  holds.is_held_at(state, point)
+  must_stay_restorable(state, tree, point)
     and tree.has(point)
     and serves(state, tree, backup, point)
     and every (name, other) in state.backups.entries() {
@@ -71,7 +73,7 @@ proof fn covering_the_first_points_is_enough(
     rest.has(backup) != candidates.has(backup)
   }
 
-  require holds.are_first_at_risk(firsts, state, tree, rest)
+  require risks.are_first_at_risk(firsts, state, tree, rest)
   require covering.are_enough(needed, state, tree, candidates, firsts)
   require covering.are_all_needed(needed, state, tree, candidates, firsts)
   require every backup: Backup {
@@ -82,11 +84,11 @@ proof fn covering_the_first_points_is_enough(
 
   prove every first in firsts { can_restore_without(state, tree, spare, first) }
   prove every point: Point {
-    if holds.is_at_risk(state, tree, rest, point) { can_restore_without(state, tree, spare, point) }
+    if risks.is_at_risk(state, tree, rest, point) { can_restore_without(state, tree, spare, point) }
   }
 }
 
-proof fn removing_the_spare_ones_suits_the_holds(
+proof fn removing_the_spare_ones_leaves_the_needed(
   before: State,
   after: State,
   tree: Tree,
@@ -96,11 +98,8 @@ proof fn removing_the_spare_ones_suits_the_holds(
   require only_removes(before, after, spare), are_listed(before, candidates)
   require are_the_spare_ones(spare, candidates, before, tree)
 
-  claim holds.are_honored(before, after, tree)
-  claim every backup in candidates {
-    spare.has(backup)
-      or any (_, hold) in after.holds.entries() { hold.needs(after, tree, backup.name) }
-  }
+  claim holds.are_honored(before, after, tree) and keeps_live_points(before, after, tree)
+  claim every backup in candidates { spare.has(backup) or is_needed(after, tree, backup.name) }
 
   prove every point: Point {
     if tree.has(point) and can_restore_without(before, tree, spare, point) {
@@ -111,15 +110,15 @@ proof fn removing_the_spare_ones_suits_the_holds(
   prove every backup in candidates {
     every point: Point {
       if not spare.has(backup) and is_last_for(before, tree, spare, backup, point) {
-        any (_, hold) in after.holds.entries() { hold.needs(after, tree, backup.name) }
+        is_needed(after, tree, backup.name)
       }
     }
   } by {
-    a_hold_needs_the_last_backup(before, after, tree, spare, backup, point)
+    the_last_backup_is_needed(before, after, tree, spare, backup, point)
   }
 }
 
-proof fn a_hold_needs_the_last_backup(
+proof fn the_last_backup_is_needed(
   before: State,
   after: State,
   tree: Tree,
@@ -130,7 +129,7 @@ proof fn a_hold_needs_the_last_backup(
   require only_removes(before, after, spare), before.backups.row(backup.name) == backup
   require not spare.has(backup), is_last_for(before, tree, spare, backup, point)
 
-  claim any (_, hold) in after.holds.entries() { hold.needs(after, tree, backup.name) }
+  claim is_needed(after, tree, backup.name)
 
   prove after.backups.row(backup.name) == backup
   prove can_restore(after, tree, point)

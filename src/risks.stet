@@ -1,0 +1,51 @@
+// Finds the points that a prune has to leave restorable, and that only its candidates restore.
+import ./holds
+import ./plans { Backup }
+import ./positions { Point }
+import ./restoring { can_restore }
+import ./state { State }
+import ./stretches
+import ./tree { Tree }
+import ./validity { is_valid }
+import ./windows
+
+pub spec fn must_stay_restorable(state: State, tree: Tree, point: Point) -> Bool {
+  holds.is_held_at(state, point) or tree.is_tip(point)
+}
+
+pub spec fn is_at_risk(state: State, tree: Tree, rest: [Backup], point: Point) -> Bool {
+  must_stay_restorable(state, tree, point)
+    and can_restore(state, tree, point)
+    and not stretches.restores(state, tree, rest, point)
+}
+
+// Whether these points are at risk, and any other that is has whole log from one of them.
+pub spec fn are_first_at_risk(firsts: [Point], state: State, tree: Tree, rest: [Backup]) -> Bool {
+  (every first in firsts { is_at_risk(state, tree, rest, first) }) and every point: Point {
+    if is_at_risk(state, tree, rest, point) {
+      any first in firsts {
+        first.timeline == point.timeline
+          and stretches.follows_whole_log(state, point, first.position)
+      }
+    }
+  }
+}
+
+// Returns points that must stay restorable, and would be lost if only `rest` were left in the
+// catalog. It has just the first of each kind in a stretch, since whatever restores that restores
+// the others.
+pub fn points_at_risk(state: State, tree: Tree, rest: [Backup]) -> List<Point> {
+  spec is_sound = is_valid(state) and state.has_tree(tree) and stretches.are_in_bounds(tree, rest)
+  claim if is_sound { succeeds and are_first_at_risk(result, state, tree, rest) }
+
+  backups = state.catalog()
+  proof if is_sound {
+    windows.the_catalog_restores_what_can_be(state, tree, backups)
+  }
+
+  exposed = stretches.restorable_only_from(state, tree, backups, rest)
+  var points = holds.first_held_points(state, exposed)
+  tip = tree.tip()
+  if exposed.any(stretch => stretch.has(tip)) { points.push(tip) }
+  points
+}
