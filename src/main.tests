@@ -1162,6 +1162,30 @@ test "a prune leaves the primary's last usable backup, though FORGET can take it
   })
 }
 
+test "a prune leaves a standby's backup, so it can be restored once it's promoted" {
+  with_five_hours(() => {
+    expect send("natal", "STANDBY 1 6") == "OK"
+    expect ask("HOLD week 04:00 -") == "OK"
+    expect ask("TRIM 04:00") == "OK 0"
+    expect ask("PRUNE 2") == "OK 0"
+    expect ask("PRUNE 1") == listing([mid_line])
+    fail_over_to("natal")
+    expect ask("PLAN 07:00") == listing([base_line, "piece 1 0 6", "piece 2 6 8", "target 2 8"])
+  })
+}
+
+test "a prune leaves a standby's backup for the place that it rewinds to, until it's dismissed" {
+  with_five_hours(() => {
+    expect send("natal", "STANDBY 1 10") == "OK"
+    fail_over_to("recife")
+    expect send("recife", "BACKUP after 2 8 8") == "OK"
+    expect ask("PRUNE 1") == listing([mid_line, new_line])
+    expect ask("PLAN 1 10") == listing([base_line, "piece 1 0 10", "target 1 10"])
+    expect ask("DISMISS natal") == "OK"
+    expect ask("PRUNE 1") == listing([base_line])
+  })
+}
+
 test "a standby's report keeps no backup from a prune" {
   with_five_hours(() => {
     expect send("natal", "STANDBY 1 2") == "OK"
