@@ -125,7 +125,20 @@ fn Model.first_hold_to_need(self, backup: Str) -> Text? {
   })
 }
 
-fn Model.live_points(self) -> List<Point> { [@tip()] }
+// Where the primary is, and each place that a standby would pass as it rewinds and catches up.
+fn Model.live_points(self) -> List<Point> {
+  tip = @tip()
+  var points: List<Point> = [tip]
+  for _, report in @reports {
+    for end in [@within_log(report), tip] {
+      for position in @keep_position(report)..=end.position {
+        points.push(at(end.timeline, position))
+      }
+    }
+  }
+
+  points
+}
 
 fn Model.is_last_for_a_live_point(self, backup: Str) -> Bool {
   var without = copy self
@@ -742,6 +755,11 @@ test "with holds too, each trim and every answer agrees with the model" (seed: u
 
 test "with prunes too, every answer agrees with the model" (seed: u64) {
   _ = run_history(seed, has_standbys: seed % 4 == 0, has_holds: true, has_prunes: true)
+}
+
+// With no holds, a report is more often the only thing that needs a backup.
+test "with prunes and standbys alone, every answer agrees with the model" (seed: u64) {
+  _ = run_history(seed, has_standbys: true, has_prunes: true)
 }
 
 test "the histories reach a held moment whose next append is wholly trimmed" {

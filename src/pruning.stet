@@ -7,7 +7,7 @@ import ./moments
 import ./plans { Backup, Name }
 import ./positions { Point }
 import ./restoring { can_restore }
-import ./risks { must_stay_restorable }
+import ./risks { is_live, must_stay_restorable }
 import ./state { State }
 import ./stretches
 import ./tree { Tree }
@@ -56,7 +56,8 @@ pub fn prune(edit state: State, count: KeepCount) -> List<Backup> {
   // **Holds.** Each held moment that could be restored still can be.
   claim if is_valid(old state) { holds.are_honored(old state, state, (old state).tree()) }
 
-  // **The live database.** The newest timeline's end can still be restored if it could be before.
+  // **The servers.** The newest timeline's end, and each point on a reporting standby's way, can
+  // still be restored if it could be before.
   claim if is_valid(old state) { keeps_live_points(old state, state, (old state).tree()) }
 
   // An older backup stays only if one of those needs it, now that the rest are gone.
@@ -106,7 +107,9 @@ spec fn is_protected(state: State, backup: Name) -> Bool {
 
 spec fn keeps_live_points(before: State, after: State, tree: Tree) -> Bool {
   every point: Point {
-    if tree.is_tip(point) and can_restore(before, tree, point) { can_restore(after, tree, point) }
+    if is_live(before, tree, point) and can_restore(before, tree, point) {
+      can_restore(after, tree, point)
+    }
   }
 }
 

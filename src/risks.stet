@@ -3,11 +3,18 @@ import ./holds
 import ./plans { Backup }
 import ./positions { Point }
 import ./restoring { can_restore }
+import ./retention { is_on_its_way }
 import ./state { State }
 import ./stretches
 import ./tree { Tree }
 import ./validity { is_valid }
 import ./windows
+
+// Whether a point is the newest timeline's end, or on the way of a standby whose report stands.
+pub spec fn is_live(state: State, tree: Tree, point: Point) -> Bool {
+  tree.is_tip(point)
+    or any (_, report) in state.standbys.entries() { is_on_its_way(tree, report, point) }
+}
 
 pub spec fn must_stay_restorable(state: State, tree: Tree, point: Point) -> Bool {
   holds.is_held_at(state, point) or tree.is_tip(point)
