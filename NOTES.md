@@ -30,9 +30,11 @@
 16. PRUNE's reply lists exactly the backups that left the catalog.
 17. PRUNE never takes out one of the newest `count` backups.
 18. After a crash, a PRUNE has happened either wholly or not at all, and wholly if it was answered.
-19. If the newest timeline's end can be restored before a PRUNE, it can be afterwards.
-20. Apart from the newest `count`, a PRUNE leaves only backups that a protected point, a hold or
-    the newest timeline's end needs.
+19. If the newest timeline's end, or any of a reporting standby's positions, can be restored before a
+    PRUNE, it can be afterwards. Those are the one that it reported, and each that it would pass as
+    it rewinds and catches up.
+20. Apart from the newest `count`, a PRUNE leaves only backups that a protected point, a hold, a
+    report or the newest timeline's end needs.
 
 ## Other rules that a user would notice
 - The follower doesn't decide on a failover. Any server may promote itself, if it names the next
@@ -83,7 +85,8 @@
 - FORGET is refused only for a protected point's backup, or one that a held moment can't do without.
   So it can leave other moments, or a standby's position, without one. Trimming never forgets a
   backup.
-- A standby's report keeps no backup from PRUNE.
+- PRUNE goes by the way that a standby would take at that time. A later failover may send it back to
+  a position whose backup has gone.
 - The newest `count` are counted over the whole catalog, including backups that would have stayed
   anyway, and those that restore nothing.
 - A trim keeps all of a line that was in use since the cutoff, if no backup of it ended by then. It

@@ -65,7 +65,7 @@ A request is a line of words, and the first is `AUTH server TOKEN` or `AUTH tech
 | `BACKUP name timeline start end` | anyone | Records a base backup that was taken while the log grew from start to end. The timeline is the one that it ended on. |
 | `BACKUPS` | anyone | Lists `backup name timeline start end`. |
 | `FORGET name` | technician | Takes a backup out of the catalog, unless a protected point or a hold needs it. |
-| `PRUNE count` | technician | Keeps the newest `count` backups, and takes out each older one unless a protected point, a hold or the newest timeline's end needs it. Once that's on disk, lists those that it took out, oldest first, as `backup name timeline start end`. |
+| `PRUNE count` | technician | Keeps the newest `count` backups, and takes out each older one unless a protected point, a hold, a report or the newest timeline's end needs it. Once that's on disk, lists those that it took out, oldest first, as `backup name timeline start end`. |
 | `PLAN target` | anyone | Lists a backup, the pieces to replay on it, and the target. |
 | `PROTECT name target` | technician | Makes a protected restore point, and lists its plan. |
 | `POINT name` | anyone | Lists that plan again. |
@@ -134,9 +134,10 @@ For each hold and each timeline, even an abandoned one, a trim takes the first a
 It goes through the older backups, oldest first, and saves the result all at once or not at all. A backup stays if a protected point uses it, or if one of these can be restored now and couldn't be without it:
 
 - a held moment;
-- the newest timeline's end.
+- the newest timeline's end;
+- a reporting standby's position, or one that it would pass as it rewinds and catches up. A position past its timeline's end counts as that end.
 
-**Those that stay aren't listed, so delete only the files of those that are.** If either of two would do, the newer stays. Any other moment, or a standby's position, may be left with no backup.
+**Those that stay aren't listed, so delete only the files of those that are.** If either of two would do, the newer stays. Any other moment may be left with no backup. `FORGET` heeds only protected points and holds, so that you can drop a backup whose files are lost.
 
 It removes no log, and the names that it frees can be used again. It works on a full disk, within the reserve that NOTES.md describes. If its reply is lost, sending it again won't list what the first one took out, so compare your files with `BACKUPS`.
 
@@ -200,7 +201,7 @@ For each report, a trim takes the `keep` position that `REWIND` would give at th
 
 A report stands until its server reports again, is promoted or is dismissed. It never expires, so `DISMISS` a server that's gone for good, or the log will go on growing for its sake.
 
-**A server with no report isn't covered, and may still be promoted from trimmed log.** Its appends are then acknowledged, but can't be restored until it has a new backup. A report also brings back nothing that was trimmed before it, and doesn't stop `FORGET`. To be sure that a standby's position can be restored, ask for its `PLAN`.
+**A server with no report isn't covered, and may still be promoted from trimmed log.** Its appends are then acknowledged, but can't be restored until it has a new backup. A report also brings back nothing that was trimmed before it, and keeps its backups from `PRUNE`, but not from `FORGET`. To be sure that a standby's position can be restored, ask for its `PLAN`.
 
 ### Promoting a server that's ahead of the follower
 
@@ -273,7 +274,7 @@ Standbys:
 - A report is accepted exactly when its timeline exists, its position isn't before that timeline's start, and none of the log that the server lacks has been trimmed. It's then saved as it was given. A refusal changes nothing.
 - Nothing replaces or removes a report but its server's next one, that server's own new promotion, or a `DISMISS` of its name.
 - While a report stands, no trim takes a byte that the server lacks at the time of that trim.
-- Its reported position, and each one that it would reach by catching up, can still be restored after a trim if it could be before. A position past its timeline's end counts as that end. This doesn't cover a later failover to log that was already trimmed, and `FORGET` or `PRUNE` may still take its backup.
+- Its reported position, and each one that it would reach by catching up, can still be restored after a trim if it could be before. A position past its timeline's end counts as that end. This doesn't cover a later failover to log that was already trimmed, and `FORGET` may still take its backup.
 
 Windows and holds:
 
@@ -288,8 +289,8 @@ Pruning:
 
 - `PRUNE` lists exactly the backups that left the catalog, once each and oldest first, and changes nothing else.
 - It never takes out one of the newest `count`, or a protected point's backup.
-- If the newest timeline's end can be restored before a `PRUNE`, it can be afterwards.
-- An older backup stays only if a protected point uses it, or if a held moment or that end couldn't be restored without it. Which one stays, when either of two would do, is only tested.
+- If the newest timeline's end can be restored before a `PRUNE`, it can be afterwards. So can a reporting standby's position, and each one that it would pass as it rewinds and catches up.
+- An older backup stays only if a protected point uses it, or if a held moment or one of those positions couldn't be restored without it. Which one stays, when either of two would do, is only tested.
 
 ### Where the proofs stop
 

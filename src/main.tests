@@ -1186,10 +1186,24 @@ test "a prune leaves a standby's backup for the place that it rewinds to, until 
   })
 }
 
-test "a standby's report keeps no backup from a prune" {
+test "to a prune, a report past its timeline's end counts as that end" {
+  with_five_hours(() => {
+    expect trim_at_nine() == "OK 16"
+    expect send("natal", "STANDBY 1 30") == "OK"
+    fail_over_to("recife")
+    expect send("recife", "BACKUP after 2 8 8") == "OK"
+
+    // natal passes position 8 as it rewinds, and `mid` restores that with no log.
+    expect ask("PRUNE 1") == listing([base_line])
+    expect ask("PLAN 1 20") == listing([new_line, "piece 1 16 20", "target 1 20"])
+  })
+}
+
+test "a standby's report keeps a backup from a prune, but not from FORGET" {
   with_five_hours(() => {
     expect send("natal", "STANDBY 1 2") == "OK"
-    expect ask("PRUNE 1") == listing([base_line, mid_line])
+    expect ask("PRUNE 1") == listing([mid_line])
+    expect ask("FORGET base") == "OK"
     expect trim_at_nine() == "OK 0"
   })
 }

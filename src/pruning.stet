@@ -32,8 +32,8 @@ spec fn count_newer(backups: [Backup], backup: Backup) -> Int {
   backups.count(other => is_older(backup, other))
 }
 
-// Forgets each backup but the newest `count`, oldest first, unless a protected point, a hold or the
-// newest timeline's end needs it. Returns those that it took out.
+// Forgets each backup but the newest `count`, oldest first, unless a protected point, a hold, a
+// report or the newest timeline's end needs it. Returns those that it took out.
 pub fn prune(edit state: State, count: KeepCount) -> List<Backup> {
   // **The reply.** It has just the backups that left, oldest first, and nothing else changes.
   claim if is_valid(old state) {
@@ -113,10 +113,10 @@ spec fn keeps_live_points(before: State, after: State, tree: Tree) -> Bool {
   }
 }
 
-// Whether a held moment or the newest timeline's end can be restored, but not without this backup.
+// Whether a held moment or a live point can be restored, but not without this backup.
 spec fn is_needed(state: State, tree: Tree, backup: Name) -> Bool {
   (any (_, hold) in state.holds.entries() { hold.needs(state, tree, backup) }) or any point: Point {
-    tree.is_tip(point)
+    is_live(state, tree, point)
       and can_restore(state, tree, point)
       and not holds.can_restore_without(state, tree, backup, point)
   }

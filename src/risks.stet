@@ -1,13 +1,14 @@
 // Finds the points that a prune has to leave restorable, and that only its candidates restore.
 import ./holds
 import ./plans { Backup }
-import ./positions { Point }
+import ./positions { Point, Stretch }
 import ./restoring { can_restore }
 import ./retention { is_on_its_way }
 import ./state { State }
-import ./stretches
+import ./stretches { has_point }
 import ./tree { Tree }
 import ./validity { is_valid }
+import ./ways
 import ./windows
 
 // Whether a point is the newest timeline's end, or on the way of a standby whose report stands.
@@ -17,7 +18,7 @@ pub spec fn is_live(state: State, tree: Tree, point: Point) -> Bool {
 }
 
 pub spec fn must_stay_restorable(state: State, tree: Tree, point: Point) -> Bool {
-  holds.is_held_at(state, point) or tree.is_tip(point)
+  holds.is_held_at(state, point) or is_live(state, tree, point)
 }
 
 pub spec fn is_at_risk(state: State, tree: Tree, rest: [Backup], point: Point) -> Bool {
@@ -29,12 +30,13 @@ pub spec fn is_at_risk(state: State, tree: Tree, rest: [Backup], point: Point) -
 // Whether these points are at risk, and any other that is has whole log from one of them.
 pub spec fn are_first_at_risk(firsts: [Point], state: State, tree: Tree, rest: [Backup]) -> Bool {
   (every first in firsts { is_at_risk(state, tree, rest, first) }) and every point: Point {
-    if is_at_risk(state, tree, rest, point) {
-      any first in firsts {
-        first.timeline == point.timeline
-          and stretches.follows_whole_log(state, point, first.position)
-      }
-    }
+    if is_at_risk(state, tree, rest, point) { follows_one_of(firsts, state, point) }
+  }
+}
+
+spec fn follows_one_of(firsts: [Point], state: State, point: Point) -> Bool {
+  any first in firsts {
+    first.timeline == point.timeline and stretches.follows_whole_log(state, point, first.position)
   }
 }
 
@@ -51,8 +53,21 @@ pub fn points_at_risk(state: State, tree: Tree, rest: [Backup]) -> List<Point> {
   }
 
   exposed = stretches.restorable_only_from(state, tree, backups, rest)
-  var points = holds.first_held_points(state, exposed)
+  holds.first_held_points(state, exposed) + first_live_points(state, tree, exposed)
+}
+
+fn first_live_points(state: State, tree: Tree, stored: [Stretch]) -> List<Point> {
+  claim if every stretch in stored { stretches.is_stored(state, tree, stretch) } {
+    (every first in result { has_point(stored, first) and is_live(state, tree, first) })
+      and every point: Point {
+        if has_point(stored, point) and is_live(state, tree, point) {
+          follows_one_of(result, state, point)
+        }
+      }
+  }
+
+  var points = ways.first_points_in(tree, state.standbys.all().values(), stored)
   tip = tree.tip()
-  if exposed.any(stretch => stretch.has(tip)) { points.push(tip) }
+  if stored.any(stretch => stretch.has(tip)) { points.push(tip) }
   points
 }

@@ -1,0 +1,93 @@
+// Works out where the standbys would pass as they rewind and catch up. Following each one's way
+// would take too long when there are thousands, so this takes them all together. Between them they
+// pass each point that leads to one of them or to the primary, from the lowest `keep` position on.
+import ./positions { Point, Position, Stretch }
+import ./retention { is_on_its_way }
+import ./stretches { has_point }
+import ./tree { lines_that_share_a_byte_share_its_past, Tree }
+
+pub spec fn is_on_a_way(tree: Tree, reports: [Point], point: Point) -> Bool {
+  any report in reports { is_on_its_way(tree, report, point) }
+}
+
+// Returns the first point of each stretch that's on some standby's way.
+pub fn first_points_in(tree: Tree, reports: [Point], within: [Stretch]) -> List<Point> {
+  spec is_sound = every stretch in within { is_in(tree, stretch) }
+  claim every first in result {
+    if is_sound {
+      has_point(within, first) and is_on_a_way(tree, reports, first)
+    }
+  }
+
+  claim every stretch in within {
+    every point: Point {
+      if is_sound and stretch.has(point) and is_on_a_way(tree, reports, point) {
+        any first in result { stretch.has(first) and first.position <= point.position }
+      }
+    }
+  }
+
+  if reports.is_empty() { return [] }
+
+  ways = Ways(tree, reports)
+  within.filter_map(stretch => ways.first_in(tree, stretch))
+}
+
+spec fn is_in(tree: Tree, stretch: Stretch) -> Bool {
+  tree.has(stretch.first_point()) and tree.has(stretch.last_point())
+}
+
+type Ways { lowest_keep: Position, ends: List<Point> }
+
+spec fn Ways.has(self, tree: Tree, point: Point) -> Bool {
+  @lowest_keep <= point.position and any end in @ends { is_in_past_of(tree, point, end) }
+}
+
+spec fn is_in_past_of(tree: Tree, point: Point, end: Point) -> Bool {
+  point.position <= end.position and tree.has_same_past(point, end.timeline)
+}
+
+fn Ways.new(tree: Tree, reports: [Point]) -> Ways {
+  require not reports.is_empty()
+
+  claim every end in result.ends { tree.has(end) }
+  claim every point: Point {
+    if tree.has(point) { result.has(tree, point) == is_on_a_way(tree, reports, point) }
+  }
+
+  tip = tree.tip()
+  reached = reports.map(report => tree.within_log(report))
+  keeps = reached.map(end => tree.shared_until(end, tip.timeline))
+  Ways { lowest_keep: keeps.min() else panic("there's a report"), ends: reached + [tip] }
+}
+
+fn Ways.first_in(self, tree: Tree, stretch: Stretch) -> Point? {
+  spec is_sound = is_in(tree, stretch) and every end in @ends { tree.has(end) }
+  claim if is_sound and result is some(first) { stretch.has(first) and @has(tree, first) }
+  claim every point: Point {
+    if is_sound and stretch.has(point) and @has(tree, point) {
+      result is some(first) and first.position <= point.position
+    }
+  }
+
+  first = Point { timeline: stretch.timeline, position: max(stretch.first, @lowest_keep) }
+  if stretch.has(first) and is_in_past_of_any(tree, first, @ends) { first } else { none }
+}
+
+fn is_in_past_of_any(tree: Tree, point: Point, ends: [Point]) -> Bool {
+  claim if tree.has(point) and every end in ends { tree.has(end) } {
+    result == any end in ends { is_in_past_of(tree, point, end) }
+  }
+
+  owners = tree.owners_at(point.position - 1)
+  own = owners[point.timeline - 1]
+  prove every end in ends {
+    if tree.has(end) {
+      tree.has_same_past(point, end.timeline) == (owners[end.timeline - 1] == own)
+    }
+  } by {
+    lines_that_share_a_byte_share_its_past(tree, point, end.timeline)
+  }
+
+  ends.any(end => point.position <= end.position and owners[end.timeline - 1] == own)
+}
