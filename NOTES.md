@@ -35,6 +35,8 @@
     it rewinds and catches up.
 20. Apart from the newest `count`, a PRUNE leaves only backups that a protected point, a hold, a
     report or the newest timeline's end needs.
+21. README.md's daily steps lose no restorable moment of the last seven days, and free what's older.
+    src/daily_steps.tests follows them, so change the two together.
 
 ## Other rules that a user would notice
 - The follower doesn't decide on a failover. Any server may promote itself, if it names the next

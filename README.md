@@ -143,16 +143,20 @@ It removes no log, and the names that it frees can be used again. It works on a 
 
 ### Keeping the last seven days
 
-Trimming to seven days ago and keeping seven nightly backups isn't enough, since the oldest of those hours need the backup from before them. Keep a hold with no end, and move it forward each day:
+Take these steps each day, from a follower's first. The *cutoff* is seven days ago. **If a request is refused or gets no reply, stop there,** except as step 2 says. Stopping loses nothing, and you can start again from step 1.
 
-1. `HOLD` from seven days ago to `-`, under a new name.
-2. Only if that gave `OK`, `LIFT` yesterday's hold.
-3. `TRIM` to seven days ago.
-4. `PRUNE 7`, and delete the files of those that it lists. Or `FORGET` each old backup, and keep the files of any that's refused.
+1. Send `WINDOWS`, and take those that end after the cutoff. There's more than one if a promotion has left a hole, and there may be none.
+2. `HOLD` each of them under a new name, from its start or the cutoff, whichever is later, to its end. For the last one, give `-` as the end. If that gets `ERR no-backup` or `ERR trimmed`, a hole follows it, so send it again with the window's own end.
+3. `LIFT` every hold that's left from an earlier run of these steps.
+4. `TRIM` to the cutoff.
+5. `PLAN` the start of the first new hold, and note its `target`. Count the lines of `BACKUPS` that have a higher timeline than the target, or the same timeline and a greater end. With no new hold, the count is 0.
+6. `PRUNE` with that count plus one, and delete the files of those that it lists.
 
-If a promotion has left a hole in the week, step 1 is refused. Leave yesterday's hold standing until the hole is over seven days old, or hold each period that `WINDOWS` lists, the current one with no end.
+The holds keep the older backups that the week needs. The count keeps the week's own, so don't use a fixed one: `PRUNE` would take out backups that an older one can stand in for, and that one and its log would then never be freed.
 
-Here the hold is made on 8 May, and moved on the 9th.
+If no new hold ends in `-`, as in a hole or after an idle week, nothing holds what arrives while the steps run. In that case, don't take them while a backup or a failover is under way.
+
+Here they're taken on 2 May, when the follower is a day old, and again on the 9th.
 
     rio>    AUTH server change-me-rio-0001
             OK
@@ -165,29 +169,51 @@ Here the hold is made on 8 May, and moved on the 9th.
             OK 2
     rio>    BACKUP may-02 1 2 2
             OK
-    rio>    APPEND 1 2 2026-05-08T00:00:00Z 2
-    rio>    cd
-            OK 4
     ana>    AUTH technician change-me-ana-0001
-            OK
-    ana>    HOLD since-may-01 2026-05-01T00:00:00Z -
-            OK
-    ana>    FORGET may-01
-            ERR held since-may-01
-    rio>    APPEND 1 4 2026-05-09T00:00:00Z 2
-    rio>    ef
-            OK 6
-    ana>    HOLD since-may-02 2026-05-02T00:00:00Z -
-            OK
-    ana>    LIFT since-may-01
-            OK
-    ana>    TRIM 2026-05-02T00:00:00Z
-            OK 2
-    ana>    FORGET may-01
             OK
     ana>    WINDOWS
             OK 1
-            window 2026-05-01T12:00:00.000Z 2026-05-09T00:00:00.000Z
+            window 2026-05-01T00:00:00.000Z 2026-05-01T12:00:00.000Z
+    ana>    HOLD week-may-02 2026-05-01T00:00:00.000Z -
+            OK
+    ana>    TRIM 2026-04-25T09:00:00Z
+            OK 0
+    ana>    PLAN 2026-05-01T00:00:00.000Z
+            OK 2
+            backup may-01 1 0 0
+            target 1 0
+    ana>    BACKUPS
+            OK 2
+            backup may-01 1 0 0
+            backup may-02 1 2 2
+    ana>    PRUNE 2
+            OK 0
+    rio>    APPEND 1 2 2026-05-08T00:00:00Z 2
+    rio>    cd
+            OK 4
+    rio>    BACKUP may-08 1 4 4
+            OK
+    ana>    WINDOWS
+            OK 1
+            window 2026-05-01T00:00:00.000Z 2026-05-08T00:00:00.000Z
+    ana>    HOLD week-may-09 2026-05-02T09:00:00Z -
+            OK
+    ana>    LIFT week-may-02
+            OK
+    ana>    TRIM 2026-05-02T09:00:00Z
+            OK 2
+    ana>    PLAN 2026-05-02T09:00:00Z
+            OK 2
+            backup may-02 1 2 2
+            target 1 2
+    ana>    BACKUPS
+            OK 3
+            backup may-01 1 0 0
+            backup may-02 1 2 2
+            backup may-08 1 4 4
+    ana>    PRUNE 2
+            OK 1
+            backup may-01 1 0 0
 
 ### Standbys
 
@@ -308,4 +334,5 @@ Pruning:
 - Random histories go through the parser, the commands and a real store, and are compared with a slow model. They have three servers, with and without reports, holds and prunes, and logs that start at several places from 0 to near the last position. Beside what's proved, they cover which moments can still be found, that a trim keeps the byte after a held period and frees all that it may, and that a saved plan still restores the database as it was after later failovers.
 - Simulated crashes, power cuts, disk faults and races check that acknowledged writes, reports and holds survive, and that a prune happens wholly or not at all. test/run.py also kills the built program in mid-stream, fills each quota, and trims under 5,000 standbys.
 - test/crowded.py fills stores with timelines, backups and protected points all at once, and checks that each command is answered within ten seconds. test/long_holds.py and test/many_windows.py do so with all four quotas full, and test/full_catalog.py for `PRUNE` with the longest names. Their appends are few and small. NOTES.md gives the cost of large ones, and REVIEWS.md has a trim of many that takes longer.
-- That a valid append or promotion is accepted is tested in both. Parsing, sign-in, roles, a full disk and the wording of replies have example tests, and a test runs the three conversations on this page.
+- The steps for keeping seven days are followed from a new follower's first day, and under random schedules with idle weeks and holes.
+- That a valid append or promotion is accepted is tested in the histories and the simulations. Parsing, sign-in, roles, a full disk and the wording of replies have example tests, and a test runs the three conversations on this page.

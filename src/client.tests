@@ -44,4 +44,4 @@ pub fn piece_in(line: Str) -> Piece {
   Piece { timeline: number(timeline), start: number(start), end: number(end) }
 }
 
-fn number(word: Str) -> Int { word.to_int() else panic("not a number") }
+pub fn number(word: Str) -> Int { word.to_int() else panic("not a number") }

@@ -5,7 +5,8 @@ import time
 import server/saved_state
 import server/saved_state_disk
 import server/store
-import ./client { ask, plan_in, send_as }
+import ./client { ask, number, plan_in, send_as }
+import ./periods
 import ./positions { Point }
 import ./samples { at }
 import ./state { database }
@@ -16,9 +17,32 @@ const week = 168h
 
 fn follow_the_steps(now: Moment) {
   cutoff = now - week
-  if ask("HOLD week-{now} {cutoff} -") == "OK" { _ = ask("LIFT week-{now - 24h}") }
+  earlier_holds = listed("HOLDS").map(words => words[1])
+  windows = listed("WINDOWS").filter_map(words => {
+    periods.between(max(cutoff, moment_in(words[1])), moment_in(words[2]))
+  })
+
+  for index, window in windows {
+    hold = "HOLD week-{now}-{index} {window.from}"
+    if index == windows.size - 1 {
+      reply = ask("{hold} -")
+      if reply == "OK" { continue }
+      expect reply is "ERR no-backup" | "ERR trimmed"
+    }
+
+    expect ask("{hold} {window.to}") == "OK"
+  }
+
+  for name in earlier_holds { expect ask("LIFT {name}") == "OK" }
   expect ask("TRIM {cutoff}").starts_with("OK")
-  expect ask("PRUNE 7").starts_with("OK")
+
+  newer = if windows.first() is some(first) { count_backups_after(first.from) } else { 0 }
+  expect ask("PRUNE {newer + 1}").starts_with("OK")
+}
+
+fn count_backups_after(moment: Moment) -> Int {
+  Point { timeline, position } = plan_in(ask("PLAN {moment}")).target
+  listed("BACKUPS").count(words => (number(words[2]), number(words[4])) > (timeline, position))
 }
 
 // Returns the words of each line of a listing.
