@@ -1,11 +1,13 @@
 #!/usr/bin/env python3
 # Flips a bit in the store's files. The log has to be large to reach them, so this runs the built
 # program.
-import glob
 import os
 import random
 import shutil
+import socket
 import sys
+from concurrent.futures import ThreadPoolExecutor
+from pathlib import Path
 
 sys.dont_write_bytecode = True
 from run import MAX_WAIT, Client, at, follower
@@ -38,16 +40,20 @@ def copy_the_log(folder):
 # `place` is how far through the oldest table the bit is, from 0 to 1.
 def damage_a_copy(place):
     copy_the_log("damaged")
-    table = min(path for path in glob.glob("damaged/store/*.table") if os.path.getsize(path) > 1e6)
+    large = [path for path in Path("damaged/store").glob("*.table") if path.stat().st_size > 1e6]
+    table = min(large, key=lambda path: int(path.stem))
     with open(table, "r+b") as file:
-        offset = int(os.path.getsize(table) * place)
+        offset = int(table.stat().st_size * place)
         byte = os.pread(file.fileno(), 1, offset)[0]
         os.pwrite(file.fileno(), bytes([byte ^ 1]), offset)
 
 
-# Each request has a connection of its own, since `ERR down` closes it.
+# Returns the whole reply. Each request has a connection of its own, since `ERR down` closes it.
 def ask(request, body=b""):
-    return Client("server" if body else "technician", MAX_WAIT).send(request, body)
+    client = Client("server" if body else "technician", MAX_WAIT)
+    client.socket.sendall(request.encode() + b"\n" + body)
+    client.socket.shutdown(socket.SHUT_WR)
+    return client.replies.read().decode("latin-1").removesuffix("\n")
 
 
 def trim_damaged_log():
@@ -62,6 +68,78 @@ def trim_damaged_log():
         assert ask("READ 1 0 1") == "ERR trimmed"
 
 
+# Returns the first append that can't be read, or can't be found by its time.
+def find_the_damage():
+    technician = Client("technician", MAX_WAIT)
+    for n in range(1, APPENDS):
+        try:
+            technician.read(1, n * SIZE, n * SIZE + 1)
+            technician.lines(f"PLAN {at(n - 1)}")
+        except AssertionError as refusal:
+            assert str(refusal).endswith("gave ERR down")
+            return n
+    raise AssertionError("the damage was never met")
+
+
+# Every command that reads the log, each aimed at one append.
+def requests_for(n):
+    start, end, moment = n * SIZE, (n + 1) * SIZE, at(n - 1)
+    lines = [
+        f"READ 1 {start} {end}",
+        f"PLAN {moment}",
+        f"PROTECT hearing {moment}",
+        f"HOLD all {at(0)} -",
+        f"BACKUP after 1 {end} {end}",
+        "FORGET base",
+        "PRUNE 1",
+        "LIFT all",
+        f"BACKUP before 1 {start} {start}",
+        "FORGET base",
+        "WINDOWS",
+        f"HOLD since {moment} -",
+        "BACKUPS",
+        "POINTS",
+        "HOLDS",
+        f"TRIM {moment}",
+        f"TRIM {at(APPENDS)}",
+    ]
+    return [append(n)] + [(line, b"") for line in lines] + [append(APPENDS)]
+
+
+# Wherever the bit is, a request gets `ERR down`, or else just what an undamaged follower gives.
+def send_everything_to_damaged_log():
+    rng = random.Random(1)
+    refused = set()
+    for _ in range(6):
+        damage_a_copy(rng.random())
+        with follower("damaged"):
+            replies = [(request, ask(*request)) for request in requests_for(find_the_damage())]
+
+        copy_the_log("twin")
+        with follower("twin"):
+            for request, reply in replies:
+                if reply == "ERR down":
+                    refused.add(request[0].split()[0])
+                else:
+                    assert ask(*request) == reply, f"{request[0]} gave {reply}"
+
+    assert refused == set("APPEND READ PLAN PROTECT FORGET PRUNE WINDOWS HOLD TRIM".split()), refused
+
+
+# A request that meets the damage mustn't cost any other its reply, even one on its own connection.
+def append_while_others_meet_the_damage():
+    damage_a_copy(0.5)
+    with follower("damaged"), ThreadPoolExecutor(4) as desks:
+        requests = f"HOLDS\nPROTECT hearing {at(find_the_damage() - 1)}"
+        replies = desks.map(ask, [requests] * 100)
+        primary = Client("server", MAX_WAIT)
+        for n in range(APPENDS, APPENDS + 500):
+            assert primary.ok(*append(n)) == (n + 1) * SIZE
+        assert set(replies) == {"OK 0\nERR down"}
+
+
 if __name__ == "__main__":
     write_the_log()
     trim_damaged_log()
+    send_everything_to_damaged_log()
+    append_while_others_meet_the_damage()
