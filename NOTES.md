@@ -37,6 +37,8 @@
     report or the newest timeline's end needs.
 21. README.md's daily steps lose no restorable moment of the last seven days, and free what's older.
     src/daily_steps.tests follows them, so change the two together.
+22. Damaged log never leaves a request without a reply. A command that meets it answers `ERR down`,
+    unless it can finish.
 
 ## Other rules that a user would notice
 - The follower doesn't decide on a failover. Any server may promote itself, if it names the next
@@ -57,6 +59,8 @@
 - If another program takes the space that the store gives up from its reserve, about a megabyte is
   left. A PRUNE of more names than that holds (2,000 of the longest fit, and 4,000 don't) then gets
   `ERR down`, and changes nothing. A higher count takes out fewer.
+- `ERR down` closes the connection, so requests that were sent behind that one aren't run. A write
+  that's stopped for any other reason, such as a panic, gets `ERR down` too.
 - STANDBY checks only the log that a server lacks, so it may accept a position that an earlier trim
   made unrestorable. PLAN for that position tells.
 - If the follower's clock is set back, PLAN may refuse a settled moment as `future`. WINDOWS then

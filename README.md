@@ -90,7 +90,7 @@ A request is a line of words, and the first is `AUTH server TOKEN` or `AUTH tech
 | `protected name` | That restore point needs the backup. |
 | `held name` | A moment in that hold's period needs the backup. |
 | `forbidden`, `full` | The role doesn't allow it, or a quota is used up. |
-| `denied`, `bad`, `busy`, `down` | Sign-in failed, the line is malformed, the follower is overloaded, or its disk failed or is full. These close the connection. |
+| `denied`, `bad`, `busy`, `down` | Sign-in failed, the line is malformed, the follower is overloaded, or its disk failed, is full or has damaged log. These close the connection. |
 
 **A server mustn't write on a timeline until its `PROMOTE` has been accepted.** `REWIND` goes by the timeline's number, so it can't tell a refused server's bytes from the winner's. A server that wrote after a refused promotion must ask about the place where it branched, and report that place too.
 
@@ -271,6 +271,20 @@ Here recife takes over at 05:00, with two more bytes than the follower, which we
             piece 2 8 10
             target 2 10
 
+### Damaged log
+
+Damage on disk is noticed only when that log is read or its file is merged. Any command that meets it answers `ERR down`, and the follower's own log names the file, as in `store: 8937883309.table is damaged`. A `TRIM` that answers so may have taken effect, but it can't free the damaged log or what comes after it, and each later one gets `ERR down` too.
+
+**Damage stops all appends in time, even if it's in log that nothing needs.** In a trial, that took about 600 MB more log. Each append then waits ten seconds and gets `ERR down`, and neither a trim nor a restart helps. The follower can't repair the damage or give it up.
+
+To get a working follower, stop it, have the disk checked, and set aside a copy of its folder. Then do the first of these that you can:
+
+1. **Replace the damaged file** with the one of the same name in `store/` of an earlier copy of the folder. That loses nothing. Files are merged into new ones as the log grows, so a copy may not have it.
+2. **Start from an earlier copy of the whole folder,** made before the damage and while the follower was stopped. That loses everything since the copy: acknowledged log, promotions, backups' records, protected points, holds and reports. Have the servers send their promotions and log again, in order, as far as they still have them. `FORGET` any backup whose files you've since deleted. If the primary no longer has its log from the end that `TIMELINES` lists, use the next way.
+3. **Start with an empty folder,** without `DATA_THERE` the first time. Timelines are numbered from 1 again, so the primary sends `PROMOTE 1 - position time` with its current position, and takes a new backup. Standbys then report again, and one that had diverged has to be rebuilt from that backup. The new follower has none of the old log, timelines, backups, points or holds, so it restores nothing from before that backup.
+
+After the second or third, keep deposed servers away until the primary's `PROMOTE` is accepted, since the follower has forgotten that they were deposed. Keep the damaged folder and its backups' files too. A follower that's run on it, at another address, still gives plans and reads all but the damaged log.
+
 ## What's proved
 
 These rules are about what each command answers and saves. That what's saved survives a crash is only tested, as are sign-in and roles.
@@ -334,5 +348,6 @@ Pruning:
 - Random histories go through the parser, the commands and a real store, and are compared with a slow model. They have three servers, with and without reports, holds and prunes, and logs that start at several places from 0 to near the last position. Beside what's proved, they cover which moments can still be found, that a trim keeps the byte after a held period and frees all that it may, and that a saved plan still restores the database as it was after later failovers.
 - Simulated crashes, power cuts, disk faults and races check that acknowledged writes, reports and holds survive, and that a prune happens wholly or not at all. test/run.py also kills the built program in mid-stream, fills each quota, and trims under 5,000 standbys.
 - test/crowded.py fills stores with timelines, backups and protected points all at once, and checks that each command is answered within ten seconds. test/long_holds.py and test/many_windows.py do so with all four quotas full, and test/full_catalog.py for `PRUNE` with the longest names. Their appends are few and small. NOTES.md gives the cost of large ones, and REVIEWS.md has a trim of many that takes longer.
+- test/damaged_log.py flips a bit in the store's files, and aims each command that reads the log at it. Each has to answer `ERR down`, or just as an undamaged follower does. It also replaces the damaged file from a copy.
 - The steps for keeping seven days are followed from a new follower's first day, and under random schedules with idle weeks and holes.
 - That a valid append or promotion is accepted is tested in the histories and the simulations. Parsing, sign-in, roles, a full disk and the wording of replies have example tests, and a test runs the three conversations on this page.

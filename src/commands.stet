@@ -1,6 +1,7 @@
 // Carries out a request, and words its reply. A write is answered only once it's on disk, and a
 // read sees only what's on disk.
 import error
+import tasks
 import server/rules
 import server/saved_state
 import server/store
@@ -108,8 +109,16 @@ fn trim(cutoff: Moment) -> Int {
   trimmed_size
 }
 
+// The store stops a task that meets log which it can't read. So a change has a task of its own, as
+// `store.read_state` gives a read, and the connection's task is left to answer.
 fn change<T: Copy + Owned>(apply: saved_state.Edit<State, T, Refusal>) -> T {
-  database.change(rules.no_caller(), apply)
+  tasks.isolated(() => database.change(rules.no_caller(), apply)) catch tasks.StopReport(stop) {
+    if stop.code == tasks.damaged_row_code {
+      fail error.failed("the log is damaged", :damaged, :store)
+    }
+
+    fail error.outcome_unknown("a change was stopped", :other, :store)
+  }
 }
 
 // A change on the way to freeing space, which has to work when the disk is full.

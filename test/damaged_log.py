@@ -37,7 +37,7 @@ def copy_the_log(folder):
     shutil.copytree("whole", folder)
 
 
-# `place` is how far through the oldest table the bit is, from 0 to 1.
+# `place` is how far through the oldest table the bit is, from 0 to 1. Returns that table.
 def damage_a_copy(place):
     copy_the_log("damaged")
     large = [path for path in Path("damaged/store").glob("*.table") if path.stat().st_size > 1e6]
@@ -46,6 +46,7 @@ def damage_a_copy(place):
         offset = int(table.stat().st_size * place)
         byte = os.pread(file.fileno(), 1, offset)[0]
         os.pwrite(file.fileno(), bytes([byte ^ 1]), offset)
+    return table
 
 
 # Returns the whole reply. Each request has a connection of its own, since `ERR down` closes it.
@@ -57,7 +58,7 @@ def ask(request, body=b""):
 
 
 def trim_damaged_log():
-    damage_a_copy(0.5)
+    table = damage_a_copy(0.5)
     trim = f"TRIM {at(4 * 3600)}"
     with follower("damaged"):
         assert ask(f"BACKUP z 1 {END} {END}") == "OK"
@@ -66,6 +67,11 @@ def trim_damaged_log():
     with follower("damaged"):
         assert ask(trim) == "ERR down"
         assert ask("READ 1 0 1") == "ERR trimmed"
+
+    # README.md's first way to get a working follower again.
+    shutil.copy(Path("whole/store") / table.name, table)
+    with follower("damaged"):
+        assert ask(trim) == "OK 0"
 
 
 # Returns the first append that can't be read, or can't be found by its time.
