@@ -870,6 +870,28 @@ test "a trim spares a held period until it's lifted" {
   })
 }
 
+test "a cutoff whose position is no longer known counts as the next moment whose position is" {
+  with_five_hours(() => {
+    expect ask("HOLD audit 01:30 03:00") == "OK"
+    expect trim_at_nine() == "OK 7"
+    expect ask("TRIM 03:00") == "OK 0"
+    expect ask("LIFT audit") == "OK"
+    expect ask("TRIM 03:00") == "OK 9"
+    expect ask("READ 1 0 1") == "ERR trimmed"
+    expect ask("WINDOWS") == listing(["window 04:00 05:00"])
+  })
+}
+
+test "a cutoff within a lifted hold's period keeps the rest of that period" {
+  with_five_hours(() => {
+    expect ask("HOLD audit 01:30 03:00") == "OK"
+    expect trim_at_nine() == "OK 7"
+    expect ask("LIFT audit") == "OK"
+    expect ask("TRIM 02:30") == "OK 8"
+    expect ask("PLAN 02:30") == listing(["backup mid 1 8 8", "target 1 8"])
+  })
+}
+
 test "a hold covers each timeline that was in use in its period" {
   with_five_hours(() => {
     expect send("recife", dated("PROMOTE 2 1 6 06:00")) == "OK"
