@@ -428,18 +428,44 @@ fn Run.protect_moment(edit self, name: Str, second: Int) {
   }
 }
 
-// Moves the cutoff forward, which has to trim just what the model does.
-fn Run.trim(edit self, cutoff: Int) {
-  @cutoff = cutoff
-  first_recent = @points.find(@model.tips[@cutoff]) else panic("each tip is a point")
+// It has to trim just what the model does.
+fn Run.trim_to(edit self, cutoff: Int) {
+  var second = cutoff
+  while not @model.remembers(second) { second += 1 }
+  first_recent = @points.find(@model.tips[second]) else panic("each tip is a point")
   size_before = @model.trimmed.size
   @model.trim(@points[first_recent..])
 
-  expect ask("TRIM {Moment.from_seconds(@cutoff)}") == "OK {@model.trimmed.size - size_before}"
+  expect ask("TRIM {Moment.from_seconds(cutoff)}") == "OK {@model.trimmed.size - size_before}"
+}
+
+// Moves the cutoff forward.
+fn Run.trim(edit self, cutoff: Int) {
+  @cutoff = cutoff
+  @trim_to(cutoff)
 
   // An earlier cutoff has nothing left to trim.
   earlier = Moment.from_seconds(@rng.below(@cutoff + 1))
   expect ask("TRIM {earlier}") == "OK 0"
+}
+
+// An earlier cutoff can free what a point, a hold or a report has let go of since the last trim.
+// The appends make timelines long enough to have such log before a forgotten moment.
+fn Run.earlier_cutoff_step(edit self) {
+  for _ in 0..@rng.below(4) {
+    if @rng.below(2) == 0 { @model.tips.push(@model.tip()) }
+    @append()
+    @model.tips[@model.tips.size - 1] = @model.tip()
+  }
+
+  if @rng.below(6) > 0 { return }
+  @back_up_and_trim_to_now()
+  for name in @model.protected.keys() {
+    if @rng.below(2) == 0 { @release(name) }
+  }
+
+  @lift()
+  @trim_to(@rng.below(@cutoff + 1))
 }
 
 // Leaves little but what's protected, and often cuts an append in two.
@@ -720,6 +746,7 @@ fn run_history(
   has_standbys: Bool = false,
   has_holds: Bool = false,
   has_prunes: Bool = false,
+  has_earlier_cutoffs: Bool = false,
 ) -> Model {
   with saved_state.Store = saved_state_disk.open_in(database, "data/{seed}") {
     var trial = Run.begin(seed)
@@ -730,6 +757,7 @@ fn run_history(
           if has_standbys { run.standby_step() }
           if has_holds { run.hold_step() }
           if has_prunes { run.prune_step() }
+          if has_earlier_cutoffs { run.earlier_cutoff_step() }
         })
       }
 
@@ -760,6 +788,15 @@ test "with prunes too, every answer agrees with the model" (seed: u64) {
 // With no holds, a report is more often the only thing that needs a backup.
 test "with prunes and standbys alone, every answer agrees with the model" (seed: u64) {
   _ = run_history(seed, has_standbys: true, has_prunes: true)
+}
+
+test "with cutoffs that go back, each trim frees just what the model does" (seed: u64) {
+  _ = run_history(
+    seed,
+    has_standbys: seed % 4 == 0,
+    has_holds: seed % 2 == 1,
+    has_earlier_cutoffs: true,
+  )
 }
 
 test "the histories reach a held moment whose next append is wholly trimmed" {

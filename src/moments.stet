@@ -109,6 +109,12 @@ pub fn point_at_or_before(state: State, moment: Moment) -> Point? {
     }
   }
 
+  // It's where the database was at that moment or a later one, so a trim keeps nothing older for
+  // it.
+  claim if succeeds and is_valid(state) and result is some(found) {
+    any later: Moment { later >= moment and was_at(state, found, later) }
+  }
+
   timeline = try timeline_at(state, moment)
   position = position_at(state, timeline, moment) else state.timeline(timeline).start
   Point { timeline, position }
