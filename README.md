@@ -75,7 +75,7 @@ A request is a line of words, and the first is `AUTH server TOKEN` or `AUTH tech
 | `HOLD name from to` | technician | Keeps a period restorable. `to` may be in the future, or `-` for no end. Replies `OK` once that's on disk. |
 | `HOLDS` | anyone | Lists `hold name from to`, in order of name. |
 | `LIFT name` | technician | Ends a hold. |
-| `TRIM time` | technician | Removes the log that no protected point, no hold, no standby's report and no moment from that time on needs. Replies `OK bytes`. |
+| `TRIM time` | technician | Removes the log that no protected point, no hold, no standby's report and no moment from that time on needs. Replies `OK bytes`. If an earlier trim has made that time's position unknown, it counts as the first later moment whose position is known. |
 
 | `ERR` | Meaning |
 |-|-|
@@ -307,6 +307,7 @@ Protecting and trimming:
 - An accepted `PROTECT` leaves the plan that it returns saved under its name, for the target that was asked for. No command replaces that plan, trims a byte of it or forgets its backup until the point is released. Nothing releases it but a `RELEASE` of its name.
 - A moment is protected only if it's settled. It then stays settled, and an append or a promotion that's dated at or before it changes nothing. Until the release, it means the same position after any command.
 - Each moment from a trim's cutoff on that could be restored before the trim still has a backup, and all the log from there to that moment. It also keeps its position, unless an earlier trim had taken the byte after it. In that case, `PLAN` may then work only for the position, and not for the time. This doesn't cover a server that's later promoted from trimmed log, which needs a new backup.
+- A trim goes by the position of the first moment, from its cutoff on, whose position is still known. That it then frees all that it may is only tested.
 - Only `TRIM` trims a byte, and it then stays trimmed.
 
 Standbys:
@@ -340,7 +341,7 @@ Pruning:
 - They start from a parsed request and end at the answer's values. Parsing, passing a request to the right function and wording the reply are only tested. So are the commands that just list what's saved, such as `POINT` and `BACKUPS`.
 - That `PROMOTE` refuses to branch outside its parent's log is only tested. The proofs on plans and rewinding rely on it, so it's checked on every call, and a command panics if it finds such a branch.
 - Most of them rest on the stored data being in order, as src/validity.stet defines it. That's proved of a new store and kept by every change, but a folder isn't checked for it when it's opened.
-- The append that dates a moment is looked up in an index on disk, which a proof can't see into. The append that it finds is checked on every call. That it never misses one is only tested.
+- The append that dates a moment is looked up in an index on disk, which a proof can't see into. The append that it finds is checked on every call. That it never misses one is checked when a trim moves its cutoff on, and is otherwise only tested.
 - That bytes leave the disk only once they're marked as trimmed is checked on every change, and nothing is saved if it's broken. The proofs that the data stays in order, and that an unprotected moment keeps its position, rely on that check.
 
 ### What's only tested

@@ -882,6 +882,23 @@ test "a cutoff whose position is no longer known counts as the next moment whose
   })
 }
 
+test "a forgotten cutoff moves on to a later timeline, if that began with the last append" {
+  with_five_hours(() => {
+    expect send("recife", dated("PROMOTE 2 1 20 05:00")) == "OK"
+    expect append("recife", "2 20", "uv", may_4("06:00")) == "OK 22"
+    expect append("recife", "2 22", "wx", may_4("06:00")) == "OK 24"
+    expect send("recife", "BACKUP two 2 22 22") == "OK"
+    expect ask("PROTECT tied 2 23").starts_with("OK")
+    expect send("natal", dated("PROMOTE 3 1 2 06:00")) == "OK"
+    expect trim_at_nine() == "OK 20"
+
+    // "wx" is still stored, but no moment means the position before it, or the one after.
+    expect ask("RELEASE tied") == "OK"
+    expect ask("TRIM 03:00") == "OK 2"
+    expect ask("PLAN 06:00") == listing([base_line, "piece 1 0 2", "target 3 2"])
+  })
+}
+
 test "a cutoff within a lifted hold's period keeps the rest of that period" {
   with_five_hours(() => {
     expect ask("HOLD audit 01:30 03:00") == "OK"

@@ -101,23 +101,55 @@ pub fn point_at(state: State, moment: Moment) -> Point {
   Point { timeline, position }
 }
 
-// Like `point_at`, but for a moment that has been trimmed, it returns the start of its timeline.
-pub fn point_at_or_before(state: State, moment: Moment) -> Point? {
+// Like `point_at`, but a moment whose position is unknown counts as the first later one whose
+// position is known. Returns none for a moment before the first promotion.
+pub fn first_known_point(state: State, moment: Moment) -> Point? {
   claim every later: Moment, point: Point {
     if is_valid(state) and later >= moment and was_at(state, point, later) {
       succeeds and not (result is some(found) and found.follows(point.timeline, point.position))
     }
   }
 
-  // It's where the database was at that moment or a later one, so a trim keeps nothing older for
-  // it.
+  // It's no older than the moment, or a trim would keep log that nothing needs.
   claim if succeeds and is_valid(state) and result is some(found) {
     any later: Moment { later >= moment and was_at(state, found, later) }
   }
 
-  timeline = try timeline_at(state, moment)
-  position = position_at(state, timeline, moment) else state.timeline(timeline).start
-  Point { timeline, position }
+  var id = try timeline_at(state, moment), earliest = moment
+  loop {
+    invariant moment <= earliest and state.timelines.row(id) is some(own) and own.began <= earliest
+    invariant every skipped: Moment, point: Point {
+      if is_valid(state) and moment <= skipped < earliest { not was_at(state, point, skipped) }
+    }
+
+    // A timeline's last append may share its time with later promotions.
+    if state.timelines.get(id + 1) is some(next) and next.began <= earliest {
+      id += 1
+      continue
+    }
+
+    (position, since) = next_dated_position(state, id, earliest)
+    point = Point { timeline: id, position }
+    prove if is_valid(state) { was_in_use(state, id, earliest) }
+    if since <= earliest {
+      proof if is_valid(state) { later_moments_never_go_back(state, point, earliest) }
+      return point
+    }
+
+    check_written_by(state, point, earliest)
+    proof if is_valid(state) { no_moment_is_known_until(state, point, earliest, since) }
+    earliest = since
+  }
+}
+
+// Confirms that the index missed no chunk before a point, which a proof can't know.
+fn check_written_by(state: State, point: Point, moment: Moment) {
+  claim if is_valid(state) { was_written_by(state, point, moment) }
+
+  last = Position.of(point.position - 1) else return
+  (_, chunk) =
+    last_chunk_in(state, Stretch { timeline: point.timeline, first: 0, last }) else return
+  if chunk.written > moment { panic("the index gives the first later chunk") }
 }
 
 // Returns none for a moment before the first promotion.
@@ -139,16 +171,27 @@ fn timeline_at(state: State, moment: Moment) -> TimelineId? {
 
 // Returns none if the chunk that would tell is gone.
 pub fn position_at(state: State, id: TimelineId, moment: Moment) -> Position? {
+  (position, since) = next_dated_position(state, id, moment)
+  if since <= moment { position } else { none }
+}
+
+// Returns the start of a timeline's first stored chunk from after a moment, or else its end, and
+// when the log reached there.
+fn next_dated_position(state: State, id: TimelineId, moment: Moment) -> (Position, Moment) {
+  claim if succeeds {
+    was_reached_at(state, Point { timeline: id, position: result.0 }, result.1)
+  }
+
   timeline = state.timeline(id)
-  if timeline.latest <= moment { return timeline.end }
+  if timeline.latest <= moment { return (timeline.end, timeline.latest) }
 
   var later = state.chunks.all_by(it => it.written).under(id).after((id, moment))
-  row = try later.next()
+  row = later.next() else return (timeline.end, timeline.latest)
   next = row.value()
 
   // A proof doesn't know which rows an index on disk gives.
   if row.key().0 != id or next.written <= moment { panic("the index gives a later chunk") }
-  if next.previous <= moment { row.key().1 } else { none }
+  (row.key().1, next.previous)
 }
 
 // The moments that belong to a timeline. It has none if the next one began at the same time.

@@ -53,7 +53,7 @@ pub fn trim(edit state: State, cutoff: Moment, now: Moment) -> Int {
 
   spec before = state
   moments.check_not_future(cutoff, now)
-  horizon = moments.point_at_or_before(state, cutoff) else return 0
+  horizon = moments.first_known_point(state, cutoff) else return 0
   tree = state.tree()
   backups = state.catalog()
   needed = needed_log(state, tree, backups, horizon)

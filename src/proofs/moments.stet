@@ -1,5 +1,7 @@
-// Why two appends are enough to date a stretch.
+// The longer proofs about moments.
 part of moments
+
+// ## Why two appends are enough to date a stretch
 
 // The appends in a stretch follow each other with no time between them, so one of them has any
 // moment from the first one's on. `last` is the timeline's end, or an append after that moment.
@@ -44,5 +46,40 @@ proof fn a_whole_timeline_has_every_moment(state: State, stretch: Stretch, momen
 
   if stretch.first < stretch.last {
     appends_leave_no_moment_out(state, stretch.first_point(), stretch.last, moment)
+  }
+}
+
+// ## Why a cutoff that moves on passes no known moment
+
+// Whether what's stored shows that the log reached a point at just that moment.
+spec fn was_reached_at(state: State, point: Point, moment: Moment) -> Bool {
+  timeline = state.timelines.row(point.timeline) else return false
+  (point.position, moment) == (timeline.end, timeline.latest)
+    or state.chunks.row((point.timeline, point.position))?.previous == moment
+}
+
+// Whether each chunk that's stored before a point on its timeline was written by a moment.
+spec fn was_written_by(state: State, point: Point, moment: Moment) -> Bool {
+  every start in 0..point.position {
+    if state.chunks.row((point.timeline, start)) is some(chunk) { chunk.written <= moment }
+  }
+}
+
+proof fn no_moment_is_known_until(state: State, next: Point, from: Moment, reached: Moment) {
+  require is_valid(state), was_in_use(state, next.timeline, from)
+  require was_written_by(state, next, from), was_reached_at(state, next, reached)
+
+  claim every moment: Moment, point: Point {
+    if from <= moment < reached { not was_at(state, point, moment) }
+  }
+}
+
+proof fn later_moments_never_go_back(state: State, point: Point, moment: Moment) {
+  require is_valid(state), was_at(state, point, moment)
+
+  claim every later: Moment, other: Point {
+    if later >= moment and was_at(state, other, later) {
+      not point.follows(other.timeline, other.position)
+    }
   }
 }
