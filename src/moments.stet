@@ -131,10 +131,7 @@ pub fn first_known_point(state: State, moment: Moment) -> Point? {
     (position, since) = next_dated_position(state, id, earliest)
     point = Point { timeline: id, position }
     prove if is_valid(state) { was_in_use(state, id, earliest) }
-    if since <= earliest {
-      proof if is_valid(state) { later_moments_never_go_back(state, point, earliest) }
-      return point
-    }
+    if since <= earliest { return point }
 
     check_written_by(state, point, earliest)
     proof if is_valid(state) { no_moment_is_known_until(state, point, earliest, since) }

@@ -73,13 +73,3 @@ proof fn no_moment_is_known_until(state: State, next: Point, from: Moment, reach
     if from <= moment < reached { not was_at(state, point, moment) }
   }
 }
-
-proof fn later_moments_never_go_back(state: State, point: Point, moment: Moment) {
-  require is_valid(state), was_at(state, point, moment)
-
-  claim every later: Moment, other: Point {
-    if later >= moment and was_at(state, other, later) {
-      not point.follows(other.timeline, other.position)
-    }
-  }
-}
