@@ -348,7 +348,7 @@ Pruning:
 
 - Random histories go through the parser, the commands and a real store, and are compared with a slow model. They have three servers, with and without reports, holds and prunes, and logs that start at several places from 0 to near the last position. Beside what's proved, they cover which moments can still be found, that a trim keeps the byte after a held period and frees all that it may, and that a saved plan still restores the database as it was after later failovers.
 - Simulated crashes, power cuts, disk faults and races check that acknowledged writes, reports and holds survive, and that a prune happens wholly or not at all. test/run.py also kills the built program in mid-stream, fills each quota, and trims under 5,000 standbys.
-- test/crowded.py fills stores with timelines, backups and protected points all at once, and checks that each command is answered within ten seconds. test/long_holds.py and test/many_windows.py do so with all four quotas full, and test/full_catalog.py for `PRUNE` with the longest names. Their appends are few and small. NOTES.md gives the cost of large ones, and REVIEWS.md has a trim of many that takes longer.
+- test/crowded.py fills stores with timelines, backups and protected points all at once, and checks that each command is answered within ten seconds. test/long_holds.py and test/many_windows.py do so with all four quotas full, and test/full_catalog.py for `PRUNE` with the longest names. test/many_failovers.py prunes under 5,000 standbys, and trims to a cutoff that's long forgotten. Their appends are few and small. NOTES.md gives the cost of large ones, and REVIEWS.md has a trim of many that takes longer.
 - test/damaged_log.py flips a bit in the store's files, and aims each command that reads the log at it. Each has to answer `ERR down`, or just as an undamaged follower does. It also replaces the damaged file from a copy.
 - The steps for keeping seven days are followed from a new follower's first day, and under random schedules with idle weeks and holes.
 - That a valid append or promotion is accepted is tested in the histories and the simulations. Parsing, sign-in, roles, a full disk and the wording of replies have example tests, and a test runs the three conversations on this page.

@@ -5,7 +5,7 @@ import random
 import sys
 
 sys.dont_write_bytecode = True
-from run import MAX_HOLDS, MAX_WAIT, QUOTA, Client, at, expect, expect_lines, follower, standby_token
+from run import MAX_HOLDS, MAX_WAIT, QUOTA, Client, at, expect, expect_lines, follower
 
 
 # Every protected point uses the oldest backup.
@@ -47,26 +47,6 @@ def prune_under_held_branches():
         expect_lines(technician, "WINDOWS", [f"window {at(2)} {at(QUOTA)}"])
 
 
-# Each timeline branches before its parent's backup, and half of them have a standby that needs its own.
-def prune_under_standbys():
-    count = QUOTA // 2
-    lines = [f"backup {n:0256} {n} {n} {n + 2}" for n in range(1, QUOTA + 1)]
-    with follower("reported-catalog", count):
-        primary, technician = Client("server"), Client("technician", MAX_WAIT)
-        for n in range(1, QUOTA + 1):
-            primary.ok(f"PROMOTE {n} {n - 1 or '-'} {n} {at(n)}")
-            primary.ok(f"APPEND {n} {n} {at(n)} 2", b"ab")
-            primary.ok(f"BACKUP {n:0256} {n} {n} {n + 2}")
-            if n <= count:
-                Client("server", MAX_WAIT, standby_token(n - 1)).ok(f"STANDBY {n} {n + 2}")
-
-        technician.ok(f"HOLD all {at(1)} -")
-        expect(technician, "PRUNE 1", "OK 0")
-        technician.ok("LIFT all")
-        expect_lines(technician, "PRUNE 1", lines[count:-1])
-
-
 if __name__ == "__main__":
     prune_under_protected_points()
     prune_under_held_branches()
-    prune_under_standbys()

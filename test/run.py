@@ -176,22 +176,6 @@ def trim_under_many_forks():
             assert technician.ok(f"TRIM {NOON}") == half
 
 
-# Each promotion shares its time with the append before it, so a trim leaves no moment known until
-# the last timeline. An early cutoff then has to pass them all.
-def trim_to_a_forgotten_cutoff():
-    with follower("forgotten"):
-        primary, technician = Client("server"), Client("technician")
-        for n in range(1, QUOTA + 1):
-            primary.ok(f"PROMOTE {n} {n - 1 or '-'} {n} {at(n)}")
-            primary.ok(f"APPEND {n} {n} {at(n + 1)} 1", b"a")
-        primary.ok("BACKUP first 1 1 1")
-        primary.ok(f"BACKUP last {QUOTA} {QUOTA + 1} {QUOTA + 1}")
-        technician.lines("PROTECT audit 1 1")
-        expect(technician, f"TRIM {at(QUOTA + 1)}", f"OK {QUOTA - 1}")
-        technician.ok("RELEASE audit")
-        expect(technician, f"TRIM {at(2)}", "OK 1")
-
-
 # Each point has a backup of its own, so a trim leaves a gap before every one.
 def trim_between_protected_points():
     with follower("points"):
@@ -255,7 +239,6 @@ if __name__ == "__main__":
     kill_during_a_stream()
     fill_every_quota()
     trim_under_many_forks()
-    trim_to_a_forgotten_cutoff()
     trim_between_protected_points()
     trim_under_long_plans()
     trim_under_many_standbys()
