@@ -111,7 +111,9 @@
   512 KiB appends that's about a millisecond a window, so 10,000 such windows, which hold 10 GB of
   log, would take about the whole ten seconds that a command may.
 - While a hold stands, PRUNE reads up to three appends for each run of log that only its older
-  backups restore, and writes wait for it. With 512 KiB appends, 10,000 such runs took 7.4 seconds.
+  backups restore. With 512 KiB appends, 10,000 such runs took 7.4 seconds.
+- Writes wait for a PRUNE. With 10,000 timelines and backups and 5,000 reports, that's about two
+  seconds.
 - TIMELINES percent-encodes a writer's name, and all times in replies are in UTC.
 - A connection is closed after ten idle minutes, or if a request takes over a minute to arrive or its
   line is over 1,024 bytes.

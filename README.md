@@ -307,7 +307,7 @@ Protecting and trimming:
 - An accepted `PROTECT` leaves the plan that it returns saved under its name, for the target that was asked for. No command replaces that plan, trims a byte of it or forgets its backup until the point is released. Nothing releases it but a `RELEASE` of its name.
 - A moment is protected only if it's settled. It then stays settled, and an append or a promotion that's dated at or before it changes nothing. Until the release, it means the same position after any command.
 - Each moment from a trim's cutoff on that could be restored before the trim still has a backup, and all the log from there to that moment. It also keeps its position, unless an earlier trim had taken the byte after it. In that case, `PLAN` may then work only for the position, and not for the time. This doesn't cover a server that's later promoted from trimmed log, which needs a new backup.
-- A trim goes by the position of the first moment, from its cutoff on, whose position is still known. That it then frees all that it may is only tested.
+- The position that's found for a cutoff is that of the first moment from then on whose position is still known. That a trim then frees all that it may is only tested.
 - Only `TRIM` trims a byte, and it then stays trimmed.
 
 Standbys:
