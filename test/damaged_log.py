@@ -129,7 +129,8 @@ def send_everything_to_damaged_log():
                 else:
                     assert ask(*request) == reply, f"{request[0]} gave {reply}"
 
-    assert refused == set("APPEND READ PLAN PROTECT FORGET PRUNE WINDOWS HOLD TRIM".split()), refused
+    commands = "APPEND READ PLAN PROTECT FORGET PRUNE WINDOWS HOLD TRIM".split()
+    assert refused == set(commands), f"only {refused} met the damage"
 
 
 # A request that meets the damage mustn't cost any other its reply, even one on its own connection.

@@ -7,7 +7,8 @@ sys.dont_write_bytecode = True
 from run import MAX_WAIT, QUOTA, Client, at, expect, expect_lines, follower, standby_token
 
 
-# Each timeline branches before its parent's backup, and half of them have a standby that needs its own.
+# Each timeline branches before its parent's backup. Half of them have a standby, which only that
+# timeline's own backup restores.
 def prune_under_standbys():
     count = QUOTA // 2
     lines = [f"backup {n:0256} {n} {n} {n + 2}" for n in range(1, QUOTA + 1)]
