@@ -90,6 +90,33 @@ test "a bad line closes the connection, and the lines after it aren't run" {
   })
 }
 
+test "a line may be padded with spaces, but one that's too long closes the connection" {
+  with_five_hours(() => {
+    expect send("ana", "HOLDS" + " ".repeat(1_000)) == "OK 0"
+    reply = write_bytes("ana", "HOLDS{" ".repeat(1_100)}\n", 1s)
+    expect reply.bytes() == "ERR bad\n"
+    expect reply.is_closed()
+  })
+}
+
+test "requests can be sent together, and an append's bytes are never taken for one" {
+  with_five_hours(() => {
+    first = dated("APPEND 1 20 06:00 6") + "\nHOLDS\n"
+    second = dated("APPEND 1 26 07:00 2") + "\nuv"
+    reply = write_bytes("rio", "{first}{second}READ 1 18 28\n", 10s)
+    expect reply.bytes() == "OK 26\nOK 28\nOK 10\nstHOLDS\nuv"
+  })
+}
+
+test "a line feed after an append's bytes is a bad line, but the append is kept" {
+  with_five_hours(() => {
+    reply = write_bytes("rio", dated("APPEND 1 20 06:00 2") + "\nuv\n", 10s)
+    expect reply.bytes() == "OK 22\nERR bad\n"
+    expect reply.is_closed()
+    expect ask("READ 1 20 22") == "OK 2\nuv"
+  })
+}
+
 // ## Promotions
 
 test "a promotion names the next timeline, and a place that its parent has reached" {
@@ -304,6 +331,14 @@ test "a primary's time can't go back, or run far ahead" {
     // It can still write if the follower's clock is set back.
     move_clock(-24h * 1000)
     expect append("rio", "1 0", "a", noon) == "OK 1"
+  })
+}
+
+test "a time is cut to whole microseconds, and a leap second is the second after it" {
+  with_five_hours(() => {
+    expect ask("PLAN 2026-05-04T00:59:59.9999999Z") == listing([base_line, "target 1 0"])
+    expect append("rio", "1 20", "uv", "2026-06-30T23:59:60Z") == "OK 22"
+    expect ask("WINDOWS") == listing(["window 00:00 2026-07-01T00:00:00.000Z"])
   })
 }
 
@@ -691,6 +726,18 @@ test "a report brings back no restore that an earlier trim took" {
     expect send("natal", "STANDBY 1 6") == "OK"
     expect trim_at_nine() == "OK 0"
     expect send("ana", "PLAN 1 6") == "ERR trimmed"
+  })
+}
+
+test "a failback by a server with no report can leave a standby lacking log that's trimmed" {
+  with_five_hours(() => {
+    fail_over_to("recife")
+    expect send("natal", "STANDBY 2 8") == "OK"
+    expect ask("TRIM 07:00") == "OK 14"
+    expect send("rio", dated("PROMOTE 3 1 20 08:00")) == "OK"
+    expect ask("REWIND 2 8") == listing(["keep 6", "piece 1 6 20"])
+    expect ask("READ 1 6 20") == "ERR trimmed"
+    expect ask("STANDBYS") == listing(["standby natal 2 8"])
   })
 }
 
@@ -1244,6 +1291,26 @@ test "a standby's report keeps a backup from a prune, but not from FORGET" {
     expect ask("PRUNE 1") == listing([mid_line])
     expect ask("FORGET base") == "OK"
     expect trim_at_nine() == "OK 0"
+  })
+}
+
+test "a failover after a prune can send a standby back to a position whose backup has gone" {
+  with_five_hours(() => {
+    expect send("natal", "STANDBY 1 10") == "OK"
+    expect ask("PRUNE 1") == listing([base_line])
+    fail_over_to("recife")
+    expect ask("REWIND 1 10") == listing(["keep 6", "piece 2 6 8"])
+    expect ask("PLAN 1 6") == "ERR no-backup"
+    expect ask("PRUNE 1") == "OK 0"
+  })
+}
+
+test "a repeated BACKUP puts a pruned label back" {
+  with_five_hours(() => {
+    expect ask("PRUNE 1") == listing([base_line, mid_line])
+    expect ask("PLAN 02:30") == "ERR no-backup"
+    expect send("rio", "BACKUP mid 1 8 8") == "OK"
+    expect ask("PROTECT p 02:30") == listing([mid_line, "target 1 8"])
   })
 }
 
