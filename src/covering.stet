@@ -1,15 +1,11 @@
 // Chooses which of some backups have to stay, so that some points can still be restored. Trying the
 // catalog without each one in turn would take minutes when it's full.
-import ./plans { Backup, leads_to, Name }
+import ./plans { Backup, Name }
 import ./positions { Point, Position }
-import ./restoring { has_log }
+import ./restorable { restores }
 import ./state { State }
 import ./stretches
 import ./tree { lines_that_share_a_byte_share_its_past, Tree }
-
-pub spec fn serves(state: State, tree: Tree, backup: Backup, point: Point) -> Bool {
-  leads_to(tree, backup, point) and has_log(state, tree, backup.start, point)
-}
 
 pub spec fn have_distinct_names(backups: [Backup]) -> Bool {
   every index in 0..backups.size {
@@ -26,8 +22,10 @@ pub spec fn are_enough(
   points: [Point],
 ) -> Bool {
   every point in points {
-    if any backup in backups { serves(state, tree, backup, point) } {
-      any backup in backups { kept.has(backup.name) and serves(state, tree, backup, point) }
+    if any backup in backups { restores(state, tree, backup, point) } {
+      any backup in backups {
+        kept.has(backup.name) and restores(state, tree, backup, point)
+      }
     }
   }
 }
@@ -43,8 +41,8 @@ pub spec fn are_all_needed(
   every backup in backups {
     if kept.has(backup.name) {
       any point in points {
-        serves(state, tree, backup, point) and every other in backups {
-          if kept.has(other.name) and serves(state, tree, other, point) {
+        restores(state, tree, backup, point) and every other in backups {
+          if kept.has(other.name) and restores(state, tree, other, point) {
             other.name == backup.name
           }
         }
@@ -72,9 +70,11 @@ pub fn needed_for(state: State, tree: Tree, backups: [Backup], points: [Point]) 
   for index, backup in backups {
     invariant if is_sound {
       every at, point in points {
-        (if relies_on[at] is some(own) { own < index and serves(state, tree, backups[own], point) })
+        (if relies_on[at] is some(own) {
+          own < index and restores(state, tree, backups[own], point)
+        })
           and every other in 0..index {
-            if serves(state, tree, backups[other], point) {
+            if restores(state, tree, backups[other], point) {
               relies_on[at] is some(own) and other <= own
             }
           }
@@ -95,10 +95,11 @@ pub fn needed_for(state: State, tree: Tree, backups: [Backup], points: [Point]) 
     invariant if is_sound {
       every at, point in points {
         if relies_on[at] is some(own) and own < index {
-          needed.has(backups[own].name) and serves(state, tree, backups[own], point)
+          needed.has(backups[own].name) and restores(state, tree, backups[own], point)
         } else {
           relies_on[at] == last[at] and every earlier in 0..index {
-            not (needed.has(backups[earlier].name) and serves(state, tree, backups[earlier], point))
+            not (needed.has(backups[earlier].name)
+              and restores(state, tree, backups[earlier], point))
           }
         }
       }
@@ -110,7 +111,7 @@ pub fn needed_for(state: State, tree: Tree, backups: [Backup], points: [Point]) 
           any at, point in points {
             last[at] == kept and every earlier in 0..kept {
               not (needed.has(backups[earlier].name)
-                and serves(state, tree, backups[earlier], point))
+                and restores(state, tree, backups[earlier], point))
             }
           }
         }
@@ -144,7 +145,7 @@ fn restored_by(tree: Tree, backup: Backup, points: [Point], whole_from: [Positio
         and tree.has(backup.end)
         and tree.timelines[0].start <= backup.start {
       every index, point in points {
-        if tree.has(point) { result[index] == serves(state, tree, backup, point) }
+        if tree.has(point) { result[index] == restores(state, tree, backup, point) }
       }
     }
   }

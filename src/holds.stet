@@ -3,15 +3,16 @@ part proofs/holds
 
 import ./moments { was_at }
 import ./periods { end_of_time, has_moment, Period }
-import ./plans { Backup, leads_to, Name }
+import ./plans { Name }
 import ./positions { Point, Position, Stretch, TimelineId }
 import ./refusal { Refusal }
-import ./restoring { can_restore, has_log }
+import ./restorable { can_restore, is_restorable, needs_backup }
+import ./restoring
 import ./state { State }
 import ./stretches { has_point }
 import ./tree { Tree }
 import ./validity { is_valid }
-import ./windows { is_restorable }
+import ./windows
 
 const max_holds = 1_000
 
@@ -105,24 +106,11 @@ pub spec fn are_honored(before: State, after: State, tree: Tree) -> Bool {
   }
 }
 
-// Whether a moment can be restored now, and couldn't be without a backup.
-pub spec fn needs_backup(state: State, tree: Tree, moment: Moment, name: Name) -> Bool {
-  any point: Point {
-    was_at(state, point, moment)
-      and can_restore(state, tree, point)
-      and not can_restore_without(state, tree, name, point)
-  }
-}
-
-pub spec fn can_restore_without(state: State, tree: Tree, name: Name, point: Point) -> Bool {
-  tree.has(point) and any (other, backup) in state.backups.entries() {
-    other != name and leads_to(tree, backup, point) and has_log(state, tree, backup.start, point)
-  }
-}
-
 pub spec fn Hold.needs(self, state: State, tree: Tree, backup: Name) -> Bool {
-  any moment: Moment {
-    @period().has(moment) and needs_backup(state, tree, moment, backup)
+  any moment: Moment, point: Point {
+    @period().has(moment)
+      and was_at(state, point, moment)
+      and needs_backup(state, tree, point, backup)
   }
 }
 
@@ -150,18 +138,26 @@ fn periods_that_need(state: State, tree: Tree, name: Name) -> List<Period> {
   claim if is_valid(state) and state.has_tree(tree) {
     succeeds and every moment: Moment {
       has_moment(result, moment)
-        == (moment < end_of_time and needs_backup(state, tree, moment, name))
+        == (moment < end_of_time and any point: Point {
+          was_at(state, point, moment) and needs_backup(state, tree, point, name)
+        })
     }
   }
 
   backups = state.catalog()
   rest = backups.filter(backup => backup.name != name)
-  proof if is_valid(state) and state.has_tree(tree) {
-    windows.the_catalog_restores_what_can_be(state, tree, backups)
-    the_rest_restore_without_it(state, tree, backups, rest, name)
+  lost = stretches.restorable_only_from(state, tree, backups, rest)
+  prove if is_valid(state) and state.has_tree(tree) {
+    stretches.are_in_bounds(tree, backups) and stretches.are_in_bounds(tree, rest)
   }
 
-  windows.periods_at(state, stretches.restorable_only_from(state, tree, backups, rest))
+  prove if is_valid(state) and state.has_tree(tree) {
+    every point: Point {
+      has_point(lost, point) == needs_backup(state, tree, point, name)
+    }
+  }
+
+  windows.periods_at(state, lost)
 }
 
 // Returns the first point of each stretch that a held moment means.

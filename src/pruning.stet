@@ -1,12 +1,12 @@
 // Takes the old backups out of the catalog, all in one change.
 part proofs/pruning
 
-import ./covering { have_distinct_names, serves }
+import ./covering { have_distinct_names }
 import ./holds
 import ./moments
 import ./plans { Backup, Name }
 import ./positions { Point }
-import ./restoring { can_restore }
+import ./restorable { can_restore, can_restore_from, needs_backup, restores }
 import ./risks { is_live, must_stay_restorable }
 import ./state { State }
 import ./stretches
@@ -116,9 +116,7 @@ spec fn keeps_live_points(before: State, after: State, tree: Tree) -> Bool {
 // Whether a held moment or a live point can be restored, but not without this backup.
 spec fn is_needed(state: State, tree: Tree, backup: Name) -> Bool {
   (any (_, hold) in state.holds.entries() { hold.needs(state, tree, backup) }) or any point: Point {
-    is_live(state, tree, point)
-      and can_restore(state, tree, point)
-      and not holds.can_restore_without(state, tree, backup, point)
+    is_live(state, tree, point) and needs_backup(state, tree, point, backup)
   }
 }
 

@@ -7,6 +7,7 @@ import server/saved_state_disk
 import ./client { ask, send_as }
 import ./samples { at }
 import ./state { database }
+import ./restoring
 
 with Fs, Disk, FileInfo, FileControl = FakeDisk.new(), Env = FakeEnv.new(), Log = FakeLog.new()
 

@@ -4,10 +4,10 @@ import ./moments
 import ./plans { Backup, Name, Plan }
 import ./positions { Point }
 import ./refusal { Refusal }
+import ./restorable { can_restore, has_log, is_restorable }
 import ./state { State }
 import ./tree { Tree }
 import ./validity { is_valid }
-import ./windows
 
 const max_backups = 10_000
 const max_protected_points = 10_000
@@ -63,25 +63,14 @@ pub fn forget_backup(edit state: State, name: Name) {
 
   if holds.first_to_need(state, name) is some(hold) { fail Refusal.held(hold) }
   state.backups.remove(name)
-  proof holds.forgetting_takes_what_needed_it(before, state, before.tree(), name)
+  proof if is_valid(before) {
+    holds.forgetting_takes_what_needed_it(before, state, before.tree(), name)
+  }
 }
 
 spec fn changes_only_backup(before: State, after: State, name: Name) -> Bool {
   identical(after, State { ..before, backups: after.backups })
     and after.backups.differs_only_at(before.backups, name)
-}
-
-// Whether the catalog has a backup of a point's past, and none of the log between them is trimmed.
-pub spec fn can_restore(state: State, tree: Tree, point: Point) -> Bool {
-  tree.has(point) and any (_, backup) in state.backups.entries() {
-    plans.leads_to(tree, backup, point) and has_log(state, tree, backup.start, point)
-  }
-}
-
-pub spec fn has_log(state: State, tree: Tree, from: Int, to: Point) -> Bool {
-  every position in from..to.position {
-    not state.is_trimmed(tree.owner(to.timeline, position), position)
-  }
 }
 
 pub fn plan(state: State, target: Target, now: Moment) -> Plan {
@@ -101,7 +90,7 @@ pub fn plan(state: State, target: Target, now: Moment) -> Plan {
 
   // There's no plan for a moment that WINDOWS leaves out as unrestorable, or as in the future.
   claim if succeeds and target is :moment(moment) {
-    moment <= now + 5m and windows.is_restorable(state, state.tree(), moment)
+    moment <= now + 5m and is_restorable(state, state.tree(), moment)
   }
 
   // A position is refused only if there's no way to restore it.

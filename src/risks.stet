@@ -2,14 +2,13 @@
 import ./holds
 import ./plans { Backup }
 import ./positions { Point, Stretch }
-import ./restoring { can_restore }
+import ./restorable { can_restore, can_restore_from }
 import ./retention { is_on_its_way }
 import ./state { State }
 import ./stretches { has_point }
 import ./tree { Tree }
 import ./validity { is_valid }
 import ./ways
-import ./windows
 
 // Whether a point is the newest timeline's end, or on the way of a standby whose report stands.
 pub spec fn is_live(state: State, tree: Tree, point: Point) -> Bool {
@@ -24,7 +23,7 @@ pub spec fn must_stay_restorable(state: State, tree: Tree, point: Point) -> Bool
 pub spec fn is_at_risk(state: State, tree: Tree, rest: [Backup], point: Point) -> Bool {
   must_stay_restorable(state, tree, point)
     and can_restore(state, tree, point)
-    and not stretches.restores(state, tree, rest, point)
+    and not can_restore_from(state, tree, rest, point)
 }
 
 // Whether these points are at risk, and any other that is has whole log from one of them.
@@ -47,12 +46,7 @@ pub fn points_at_risk(state: State, tree: Tree, rest: [Backup]) -> List<Point> {
   spec is_sound = is_valid(state) and state.has_tree(tree) and stretches.are_in_bounds(tree, rest)
   claim if is_sound { succeeds and are_first_at_risk(result, state, tree, rest) }
 
-  backups = state.catalog()
-  proof if is_sound {
-    windows.the_catalog_restores_what_can_be(state, tree, backups)
-  }
-
-  exposed = stretches.restorable_only_from(state, tree, backups, rest)
+  exposed = stretches.restorable_only_from(state, tree, state.catalog(), rest)
   holds.first_held_points(state, exposed) + first_live_points(state, tree, exposed)
 }
 

@@ -164,6 +164,11 @@ pub spec fn State.has_tree(self, tree: Tree) -> Bool {
 
 pub fn State.catalog(self) -> List<Backup> { @backups.all().values() }
 
+// The catalog, for use in spec functions.
+pub spec fn State.listed_backups(self) -> [Backup] {
+  @backups.entries().map(((_, backup)) => backup)
+}
+
 pub fn State.gaps_in(self, id: TimelineId) -> List<Piece> { @gaps.get(id) else [] }
 
 pub spec fn State.is_trimmed(self, id: TimelineId, position: Int) -> Bool {

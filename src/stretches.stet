@@ -4,19 +4,12 @@
 part proofs/stretches
 
 import ./pieces { has_byte }
-import ./plans { Backup, leads_to }
+import ./plans { Backup }
 import ./positions { Piece, Point, Position, Stretch, TimelineId }
-import ./restoring { has_log }
+import ./restorable { can_restore_from, has_log, restores }
 import ./retention
 import ./state { State }
 import ./tree { Tree }
-
-// Whether one of these backups is of a point's past, and none of the log between them is trimmed.
-pub spec fn restores(state: State, tree: Tree, backups: [Backup], point: Point) -> Bool {
-  tree.has(point) and any backup in backups {
-    leads_to(tree, backup, point) and has_log(state, tree, backup.start, point)
-  }
-}
 
 pub spec fn has_point(stretches: [Stretch], point: Point) -> Bool {
   any stretch in stretches { stretch.has(point) }
@@ -39,7 +32,7 @@ pub spec fn are_in_bounds(tree: Tree, backups: [Backup]) -> Bool {
 pub fn restorable(state: State, tree: Tree, backups: [Backup]) -> List<Stretch> {
   claim if are_in_bounds(tree, backups) {
     (every stretch in result { is_stored(state, tree, stretch) }) and every point: Point {
-      has_point(result, point) == restores(state, tree, backups, point)
+      has_point(result, point) == can_restore_from(state, tree, backups, point)
     }
   }
 
@@ -72,7 +65,7 @@ pub fn restorable(state: State, tree: Tree, backups: [Backup]) -> List<Stretch> 
   }
 
   prove every point: Point {
-    if are_in_bounds(tree, backups) and restores(state, tree, backups, point) {
+    if are_in_bounds(tree, backups) and can_restore_from(state, tree, backups, point) {
       has_point(found[point.timeline - 1], point)
     }
   }
@@ -103,7 +96,8 @@ pub fn restorable_only_from(
   claim if is_sound {
     (every stretch in result { is_stored(state, tree, stretch) }) and every point: Point {
       has_point(result, point)
-        == (restores(state, tree, backups, point) and not restores(state, tree, rest, point))
+        == (can_restore_from(state, tree, backups, point)
+          and not can_restore_from(state, tree, rest, point))
     }
   }
 

@@ -8,7 +8,7 @@ import ./periods { Period }
 import ./pieces { has_byte }
 import ./plans { Backup, leads_to, Name }
 import ./positions { Piece, Point, Position, TimelineId }
-import ./restoring { can_restore }
+import ./restorable { can_restore, has_log }
 import ./retention
 import ./state { Chunk, ChunkKey, State }
 import ./tree { Tree }

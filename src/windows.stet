@@ -1,22 +1,12 @@
 // Works out which moments can be restored.
-part proofs/windows
-
 import ./moments { was_at }
 import ./periods { end_of_time, has_moment, Period }
-import ./plans { Backup }
 import ./positions { Point, Stretch }
-import ./restoring { can_restore }
+import ./restorable { is_restorable }
 import ./state { State }
 import ./stretches { has_point }
 import ./tree { Tree }
 import ./validity { is_valid }
-
-// Whether what's stored shows where the database was at a moment, and that place can be restored.
-pub spec fn is_restorable(state: State, tree: Tree, moment: Moment) -> Bool {
-  any point: Point {
-    was_at(state, point, moment) and can_restore(state, tree, point)
-  }
-}
 
 // Returns the longest unbroken periods of settled moments that can be restored, oldest first.
 pub fn list(state: State, now: Moment) -> List<Period> {
@@ -44,12 +34,7 @@ fn restorable_periods(state: State, tree: Tree) -> List<Period> {
     }
   }
 
-  backups = state.catalog()
-  proof if is_valid(state) and state.has_tree(tree) {
-    the_catalog_restores_what_can_be(state, tree, backups)
-  }
-
-  periods_at(state, stretches.restorable(state, tree, backups))
+  periods_at(state, stretches.restorable(state, tree, state.catalog()))
 }
 
 // Returns the moments that mean a position in any of these stretches.

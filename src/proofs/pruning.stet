@@ -27,7 +27,7 @@ spec fn are_the_spare_ones(
   (every backup in spare { candidates.has(backup) })
     and (every point: Point {
       if must_stay_restorable(state, tree, point) and can_restore(state, tree, point) {
-        can_restore_without(state, tree, spare, point)
+        can_restore_from(state, tree, all_but(state, spare), point)
       }
     })
     and every backup in candidates {
@@ -35,10 +35,8 @@ spec fn are_the_spare_ones(
     }
 }
 
-spec fn can_restore_without(state: State, tree: Tree, spare: [Backup], point: Point) -> Bool {
-  any (_, backup) in state.backups.entries() {
-    not spare.has(backup) and serves(state, tree, backup, point)
-  }
+spec fn all_but(state: State, spare: [Backup]) -> [Backup] {
+  state.listed_backups().filter(backup => not spare.has(backup))
 }
 
 // Whether a point must stay restorable, and would have just one backup without the spare ones.
@@ -51,9 +49,9 @@ spec fn is_last_for(
 ) -> Bool {
   must_stay_restorable(state, tree, point)
     and tree.has(point)
-    and serves(state, tree, backup, point)
+    and restores(state, tree, backup, point)
     and every (name, other) in state.backups.entries() {
-      if serves(state, tree, other, point) { spare.has(other) or name == backup.name }
+      if restores(state, tree, other, point) { spare.has(other) or name == backup.name }
     }
 }
 
@@ -82,9 +80,11 @@ proof fn covering_the_first_points_is_enough(
 
   claim are_the_spare_ones(spare, candidates, state, tree)
 
-  prove every first in firsts { can_restore_without(state, tree, spare, first) }
+  prove every first in firsts { can_restore_from(state, tree, all_but(state, spare), first) }
   prove every point: Point {
-    if risks.is_at_risk(state, tree, rest, point) { can_restore_without(state, tree, spare, point) }
+    if risks.is_at_risk(state, tree, rest, point) {
+      can_restore_from(state, tree, all_but(state, spare), point)
+    }
   }
 }
 
@@ -101,8 +101,9 @@ proof fn removing_the_spare_ones_leaves_the_needed(
   claim holds.are_honored(before, after, tree) and keeps_live_points(before, after, tree)
   claim every backup in candidates { spare.has(backup) or is_needed(after, tree, backup.name) }
 
+  prove every backup in all_but(before, spare) { after.listed_backups().has(backup) }
   prove every point: Point {
-    if tree.has(point) and can_restore_without(before, tree, spare, point) {
+    if can_restore_from(before, tree, all_but(before, spare), point) {
       can_restore(after, tree, point)
     }
   }
@@ -132,10 +133,8 @@ proof fn the_last_backup_is_needed(
   claim is_needed(after, tree, backup.name)
 
   prove after.backups.row(backup.name) == backup
-  prove can_restore(after, tree, point)
+  prove needs_backup(after, tree, point, backup.name)
   prove every moment: Moment {
-    if moments.was_at(before, point, moment) {
-      moments.was_at(after, point, moment) and holds.needs_backup(after, tree, moment, backup.name)
-    }
+    if moments.was_at(before, point, moment) { moments.was_at(after, point, moment) }
   }
 }

@@ -40,7 +40,7 @@ spec fn are_right_for(
   })
     and every point: Point {
       if point.timeline == timeline {
-        has_point(own, point) == restores(state, tree, backups, point)
+        has_point(own, point) == can_restore_from(state, tree, backups, point)
       }
     }
 }
@@ -54,10 +54,10 @@ spec fn are_firsts(
   timeline: TimelineId,
 ) -> Bool {
   (every first in firsts {
-    restores(state, tree, backups, Point { timeline, position: first })
+    can_restore_from(state, tree, backups, Point { timeline, position: first })
   })
     and every point: Point {
-      if point.timeline == timeline and restores(state, tree, backups, point) {
+      if point.timeline == timeline and can_restore_from(state, tree, backups, point) {
         any first in firsts { follows_whole_log(state, point, first) }
       }
     }
@@ -77,7 +77,7 @@ spec fn is_filed(
 ) -> Bool {
   (every id, own in backups_on {
     every backup in own {
-      restores(state, tree, backups, Point { timeline: id, position: backup.end.position })
+      can_restore_from(state, tree, backups, Point { timeline: id, position: backup.end.position })
     }
   })
     and every backup in backups {
@@ -136,21 +136,19 @@ proof fn a_restore_begins_here_or_at_the_fork(
   point: Point,
 ) {
   require is_filed(backups_on, state, tree, backups), are_in_bounds(tree, backups)
-  require restores(state, tree, backups, point)
+  require can_restore_from(state, tree, backups, point)
 
   claim (backups_on.get(point.timeline) is some(own)
       and any backup in own { follows_whole_log(state, point, backup.end.position) })
     or (tree.timelines[point.timeline - 1].fork() is some(fork)
-      and restores(state, tree, backups, fork)
+      and can_restore_from(state, tree, backups, fork)
       and follows_whole_log(state, point, fork.position))
 
   spec timeline = tree.timelines[point.timeline - 1]
   prove every backup in backups {
-    if leads_to(tree, backup, point) and has_log(state, tree, backup.start, point) {
+    if restores(state, tree, backup, point) {
       if timeline.fork() is some(fork) and backup.end.position <= fork.position {
-        leads_to(tree, backup, fork)
-          and has_log(state, tree, backup.start, fork)
-          and follows_whole_log(state, point, fork.position)
+        restores(state, tree, backup, fork) and follows_whole_log(state, point, fork.position)
       } else {
         has_log(state, tree, backup.start, backup.end)
           and tree.owner(backup.end.timeline, backup.end.position - 1) == point.timeline
@@ -170,8 +168,9 @@ proof fn a_fork_is_its_timelines_start(
 ) {
   require id <= tree.timelines.size
 
-  claim if tree.timelines[id - 1].fork() is some(fork) and restores(state, tree, backups, fork) {
-    restores(state, tree, backups, Point { ..fork, timeline: id })
+  claim if tree.timelines[id - 1].fork() is some(fork)
+      and can_restore_from(state, tree, backups, fork) {
+    can_restore_from(state, tree, backups, Point { ..fork, timeline: id })
   }
 }
 
@@ -203,13 +202,14 @@ proof fn these_are_the_firsts(
   require timeline <= tree.timelines.size
   require lists_firsts(firsts, tree, timeline, backups_on, is_fork_restorable)
   require is_fork_restorable
-    == (tree.timelines[timeline - 1].fork() is some(fork) and restores(state, tree, backups, fork))
+    == (tree.timelines[timeline - 1].fork() is some(fork)
+      and can_restore_from(state, tree, backups, fork))
 
   claim are_firsts(firsts, state, tree, backups, timeline)
 
   a_fork_is_its_timelines_start(state, tree, backups, timeline)
   prove every point: Point {
-    if point.timeline == timeline and restores(state, tree, backups, point) {
+    if point.timeline == timeline and can_restore_from(state, tree, backups, point) {
       any first: Position { firsts.has(first) and follows_whole_log(state, point, first) }
     }
   } by {
@@ -257,7 +257,7 @@ proof fn extended_firsts_are_right(
 
   prove every stretch in own {
     every point: Point {
-      if stretch.has(point) { restores(state, tree, backups, point) }
+      if stretch.has(point) { can_restore_from(state, tree, backups, point) }
     }
   }
 }
@@ -284,7 +284,7 @@ proof fn a_restore_carries_to_the_rest(
 ) {
   require is_stored(state, tree, stretch)
   require every point: Point {
-    has_point(kept, point) == restores(state, tree, backups, point)
+    has_point(kept, point) == can_restore_from(state, tree, backups, point)
   }
 
   claim keeps_the_rest(kept, stretch)

@@ -25,7 +25,7 @@ proof fn keeping_a_replay_is_enough(
   claim if can_restore(before, tree, point) { can_restore(after, tree, point) }
 
   if nearest(tree, backups, point) is some(backup) and can_restore(before, tree, point) {
-    prove restoring.has_log(after, tree, backup.start, point)
+    prove has_log(after, tree, backup.start, point)
   }
 }
 
