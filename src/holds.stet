@@ -215,7 +215,7 @@ pub fn held_periods(state: State) -> List<Period> {
 // For each hold and each timeline, returns the first and last positions that its moments mean.
 pub fn held_stretches(state: State) -> List<Stretch> {
   claim if succeeds and is_valid(state) {
-    (every stretch in result { is_written(state, stretch) })
+    (every stretch in result { has_dated_ends(state, stretch) })
       and every moment: Moment, point: Point {
         if is_held(state, moment) and was_at(state, point, moment) { has_point(result, point) }
       }
@@ -225,7 +225,7 @@ pub fn held_stretches(state: State) -> List<Stretch> {
   var found = List<Stretch>()
   for index in 0..state.newest() {
     invariant if is_valid(state) {
-      (every stretch in found { is_written(state, stretch) })
+      (every stretch in found { has_dated_ends(state, stretch) })
         and every moment: Moment, point: Point {
           if point.timeline <= index and has_moment(held, moment) and was_at(state, point, moment) {
             has_point(found, point)
@@ -239,15 +239,16 @@ pub fn held_stretches(state: State) -> List<Stretch> {
   found
 }
 
-pub spec fn is_written(state: State, stretch: Stretch) -> Bool {
-  state.timelines.row(stretch.timeline) is some(timeline)
-    and timeline.start <= stretch.first
-    and stretch.last <= timeline.end
+// Whether each end of a stretch is what some moment means.
+spec fn has_dated_ends(state: State, stretch: Stretch) -> Bool {
+  any from: Moment, to: Moment {
+    was_at(state, stretch.first_point(), from) and was_at(state, stretch.last_point(), to)
+  }
 }
 
 fn stretches_on(state: State, timeline: TimelineId, held: [Period]) -> List<Stretch> {
   claim if succeeds and is_valid(state) {
-    (every stretch in result { is_written(state, stretch) })
+    (every stretch in result { has_dated_ends(state, stretch) })
       and every moment: Moment, point: Point {
         if point.timeline == timeline
             and has_moment(held, moment)
@@ -264,7 +265,7 @@ fn stretches_on(state: State, timeline: TimelineId, held: [Period]) -> List<Stre
   var found = List<Stretch>()
   for index, part in parts {
     invariant if is_valid(state) {
-      (every stretch in found { is_written(state, stretch) })
+      (every stretch in found { has_dated_ends(state, stretch) })
         and every moment: Moment, point: Point {
           if has_moment(parts[..index], moment) and was_at(state, point, moment) {
             has_point(found, point)

@@ -51,7 +51,7 @@ pub fn points_at_risk(state: State, tree: Tree, rest: [Backup]) -> List<Point> {
 }
 
 fn first_live_points(state: State, tree: Tree, stored: [Stretch]) -> List<Point> {
-  claim if every stretch in stored { stretches.is_stored(state, tree, stretch) } {
+  claim if every stretch in stored { tree.has_stretch(stretch) and state.is_untrimmed(stretch) } {
     (every first in result { has_point(stored, first) and is_live(state, tree, first) })
       and every point: Point {
         if has_point(stored, point) and is_live(state, tree, point) {

@@ -205,9 +205,11 @@ pub spec fn State.has_all_of(self, stretch: Stretch) -> Bool {
   @timelines.row(stretch.timeline) is some(timeline)
     and timeline.start <= stretch.first
     and stretch.last <= timeline.end
-    and every position in stretch.first..stretch.last {
-      not @is_trimmed(stretch.timeline, position)
-    }
+    and @is_untrimmed(stretch)
+}
+
+pub spec fn State.is_untrimmed(self, stretch: Stretch) -> Bool {
+  every position in stretch.first..stretch.last { not @is_trimmed(stretch.timeline, position) }
 }
 
 pub fn State.has_log_for(self, plan: Plan) -> Bool { plan.pieces.all(piece => @is_whole(piece)) }

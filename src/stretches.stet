@@ -15,13 +15,6 @@ pub spec fn has_point(stretches: [Stretch], point: Point) -> Bool {
   any stretch in stretches { stretch.has(point) }
 }
 
-// Whether all of the log in a stretch was written, and none has been trimmed.
-pub spec fn is_stored(state: State, tree: Tree, stretch: Stretch) -> Bool {
-  tree.has(stretch.first_point())
-    and tree.has(stretch.last_point())
-    and follows_whole_log(state, stretch.last_point(), stretch.first)
-}
-
 pub spec fn are_in_bounds(tree: Tree, backups: [Backup]) -> Bool {
   every backup in backups {
     tree.has(backup.end) and tree.timelines[0].start <= backup.start
@@ -31,9 +24,10 @@ pub spec fn are_in_bounds(tree: Tree, backups: [Backup]) -> Bool {
 // Returns every position that one of these backups restores.
 pub fn restorable(state: State, tree: Tree, backups: [Backup]) -> List<Stretch> {
   claim if are_in_bounds(tree, backups) {
-    (every stretch in result { is_stored(state, tree, stretch) }) and every point: Point {
-      has_point(result, point) == can_restore_from(state, tree, backups, point)
-    }
+    (every stretch in result { tree.has_stretch(stretch) and state.is_untrimmed(stretch) })
+      and every point: Point {
+        has_point(result, point) == can_restore_from(state, tree, backups, point)
+      }
   }
 
   gaps = Gaps(state, tree)
@@ -94,11 +88,12 @@ pub fn restorable_only_from(
 ) -> List<Stretch> {
   spec is_sound = are_in_bounds(tree, backups) and are_in_bounds(tree, rest)
   claim if is_sound {
-    (every stretch in result { is_stored(state, tree, stretch) }) and every point: Point {
-      has_point(result, point)
-        == (can_restore_from(state, tree, backups, point)
-          and not can_restore_from(state, tree, rest, point))
-    }
+    (every stretch in result { tree.has_stretch(stretch) and state.is_untrimmed(stretch) })
+      and every point: Point {
+        has_point(result, point)
+          == (can_restore_from(state, tree, backups, point)
+            and not can_restore_from(state, tree, rest, point))
+      }
   }
 
   kept = restorable(state, tree, rest)

@@ -1,6 +1,6 @@
 // The tree of timelines. A timeline's *line* is its whole history: its ancestors' bytes up to each
 // fork, and then its own.
-import ./positions { Piece, Point, Position, TimelineId }
+import ./positions { Piece, Point, Position, Stretch, TimelineId }
 import ./refusal { Refusal }
 
 // One primary's stretch of history. It shares its parent's log before `start`, and has its own
@@ -46,6 +46,10 @@ pub fn Tree.timeline(self, id: TimelineId) -> read Timeline {
 pub fn Tree.has(self, point: Point) -> Bool {
   @timelines.get(point.timeline - 1) is some(timeline)
     and timeline.start <= point.position <= timeline.end
+}
+
+pub spec fn Tree.has_stretch(self, stretch: Stretch) -> Bool {
+  @has(stretch.first_point()) and @has(stretch.last_point())
 }
 
 // The end of the newest timeline.

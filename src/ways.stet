@@ -12,7 +12,7 @@ pub spec fn is_on_a_way(tree: Tree, reports: [Point], point: Point) -> Bool {
 
 // Returns the first point of each stretch that's on some standby's way.
 pub fn first_points_in(tree: Tree, reports: [Point], within: [Stretch]) -> List<Point> {
-  spec is_sound = every stretch in within { is_in(tree, stretch) }
+  spec is_sound = every stretch in within { tree.has_stretch(stretch) }
   claim every first in result {
     if is_sound {
       has_point(within, first) and is_on_a_way(tree, reports, first)
@@ -31,10 +31,6 @@ pub fn first_points_in(tree: Tree, reports: [Point], within: [Stretch]) -> List<
 
   ways = Ways(tree, reports)
   within.filter_map(stretch => ways.first_in(tree, stretch))
-}
-
-spec fn is_in(tree: Tree, stretch: Stretch) -> Bool {
-  tree.has(stretch.first_point()) and tree.has(stretch.last_point())
 }
 
 type Ways { lowest_keep: Position, ends: List<Point> }
@@ -62,7 +58,7 @@ fn Ways.new(tree: Tree, reports: [Point]) -> Ways {
 }
 
 fn Ways.first_in(self, tree: Tree, stretch: Stretch) -> Point? {
-  spec is_sound = is_in(tree, stretch) and every end in @ends { tree.has(end) }
+  spec is_sound = tree.has_stretch(stretch) and every end in @ends { tree.has(end) }
   claim if is_sound and result is some(first) { stretch.has(first) and @has(tree, first) }
   claim every point: Point {
     if is_sound and stretch.has(point) and @has(tree, point) {

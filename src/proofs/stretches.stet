@@ -36,7 +36,7 @@ spec fn are_right_for(
   timeline: Int,
 ) -> Bool {
   (every stretch in own {
-    stretch.timeline == timeline and is_stored(state, tree, stretch)
+    stretch.timeline == timeline and tree.has_stretch(stretch) and state.is_untrimmed(stretch)
   })
     and every point: Point {
       if point.timeline == timeline {
@@ -282,7 +282,7 @@ proof fn a_restore_carries_to_the_rest(
   backups: [Backup],
   stretch: Stretch,
 ) {
-  require is_stored(state, tree, stretch)
+  require tree.has_stretch(stretch), state.is_untrimmed(stretch)
   require every point: Point {
     has_point(kept, point) == can_restore_from(state, tree, backups, point)
   }
