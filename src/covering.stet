@@ -5,7 +5,7 @@ import ./positions { Point, Position }
 import ./restorable { restores }
 import ./state { State }
 import ./stretches
-import ./tree { lines_that_share_a_byte_share_its_past, Tree }
+import ./tree { Tree }
 
 pub spec fn have_distinct_names(backups: [Backup]) -> Bool {
   every index in 0..backups.size {
@@ -150,19 +150,9 @@ fn restored_by(tree: Tree, backup: Backup, points: [Point], whole_from: [Positio
     }
   }
 
-  // Lines that share the backup's last byte share all of its past.
-  owners = tree.owners_at(backup.end.position - 1)
-  own = owners[backup.end.timeline - 1]
-  prove every point in points {
-    if tree.has(point) {
-      tree.has_same_past(backup.end, point.timeline) == (owners[point.timeline - 1] == own)
-    }
-  } by {
-    lines_that_share_a_byte_share_its_past(tree, backup.end, point.timeline)
-  }
-
+  past = tree.past_of(backup.end)
   List.filled_by(points.size, index => {
-    owners[points[index].timeline - 1] == own
+    past.is_shared_by(points[index].timeline)
       and backup.end.position <= points[index].position
       and whole_from[index] <= backup.start
   })

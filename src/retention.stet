@@ -5,7 +5,7 @@ part proofs/retention
 import ./pieces { has_byte }
 import ./plans { Backup, leads_to }
 import ./positions { Piece, Point, Position, Stretch, TimelineId }
-import ./tree { Tree }
+import ./tree { lines_begin_together, owners_have_the_same_past, Tree }
 
 // Whether a restore to a point can do without its line's byte at a position, because that comes
 // before one of its backups, or before the log began.

@@ -7,9 +7,8 @@ import ./pieces { has_byte }
 import ./plans { Backup }
 import ./positions { Piece, Point, Position, Stretch, TimelineId }
 import ./restorable { can_restore_from, has_log, restores }
-import ./retention
 import ./state { State }
-import ./tree { Tree }
+import ./tree { lines_begin_together, Tree }
 
 pub spec fn has_point(stretches: [Stretch], point: Point) -> Bool {
   any stretch in stretches { stretch.has(point) }

@@ -1,5 +1,7 @@
 // The tree of timelines. A timeline's *line* is its whole history: its ancestors' bytes up to each
 // fork, and then its own.
+part proofs/tree
+
 import ./positions { Piece, Point, Position, Stretch, TimelineId }
 import ./refusal { Refusal }
 
@@ -84,7 +86,7 @@ pub spec fn Tree.owner(self, line: Int, position: Int) -> Int {
 }
 
 // Returns each line's owner at a position, in order of timeline.
-pub fn Tree.owners_at(self, position: Int) -> List<TimelineId> {
+fn Tree.owners_at(self, position: Int) -> List<TimelineId> {
   claim result.size == @timelines.size
   claim every index, owner in result { owner == @owner(index + 1, position) }
 
@@ -107,21 +109,24 @@ pub spec fn Tree.has_same_past(self, point: Point, line: Int) -> Bool {
   every position in 0..point.position { @owner(point.timeline, position) == @owner(line, position) }
 }
 
-pub proof fn lines_that_share_a_byte_share_its_past(tree: Tree, point: Point, line: TimelineId) {
-  require point.timeline <= tree.timelines.size and line <= tree.timelines.size
+// Tells which lines have the history that leads to one point. Lines that share a byte share all
+// that came before it, so one pass to find each line's owner of the point's last byte is enough.
+pub type Past { owners: List<TimelineId>, own: TimelineId }
 
-  spec last = point.position - 1
-  claim tree.has_same_past(point, line)
-    == (tree.owner(point.timeline, last) == tree.owner(line, last))
-
-  decreases point.timeline + line
-
-  if point.timeline > line and tree.timelines[point.timeline - 1].parent is some(parent) {
-    lines_that_share_a_byte_share_its_past(tree, Point { ..point, timeline: parent }, line)
-  } else if tree.timelines[line - 1].parent is some(parent) {
-    lines_that_share_a_byte_share_its_past(tree, point, parent)
+pub fn Tree.past_of(self, point: Point) -> Past {
+  claim result.owners.size == @timelines.size
+  claim every line in 1..=@timelines.size {
+    result.is_shared_by(line) == @has_same_past(point, line)
+  } by {
+    lines_that_share_a_byte_share_its_past(self, point, line)
   }
+
+  owners = @owners_at(point.position - 1)
+  own = owners[point.timeline - 1]
+  Past { owners, own }
 }
+
+pub fn Past.is_shared_by(self, line: TimelineId) -> Bool { @owners[line - 1] == @own }
 
 // Returns a position of a line as a point on the ancestor that it belongs to.
 pub fn Tree.point_on(self, line: TimelineId, position: Position) -> Point {

@@ -4,7 +4,7 @@
 import ./positions { Point, Position, Stretch }
 import ./retention { is_on_its_way }
 import ./stretches { has_point }
-import ./tree { lines_that_share_a_byte_share_its_past, Tree }
+import ./tree { Tree }
 
 pub spec fn is_on_a_way(tree: Tree, reports: [Point], point: Point) -> Bool {
   any report in reports { is_on_its_way(tree, report, point) }
@@ -75,15 +75,6 @@ fn is_in_past_of_any(tree: Tree, point: Point, ends: [Point]) -> Bool {
     result == any end in ends { is_in_past_of(tree, point, end) }
   }
 
-  owners = tree.owners_at(point.position - 1)
-  own = owners[point.timeline - 1]
-  prove every end in ends {
-    if tree.has(end) {
-      tree.has_same_past(point, end.timeline) == (owners[end.timeline - 1] == own)
-    }
-  } by {
-    lines_that_share_a_byte_share_its_past(tree, point, end.timeline)
-  }
-
-  ends.any(end => point.position <= end.position and owners[end.timeline - 1] == own)
+  past = tree.past_of(point)
+  ends.any(end => point.position <= end.position and past.is_shared_by(end.timeline))
 }

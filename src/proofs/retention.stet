@@ -78,31 +78,6 @@ proof fn has_ancestors_log(needed: [Piece], reach: [Position], tree: Tree, line:
 
 // ## Why two replays cover a standby
 
-// This is why no server is told to rewind to before the log began.
-pub proof fn lines_begin_together(tree: Tree, line: TimelineId) {
-  require line <= tree.timelines.size
-
-  claim tree.timelines[0].start <= tree.timelines[line - 1].start
-  claim every position in -1..tree.timelines[0].start { tree.owner(line, position) == 1 }
-  decreases line
-
-  if tree.timelines[line - 1].parent is some(parent) { lines_begin_together(tree, parent) }
-}
-
-proof fn owners_have_the_same_past(tree: Tree, line: TimelineId) {
-  require line <= tree.timelines.size
-
-  claim every position: Position, earlier: Position {
-    if earlier <= position {
-      tree.owner(tree.owner(line, position), earlier) == tree.owner(line, earlier)
-    }
-  }
-
-  decreases line
-
-  if tree.timelines[line - 1].parent is some(parent) { owners_have_the_same_past(tree, parent) }
-}
-
 // Whether a standby lacks nothing before a position, and no restore on its way needs any of that.
 spec fn suits_standby(tree: Tree, backups: [Backup], report: Point, from: Position) -> Bool {
   tree.timelines.get(report.timeline - 1) is some(own)

@@ -156,7 +156,7 @@ proof fn a_restore_begins_here_or_at_the_fork(
       }
     }
   } by {
-    retention.lines_begin_together(tree, backup.end.timeline)
+    lines_begin_together(tree, backup.end.timeline)
   }
 }
 
