@@ -160,52 +160,6 @@ fn periods_that_need(state: State, tree: Tree, name: Name) -> List<Period> {
   windows.periods_at(state, lost)
 }
 
-// Returns the first point of each stretch that a held moment means.
-pub fn first_held_points(state: State, stored: [Stretch]) -> List<Point> {
-  spec is_sound = is_valid(state) and every stretch in stored { state.has_all_of(stretch) }
-  claim if is_sound {
-    succeeds
-      and (every first in result { has_point(stored, first) and is_held_at(state, first) })
-      and every point: Point {
-        if has_point(stored, point) and is_held_at(state, point) {
-          any first in result {
-            first.timeline == point.timeline
-              and stretches.follows_whole_log(state, point, first.position)
-          }
-        }
-      }
-  }
-
-  held = held_periods(state)
-  if held.is_empty() { return [] }  // Dating a stretch reads the disk.
-
-  var points = List<Point>()
-  for stretch in stored {
-    if first_held_point(state, stretch, held) is some(point) { points.push(point) }
-  }
-
-  points
-}
-
-fn first_held_point(state: State, stretch: Stretch, held: [Period]) -> Point? {
-  spec is_sound = is_valid(state)
-    and state.has_all_of(stretch)
-    and every moment: Moment { has_moment(held, moment) == is_held(state, moment) }
-  claim if is_sound {
-    succeeds and if result is some(first) { stretch.has(first) and is_held_at(state, first) }
-  }
-
-  claim every point: Point {
-    if is_sound and stretch.has(point) and is_held_at(state, point) {
-      succeeds and result is some(first) and first.position <= point.position
-    }
-  }
-
-  period = try moments.period_at(state, stretch)
-  moment = try periods.first_within(period, held)
-  Point { timeline: stretch.timeline, position: held_position(state, stretch.timeline, moment) }
-}
-
 pub fn held_periods(state: State) -> List<Period> {
   claim every moment: Moment { has_moment(result, moment) == is_held(state, moment) }
 
@@ -281,7 +235,7 @@ fn stretches_on(state: State, timeline: TimelineId, held: [Period]) -> List<Stre
   found
 }
 
-fn held_position(state: State, timeline: TimelineId, moment: Moment) -> Position {
+pub fn held_position(state: State, timeline: TimelineId, moment: Moment) -> Position {
   claim if succeeds and moments.was_in_use(state, timeline, moment) {
     was_at(state, Point { timeline, position: result }, moment)
   }

@@ -1,13 +1,15 @@
-// Takes the old backups out of the catalog, all in one change.
+// Takes the old backups out of the catalog, all in one change. Of those that are old enough to go,
+// pruning/risks.stet finds the points that would be lost without them, and pruning/covering.stet
+// chooses which have to stay for those points' sake.
 part proofs/pruning
 
-import ./covering { have_distinct_names }
+import ./pruning/covering { have_distinct_names }
 import ./holds
 import ./moments
 import ./plans { Backup, Name }
 import ./positions { Point }
 import ./restorable { can_restore, can_restore_from, needs_backup, restores }
-import ./risks { is_live, must_stay_restorable }
+import ./pruning/risks { is_live, must_stay_restorable }
 import ./state { State }
 import ./stretches
 import ./tree { Tree }

@@ -5,7 +5,8 @@ part proofs/retention
 import ./pieces { has_byte }
 import ./plans { Backup, leads_to }
 import ./positions { Piece, Point, Position, Stretch, TimelineId }
-import ./tree { lines_begin_together, owners_have_the_same_past, Tree }
+import ./tree { lines_begin_together, Tree }
+import ./ways { is_on_its_way }
 
 // Whether a restore to a point can do without its line's byte at a position, because that comes
 // before one of its backups, or before the log began.
@@ -65,32 +66,6 @@ pub fn needed_from(tree: Tree, backups: [Backup], horizon: Point) -> List<Piece>
   }
 
   needed
-}
-
-// Whether a standby is at a point, or would pass it as it rewinds and catches up.
-pub spec fn is_on_its_way(tree: Tree, report: Point, point: Point) -> Bool {
-  own = tree.timelines.get(report.timeline - 1) else return false
-  reached = Point { ..report, position: min(report.position, own.end) }
-  is_own = point.position <= reached.position and tree.has_same_past(point, reached.timeline)
-  tree.has(point)
-    and not tree.is_kept(reached, point.position)
-    and (is_own or tree.has_same_past(point, tree.timelines.size))
-}
-
-// A standby's way has the position that it reported, and all those in the pieces that REWIND lists.
-pub proof fn its_way_leaves_nothing_out(tree: Tree, report: Point) {
-  require tree.timelines.get(report.timeline - 1) is some(own) and own.start <= report.position
-
-  claim is_on_its_way(tree, report, tree.within_log(report))
-  claim if tree.rewind(report) returns advice {
-    every piece in advice.missed {
-      every position in piece.start..=piece.end {
-        is_on_its_way(tree, report, Point { timeline: piece.timeline, position })
-      }
-    }
-  }
-
-  owners_have_the_same_past(tree, tree.timelines.size)
 }
 
 // Whether `needed` has each byte that a standby lacks.

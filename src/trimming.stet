@@ -13,6 +13,7 @@ import ./retention
 import ./state { Chunk, ChunkKey, State }
 import ./tree { Tree }
 import ./validity { has_ordered_timelines, is_valid }
+import ./ways { is_on_its_way }
 
 // A sweep stops at either limit, since appends wait for it.
 const max_sweep_size = 8 << 20
@@ -81,7 +82,7 @@ spec fn leaves_room(before: State, after: State, tree: Tree, report: Point) -> B
     }
   })
     and every point: Point {
-      if retention.is_on_its_way(tree, report, point) and can_restore(before, tree, point) {
+      if is_on_its_way(tree, report, point) and can_restore(before, tree, point) {
         can_restore(after, tree, point)
       }
     }

@@ -1,10 +1,34 @@
-// Works out where the standbys would pass as they rewind and catch up. Following each one's way
-// would take too long when there are thousands, so this takes them all together. Between them they
-// pass each point that leads to one of them or to the primary, from the lowest `keep` position on.
+// A standby's *way* is each point that it would pass as it rewinds and catches up. TRIM and PRUNE
+// both have to leave those restorable.
 import ./positions { Point, Position, Stretch }
-import ./retention { is_on_its_way }
 import ./stretches { has_point }
-import ./tree { Tree }
+import ./tree { owners_have_the_same_past, Tree }
+
+// Whether a standby is at a point, or would pass it as it rewinds and catches up.
+pub spec fn is_on_its_way(tree: Tree, report: Point, point: Point) -> Bool {
+  own = tree.timelines.get(report.timeline - 1) else return false
+  reached = Point { ..report, position: min(report.position, own.end) }
+  is_own = point.position <= reached.position and tree.has_same_past(point, reached.timeline)
+  tree.has(point)
+    and not tree.is_kept(reached, point.position)
+    and (is_own or tree.has_same_past(point, tree.timelines.size))
+}
+
+// A standby's way has the position that it reported, and all those in the pieces that REWIND lists.
+pub proof fn its_way_leaves_nothing_out(tree: Tree, report: Point) {
+  require tree.timelines.get(report.timeline - 1) is some(own) and own.start <= report.position
+
+  claim is_on_its_way(tree, report, tree.within_log(report))
+  claim if tree.rewind(report) returns advice {
+    every piece in advice.missed {
+      every position in piece.start..=piece.end {
+        is_on_its_way(tree, report, Point { timeline: piece.timeline, position })
+      }
+    }
+  }
+
+  owners_have_the_same_past(tree, tree.timelines.size)
+}
 
 pub spec fn is_on_a_way(tree: Tree, reports: [Point], point: Point) -> Bool {
   any report in reports { is_on_its_way(tree, report, point) }
@@ -33,6 +57,9 @@ pub fn first_points_in(tree: Tree, reports: [Point], within: [Stretch]) -> List<
   within.filter_map(stretch => ways.first_in(tree, stretch))
 }
 
+// Following each standby's way would take too long when there are thousands, so this takes them all
+// together. Between them they pass each point that leads to one of them or to the primary, from the
+// lowest `keep` position on.
 type Ways { lowest_keep: Position, ends: List<Point> }
 
 spec fn Ways.has(self, tree: Tree, point: Point) -> Bool {

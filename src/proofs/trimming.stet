@@ -96,7 +96,7 @@ proof fn keeping_a_standbys_log_is_enough(
   claim leaves_room(before, after, tree, report)
 
   prove every point: Point {
-    if retention.is_on_its_way(tree, report, point) and can_restore(before, tree, point) {
+    if is_on_its_way(tree, report, point) and can_restore(before, tree, point) {
       can_restore(after, tree, point)
     }
   } by {

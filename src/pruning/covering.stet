@@ -1,11 +1,11 @@
 // Chooses which of some backups have to stay, so that some points can still be restored. Trying the
 // catalog without each one in turn would take minutes when it's full.
-import ./plans { Backup, Name }
-import ./positions { Point, Position }
-import ./restorable { restores }
-import ./state { State }
-import ./stretches
-import ./tree { Tree }
+import ../plans { Backup, Name }
+import ../positions { Point, Position }
+import ../restorable { restores }
+import ../state { State }
+import ../stretches
+import ../tree { Tree }
 
 pub spec fn have_distinct_names(backups: [Backup]) -> Bool {
   every index in 0..backups.size {
