@@ -6,6 +6,7 @@ import server/rules
 import server/saved_state
 import server/store
 import ./access { Caller }
+import ./catalog
 import ./holds
 import ./plans { Backup }
 import ./protocol { Request }
@@ -46,11 +47,11 @@ pub fn run(caller: Caller, request: Request, body: [u8]) -> Reply {
       replies.done()
     }
     :add_backup(backup) => {
-      change((state, _) => restoring.add_backup(edit state, backup))
+      change((state, _) => catalog.add_backup(edit state, backup))
       replies.done()
     }
     :forget_backup(name) => {
-      change_to_free((state, _) => restoring.forget_backup(edit state, name))
+      change_to_free((state, _) => catalog.forget_backup(edit state, name))
       replies.done()
     }
     :prune(count) => replies.backups(prune(count))

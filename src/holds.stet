@@ -1,15 +1,13 @@
-// Keeps the list of periods that have to stay restorable.
-part proofs/holds
-
+// Keeps the list of periods that have to stay restorable, and says what the other commands owe
+// them.
 import ./moments { was_at }
 import ./periods { end_of_time, has_moment, Period }
 import ./plans { Name }
-import ./positions { Point, Position, Stretch, TimelineId }
+import ./positions { Point, Position, TimelineId }
 import ./refusal { Refusal }
-import ./restorable { can_restore, is_restorable, needs_backup }
+import ./restorable { is_restorable, needs_backup }
 import ./restoring
 import ./state { State }
-import ./stretches { has_point }
 import ./tree { Tree }
 import ./validity { is_valid }
 import ./windows
@@ -114,125 +112,10 @@ pub spec fn Hold.needs(self, state: State, tree: Tree, backup: Name) -> Bool {
   }
 }
 
-// Returns the first hold that has a moment, settled or not, which only this backup restores.
-pub fn first_to_need(state: State, backup: Name) -> Name? {
-  claim if is_valid(state) {
-    tree = state.tree()
-    succeeds and match result {
-      some(name) => state.holds.row(name) is some(hold) and hold.needs(state, tree, backup)
-      none => every (_, hold) in state.holds.entries() { not hold.needs(state, tree, backup) }
-    }
-  }
-
-  if state.holds.size() == 0 { return none }
-
-  lost = periods_that_need(state, state.tree(), backup)
-  (name, _) = try state.holds.all()
-    .to_list()
-    .first_where(((_, hold)) => { periods.overlaps(hold.period(), lost) })
-
-  name
-}
-
-fn periods_that_need(state: State, tree: Tree, name: Name) -> List<Period> {
-  claim if is_valid(state) and state.has_tree(tree) {
-    succeeds and every moment: Moment {
-      has_moment(result, moment)
-        == (moment < end_of_time and any point: Point {
-          was_at(state, point, moment) and needs_backup(state, tree, point, name)
-        })
-    }
-  }
-
-  backups = state.catalog()
-  rest = backups.filter(backup => backup.name != name)
-  lost = stretches.restorable_only_from(state, tree, backups, rest)
-  prove if is_valid(state) and state.has_tree(tree) {
-    stretches.are_in_bounds(tree, backups) and stretches.are_in_bounds(tree, rest)
-  }
-
-  prove if is_valid(state) and state.has_tree(tree) {
-    every point: Point {
-      has_point(lost, point) == needs_backup(state, tree, point, name)
-    }
-  }
-
-  windows.periods_at(state, lost)
-}
-
 pub fn held_periods(state: State) -> List<Period> {
   claim every moment: Moment { has_moment(result, moment) == is_held(state, moment) }
 
   state.holds.all().values().map(hold => hold.period())
-}
-
-// For each hold and each timeline, returns the first and last positions that its moments mean.
-pub fn held_stretches(state: State) -> List<Stretch> {
-  claim if succeeds and is_valid(state) {
-    (every stretch in result { has_dated_ends(state, stretch) })
-      and every moment: Moment, point: Point {
-        if is_held(state, moment) and was_at(state, point, moment) { has_point(result, point) }
-      }
-  }
-
-  held = held_periods(state)
-  var found = List<Stretch>()
-  for index in 0..state.newest() {
-    invariant if is_valid(state) {
-      (every stretch in found { has_dated_ends(state, stretch) })
-        and every moment: Moment, point: Point {
-          if point.timeline <= index and has_moment(held, moment) and was_at(state, point, moment) {
-            has_point(found, point)
-          }
-        }
-    }
-
-    found += stretches_on(state, index + 1, held)
-  }
-
-  found
-}
-
-// Whether each end of a stretch is what some moment means.
-spec fn has_dated_ends(state: State, stretch: Stretch) -> Bool {
-  any from: Moment, to: Moment {
-    was_at(state, stretch.first_point(), from) and was_at(state, stretch.last_point(), to)
-  }
-}
-
-fn stretches_on(state: State, timeline: TimelineId, held: [Period]) -> List<Stretch> {
-  claim if succeeds and is_valid(state) {
-    (every stretch in result { has_dated_ends(state, stretch) })
-      and every moment: Moment, point: Point {
-        if point.timeline == timeline
-            and has_moment(held, moment)
-            and was_at(state, point, moment) {
-          has_point(result, point)
-        }
-      }
-  }
-
-  in_use = moments.period_in_use(state, timeline) else return []
-
-  // Long holds have most timelines in common, and each position is looked up on disk.
-  parts = periods.parts_within(in_use, held)
-  var found = List<Stretch>()
-  for index, part in parts {
-    invariant if is_valid(state) {
-      (every stretch in found { has_dated_ends(state, stretch) })
-        and every moment: Moment, point: Point {
-          if has_moment(parts[..index], moment) and was_at(state, point, moment) {
-            has_point(found, point)
-          }
-        }
-    }
-
-    first = held_position(state, timeline, part.from)
-    last = held_position(state, timeline, part.to - 1us)
-    found.push(Stretch { timeline, first, last })
-  }
-
-  found
 }
 
 pub fn held_position(state: State, timeline: TimelineId, moment: Moment) -> Position {

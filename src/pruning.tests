@@ -4,10 +4,10 @@ import tasks
 import server/rules
 import server/saved_state
 import server/saved_state_disk
+import ./catalog { add_backup }
 import ./client { ask, send_as }
 import ./samples { at }
 import ./state { database }
-import ./restoring
 
 with Fs, Disk, FileInfo, FileControl = FakeDisk.new(), Env = FakeEnv.new(), Log = FakeLog.new()
 
@@ -22,7 +22,7 @@ test "a full catalog can be pruned on a full disk, even if no other write has fo
       backups =
         List.filled_by(10_000, n => Backup { name: n.zero_pad(256), start: 0, end: at(1, 0) })
       database.change(rules.no_caller(), (state, _) => {
-        for backup in backups { restoring.add_backup(edit state, backup) }
+        for backup in backups { add_backup(edit state, backup) }
       })
 
       _ = tasks.sleep(30s)

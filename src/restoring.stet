@@ -1,7 +1,7 @@
-// Keeps the catalog of backups and protected restore points, and plans restores from what's stored.
+// Plans restores from what's stored, and keeps the protected restore points.
 import ./holds
 import ./moments
-import ./plans { Backup, Name, Plan }
+import ./plans { Name, Plan }
 import ./positions { Point }
 import ./refusal { Refusal }
 import ./restorable { can_restore, has_log, is_restorable }
@@ -9,7 +9,6 @@ import ./state { State }
 import ./tree { Tree }
 import ./validity { is_valid }
 
-const max_backups = 10_000
 const max_protected_points = 10_000
 
 pub type Target = point(Point) | moment(Moment)
@@ -19,58 +18,6 @@ spec fn Target.means(self, point: Point, state: State) -> Bool {
     :point(given) => point == given
     :moment(moment) => moments.was_at(state, point, moment)
   }
-}
-
-// Adding the same backup again does nothing.
-pub fn add_backup(edit state: State, backup: Backup) {
-  claim changes_only_backup(old state, state, backup.name)
-  claim if succeeds { state.backups.row(backup.name) == backup }
-
-  if state.backups.get(backup.name) is some(existing) {
-    if existing != backup { fail Refusal.exists }
-    return
-  }
-
-  state.timeline(backup.end.timeline).check_reaches(backup.end.position)
-  log_start = state.timeline(1).start
-  if backup.start < log_start { fail Refusal.range(log_start, backup.end.position) }
-  if state.backups.size() >= max_backups { fail Refusal.full }
-  state.backups.insert(backup.name, backup)
-}
-
-pub fn forget_backup(edit state: State, name: Name) {
-  claim changes_only_backup(old state, state, name)
-
-  // **Holds.** Each held moment that could be restored still can be.
-  claim if is_valid(old state) { holds.are_honored(old state, state, (old state).tree()) }
-
-  // A backup is refused only if a protected point or a hold needs it.
-  claim if fails and is_valid(state) and state.backups.row(name) is not none {
-    tree = state.tree()
-    (any (_, kept) in state.protected.entries() { kept.backup.name == name })
-      or any (_, hold) in state.holds.entries() { hold.needs(state, tree, name) }
-  }
-
-  spec before = state
-  if not state.backups.has(name) { fail Refusal.missing }
-  for row in state.protected.all() {
-    invariant every point: Name {
-      if state.protected.row(point)?.backup.name == name { _rest.rows_left().has(point) }
-    }
-
-    if row.value().backup.name == name { fail Refusal.protected(row.key()) }
-  }
-
-  if holds.first_to_need(state, name) is some(hold) { fail Refusal.held(hold) }
-  state.backups.remove(name)
-  proof if is_valid(before) {
-    holds.forgetting_takes_what_needed_it(before, state, before.tree(), name)
-  }
-}
-
-spec fn changes_only_backup(before: State, after: State, name: Name) -> Bool {
-  identical(after, State { ..before, backups: after.backups })
-    and after.backups.differs_only_at(before.backups, name)
 }
 
 pub fn plan(state: State, target: Target, now: Moment) -> Plan {

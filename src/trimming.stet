@@ -1,5 +1,6 @@
 // Trimming has two stages. `trim` records the gaps in one change, and from then on nothing reads or
-// plans through them. `sweep` then frees their chunks, a batch at a time.
+// plans through them. `sweep` then frees their chunks, a batch at a time. The modules in trimming/
+// work out which log has to stay.
 part proofs/trimming
 
 import ./holds
@@ -9,9 +10,10 @@ import ./pieces { has_byte }
 import ./plans { Backup, leads_to, Name }
 import ./positions { Piece, Point, Position, TimelineId }
 import ./restorable { can_restore, has_log }
-import ./retention
 import ./state { Chunk, ChunkKey, State }
 import ./tree { Tree }
+import ./trimming/held_log { held_stretches }
+import ./trimming/retention
 import ./validity { has_ordered_timelines, is_valid }
 import ./ways { is_on_its_way }
 
@@ -177,7 +179,7 @@ fn needed_by_holds(state: State, tree: Tree, backups: [Backup]) -> List<Piece> {
     has_held_restores(result, state, tree, backups)
   }
 
-  held = holds.held_stretches(state)
+  held = held_stretches(state)
   replays = retention.needed_by_stretches(tree, backups, held)
   prove if is_valid(state) and state.has_tree(tree) {
     has_held_restores(replays, state, tree, backups)

@@ -2,11 +2,11 @@
 // restore to each would take minutes on a large tree, so this makes one pass down it and one up.
 part proofs/retention
 
-import ./pieces { has_byte }
-import ./plans { Backup, leads_to }
-import ./positions { Piece, Point, Position, Stretch, TimelineId }
-import ./tree { lines_begin_together, Tree }
-import ./ways { is_on_its_way }
+import ../pieces { has_byte }
+import ../plans { Backup, leads_to }
+import ../positions { Piece, Point, Position, Stretch, TimelineId }
+import ../tree { lines_begin_together, Tree }
+import ../ways { is_on_its_way }
 
 // Whether a restore to a point can do without its line's byte at a position, because that comes
 // before one of its backups, or before the log began.

@@ -1,8 +1,8 @@
 // Why a backup that no hold needs can be forgotten.
-part of holds
+part of catalog
 
 // Removing a backup takes the restores that needed it, and no others.
-pub proof fn forgetting_takes_what_needed_it(before: State, after: State, tree: Tree, name: Name) {
+proof fn forgetting_takes_what_needed_it(before: State, after: State, tree: Tree, name: Name) {
   require validity.has_backups_in_bounds(before)
   require identical(after, State { ..before, backups: after.backups })
   require after.backups.differs_only_at(before.backups, name)
