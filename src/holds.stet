@@ -60,7 +60,7 @@ pub fn add(edit state: State, name: Name, hold: Hold, now: Moment) {
 
   moments.check_not_future(hold.from, now)
   moments.check_settled(state, hold.from)
-  latest = state.timeline(state.newest()).latest
+  latest = state.latest()
   settled = Period { from: hold.from, to: min(hold.period().to, latest) }
   holes = periods.subtract(settled, windows.list(state, now))
   if holes.first() is some(hole) {

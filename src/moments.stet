@@ -25,7 +25,7 @@ pub fn check_settled(state: State, moment: Moment) {
   claim succeeds == state.is_settled(moment)
 
   if state.newest() == 0 { fail Refusal.missing }
-  latest = state.timeline(state.newest()).latest
+  latest = state.latest()
   if moment >= latest { fail Refusal.pending(latest) }
 }
 

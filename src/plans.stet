@@ -4,7 +4,7 @@ import ./positions { Piece, Point, Position }
 import ./refusal { Refusal }
 import ./tree { has_no_gaps, Tree }
 
-// The name of a backup or a restore point. It can be a path or a URL.
+// The name of a backup, a protected point or a hold. It can be a path or a URL.
 pub type Name = Text where 1 <= it.size <= 256 and it.bytes.all(c => c is '!'..='~')
 
 // A copy of the database, which is kept somewhere else. It was taken while the log grew from

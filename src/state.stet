@@ -144,6 +144,9 @@ pub fn State.timeline(self, id: TimelineId) -> Timeline {
   @timelines.get(id) else fail Refusal.missing
 }
 
+// The time of the last append or promotion. There has to have been one.
+pub fn State.latest(self) -> Moment { @timeline(@newest()).latest }
+
 // Whether an append or a promotion with a later time has been recorded. An equal time isn't enough,
 // since more log may share it.
 pub spec fn State.is_settled(self, moment: Moment) -> Bool {

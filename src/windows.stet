@@ -22,7 +22,7 @@ pub fn list(state: State, now: Moment) -> List<Period> {
   if state.newest() == 0 { return [] }
 
   // The follower's clock is only behind `latest` if it has been set back.
-  end = min(state.timeline(state.newest()).latest, moments.first_future(now))
+  end = min(state.latest(), moments.first_future(now))
   settled = periods.between(state.timeline(1).began, end) else return []
   periods.merge(settled, restorable_periods(state, state.tree()))
 }

@@ -116,7 +116,7 @@ spec fn leaves_the_past_alone(before: State, after: State, dated: Moment) -> Boo
 
 fn check_time(state: State, moment: Moment, now: Moment) {
   if state.newest() > 0 {
-    latest = state.timeline(state.newest()).latest
+    latest = state.latest()
     if moment < latest { fail Refusal.backdated(latest) }
 
     // If the follower's clock is set back, this may be the only time left that a primary can use.

@@ -1,6 +1,13 @@
 // Why a point that keeps its replay can still be restored.
 part of trimming
 
+// Whether these are a state's backups, and none starts before the log does.
+spec fn is_the_catalog(backups: [Backup], state: State, tree: Tree) -> Bool {
+  identical(backups, state.listed_backups()) and every backup in backups {
+    tree.timelines.first() is some(first) and first.start <= backup.start
+  }
+}
+
 // If a point only loses bytes that it can skip, its nearest backup still restores it.
 proof fn keeping_a_replay_is_enough(
   before: State,
@@ -10,16 +17,12 @@ proof fn keeping_a_replay_is_enough(
   point: Point,
 ) {
   require identical(after.backups, before.backups)
-  require identical(backups, before.backups.entries().map(((_, backup)) => backup))
+  require is_the_catalog(backups, before, tree)
   require every position in 0..point.position {
     owner = tree.owner(point.timeline, position)
     if after.is_trimmed(owner, position) {
       before.is_trimmed(owner, position) or retention.can_skip(tree, backups, point, position)
     }
-  }
-
-  require every backup in backups {
-    tree.timelines.first() is some(first) and first.start <= backup.start
   }
 
   claim if can_restore(before, tree, point) { can_restore(after, tree, point) }
@@ -52,11 +55,7 @@ proof fn keeping_the_recent_log_is_enough(
   horizon: Point,
 ) {
   require only_adds_gaps(before, after)
-  require identical(backups, before.backups.entries().map(((_, backup)) => backup))
-  require every backup in backups {
-    tree.timelines.first() is some(first) and first.start <= backup.start
-  }
-
+  require is_the_catalog(backups, before, tree)
   require keeps(before, after, needed), keeps_from(before, after, horizon)
   require has_recent_restores(needed, tree, backups, horizon)
 
@@ -84,11 +83,7 @@ proof fn keeping_a_standbys_log_is_enough(
   report: Point,
 ) {
   require identical(after.backups, before.backups)
-  require identical(backups, before.backups.entries().map(((_, backup)) => backup))
-  require every backup in backups {
-    tree.timelines.first() is some(first) and first.start <= backup.start
-  }
-
+  require is_the_catalog(backups, before, tree)
   require keeps(before, after, needed)
   require retention.has_missed_log(needed, tree, report)
   require retention.has_restores(needed, tree, backups, report)
@@ -124,11 +119,7 @@ proof fn keeping_the_held_log_is_enough(
   needed: [Piece],
 ) {
   require identical(after, State { ..before, gaps: after.gaps })
-  require identical(backups, before.backups.entries().map(((_, backup)) => backup))
-  require every backup in backups {
-    tree.timelines.first() is some(first) and first.start <= backup.start
-  }
-
+  require is_the_catalog(backups, before, tree)
   require keeps(before, after, needed), has_held_restores(needed, before, tree, backups)
 
   claim holds.are_honored(before, after, tree)
