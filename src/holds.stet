@@ -1,5 +1,4 @@
-// Keeps the list of periods that have to stay restorable, and says what the other commands owe
-// them.
+// Keeps the list of periods that have to stay restorable, and says what it means to honor them.
 import ./moments { was_at }
 import ./periods { end_of_time, has_moment, Period }
 import ./plans { Name }

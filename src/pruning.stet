@@ -3,13 +3,13 @@
 // chooses which have to stay for those points' sake.
 part proofs/pruning
 
-import ./pruning/covering { have_distinct_names }
 import ./holds
 import ./moments
 import ./plans { Backup, Name }
 import ./positions { Point }
-import ./restorable { can_restore, can_restore_from, needs_backup, restores }
+import ./pruning/covering { have_distinct_names }
 import ./pruning/risks { is_live, must_stay_restorable }
+import ./restorable { can_restore, can_restore_from, needs_backup, restores }
 import ./state { State }
 import ./stretches
 import ./tree { Tree }
