@@ -8,7 +8,8 @@ import server/scenarios {
 
 with scenarios
 
-const noon = "2026-05-04T12:00:00.000Z"
+// ## Starting and restarting
+
 const clients: List<Text> = ["rio", "recife", "natal", "ana"]
 
 const server_tokens =
@@ -24,21 +25,21 @@ fn with_server(scenario: fn()) {
       "TECHNICIAN_TOKENS=ana:ana-0123456789abcdef",
     ],
     () => {
-      for client in clients { connect(client) }
+      for client in clients { sign_in(client, client) }
       scenario()
     },
   )
 }
 
-fn connect(client: Str) {
+fn sign_in(connection: Str, client: Str) {
   role = if client == "ana" { "technician" } else { "server" }
-  expect send(client, "AUTH {role} {client}-0123456789abcdef") == "OK"
+  expect send(connection, "AUTH {role} {client}-0123456789abcdef") == "OK"
 }
 
 fn reconnect() {
   for client in clients {
     close(client)
-    connect(client)
+    sign_in(client, client)
   }
 }
 
@@ -48,13 +49,91 @@ fn cut_power_and_restart() {
   reconnect()
 }
 
-// Returns the reply, which is empty if there wasn't one.
-fn send(client: Str, request: Str, body: Str = "") -> Text {
-  write_bytes(client, "{request}\n{body}", 10s).bytes().utf8_lossy().trim_end()
+fn kill_and_restart() {
+  kill()
+  start([])
+  reconnect()
 }
 
-fn append(server: Str, at: Str, bytes: Str, written: Str = noon) -> Text {
+// ## Requests and replies
+
+// Writes out each word that's a time of day, such as "10:00", as that time on 4 May 2026.
+fn dated(line: Str) -> Text {
+  line.words()
+    .map(word => {
+      if word.size == 5 and word[2] == ':' { "2026-05-04T{word}:00.000Z" } else { "{word}" }
+    })
+    .join(" ")
+}
+
+// Returns the reply, which is empty if there wasn't one. The request may have times of day.
+fn send(connection: Str, request: Str, body: Str = "") -> Text {
+  write_bytes(connection, "{dated(request)}\n{body}", 10s).bytes().utf8_lossy().trim_end()
+}
+
+fn ask(request: Str) -> Text { send("ana", request) }
+
+fn append(server: Str, at: Str, bytes: Str, written: Str = "12:00") -> Text {
   send(server, "APPEND {at} {written} {bytes.size}", bytes)
+}
+
+fn listing(lines: [Text]) -> Text {
+  "OK {lines.size}" + lines.map(line => "\n{dated(line)}").join("")
+}
+
+// ## Starting histories
+
+// The log is "abcdef", written two bytes an hour, with backups at positions 0 and 4.
+fn with_two_backups(scenario: fn()) {
+  with_server(() => {
+    expect send("rio", "PROMOTE 1 - 0 12:00") == "OK"
+    expect append("rio", "1 0", "ab", "13:00") == "OK 2"
+    expect append("rio", "1 2", "cd", "14:00") == "OK 4"
+    expect append("rio", "1 4", "ef", "15:00") == "OK 6"
+    expect send("rio", "BACKUP old 1 0 0") == "OK"
+    expect send("rio", "BACKUP new 1 4 4") == "OK"
+    scenario()
+  })
+}
+
+// The log is "abcdefgh", with backups at positions 0, 4 and 8.
+fn with_three_backups(scenario: fn()) {
+  with_server(() => {
+    expect send("rio", "PROMOTE 1 - 0 00:00") == "OK"
+    expect send("rio", "BACKUP base 1 0 0") == "OK"
+    expect append("rio", "1 0", "abcd", "01:00") == "OK 4"
+    expect send("rio", "BACKUP mid 1 4 4") == "OK"
+    expect append("rio", "1 4", "efgh", "02:00") == "OK 8"
+    expect send("rio", "BACKUP new 1 8 8") == "OK"
+    scenario()
+  })
+}
+
+// rio appends four bytes on each hour from 01:00 to 05:00, with backups at positions 0, 8 and 16.
+fn with_five_hours(scenario: fn()) {
+  with_server(() => {
+    expect send("rio", "PROMOTE 1 - 0 00:00") == "OK"
+    for index, bytes in ["abcd", "efgh", "ijkl", "mnop", "qrst"] {
+      expect append("rio", "1 {4 * index}", bytes, "0{index + 1}:00") == "OK {4 * index + 4}"
+    }
+
+    for backup in ["base 1 0 0", "mid 1 8 8", "new 1 16 16"] {
+      expect send("rio", "BACKUP {backup}") == "OK"
+    }
+
+    scenario()
+  })
+}
+
+// Its backups, as a listing has them.
+const base_line = "backup base 1 0 0"
+const mid_line = "backup mid 1 8 8"
+const new_line = "backup new 1 16 16"
+
+// Goes on from those five hours. Timeline 2 leaves rio's at position 6, so only `base` leads to it.
+fn fail_over_to(server: Str) {
+  expect send(server, "PROMOTE 2 1 6 06:00") == "OK"
+  expect append(server, "2 6", "XY", "07:00") == "OK 8"
 }
 
 // ## Connections
@@ -62,20 +141,20 @@ fn append(server: Str, at: Str, bytes: Str, written: Str = noon) -> Text {
 test "a client has to sign in first, with a token for its role" {
   with_server(() => {
     for line in ["TIMELINES", "AUTH server guess", "AUTH server ana-0123456789abcdef"] {
-      reply = write_bytes(line, "{line}\nPROMOTE 1 - 0 {noon}\n", 1s)
+      reply = write_bytes(line, "{line}\n{dated("PROMOTE 1 - 0 12:00")}\n", 1s)
       expect reply.bytes() == "ERR denied\n"
       expect reply.is_closed()
     }
 
-    expect send("ana", "TIMELINES") == "OK 0"
+    expect ask("TIMELINES") == "OK 0"
   })
 }
 
 test "each role is kept to its own commands" {
   with_server(() => {
-    expect send("ana", "PROMOTE 1 - 0 {noon}") == "ERR forbidden"
+    expect ask("PROMOTE 1 - 0 12:00") == "ERR forbidden"
     expect append("ana", "1 0", "x") == "ERR forbidden"
-    for request in ["FORGET monday", "PROTECT audit 1 0", "RELEASE audit", "TRIM {noon}"] {
+    for request in ["FORGET monday", "PROTECT audit 1 0", "RELEASE audit", "TRIM 12:00"] {
       expect send("rio", request) == "ERR forbidden"
     }
   })
@@ -83,16 +162,16 @@ test "each role is kept to its own commands" {
 
 test "a bad line closes the connection, and the lines after it aren't run" {
   with_server(() => {
-    reply = write_bytes("rio", "HELLO\nPROMOTE 1 - 0 {noon}\n", 1s)
+    reply = write_bytes("rio", "HELLO\n{dated("PROMOTE 1 - 0 12:00")}\n", 1s)
     expect reply.bytes() == "ERR bad\n"
     expect reply.is_closed()
-    expect send("ana", "TIMELINES") == "OK 0"
+    expect ask("TIMELINES") == "OK 0"
   })
 }
 
 test "a line may be padded with spaces, but one that's too long closes the connection" {
   with_five_hours(() => {
-    expect send("ana", "HOLDS" + " ".repeat(1_000)) == "OK 0"
+    expect write_bytes("ana", "HOLDS{" ".repeat(1_000)}\n", 1s).bytes() == "OK 0\n"
     reply = write_bytes("ana", "HOLDS{" ".repeat(1_100)}\n", 1s)
     expect reply.bytes() == "ERR bad\n"
     expect reply.is_closed()
@@ -121,35 +200,35 @@ test "a line feed after an append's bytes is a bad line, but the append is kept"
 
 test "a promotion names the next timeline, and a place that its parent has reached" {
   with_server(() => {
-    expect send("rio", "PROMOTE 2 - 100 {noon}") == "ERR stale 0"
-    expect send("rio", "PROMOTE 1 1 100 {noon}") == "ERR missing"
-    expect send("rio", "PROMOTE 1 - 100 {noon}") == "OK"
-    expect send("recife", "PROMOTE 2 - 100 {noon}") == "ERR missing"
-    expect send("recife", "PROMOTE 2 1 99 {noon}") == "ERR range 100 100"
-    expect send("recife", "PROMOTE 2 1 101 {noon}") == "ERR range 100 100"
-    expect send("recife", "PROMOTE 2 1 100 {noon}") == "OK"
+    expect send("rio", "PROMOTE 2 - 100 12:00") == "ERR stale 0"
+    expect send("rio", "PROMOTE 1 1 100 12:00") == "ERR missing"
+    expect send("rio", "PROMOTE 1 - 100 12:00") == "OK"
+    expect send("recife", "PROMOTE 2 - 100 12:00") == "ERR missing"
+    expect send("recife", "PROMOTE 2 1 99 12:00") == "ERR range 100 100"
+    expect send("recife", "PROMOTE 2 1 101 12:00") == "ERR range 100 100"
+    expect send("recife", "PROMOTE 2 1 100 12:00") == "OK"
 
     cut_power_and_restart()
-    expect send("ana", "TIMELINES")
-      == "OK 2\n1 - 100 100 {noon} {noon} rio\n2 1 100 100 {noon} {noon} recife"
+    expect ask("TIMELINES")
+      == listing(["1 - 100 100 12:00 12:00 rio", "2 1 100 100 12:00 12:00 recife"])
   })
 }
 
 test "a promotion can be repeated by its own server, until that's deposed" {
   with_server(() => {
-    expect send("rio", "PROMOTE 1 - 0 {noon}") == "OK"
-    expect send("rio", "PROMOTE 1 - 0 {noon}") == "OK"
-    expect send("rio", "PROMOTE 1 - 7 {noon}") == "ERR stale 1"
-    expect send("recife", "PROMOTE 1 - 0 {noon}") == "ERR stale 1"
-    expect send("recife", "PROMOTE 2 1 0 {noon}") == "OK"
-    expect send("rio", "PROMOTE 1 - 0 {noon}") == "ERR stale 2"
+    expect send("rio", "PROMOTE 1 - 0 12:00") == "OK"
+    expect send("rio", "PROMOTE 1 - 0 12:00") == "OK"
+    expect send("rio", "PROMOTE 1 - 7 12:00") == "ERR stale 1"
+    expect send("recife", "PROMOTE 1 - 0 12:00") == "ERR stale 1"
+    expect send("recife", "PROMOTE 2 1 0 12:00") == "OK"
+    expect send("rio", "PROMOTE 1 - 0 12:00") == "ERR stale 2"
   })
 }
 
 test "of two servers that are promoted at once, one wins" {
   with_server(() => {
     replies = simulate(only: [], () => {
-      tasks.map(["rio", "recife"], server => send(server, "PROMOTE 1 - 0 {noon}"))
+      tasks.map(["rio", "recife"], server => send(server, "PROMOTE 1 - 0 12:00"))
     })
 
     expect replies.sorted() == ["ERR stale 1", "OK"]
@@ -160,48 +239,48 @@ test "of two servers that are promoted at once, one wins" {
 
 test "acknowledged bytes survive a power failure, even on an abandoned branch" {
   with_server(() => {
-    expect send("rio", "PROMOTE 1 - 0 {noon}") == "OK"
+    expect send("rio", "PROMOTE 1 - 0 12:00") == "OK"
     expect append("rio", "1 0", "abc") == "OK 3"
     expect append("rio", "1 3", "def") == "OK 6"
-    expect send("recife", "PROMOTE 2 1 4 {noon}") == "OK"
+    expect send("recife", "PROMOTE 2 1 4 12:00") == "OK"
     expect append("recife", "2 4", "X\nZ") == "OK 7"
 
     cut_power_and_restart()
     expect append("rio", "1 6", "g") == "ERR deposed 2"
     expect append("rio", "1 3", "def") == "ERR deposed 2"
     expect append("rio", "2 7", "g") == "ERR deposed 2"
-    expect send("ana", "READ 1 0 6") == "OK 6\nabcdef"
-    expect send("ana", "READ 1 2 5") == "OK 3\ncde"
-    expect send("ana", "READ 2 4 7") == "OK 3\nX\nZ"
-    expect send("ana", "READ 2 3 7") == "ERR range 4 7"
-    expect send("ana", "READ 2 4 8") == "ERR range 4 7"
-    expect send("ana", "READ 3 0 1") == "ERR missing"
+    expect ask("READ 1 0 6") == "OK 6\nabcdef"
+    expect ask("READ 1 2 5") == "OK 3\ncde"
+    expect ask("READ 2 4 7") == "OK 3\nX\nZ"
+    expect ask("READ 2 3 7") == "ERR range 4 7"
+    expect ask("READ 2 4 8") == "ERR range 4 7"
+    expect ask("READ 3 0 1") == "ERR missing"
   })
 }
 
 test "an append can be repeated, but can't overwrite or skip bytes" {
   with_server(() => {
-    expect send("rio", "PROMOTE 1 - 0 {noon}") == "OK"
+    expect send("rio", "PROMOTE 1 - 0 12:00") == "OK"
     expect append("rio", "1 0", "abc") == "OK 3"
     expect append("rio", "1 3", "de") == "OK 5"
     expect append("rio", "1 0", "abc") == "OK 3"
     expect append("rio", "1 0", "abX") == "ERR expected 5"
     expect append("rio", "1 4", "ef") == "ERR expected 5"
     expect append("rio", "1 6", "g") == "ERR expected 5"
-    expect send("rio", "PROMOTE 1 - 0 {noon}") == "OK"
+    expect send("rio", "PROMOTE 1 - 0 12:00") == "OK"
     expect send("rio", "READ 1 0 5") == "OK 5\nabcde"
   })
 }
 
 test "an append that's cut off, or can't be saved, leaves nothing behind" {
   with_server(() => {
-    expect send("rio", "PROMOTE 1 - 0 {noon}") == "OK"
-    expect send("rio", "APPEND 1 0 {noon} 5", "ab") == ""
+    expect send("rio", "PROMOTE 1 - 0 12:00") == "OK"
+    expect send("rio", "APPEND 1 0 12:00 5", "ab") == ""
     reconnect()
 
     set_disk_fault(:full)
     expect append("rio", "1 0", "abc") == "ERR down"
-    expect send("ana", "READ 1 0 1") == "ERR range 0 0"
+    expect ask("READ 1 0 1") == "ERR range 0 0"
 
     set_disk_fault(:ok)
     wait(10s)
@@ -212,11 +291,11 @@ test "an append that's cut off, or can't be saved, leaves nothing behind" {
 
 test "a repeat isn't acknowledged while the first try is still being saved" {
   with_server(() => {
-    expect send("rio", "PROMOTE 1 - 0 {noon}") == "OK"
-    expect send("retry", "AUTH server rio-0123456789abcdef") == "OK"
+    expect send("rio", "PROMOTE 1 - 0 12:00") == "OK"
+    sign_in("retry", "rio")
     set_disk_fault(:slow(3s))
     for connection in ["rio", "retry"] {
-      expect write_bytes(connection, "APPEND 1 0 {noon} 3\nabc", 500ms).bytes() == ""
+      expect write_bytes(connection, dated("APPEND 1 0 12:00 3") + "\nabc", 500ms).bytes() == ""
     }
 
     expect write_bytes("retry", "", 20s).bytes() == "OK 3\n"
@@ -226,7 +305,7 @@ test "a repeat isn't acknowledged while the first try is still being saved" {
 test "the log can reach the last position, but not pass it" {
   with_server(() => {
     last = 1 << 62
-    expect send("rio", "PROMOTE 1 - {last - 1} {noon}") == "OK"
+    expect send("rio", "PROMOTE 1 - {last - 1} 12:00") == "OK"
     expect append("rio", "1 {last - 1}", "ab") == "ERR full"
     expect append("rio", "1 {last - 1}", "a") == "OK {last}"
     expect send("rio", "READ 1 {last - 1} {last}") == "OK 1\na"
@@ -235,27 +314,27 @@ test "the log can reach the last position, but not pass it" {
 
 test "an append that races with a failover is either kept or refused" {
   with_server(() => {
-    expect send("rio", "PROMOTE 1 - 0 {noon}") == "OK"
+    expect send("rio", "PROMOTE 1 - 0 12:00") == "OK"
     (appended, promoted) = simulate(only: [], () => {
-      tasks.all(() => append("rio", "1 0", "abc"), () => send("recife", "PROMOTE 2 1 0 {noon}"))
+      tasks.all(() => append("rio", "1 0", "abc"), () => send("recife", "PROMOTE 2 1 0 12:00"))
     })
 
     expect promoted == "OK"
-    expect (appended, send("ana", "READ 1 0 3")) is ("OK 3", "OK 3\nabc")
+    expect (appended, ask("READ 1 0 3")) is ("OK 3", "OK 3\nabc")
       | ("ERR deposed 2", "ERR range 0 0")
   })
 }
 
 test "whatever fails, an acknowledged append or promotion is kept" {
   with_server(() => {
-    expect send("rio", "PROMOTE 1 - 0 {noon}") == "OK"
+    expect send("rio", "PROMOTE 1 - 0 12:00") == "OK"
     expect append("rio", "1 0", "abc") == "OK 3"
     (appended, promoted) =
-      simulate(() => (append("rio", "1 3", "def"), send("recife", "PROMOTE 2 1 2 {noon}")))
+      simulate(() => (append("rio", "1 3", "def"), send("recife", "PROMOTE 2 1 2 12:00")))
 
     cut_power_and_restart()
-    expect send("ana", "READ 1 0 3") == "OK 3\nabc"
-    tail = send("ana", "READ 1 3 6")
+    expect ask("READ 1 0 3") == "OK 3\nabc"
+    tail = ask("READ 1 3 6")
     expect tail == "OK 3\ndef" or (tail == "ERR range 0 3" and appended != "OK 6")
     if promoted == "OK" { expect append("rio", "1 3", "def") == "ERR deposed 2" }
   })
@@ -264,11 +343,11 @@ test "whatever fails, an acknowledged append or promotion is kept" {
 test "a returning server is told what to keep, and what it missed" {
   with_server(() => {
     expect send("rio", "REWIND 1 0") == "ERR missing"
-    expect send("rio", "PROMOTE 1 - 0 {noon}") == "OK"
+    expect send("rio", "PROMOTE 1 - 0 12:00") == "OK"
     expect append("rio", "1 0", "abcdef") == "OK 6"
-    expect send("recife", "PROMOTE 2 1 4 {noon}") == "OK"
+    expect send("recife", "PROMOTE 2 1 4 12:00") == "OK"
     expect append("recife", "2 4", "XYZ") == "OK 7"
-    expect send("rio", "REWIND 1 9") == "OK 2\nkeep 4\npiece 2 4 7"
+    expect send("rio", "REWIND 1 9") == listing(["keep 4", "piece 2 4 7"])
   })
 }
 
@@ -276,7 +355,7 @@ test "a returning server is told what to keep, and what it missed" {
 
 test "a plan skips a newer backup that's on an abandoned branch" {
   with_server(() => {
-    expect send("rio", "PROMOTE 1 - 1 {noon}") == "OK"
+    expect send("rio", "PROMOTE 1 - 1 12:00") == "OK"
     expect append("rio", "1 1", "bcdef") == "OK 6"
     expect send("rio", "BACKUP monday 1 1 2") == "OK"
     expect send("rio", "BACKUP monday 1 1 2") == "OK"
@@ -284,53 +363,53 @@ test "a plan skips a newer backup that's on an abandoned branch" {
     expect send("rio", "BACKUP tuesday 1 0 2") == "ERR range 1 2"
     expect send("rio", "BACKUP tuesday 1 5 7") == "ERR range 1 6"
     expect send("rio", "BACKUP tuesday 1 5 5") == "OK"
-    expect send("recife", "PROMOTE 2 1 4 {noon}") == "OK"
+    expect send("recife", "PROMOTE 2 1 4 12:00") == "OK"
     expect append("recife", "2 4", "XYZ") == "OK 7"
 
     cut_power_and_restart()
-    expect send("ana", "PLAN 2 6")
-      == "OK 4\nbackup monday 1 1 2\npiece 1 1 4\npiece 2 4 6\ntarget 2 6"
-    expect send("ana", "PLAN 1 6") == "OK 3\nbackup tuesday 1 5 5\npiece 1 5 6\ntarget 1 6"
+    expect ask("PLAN 2 6")
+      == listing(["backup monday 1 1 2", "piece 1 1 4", "piece 2 4 6", "target 2 6"])
+    expect ask("PLAN 1 6") == listing(["backup tuesday 1 5 5", "piece 1 5 6", "target 1 6"])
 
-    expect send("ana", "FORGET monday") == "OK"
-    expect send("ana", "FORGET monday") == "ERR missing"
-    expect send("ana", "BACKUPS") == "OK 1\nbackup tuesday 1 5 5"
-    expect send("ana", "PLAN 2 6") == "ERR no-backup"
+    expect ask("FORGET monday") == "OK"
+    expect ask("FORGET monday") == "ERR missing"
+    expect ask("BACKUPS") == listing(["backup tuesday 1 5 5"])
+    expect ask("PLAN 2 6") == "ERR no-backup"
   })
 }
 
 test "a restore to a moment goes to the branch that was in use then" {
   with_server(() => {
-    expect send("rio", "PROMOTE 1 - 0 {noon}") == "OK"
+    expect send("rio", "PROMOTE 1 - 0 12:00") == "OK"
     expect send("rio", "BACKUP base 1 0 0") == "OK"
-    expect append("rio", "1 0", "ab", "2026-05-04T13:00:00Z") == "OK 2"
-    expect append("rio", "1 2", "c", "2026-05-04T13:00:00Z") == "OK 3"
-    expect append("rio", "1 3", "def", "2026-05-04T14:00:00Z") == "OK 6"
-    expect send("recife", "PROMOTE 2 1 4 2026-05-04T15:00:00Z") == "OK"
-    expect append("recife", "2 4", "XYZ", "2026-05-04T16:00:00Z") == "OK 7"
+    expect append("rio", "1 0", "ab", "13:00") == "OK 2"
+    expect append("rio", "1 2", "c", "13:00") == "OK 3"
+    expect append("rio", "1 3", "def", "14:00") == "OK 6"
+    expect send("recife", "PROMOTE 2 1 4 15:00") == "OK"
+    expect append("recife", "2 4", "XYZ", "16:00") == "OK 7"
 
     cut_power_and_restart()
-    expect send("ana", "PLAN 2026-05-04T11:59:59Z") == "ERR missing"
-    expect send("ana", "PLAN 2026-05-04T12:59:59.999999Z").ends_with("target 1 0")
-    expect send("ana", "PLAN 2026-05-04T13:00:00Z").ends_with("target 1 3")
-    expect send("ana", "PLAN 2026-05-04T11:30:00-03:00").ends_with("target 1 6")
-    expect send("ana", "PLAN 2026-05-04T15:00:00Z").ends_with("target 2 4")
-    expect send("ana", "PLAN 2026-06-01T00:00:00Z").ends_with("target 2 7")
-    expect send("ana", "PLAN 2062-06-01T00:00:00Z").starts_with("ERR future 2027-")
+    expect ask("PLAN 2026-05-04T11:59:59Z") == "ERR missing"
+    expect ask("PLAN 2026-05-04T12:59:59.999999Z").ends_with("target 1 0")
+    expect ask("PLAN 13:00").ends_with("target 1 3")
+    expect ask("PLAN 2026-05-04T11:30:00-03:00").ends_with("target 1 6")
+    expect ask("PLAN 15:00").ends_with("target 2 4")
+    expect ask("PLAN 2026-06-01T00:00:00Z").ends_with("target 2 7")
+    expect ask("PLAN 2062-06-01T00:00:00Z").starts_with("ERR future 2027-")
   })
 }
 
 test "a primary's time can't go back, or run far ahead" {
   with_server(() => {
     expect send("rio", "PROMOTE 1 - 0 2062-05-04T12:00:00Z").starts_with("ERR future")
-    expect send("rio", "PROMOTE 1 - 0 {noon}") == "OK"
+    expect send("rio", "PROMOTE 1 - 0 12:00") == "OK"
     expect append("rio", "1 0", "a", "2062-05-04T12:00:00Z").starts_with("ERR future")
-    expect append("rio", "1 0", "a", "2026-05-04T11:00:00Z") == "ERR backdated {noon}"
-    expect send("recife", "PROMOTE 2 1 0 2026-05-04T11:00:00Z") == "ERR backdated {noon}"
+    expect append("rio", "1 0", "a", "11:00") == dated("ERR backdated 12:00")
+    expect send("recife", "PROMOTE 2 1 0 11:00") == dated("ERR backdated 12:00")
 
     // It can still write if the follower's clock is set back.
     move_clock(-24h * 1000)
-    expect append("rio", "1 0", "a", noon) == "OK 1"
+    expect append("rio", "1 0", "a", "12:00") == "OK 1"
   })
 }
 
@@ -344,246 +423,211 @@ test "a time is cut to whole microseconds, and a leap second is the second after
 
 // ## Protecting and trimming
 
-// The log is "abcdef", written two bytes an hour, with backups at positions 0 and 4.
-fn with_history(scenario: fn()) {
-  with_server(() => {
-    expect send("rio", "PROMOTE 1 - 0 {noon}") == "OK"
-    expect append("rio", "1 0", "ab", "2026-05-04T13:00:00Z") == "OK 2"
-    expect append("rio", "1 2", "cd", "2026-05-04T14:00:00Z") == "OK 4"
-    expect append("rio", "1 4", "ef", "2026-05-04T15:00:00Z") == "OK 6"
-    expect send("rio", "BACKUP old 1 0 0") == "OK"
-    expect send("rio", "BACKUP new 1 4 4") == "OK"
-    scenario()
-  })
-}
-
-const audit_plan = "OK 3\nbackup old 1 0 0\npiece 1 0 1\ntarget 1 1"
+const audit_plan: Text = listing(["backup old 1 0 0", "piece 1 0 1", "target 1 1"])
 
 test "a protected point keeps its plan and its backup until it's released" {
-  with_history(() => {
-    expect send("ana", "PROTECT audit 1 7") == "ERR range 0 6"
-    expect send("ana", "PROTECT audit 1 1") == audit_plan
-    expect send("ana", "BACKUP nearer 1 1 1") == "OK"
-    expect send("ana", "PROTECT audit 1 1") == audit_plan
-    expect send("ana", "PROTECT audit 2026-05-04T14:00:00Z") == "ERR exists"
+  with_two_backups(() => {
+    expect ask("PROTECT audit 1 7") == "ERR range 0 6"
+    expect ask("PROTECT audit 1 1") == audit_plan
+    expect ask("BACKUP nearer 1 1 1") == "OK"
+    expect ask("PROTECT audit 1 1") == audit_plan
+    expect ask("PROTECT audit 14:00") == "ERR exists"
 
     cut_power_and_restart()
-    expect send("ana", "POINTS") == "OK 1\npoint audit 1 1"
-    expect send("ana", "POINT audit") == audit_plan
-    expect send("ana", "FORGET old") == "ERR protected audit"
-    expect send("ana", "RELEASE audit") == "OK"
-    expect send("ana", "RELEASE audit") == "ERR missing"
-    expect send("ana", "POINT audit") == "ERR missing"
-    expect send("ana", "FORGET old") == "OK"
+    expect ask("POINTS") == listing(["point audit 1 1"])
+    expect ask("POINT audit") == audit_plan
+    expect ask("FORGET old") == "ERR protected audit"
+    expect ask("RELEASE audit") == "OK"
+    expect ask("RELEASE audit") == "ERR missing"
+    expect ask("POINT audit") == "ERR missing"
+    expect ask("FORGET old") == "OK"
   })
 }
 
-const trim_request = "TRIM 2026-05-04T15:00:00Z"
-
 test "a trim spares a protected point, and what leads to the cutoff" {
-  with_history(() => {
-    expect send("ana", "PROTECT audit 1 1") == audit_plan
-    expect send("ana", "TRIM 2062-05-04T15:00:00Z").starts_with("ERR future")
-    expect send("ana", "TRIM 2026-05-04T13:59:59Z") == "OK 0"
-    expect send("ana", trim_request) == "OK 2"
+  with_two_backups(() => {
+    expect ask("PROTECT audit 1 1") == audit_plan
+    expect ask("TRIM 2062-05-04T15:00:00Z").starts_with("ERR future")
+    expect ask("TRIM 2026-05-04T13:59:59Z") == "OK 0"
+    expect ask("TRIM 15:00") == "OK 2"
 
     cut_power_and_restart()
-    expect send("ana", "PLAN 1 1") == audit_plan
-    expect send("ana", "READ 1 0 1") == "OK 1\na"
-    expect send("ana", "READ 1 4 6") == "OK 2\nef"
-    for request in ["READ 1 0 6", "PLAN 1 3", "PROTECT late 1 3", "PLAN 2026-05-04T13:30:00Z"] {
-      expect send("ana", request) == "ERR trimmed"
+    expect ask("PLAN 1 1") == audit_plan
+    expect ask("READ 1 0 1") == "OK 1\na"
+    expect ask("READ 1 4 6") == "OK 2\nef"
+    for request in ["READ 1 0 6", "PLAN 1 3", "PROTECT late 1 3", "PLAN 13:30"] {
+      expect ask(request) == "ERR trimmed"
     }
 
-    expect send("ana", "RELEASE audit") == "OK"
-    expect send("ana", trim_request) == "OK 2"
-    expect send("ana", "READ 1 0 1") == "ERR trimmed"
+    expect ask("RELEASE audit") == "OK"
+    expect ask("TRIM 15:00") == "OK 2"
+    expect ask("READ 1 0 1") == "ERR trimmed"
   })
 }
 
 test "a trim spares the old log that a later timeline branched from" {
-  with_history(() => {
-    expect send("recife", "PROMOTE 2 1 3 2026-05-04T16:00:00Z") == "OK"
-    expect send("ana", trim_request) == "OK 1"
-    expect send("ana", "READ 1 0 3") == "OK 3\nabc"
+  with_two_backups(() => {
+    expect send("recife", "PROMOTE 2 1 3 16:00") == "OK"
+    expect ask("TRIM 15:00") == "OK 1"
+    expect ask("READ 1 0 3") == "OK 3\nabc"
   })
 }
 
 test "a point that's protected during a trim is either refused or kept" {
-  with_history(() => {
+  with_two_backups(() => {
     (protected, _) = simulate(only: [], () => {
-      expect send("second desk", "AUTH technician ana-0123456789abcdef") == "OK"
-      tasks.all(() => send("second desk", "PROTECT audit 1 1"), () => send("ana", trim_request))
+      sign_in("second desk", "ana")
+      tasks.all(() => send("second desk", "PROTECT audit 1 1"), () => ask("TRIM 15:00"))
     })
 
-    outcome = (protected, send("ana", "READ 1 0 1"))
+    outcome = (protected, ask("READ 1 0 1"))
     expect outcome == (audit_plan, "OK 1\na") or outcome == ("ERR trimmed", "ERR trimmed")
   })
 }
 
 test "whatever fails during a trim, what's needed is kept, and it can be run again" {
-  with_history(() => {
-    expect send("ana", "PROTECT audit 1 1") == audit_plan
-    first = simulate(() => send("ana", trim_request))
+  with_two_backups(() => {
+    expect ask("PROTECT audit 1 1") == audit_plan
+    first = simulate(() => ask("TRIM 15:00"))
 
     cut_power_and_restart()
-    second = send("ana", trim_request)
+    second = ask("TRIM 15:00")
     expect second == "OK 0" or (second == "OK 2" and first != "OK 2")
-    expect send("ana", "READ 1 0 1") == "OK 1\na"
-    expect send("ana", "READ 1 2 4") == "ERR trimmed"
-    expect send("ana", "READ 1 4 6") == "OK 2\nef"
+    expect ask("READ 1 0 1") == "OK 1\na"
+    expect ask("READ 1 2 4") == "ERR trimmed"
+    expect ask("READ 1 4 6") == "OK 2\nef"
   })
 }
 
 // ## Protecting a moment while its log may still be on its way
 
-// A time on 4 May 2026, such as "10:00", as a request has it and as a reply has it.
-fn may_4(clock: Str) -> Text { "2026-05-04T{clock}:00Z" }
-
-fn pending(latest: Str) -> Text { "ERR pending 2026-05-04T{latest}:00.000Z" }
-
-fn protect(name: Str, clock: Str) -> Text { send("ana", "PROTECT {name} {may_4(clock)}") }
-
-fn plan_from_base(end: Int) -> Text { "OK 3\nbackup base 1 0 0\npiece 1 0 {end}\ntarget 1 {end}" }
+fn plan_from_base(end: Int) -> Text {
+  listing(["backup base 1 0 0", "piece 1 0 {end}", "target 1 {end}"])
+}
 
 test "a moment can be protected only once something later has been recorded" {
   with_server(() => {
-    expect protect("hearing", "12:00") == "ERR missing"
-    expect send("rio", "PROMOTE 1 - 0 {may_4("09:00")}") == "OK"
+    expect ask("PROTECT hearing 12:00") == "ERR missing"
+    expect send("rio", "PROMOTE 1 - 0 09:00") == "OK"
     expect send("rio", "BACKUP base 1 0 0") == "OK"
-    expect append("rio", "1 0", "abcd", may_4("10:00")) == "OK 4"
-    expect protect("hearing", "12:00") == pending("10:00")
-    expect send("ana", "POINTS") == "OK 0"
-    expect send("ana", "PLAN {may_4("12:00")}") == plan_from_base(4)
+    expect append("rio", "1 0", "abcd", "10:00") == "OK 4"
+    expect ask("PROTECT hearing 12:00") == dated("ERR pending 10:00")
+    expect ask("POINTS") == "OK 0"
+    expect ask("PLAN 12:00") == plan_from_base(4)
 
     // An equal time isn't enough.
-    expect append("rio", "1 4", "ef", may_4("11:00")) == "OK 6"
-    expect protect("early", "11:00") == pending("11:00")
-    expect protect("early", "10:59") == plan_from_base(4)
-    expect send("ana", "RELEASE early") == "OK"
+    expect append("rio", "1 4", "ef", "11:00") == "OK 6"
+    expect ask("PROTECT early 11:00") == dated("ERR pending 11:00")
+    expect ask("PROTECT early 10:59") == plan_from_base(4)
+    expect ask("RELEASE early") == "OK"
 
     // A position doesn't have to wait.
-    expect send("ana", "PROTECT tip 1 6") == plan_from_base(6)
-    expect send("ana", "RELEASE tip") == "OK"
+    expect ask("PROTECT tip 1 6") == plan_from_base(6)
+    expect ask("RELEASE tip") == "OK"
 
-    expect append("rio", "1 6", "gh", may_4("13:00")) == "OK 8"
-    expect protect("hearing", "12:00") == plan_from_base(6)
-    expect protect("hearing", "12:00") == plan_from_base(6)
+    expect append("rio", "1 6", "gh", "13:00") == "OK 8"
+    expect ask("PROTECT hearing 12:00") == plan_from_base(6)
+    expect ask("PROTECT hearing 12:00") == plan_from_base(6)
 
     // The log that came late outlasts a trim.
     expect send("rio", "BACKUP new 1 8 8") == "OK"
-    expect send("ana", "TRIM {may_4("14:00")}") == "OK 1"
+    expect ask("TRIM 14:00") == "OK 1"
     cut_power_and_restart()
-    expect send("ana", "PLAN {may_4("12:00")}") == plan_from_base(6)
-    expect send("ana", "POINT hearing") == plan_from_base(6)
-    expect send("ana", "READ 1 0 6") == "OK 6\nabcdef"
+    expect ask("PLAN 12:00") == plan_from_base(6)
+    expect ask("POINT hearing") == plan_from_base(6)
+    expect ask("READ 1 0 6") == "OK 6\nabcdef"
 
     // A promotion settles a moment too.
-    expect protect("close", "13:30") == pending("13:00")
-    expect send("recife", "PROMOTE 2 1 8 {may_4("15:00")}") == "OK"
-    expect protect("close", "13:30") == "OK 2\nbackup new 1 8 8\ntarget 1 8"
-    expect protect("next", "15:00") == pending("15:00")
+    expect ask("PROTECT close 13:30") == dated("ERR pending 13:00")
+    expect send("recife", "PROMOTE 2 1 8 15:00") == "OK"
+    expect ask("PROTECT close 13:30") == listing(["backup new 1 8 8", "target 1 8"])
+    expect ask("PROTECT next 15:00") == dated("ERR pending 15:00")
 
     // The order of the refusals.
-    expect protect("hearing", "16:00") == pending("15:00")
-    expect protect("next", "08:00") == "ERR missing"
-    expect send("ana", "PROTECT next 2062-05-04T12:00:00Z").starts_with("ERR future 2027-")
-    expect send("recife", "PROTECT next {may_4("16:00")}") == "ERR forbidden"
+    expect ask("PROTECT hearing 16:00") == dated("ERR pending 15:00")
+    expect ask("PROTECT next 08:00") == "ERR missing"
+    expect ask("PROTECT next 2062-05-04T12:00:00Z").starts_with("ERR future 2027-")
+    expect send("recife", "PROTECT next 16:00") == "ERR forbidden"
   })
 }
 
 test "a repeated or refused write settles nothing, and pending comes before no-backup" {
   with_server(() => {
-    expect send("rio", "PROMOTE 1 - 0 {may_4("09:00")}") == "OK"
-    expect append("rio", "1 0", "abcd", may_4("10:00")) == "OK 4"
-    expect append("rio", "1 0", "abcd", may_4("13:00")) == "OK 4"
-    expect append("rio", "1 5", "f", may_4("13:00")) == "ERR expected 4"
-    expect send("recife", "PROMOTE 2 1 5 {may_4("13:00")}") == "ERR range 0 4"
-    expect protect("hearing", "12:00") == pending("10:00")
-    expect protect("hearing", "09:30") == "ERR no-backup"
+    expect send("rio", "PROMOTE 1 - 0 09:00") == "OK"
+    expect append("rio", "1 0", "abcd", "10:00") == "OK 4"
+    expect append("rio", "1 0", "abcd", "13:00") == "OK 4"
+    expect append("rio", "1 5", "f", "13:00") == "ERR expected 4"
+    expect send("recife", "PROMOTE 2 1 5 13:00") == "ERR range 0 4"
+    expect ask("PROTECT hearing 12:00") == dated("ERR pending 10:00")
+    expect ask("PROTECT hearing 09:30") == "ERR no-backup"
   })
 }
 
 test "a moment that's protected as its log arrives is either refused or has all of it" {
   with_server(() => {
-    expect send("rio", "PROMOTE 1 - 0 {may_4("09:00")}") == "OK"
+    expect send("rio", "PROMOTE 1 - 0 09:00") == "OK"
     expect send("rio", "BACKUP base 1 0 0") == "OK"
     (_, protected) = simulate(only: [], () => {
       tasks.all(
         () => {
-          expect append("rio", "1 0", "ab", may_4("12:00")) == "OK 2"
-          expect append("rio", "1 2", "cd", may_4("13:00")) == "OK 4"
+          expect append("rio", "1 0", "ab", "12:00") == "OK 2"
+          expect append("rio", "1 2", "cd", "13:00") == "OK 4"
         },
-        () => [protect("hearing", "12:00"), protect("hearing", "12:00")],
+        () => [ask("PROTECT hearing 12:00"), ask("PROTECT hearing 12:00")],
       )
     })
 
     for reply in protected {
-      expect [pending("09:00"), pending("12:00"), plan_from_base(2)].has(reply)
+      expect [dated("ERR pending 09:00"), dated("ERR pending 12:00"), plan_from_base(2)].has(reply)
     }
   })
 }
 
 test "a protected moment is still found by its time if the next byte had already been trimmed" {
-  with_history(() => {
+  with_two_backups(() => {
     expect send("rio", "BACKUP before 1 2 2") == "OK"
     expect send("rio", "BACKUP amid 1 3 3") == "OK"
-    expect send("ana", "FORGET new") == "OK"
-    expect send("ana", "TRIM {may_4("14:00")}") == "OK 3"
+    expect ask("FORGET new") == "OK"
+    expect ask("TRIM 14:00") == "OK 3"
 
-    plan = "OK 2\nbackup before 1 2 2\ntarget 1 2"
-    expect protect("hearing", "13:30") == plan
+    plan = listing(["backup before 1 2 2", "target 1 2"])
+    expect ask("PROTECT hearing 13:30") == plan
     expect send("rio", "BACKUP last 1 6 6") == "OK"
-    expect send("ana", "TRIM {may_4("15:00")}") == "OK 3"
+    expect ask("TRIM 15:00") == "OK 3"
 
     cut_power_and_restart()
-    expect send("ana", "PLAN {may_4("13:30")}") == plan
-    expect protect("hearing", "13:30") == plan
-    expect send("ana", "READ 1 2 4") == "ERR trimmed"
+    expect ask("PLAN 13:30") == plan
+    expect ask("PROTECT hearing 13:30") == plan
+    expect ask("READ 1 2 4") == "ERR trimmed"
 
-    expect send("ana", "RELEASE hearing") == "OK"
-    expect send("ana", "TRIM {may_4("15:00")}") == "OK 0"
-    expect send("ana", "PLAN {may_4("13:30")}") == "ERR trimmed"
+    expect ask("RELEASE hearing") == "OK"
+    expect ask("TRIM 15:00") == "OK 0"
+    expect ask("PLAN 13:30") == "ERR trimmed"
   })
 }
 
 // ## Standbys
 
-// The log is "abcdefgh", with backups at positions 0, 4 and 8.
-fn with_three_backups(scenario: fn()) {
-  with_server(() => {
-    expect send("rio", "PROMOTE 1 - 0 {may_4("00:00")}") == "OK"
-    expect send("rio", "BACKUP base 1 0 0") == "OK"
-    expect append("rio", "1 0", "abcd", may_4("01:00")) == "OK 4"
-    expect send("rio", "BACKUP mid 1 4 4") == "OK"
-    expect append("rio", "1 4", "efgh", may_4("02:00")) == "OK 8"
-    expect send("rio", "BACKUP new 1 8 8") == "OK"
-    scenario()
-  })
-}
-
-fn trim_at_nine() -> Text { send("ana", "TRIM {may_4("09:00")}") }
-
 test "a report comes from a server, and names a place that REWIND would accept" {
   with_three_backups(() => {
-    expect send("ana", "STANDBY 1 2") == "ERR forbidden"
+    expect ask("STANDBY 1 2") == "ERR forbidden"
     expect send("natal", "DISMISS natal") == "ERR forbidden"
     expect send("natal", "STANDBY 2 0") == "ERR missing"
-    expect send("recife", "PROMOTE 2 1 8 {may_4("03:00")}") == "OK"
+    expect send("recife", "PROMOTE 2 1 8 03:00") == "OK"
     expect send("natal", "STANDBY 2 4") == "ERR range 8 8"
-    expect send("ana", "STANDBYS") == "OK 0"
-    expect trim_at_nine() == "OK 8"
+    expect ask("STANDBYS") == "OK 0"
+    expect ask("TRIM 09:00") == "OK 8"
   })
 }
 
 test "a report replaces the server's last one, unless it's refused" {
   with_three_backups(() => {
-    expect trim_at_nine() == "OK 8"
-    expect send("recife", "PROMOTE 2 1 8 {may_4("10:00")}") == "OK"
+    expect ask("TRIM 09:00") == "OK 8"
+    expect send("recife", "PROMOTE 2 1 8 10:00") == "OK"
     for place in ["1 20", "2 8", "1 8"] {
       expect send("natal", "STANDBY {place}") == "OK"
       expect send("natal", "STANDBY 1 7") == "ERR trimmed"
-      expect send("rio", "STANDBYS") == "OK 1\nstandby natal {place}"
+      expect send("rio", "STANDBYS") == listing(["standby natal {place}"])
     }
   })
 }
@@ -594,24 +638,24 @@ test "whatever fails, an acknowledged report is kept" {
     reply = simulate(() => send("natal", "STANDBY 1 2"))
 
     cut_power_and_restart()
-    listed = send("ana", "STANDBYS")
-    expect listed == "OK 1\nstandby natal 1 2"
-      or (listed == "OK 1\nstandby natal 1 6" and reply != "OK")
+    listed = ask("STANDBYS")
+    expect listed == listing(["standby natal 1 2"])
+      or (listed == listing(["standby natal 1 6"]) and reply != "OK")
   })
 }
 
 test "a report ends with its server's own promotion, but not with a repeat of that" {
   with_three_backups(() => {
-    promotion = "PROMOTE 2 1 6 {may_4("03:00")}"
+    promotion = "PROMOTE 2 1 6 03:00"
     for server in ["natal", "recife"] { expect send(server, "STANDBY 1 6") == "OK" }
     expect send("natal", promotion) == "OK"
     expect send("recife", promotion) == "ERR stale 2"
 
     cut_power_and_restart()
-    expect send("ana", "STANDBYS") == "OK 1\nstandby recife 1 6"
+    expect ask("STANDBYS") == listing(["standby recife 1 6"])
     expect send("natal", "STANDBY 2 6") == "OK"
     expect send("natal", promotion) == "OK"
-    expect send("ana", "STANDBYS") == "OK 2\nstandby natal 2 6\nstandby recife 1 6"
+    expect ask("STANDBYS") == listing(["standby natal 2 6", "standby recife 1 6"])
   })
 }
 
@@ -630,11 +674,11 @@ test "a server is dismissed by its name as that's listed, even once it has no to
     start(["SERVER_TOKENS={server_tokens}"])
     reconnect()
     names: List<Text> = ["santos", "s%C3%A3o%20lu%C3%ADs", longest]
-    expect send("ana", "STANDBYS") == "OK 3\n" + names.map(name => "standby {name} 1 6").join("\n")
-    for name in names { expect send("ana", "DISMISS {name}") == "OK" }
+    expect ask("STANDBYS") == listing(names.map(name => "standby {name} 1 6"))
+    for name in names { expect ask("DISMISS {name}") == "OK" }
 
     cut_power_and_restart()
-    expect send("ana", "STANDBYS") == "OK 0"
+    expect ask("STANDBYS") == "OK 0"
   })
 }
 
@@ -643,54 +687,53 @@ test "a server is dismissed by its name as that's listed, even once it has no to
 test "a standby can catch up after a trim, or be promoted and restored" {
   with_three_backups(() => {
     expect send("natal", "STANDBY 1 6") == "OK"
-    expect trim_at_nine() == "OK 4"
-    expect send("ana", "READ 1 6 8") == "OK 2\ngh"
-    expect send("natal", "PROMOTE 2 1 6 {may_4("10:00")}") == "OK"
-    expect append("natal", "2 6", "XY", may_4("11:00")) == "OK 8"
-    expect send("ana", "PLAN {may_4("11:00")}")
-      == "OK 4\nbackup mid 1 4 4\npiece 1 4 6\npiece 2 6 8\ntarget 2 8"
-    expect send("ana", "STANDBYS") == "OK 0"
+    expect ask("TRIM 09:00") == "OK 4"
+    expect ask("READ 1 6 8") == "OK 2\ngh"
+    expect send("natal", "PROMOTE 2 1 6 10:00") == "OK"
+    expect append("natal", "2 6", "XY", "11:00") == "OK 8"
+    expect ask("PLAN 11:00")
+      == listing(["backup mid 1 4 4", "piece 1 4 6", "piece 2 6 8", "target 2 8"])
+    expect ask("STANDBYS") == "OK 0"
   })
 }
 
 test "a trim frees log as a standby moves on, even past the follower's end" {
   with_three_backups(() => {
     expect send("natal", "STANDBY 1 2") == "OK"
-    kill()
-    start([])
-    reconnect()
-    expect send("ana", "STANDBYS") == "OK 1\nstandby natal 1 2"
-    expect trim_at_nine() == "OK 0"
+    kill_and_restart()
+    expect ask("STANDBYS") == listing(["standby natal 1 2"])
+    expect ask("TRIM 09:00") == "OK 0"
     for position in [6, 20] {
       expect send("natal", "STANDBY 1 {position}") == "OK"
-      expect trim_at_nine() == "OK 4"
+      expect ask("TRIM 09:00") == "OK 4"
     }
 
-    expect send("ana", "STANDBYS") == "OK 1\nstandby natal 1 20"
+    expect ask("STANDBYS") == listing(["standby natal 1 20"])
   })
 }
 
 test "a trim spares a standby's own history on an abandoned branch" {
   with_three_backups(() => {
-    expect send("recife", "PROMOTE 2 1 3 {may_4("03:00")}") == "OK"
-    expect append("recife", "2 3", "XYZ", may_4("04:00")) == "OK 6"
+    expect send("recife", "PROMOTE 2 1 3 03:00") == "OK"
+    expect append("recife", "2 3", "XYZ", "04:00") == "OK 6"
     expect send("recife", "BACKUP two 2 6 6") == "OK"
     expect send("rio", "STANDBY 1 7") == "OK"
-    expect trim_at_nine() == "OK 1"
-    expect send("ana", "READ 1 0 7") == "OK 7\nabcdefg"
-    expect send("ana", "READ 2 3 6") == "OK 3\nXYZ"
-    expect send("ana", "READ 1 7 8") == "ERR trimmed"
+    expect ask("TRIM 09:00") == "OK 1"
+    expect ask("READ 1 0 7") == "OK 7\nabcdefg"
+    expect ask("READ 2 3 6") == "OK 3\nXYZ"
+    expect ask("READ 1 7 8") == "ERR trimmed"
   })
 }
 
 test "a trim allows for a failover that came after a report" {
   with_three_backups(() => {
     expect send("natal", "STANDBY 1 8") == "OK"
-    expect send("recife", "PROMOTE 2 1 5 {may_4("03:00")}") == "OK"
-    expect append("recife", "2 5", "XYZ", may_4("04:00")) == "OK 8"
+    expect send("recife", "PROMOTE 2 1 5 03:00") == "OK"
+    expect append("recife", "2 5", "XYZ", "04:00") == "OK 8"
     expect send("recife", "BACKUP two 2 8 8") == "OK"
-    expect trim_at_nine() == "OK 4"
-    expect send("ana", "PLAN 2 6") == "OK 4\nbackup mid 1 4 4\npiece 1 4 5\npiece 2 5 6\ntarget 2 6"
+    expect ask("TRIM 09:00") == "OK 4"
+    expect ask("PLAN 2 6")
+      == listing(["backup mid 1 4 4", "piece 1 4 5", "piece 2 5 6", "target 2 6"])
   })
 }
 
@@ -698,34 +741,34 @@ test "a trim frees a dismissed standby's log, which can't be reported again" {
   with_three_backups(() => {
     expect send("recife", "STANDBY 1 6") == "OK"
     expect send("natal", "STANDBY 1 2") == "OK"
-    expect send("ana", "STANDBYS") == "OK 2\nstandby natal 1 2\nstandby recife 1 6"
-    expect send("ana", "DISMISS natal") == "OK"
-    expect send("ana", "DISMISS natal") == "ERR missing"
-    expect trim_at_nine() == "OK 4"
+    expect ask("STANDBYS") == listing(["standby natal 1 2", "standby recife 1 6"])
+    expect ask("DISMISS natal") == "OK"
+    expect ask("DISMISS natal") == "ERR missing"
+    expect ask("TRIM 09:00") == "OK 4"
     expect send("natal", "STANDBY 1 2") == "ERR trimmed"
     expect send("recife", "STANDBY 1 3") == "ERR trimmed"
-    expect send("ana", "STANDBYS") == "OK 1\nstandby recife 1 6"
+    expect ask("STANDBYS") == listing(["standby recife 1 6"])
   })
 }
 
 test "a standby that no backup leads to keeps all of its line" {
   with_three_backups(() => {
     expect send("natal", "STANDBY 1 6") == "OK"
-    expect send("natal", "PROMOTE 3 1 6 {may_4("03:00")}") == "ERR stale 1"
-    expect send("ana", "STANDBYS") == "OK 1\nstandby natal 1 6"
-    for backup in ["base", "mid"] { expect send("ana", "FORGET {backup}") == "OK" }
-    expect trim_at_nine() == "OK 0"
+    expect send("natal", "PROMOTE 3 1 6 03:00") == "ERR stale 1"
+    expect ask("STANDBYS") == listing(["standby natal 1 6"])
+    for backup in ["base", "mid"] { expect ask("FORGET {backup}") == "OK" }
+    expect ask("TRIM 09:00") == "OK 0"
   })
 }
 
 test "a report brings back no restore that an earlier trim took" {
   with_three_backups(() => {
-    for backup in ["mid", "new"] { expect send("ana", "FORGET {backup}") == "OK" }
+    for backup in ["mid", "new"] { expect ask("FORGET {backup}") == "OK" }
     expect send("rio", "BACKUP long 1 4 8") == "OK"
-    expect trim_at_nine() == "OK 4"
+    expect ask("TRIM 09:00") == "OK 4"
     expect send("natal", "STANDBY 1 6") == "OK"
-    expect trim_at_nine() == "OK 0"
-    expect send("ana", "PLAN 1 6") == "ERR trimmed"
+    expect ask("TRIM 09:00") == "OK 0"
+    expect ask("PLAN 1 6") == "ERR trimmed"
   })
 }
 
@@ -734,7 +777,7 @@ test "a failback by a server with no report can leave a standby lacking log that
     fail_over_to("recife")
     expect send("natal", "STANDBY 2 8") == "OK"
     expect ask("TRIM 07:00") == "OK 14"
-    expect send("rio", dated("PROMOTE 3 1 20 08:00")) == "OK"
+    expect send("rio", "PROMOTE 3 1 20 08:00") == "OK"
     expect ask("REWIND 2 8") == listing(["keep 6", "piece 1 6 20"])
     expect ask("READ 1 6 20") == "ERR trimmed"
     expect ask("STANDBYS") == listing(["standby natal 2 8"])
@@ -744,53 +787,22 @@ test "a failback by a server with no report can leave a standby lacking log that
 test "a report that's made during a trim is either refused or covered" {
   with_three_backups(() => {
     (reported, trimmed) = simulate(only: [], () => {
-      tasks.all(() => send("natal", "STANDBY 1 6"), () => trim_at_nine())
+      tasks.all(() => send("natal", "STANDBY 1 6"), () => ask("TRIM 09:00"))
     })
 
-    expect (reported, trimmed, send("ana", "READ 1 4 8")) is ("OK", "OK 4", "OK 4\nefgh")
+    expect (reported, trimmed, ask("READ 1 4 8")) is ("OK", "OK 4", "OK 4\nefgh")
       | ("ERR trimmed", "OK 8", "ERR trimmed")
   })
 }
 
 // ## Windows
 
-// rio appends four bytes on each hour from 01:00 to 05:00, with backups at positions 0, 8 and 16.
-fn with_five_hours(scenario: fn()) {
-  with_server(() => {
-    expect send("rio", "PROMOTE 1 - 0 {may_4("00:00")}") == "OK"
-    for index, bytes in ["abcd", "efgh", "ijkl", "mnop", "qrst"] {
-      expect append("rio", "1 {4 * index}", bytes, may_4("0{index + 1}:00")) == "OK {4 * index + 4}"
-    }
-
-    for backup in ["base 1 0 0", "mid 1 8 8", "new 1 16 16"] {
-      expect send("rio", "BACKUP {backup}") == "OK"
-    }
-
-    scenario()
-  })
-}
-
-// Writes out each word that's a time of day, such as "10:00", as a reply would have it.
-fn dated(line: Str) -> Text {
-  line.words()
-    .map(word => {
-      if word.size == 5 and word[2] == ':' { "2026-05-04T{word}:00.000Z" } else { "{word}" }
-    })
-    .join(" ")
-}
-
-fn ask(request: Str) -> Text { send("ana", dated(request)) }
-
-fn listing(lines: [Str]) -> Text {
-  "OK {lines.size}" + lines.map(line => "\n{dated(line)}").join("")
-}
-
 test "the windows shrink as backups are forgotten and log is trimmed" {
   with_five_hours(() => {
     expect send("rio", "WINDOWS") == listing(["window 00:00 05:00"])
     expect ask("FORGET base") == "OK"
     expect ask("WINDOWS") == listing(["window 02:00 05:00"])
-    expect trim_at_nine() == "OK 16"
+    expect ask("TRIM 09:00") == "OK 16"
     expect ask("WINDOWS") == listing(["window 04:00 05:00"])
     expect ask("FORGET new") == "OK"
     expect ask("WINDOWS") == "OK 0"
@@ -800,12 +812,12 @@ test "the windows shrink as backups are forgotten and log is trimmed" {
 test "a window has only settled moments, and a failover doesn't split it" {
   with_server(() => {
     expect ask("WINDOWS") == "OK 0"
-    expect send("rio", dated("PROMOTE 1 - 0 00:00")) == "OK"
+    expect send("rio", "PROMOTE 1 - 0 00:00") == "OK"
     expect send("rio", "BACKUP base 1 0 0") == "OK"
-    expect append("rio", "1 0", "ab", may_4("00:00")) == "OK 2"
+    expect append("rio", "1 0", "ab", "00:00") == "OK 2"
     expect ask("WINDOWS") == "OK 0"
-    expect send("recife", dated("PROMOTE 2 1 1 01:00")) == "OK"
-    expect send("natal", dated("PROMOTE 3 1 2 01:00")) == "OK"
+    expect send("recife", "PROMOTE 2 1 1 01:00") == "OK"
+    expect send("natal", "PROMOTE 3 1 2 01:00") == "OK"
     expect append("natal", "3 2", "c", "2026-05-04T02:00:00.000001Z") == "OK 3"
     expect ask("WINDOWS") == listing(["window 00:00 2026-05-04T02:00:00.000001Z"])
   })
@@ -814,7 +826,7 @@ test "a window has only settled moments, and a failover doesn't split it" {
 test "a window ends where PLAN starts to refuse, if the follower's clock is set back" {
   with_five_hours(() => {
     now = time.parse(ask("PLAN 9999-01-01T00:00:00Z").trim_prefix("ERR future ")) else panic("now")
-    move_clock((time.parse(may_4("02:30")) else panic("a time")) - now)
+    move_clock((time.parse(dated("02:30")) else panic("a time")) - now)
     expect ask("WINDOWS").starts_with("OK 1\n{dated("window 00:00")} 2026-05-04T02:35:")
     expect ask("PLAN 02:35").ends_with("target 1 8")
     expect ask("PLAN 02:36").starts_with("ERR future")
@@ -833,11 +845,11 @@ test "a window ends where PLAN starts to refuse, if the follower's clock is set 
 test "a hold comes from a technician, and its settled moments have to be restorable" {
   with_five_hours(() => {
     for request in ["HOLD a 01:00 02:00", "LIFT a"] {
-      expect send("rio", dated(request)) == "ERR forbidden"
+      expect send("rio", request) == "ERR forbidden"
     }
 
     expect ask("HOLD a 2062-05-04T12:00:00Z -").starts_with("ERR future 2027-")
-    expect ask("HOLD a 05:00 -") == pending("05:00")
+    expect ask("HOLD a 05:00 -") == dated("ERR pending 05:00")
     expect ask("HOLD a 2026-05-03T23:00:00Z 01:00") == "ERR missing"
     expect ask("FORGET base") == "OK"
     expect ask("HOLD a 01:00 03:00") == "ERR no-backup"
@@ -858,10 +870,10 @@ test "a period is refused as its earliest unrestorable moment is" {
   with_server(() => { expect ask("HOLD audit 00:00 -") == "ERR missing" })
   with_five_hours(() => {
     expect ask("FORGET base") == "OK"
-    expect trim_at_nine() == "OK 16"
-    expect send("recife", dated("PROMOTE 2 1 6 06:00")) == "OK"
-    expect send("natal", dated("PROMOTE 3 1 10 07:00")) == "OK"
-    expect append("natal", "3 10", "X", may_4("08:00")) == "OK 11"
+    expect ask("TRIM 09:00") == "OK 16"
+    expect send("recife", "PROMOTE 2 1 6 06:00") == "OK"
+    expect send("natal", "PROMOTE 3 1 10 07:00") == "OK"
+    expect append("natal", "3 10", "X", "08:00") == "OK 11"
     expect ask("HOLD audit 03:59 -") == "ERR trimmed"
     expect ask("HOLD audit 04:00 -") == "ERR no-backup"
     expect ask("HOLD audit 07:00 -") == "ERR trimmed"
@@ -884,7 +896,7 @@ test "holds are listed by name, apart from the points, until they're lifted" {
 
     cut_power_and_restart()
     expect ask("HOLDS") == listing(["hold Far 01:00 {far}", "hold week 01:00 -"])
-    expect ask("POINTS") == "OK 1\npoint audit 1 0"
+    expect ask("POINTS") == listing(["point audit 1 0"])
   })
 }
 
@@ -903,24 +915,22 @@ test "whatever fails, an acknowledged hold is kept" {
 test "a trim spares a held period until it's lifted" {
   with_five_hours(() => {
     expect ask("HOLD audit 01:30 03:00") == "OK"
-    kill()
-    start([])
-    reconnect()
+    kill_and_restart()
     expect ask("HOLDS") == listing(["hold audit 01:30 03:00"])
-    expect trim_at_nine() == "OK 7"
+    expect ask("TRIM 09:00") == "OK 7"
     expect ask("WINDOWS") == listing(["window 00:00 03:00", "window 04:00 05:00"])
-    expect ask("PLAN 02:59") == listing(["backup mid 1 8 8", "target 1 8"])
+    expect ask("PLAN 02:59") == listing([mid_line, "target 1 8"])
     expect ask("PLAN 03:00") == "ERR trimmed"
     expect ask("LIFT audit") == "OK"
     expect ask("LIFT audit") == "ERR missing"
-    expect trim_at_nine() == "OK 9"
+    expect ask("TRIM 09:00") == "OK 9"
   })
 }
 
 test "a cutoff whose position is no longer known counts as the next moment whose position is" {
   with_five_hours(() => {
     expect ask("HOLD audit 01:30 03:00") == "OK"
-    expect trim_at_nine() == "OK 7"
+    expect ask("TRIM 09:00") == "OK 7"
     expect ask("TRIM 03:00") == "OK 0"
     expect ask("LIFT audit") == "OK"
     expect ask("TRIM 03:00") == "OK 9"
@@ -931,13 +941,13 @@ test "a cutoff whose position is no longer known counts as the next moment whose
 
 test "a forgotten cutoff moves on to a later timeline, if that began with the last append" {
   with_five_hours(() => {
-    expect send("recife", dated("PROMOTE 2 1 20 05:00")) == "OK"
-    expect append("recife", "2 20", "uv", may_4("06:00")) == "OK 22"
-    expect append("recife", "2 22", "wx", may_4("06:00")) == "OK 24"
+    expect send("recife", "PROMOTE 2 1 20 05:00") == "OK"
+    expect append("recife", "2 20", "uv", "06:00") == "OK 22"
+    expect append("recife", "2 22", "wx", "06:00") == "OK 24"
     expect send("recife", "BACKUP two 2 22 22") == "OK"
     expect ask("PROTECT tied 2 23").starts_with("OK")
-    expect send("natal", dated("PROMOTE 3 1 2 06:00")) == "OK"
-    expect trim_at_nine() == "OK 20"
+    expect send("natal", "PROMOTE 3 1 2 06:00") == "OK"
+    expect ask("TRIM 09:00") == "OK 20"
 
     // "wx" is still stored, but no moment means the position before it, or the one after.
     expect ask("RELEASE tied") == "OK"
@@ -949,24 +959,23 @@ test "a forgotten cutoff moves on to a later timeline, if that began with the la
 test "a cutoff within a lifted hold's period keeps the rest of that period" {
   with_five_hours(() => {
     expect ask("HOLD audit 01:30 03:00") == "OK"
-    expect trim_at_nine() == "OK 7"
+    expect ask("TRIM 09:00") == "OK 7"
     expect ask("LIFT audit") == "OK"
     expect ask("TRIM 02:30") == "OK 8"
-    expect ask("PLAN 02:30") == listing(["backup mid 1 8 8", "target 1 8"])
+    expect ask("PLAN 02:30") == listing([mid_line, "target 1 8"])
   })
 }
 
 test "a hold covers each timeline that was in use in its period" {
   with_five_hours(() => {
-    expect send("recife", dated("PROMOTE 2 1 6 06:00")) == "OK"
-    expect append("recife", "2 6", "XY", may_4("07:00")) == "OK 8"
-    expect append("recife", "2 8", "ZW", may_4("08:00")) == "OK 10"
+    fail_over_to("recife")
+    expect append("recife", "2 8", "ZW", "08:00") == "OK 10"
     expect send("recife", "BACKUP two 2 10 10") == "OK"
     expect ask("HOLD audit 04:30 06:30") == "OK"
-    expect trim_at_nine() == "OK 13"
+    expect ask("TRIM 09:00") == "OK 13"
     expect ask("WINDOWS") == listing(["window 00:00 02:00", "window 04:00 07:00"])
-    expect ask("PLAN 05:30") == listing(["backup new 1 16 16", "piece 1 16 20", "target 1 20"])
-    expect ask("PLAN 06:15") == listing(["backup base 1 0 0", "piece 1 0 6", "target 2 6"])
+    expect ask("PLAN 05:30") == listing([new_line, "piece 1 16 20", "target 1 20"])
+    expect ask("PLAN 06:15") == listing([base_line, "piece 1 0 6", "target 2 6"])
     for backup in ["new", "base"] { expect ask("FORGET {backup}") == "ERR held audit" }
     expect ask("FORGET mid") == "OK"
   })
@@ -976,14 +985,14 @@ test "a hold with no end keeps what arrives later, and a promotion can leave a h
   with_five_hours(() => {
     expect ask("HOLD all 04:00 -") == "OK"
     expect ask("HOLDS") == listing(["hold all 04:00 -"])
-    expect append("rio", "1 20", "uv", may_4("06:00")) == "OK 22"
+    expect append("rio", "1 20", "uv", "06:00") == "OK 22"
     expect send("rio", "BACKUP last 1 22 22") == "OK"
-    expect trim_at_nine() == "OK 16"
+    expect ask("TRIM 09:00") == "OK 16"
     expect ask("FORGET new") == "ERR held all"
-    expect send("natal", dated("PROMOTE 2 1 6 07:00")) == "OK"
-    expect append("natal", "2 6", "XY", may_4("08:00")) == "OK 8"
+    expect send("natal", "PROMOTE 2 1 6 07:00") == "OK"
+    expect append("natal", "2 6", "XY", "08:00") == "OK 8"
     expect send("natal", "BACKUP two 2 8 8") == "OK"
-    expect append("natal", "2 8", "Z", may_4("08:30")) == "OK 9"
+    expect append("natal", "2 8", "Z", "08:30") == "OK 9"
     expect ask("WINDOWS") == listing(["window 04:00 07:00", "window 08:00 08:30"])
     expect ask("HOLD all 04:00 -") == "OK"
     expect ask("HOLD again 04:00 -") == "ERR trimmed"
@@ -994,11 +1003,11 @@ test "a hold with no end keeps what arrives later, and a promotion can leave a h
 test "a hold that ends in the future keeps what arrives until then" {
   with_five_hours(() => {
     expect ask("HOLD morning 04:00 06:30") == "OK"
-    expect append("rio", "1 20", "uv", may_4("06:00")) == "OK 22"
-    expect append("rio", "1 22", "wx", may_4("07:00")) == "OK 24"
-    expect append("rio", "1 24", "yz", may_4("08:00")) == "OK 26"
+    expect append("rio", "1 20", "uv", "06:00") == "OK 22"
+    expect append("rio", "1 22", "wx", "07:00") == "OK 24"
+    expect append("rio", "1 24", "yz", "08:00") == "OK 26"
     expect send("rio", "BACKUP last 1 26 26") == "OK"
-    expect trim_at_nine() == "OK 19"
+    expect ask("TRIM 09:00") == "OK 19"
     expect ask("WINDOWS") == listing(["window 04:00 07:00"])
   })
 }
@@ -1008,16 +1017,16 @@ test "a held moment is still found by its time if the next byte had already been
     windows = listing(["window 02:00 03:00", "window 04:00 05:00"])
     expect ask("BACKUP odd 1 10 10") == "OK"
     expect ask("PROTECT p 1 10") == listing(["backup odd 1 10 10", "target 1 10"])
-    expect trim_at_nine() == "OK 15"
+    expect ask("TRIM 09:00") == "OK 15"
     expect ask("WINDOWS") == windows
     expect ask("HOLD audit 02:00 03:00") == "OK"
     expect ask("RELEASE p") == "OK"
-    expect trim_at_nine() == "OK 1"
-    expect ask("PLAN 02:30") == listing(["backup mid 1 8 8", "target 1 8"])
+    expect ask("TRIM 09:00") == "OK 1"
+    expect ask("PLAN 02:30") == listing([mid_line, "target 1 8"])
     expect ask("WINDOWS") == windows
 
     expect ask("LIFT audit") == "OK"
-    expect trim_at_nine() == "OK 0"
+    expect ask("TRIM 09:00") == "OK 0"
     expect ask("WINDOWS") == listing(["window 04:00 05:00"])
   })
 }
@@ -1025,7 +1034,7 @@ test "a held moment is still found by its time if the next byte had already been
 test "two holds that meet don't keep the append between them" {
   with_five_hours(() => {
     for hold in ["before 01:00 02:00", "after 02:00 03:00"] { expect ask("HOLD {hold}") == "OK" }
-    expect trim_at_nine() == "OK 10"
+    expect ask("TRIM 09:00") == "OK 10"
     expect ask("READ 1 5 8") == "ERR trimmed"
     expect ask("WINDOWS") == listing(["window 00:00 03:00", "window 04:00 05:00"])
   })
@@ -1034,13 +1043,14 @@ test "two holds that meet don't keep the append between them" {
 // A hold may also land between a trim and its sweep, which then has to leave the append.
 test "a period that's held during a trim is either refused or kept" {
   with_five_hours(() => {
-    expect send("second desk", "AUTH technician ana-0123456789abcdef") == "OK"
+    sign_in("second desk", "ana")
     (held, _) = simulate(only: [], () => {
-      tasks.all(() => send("second desk", dated("HOLD audit 02:00 03:00")), () => trim_at_nine())
+      tasks.all(() => send("second desk", "HOLD audit 02:00 03:00"), () => ask("TRIM 09:00"))
     })
 
-    expect (held, ask("PLAN 02:30")) is ("OK", "OK 2\nbackup mid 1 8 8\ntarget 1 8")
-      | ("ERR trimmed", "ERR trimmed")
+    plan = listing([mid_line, "target 1 8"])
+    outcome = (held, ask("PLAN 02:30"))
+    expect outcome == ("OK", plan) or outcome == ("ERR trimmed", "ERR trimmed")
   })
 }
 
@@ -1050,10 +1060,10 @@ test "a held moment's backup can be forgotten only if another will do" {
     expect ask("FORGET mid") == "OK"
     expect ask("FORGET base") == "ERR held audit"
     expect ask("BACKUP mid 1 8 8") == "OK"
-    expect trim_at_nine() == "OK 11"
+    expect ask("TRIM 09:00") == "OK 11"
     expect ask("FORGET base") == "OK"
     expect ask("FORGET mid") == "ERR held audit"
-    expect ask("PROTECT hearing 02:30") == listing(["backup mid 1 8 8", "target 1 8"])
+    expect ask("PROTECT hearing 02:30") == listing([mid_line, "target 1 8"])
     expect ask("FORGET mid") == "ERR protected hearing"
   })
 }
@@ -1064,8 +1074,8 @@ test "a refusal names the first hold that would lose a moment, even one that isn
       expect ask("HOLD {hold}") == "OK"
     }
 
-    expect trim_at_nine() == "OK 16"
-    expect send("natal", dated("PROMOTE 2 1 6 06:00")) == "OK"
+    expect ask("TRIM 09:00") == "OK 16"
+    expect send("natal", "PROMOTE 2 1 6 06:00") == "OK"
     expect send("natal", "BACKUP two 2 6 6") == "OK"
     expect ask("FORGET two") == "ERR held m"
     expect ask("FORGET new") == "ERR held a"
@@ -1083,7 +1093,7 @@ test "a backup can be forgotten if it only serves positions that no held moment 
 
 test "of two backups that a hold could use, only one is forgotten when both are asked at once" {
   with_five_hours(() => {
-    expect send("second desk", "AUTH technician ana-0123456789abcdef") == "OK"
+    sign_in("second desk", "ana")
     expect ask("HOLD audit 02:30 03:30") == "OK"
     replies = simulate(only: [], () => {
       tasks.all(() => send("second desk", "FORGET base"), () => ask("FORGET mid"))
@@ -1094,10 +1104,6 @@ test "of two backups that a hold could use, only one is forgotten when both are 
 }
 
 // ## Pruning
-
-const base_line = "backup base 1 0 0"
-const mid_line = "backup mid 1 8 8"
-const new_line = "backup new 1 16 16"
 
 test "a prune takes out the older backups, and leaves the log" {
   with_server(() => { expect ask("PRUNE 1") == "OK 0" })
@@ -1114,9 +1120,7 @@ test "a prune takes out the older backups, and leaves the log" {
 test "a prune survives a restart, and frees its names" {
   with_five_hours(() => {
     expect ask("PRUNE 1") == listing([base_line, mid_line])
-    kill()
-    start([])
-    reconnect()
+    kill_and_restart()
     expect ask("BACKUPS") == listing([new_line])
     expect ask("FORGET mid") == "ERR missing"
     expect ask("BACKUP mid 1 12 12") == "OK"
@@ -1138,8 +1142,7 @@ test "on one timeline, a backup's age goes by its end, then its start, then its 
 
 test "a backup on a later timeline is newer, wherever it ends" {
   with_five_hours(() => {
-    expect send("recife", dated("PROMOTE 2 1 6 06:00")) == "OK"
-    expect append("recife", "2 6", "XY", may_4("07:00")) == "OK 8"
+    fail_over_to("recife")
     expect send("recife", "BACKUP after 2 8 8") == "OK"
     expect ask("PRUNE 2") == listing([base_line, mid_line])
     expect ask("PRUNE 1") == listing([new_line])
@@ -1149,7 +1152,7 @@ test "a backup on a later timeline is newer, wherever it ends" {
 
 test "a backup counts even if its log has been trimmed" {
   with_five_hours(() => {
-    expect trim_at_nine() == "OK 16"
+    expect ask("TRIM 09:00") == "OK 16"
     for count in [3, 10_000] { expect ask("PRUNE {count}") == "OK 0" }
     expect ask("PRUNE 2") == listing([base_line])
   })
@@ -1205,7 +1208,7 @@ test "a prune leaves no second backup for a hold, if an older one has to stay an
 test "a backup at the very start of a later timeline will do for a hold on its parent" {
   with_five_hours(() => {
     expect ask("HOLD audit 02:30 03:30") == "OK"
-    expect send("recife", dated("PROMOTE 2 1 6 06:00")) == "OK"
+    expect send("recife", "PROMOTE 2 1 6 06:00") == "OK"
     expect send("recife", "BACKUP fork 2 6 6") == "OK"
     expect ask("PRUNE 1") == listing([base_line, mid_line, new_line])
     expect ask("PLAN 02:30") == listing(["backup fork 2 6 6", "piece 1 6 8", "target 1 8"])
@@ -1215,16 +1218,10 @@ test "a backup at the very start of a later timeline will do for a hold on its p
 test "a newer backup won't do for a hold if some of its own log has been trimmed" {
   with_five_hours(() => {
     expect ask("HOLD audit 03:00 04:00") == "OK"
-    expect trim_at_nine() == "OK 11"
+    expect ask("TRIM 09:00") == "OK 11"
     expect ask("BACKUP slow 1 7 12") == "OK"
     expect ask("PRUNE 1") == listing([base_line, "backup slow 1 7 12"])
   })
-}
-
-// Timeline 2 leaves rio's at position 6, so only `base` leads to it.
-fn fail_over_to(server: Str) {
-  expect send(server, dated("PROMOTE 2 1 6 06:00")) == "OK"
-  expect append(server, "2 6", "XY", may_4("07:00")) == "OK 8"
 }
 
 test "a prune leaves the new primary's only backup, though an abandoned branch has newer ones" {
@@ -1240,7 +1237,7 @@ test "a prune leaves the new primary's only backup, though an abandoned branch h
 
 test "a prune leaves the primary's last usable backup, though FORGET can take it" {
   with_five_hours(() => {
-    expect trim_at_nine() == "OK 16"
+    expect ask("TRIM 09:00") == "OK 16"
     expect ask("BACKUP slow 1 12 20") == "OK"
     expect ask("PRUNE 1") == listing([base_line, mid_line])
     expect ask("PLAN 05:00") == listing([new_line, "piece 1 16 20", "target 1 20"])
@@ -1274,7 +1271,7 @@ test "a prune leaves a standby's backup for the place that it rewinds to, until 
 
 test "to a prune, a report past its timeline's end counts as that end" {
   with_five_hours(() => {
-    expect trim_at_nine() == "OK 16"
+    expect ask("TRIM 09:00") == "OK 16"
     expect send("natal", "STANDBY 1 30") == "OK"
     fail_over_to("recife")
     expect send("recife", "BACKUP after 2 8 8") == "OK"
@@ -1290,7 +1287,7 @@ test "a standby's report keeps a backup from a prune, but not from FORGET" {
     expect send("natal", "STANDBY 1 2") == "OK"
     expect ask("PRUNE 1") == listing([mid_line])
     expect ask("FORGET base") == "OK"
-    expect trim_at_nine() == "OK 0"
+    expect ask("TRIM 09:00") == "OK 0"
   })
 }
 
@@ -1317,9 +1314,9 @@ test "a repeated BACKUP puts a pruned label back" {
 test "a moment that's protected or held during a prune is either refused or keeps its backup" {
   request = each("PROTECT hearing 02:30", "HOLD audit 02:30 03:30")
   with_five_hours(() => {
-    expect send("second desk", "AUTH technician ana-0123456789abcdef") == "OK"
+    sign_in("second desk", "ana")
     (reply, pruned) = simulate(only: [], () => {
-      tasks.all(() => send("second desk", dated(request)), () => ask("PRUNE 1"))
+      tasks.all(() => send("second desk", request), () => ask("PRUNE 1"))
     })
 
     if reply.starts_with("OK") {
@@ -1333,7 +1330,7 @@ test "a moment that's protected or held during a prune is either refused or keep
 
 test "of two prunes at once, only one lists each backup" {
   with_five_hours(() => {
-    expect send("second desk", "AUTH technician ana-0123456789abcdef") == "OK"
+    sign_in("second desk", "ana")
     replies = simulate(only: [], () => {
       tasks.map(["ana", "second desk"], desk => send(desk, "PRUNE 1"))
     })
@@ -1357,11 +1354,12 @@ test "whatever fails, a prune happens wholly or not at all, and wholly if it's a
 
 test "a primary that's ahead of the follower can send the rest at its own times" {
   with_three_backups(() => {
-    expect send("recife", "PROMOTE 2 1 10 {may_4("05:00")}") == "ERR range 0 8"
-    expect send("recife", "PROMOTE 2 1 8 {may_4("02:00")}") == "OK"
-    expect append("recife", "2 8", "ij", may_4("03:00")) == "OK 10"
-    expect append("recife", "2 10", "kl", may_4("06:00")) == "OK 12"
-    expect protect("hearing", "04:00") == "OK 3\nbackup new 1 8 8\npiece 2 8 10\ntarget 2 10"
+    expect send("recife", "PROMOTE 2 1 10 05:00") == "ERR range 0 8"
+    expect send("recife", "PROMOTE 2 1 8 02:00") == "OK"
+    expect append("recife", "2 8", "ij", "03:00") == "OK 10"
+    expect append("recife", "2 10", "kl", "06:00") == "OK 12"
+    expect ask("PROTECT hearing 04:00")
+      == listing(["backup new 1 8 8", "piece 2 8 10", "target 2 10"])
   })
 }
 
