@@ -99,7 +99,7 @@ pub fn compare_protected_moments(model: Model) {
 }
 
 // A chunk that has been wholly trimmed mustn't go on taking space, unless it dates a protected
-// point.
+// point or a held moment.
 fn compare_chunks(model: Model) {
   keys = store.read_state(database.state(), state => state.chunks.all().keys())
   expect keys.map(((timeline, start)) => at(timeline, start)) == model.appends.keys()

@@ -62,8 +62,13 @@ pub fn Model.refusal(self, point: Point) -> Str {
   if @replay_start(point) is none { "ERR no-backup" } else { "ERR trimmed" }
 }
 
-pub fn Model.is_trimmed_after(self, point: Point) -> Bool {
+fn Model.is_trimmed_after(self, point: Point) -> Bool {
   @trimmed.any(byte => at(byte.timeline, byte.position) == point)
+}
+
+// The last second whose next byte is trimmed, though the append that dates it is still on disk.
+pub fn Model.last_second_at_a_gap(self) -> Int? {
+  @tips.find_last_where(tip => @is_trimmed_after(tip) and @appends.has(tip))
 }
 
 // A moment is forgotten only along with the append that came next.
@@ -165,7 +170,7 @@ pub fn Model.prune(edit self, count: Int) -> Text {
 }
 
 // Whether a held moment is dated by an append that's on disk for its sake alone.
-pub fn Model.has_a_hold_on_a_trimmed_append(self) -> Bool {
+pub fn Model.keeps_a_trimmed_append_for_a_hold(self) -> Bool {
   @holds.values().flat_map(hold => @held_points(hold)).any(point => {
     @appends.get(point) is some(next)
       and next.all(byte => @trimmed.has(byte))
@@ -174,7 +179,7 @@ pub fn Model.has_a_hold_on_a_trimmed_append(self) -> Bool {
 }
 
 // Whether a protected moment is dated by an append that's on disk for its sake alone.
-pub fn Model.holds_a_trimmed_append(self) -> Bool {
+pub fn Model.keeps_a_trimmed_append_for_a_point(self) -> Bool {
   @protected.any((_, point) => {
     point.second is not none
       and @appends.get(point.target) is some(next)

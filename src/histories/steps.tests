@@ -26,6 +26,117 @@ pub fn Run.begin(seed: u64) -> Run {
   Run { rng, model }
 }
 
+// ## The mix of steps
+
+// What a history may have beside appends, promotions, backups, protected points and trims.
+pub type Extra = standbys | holds | prunes | earlier_cutoffs
+
+pub fn Run.step(edit self, extras: [Extra]) {
+  @keep_held_moments(run => {
+    run.basic_step()
+    for extra in extras {
+      match extra {
+        :standbys => run.standby_step()
+        :holds => run.hold_step()
+        :prunes => run.prune_step()
+        :earlier_cutoffs => run.earlier_cutoff_step()
+      }
+    }
+  })
+}
+
+// Whatever the model says of trimming and forgetting, a held moment mustn't be lost. Only a write
+// can change what the last second means.
+fn Run.keep_held_moments(edit self, step: fn(edit Run)) {
+  before = copy @model
+  step(edit self)
+  for second in before.restorable_held_seconds() {
+    is_held = @model.holds.any((_, hold) => @model.seconds_of(hold).has(second))
+    if is_held and (second < before.latest().seconds() or @model.recorded == before.recorded) {
+      expect plan_in(ask("PLAN {time_of(second)}")).target == before.tips[second]
+    }
+  }
+}
+
+fn Run.basic_step(edit self) {
+  if @rng.below(2) == 0 { @model.tips.push(@model.tip()) }
+  match @rng.below(20) {
+    0..=4 => @append()
+    5..=6 => @promote()
+    7..=8 => @add_or_forget_backup()
+    9..=10 => @protect_or_release()
+    11..=12 => @protect_any_moment()
+    13..=14 => @protect_a_moment_at_a_gap()
+    15 => @back_up_and_trim_to_now()
+    16 => @trim(@model.cutoff + @rng.below(@model.tips.size - @model.cutoff))
+    else => @append_in_vain()
+  }
+
+  @model.tips[@model.tips.size - 1] = @model.tip()
+  compare_protected_moments(@model)
+  compare_windows(@model)
+}
+
+fn Run.standby_step(edit self) {
+  match @rng.below(6) {
+    0..=1 => @report()
+    2 => @dismiss()
+    else => {}
+  }
+
+  compare_reports(@model)
+}
+
+fn Run.hold_step(edit self) {
+  match @rng.below(8) {
+    0..=1 => @hold(@any_hold())
+    2 => @hold_a_moment_at_a_gap()
+    3..=4 => @lift()
+    5 => if @rng.choice(@model.backups.keys()) is some(name) { @forget(name) }
+    else => {}
+  }
+
+  compare_holds(@model)
+  compare_windows(@model)
+}
+
+// Backups come faster than they're pruned, so that there are often several that a hold could use.
+fn Run.prune_step(edit self) {
+  for _ in 0..2 {
+    name = "nightly-{@rng.below(20)}"
+    end = @any_point()
+    if not @model.backups.has(name) {
+      @add_backup(name, max(@model.origin, end.position - @rng.below(4)), end)
+    }
+  }
+
+  if @rng.below(5) > 0 { return }
+  count = 1 + @rng.below(4)
+  expect ask("PRUNE {count}") == @model.prune(count)
+  compare_catalog(@model)
+}
+
+// An earlier cutoff can free what a point, a hold or a report has let go of since the last trim.
+// The appends make timelines long enough to have such log before a forgotten moment.
+fn Run.earlier_cutoff_step(edit self) {
+  for _ in 0..@rng.below(4) {
+    if @rng.below(2) == 0 { @model.tips.push(@model.tip()) }
+    @append()
+    @model.tips[@model.tips.size - 1] = @model.tip()
+  }
+
+  if @rng.below(6) > 0 { return }
+  @back_up_and_trim_to_now()
+  for name in @model.protected.keys() {
+    if @rng.below(2) == 0 { @release(name) }
+  }
+
+  @lift()
+  @trim_to(@rng.below(@model.cutoff + 1))
+}
+
+// ## Random values
+
 fn Run.any_point(edit self) -> Point {
   // Half are recent, so that lines grow long.
   choices = if @rng.below(2) == 0 { min(@model.points.size, 4) } else { @model.points.size }
@@ -37,6 +148,8 @@ fn Run.any_server(edit self) -> Text { servers[@rng.below(servers.size)] }
 fn Run.any_bytes(edit self) -> List<u8> {
   List.filled_by(1 + @rng.below(4), _ => u8(@rng.below(256)))
 }
+
+// ## Writing
 
 fn send_append(server: Str, start: Point, written: Moment, bytes: [u8]) -> Text {
   send_as(server, "APPEND {words(start)} {written} {bytes.size}", bytes)
@@ -102,9 +215,17 @@ fn Run.promote(edit self) {
     == if rival == @model.writer { "OK" } else { "ERR stale {@model.logs.size}" }
 }
 
+// ## Backups
+
 fn Run.add_backup(edit self, name: Str, start: Int, end: Point) {
   expect ask("BACKUP {name} {end.timeline} {start} {end.position}") == "OK"
   @model.backups[name] = ModelBackup { start, end, log: @model.log_to(end) }
+}
+
+// Makes a moment restorable with no log.
+fn Run.back_up_at(edit self, name: Str, second: Int) {
+  tip = @model.tips[second]
+  @add_backup(name, tip.position, tip)
 }
 
 fn Run.add_or_forget_backup(edit self) {
@@ -130,6 +251,8 @@ fn Run.forget(edit self, name: Str) {
     @model.backups.swap_remove(name)
   }
 }
+
+// ## Protected points
 
 fn Run.release(edit self, name: Str) {
   expect ask("RELEASE {name}") == "OK"
@@ -160,14 +283,11 @@ fn Run.protect_any_moment(edit self) {
 // Chance alone hardly ever protects a moment whose next byte is trimmed, since it needs a backup
 // just there. A later trim can then take the rest of the append that dates it.
 fn Run.protect_a_moment_at_a_gap(edit self) {
-  second = @model.tips.find_last_where(
-    tip => @model.is_trimmed_after(tip) and @model.appends.has(tip)
-  ) else return
+  second = @model.last_second_at_a_gap() else return
   name = "gap-{second}"
   if @model.protected.has(name) { return @release(name) }
 
-  tip = @model.tips[second]
-  @add_backup(name, tip.position, tip)
+  @back_up_at(name, second)
   @protect_moment(name, second)
 }
 
@@ -186,6 +306,8 @@ fn Run.protect_moment(edit self, name: Str, second: Int) {
     @model.protected[name] = ModelPoint { backup, start, target, second }
   }
 }
+
+// ## Trims
 
 // It has to trim just what the model does.
 fn Run.trim_to(edit self, cutoff: Int) {
@@ -208,25 +330,6 @@ fn Run.trim(edit self, cutoff: Int) {
   expect ask("TRIM {earlier}") == "OK 0"
 }
 
-// An earlier cutoff can free what a point, a hold or a report has let go of since the last trim.
-// The appends make timelines long enough to have such log before a forgotten moment.
-pub fn Run.earlier_cutoff_step(edit self) {
-  for _ in 0..@rng.below(4) {
-    if @rng.below(2) == 0 { @model.tips.push(@model.tip()) }
-    @append()
-    @model.tips[@model.tips.size - 1] = @model.tip()
-  }
-
-  if @rng.below(6) > 0 { return }
-  @back_up_and_trim_to_now()
-  for name in @model.protected.keys() {
-    if @rng.below(2) == 0 { @release(name) }
-  }
-
-  @lift()
-  @trim_to(@rng.below(@model.cutoff + 1))
-}
-
 // Leaves little but what's protected, and often cuts an append in two.
 fn Run.back_up_and_trim_to_now(edit self) {
   second = @model.tips.size - 1
@@ -238,6 +341,8 @@ fn Run.back_up_and_trim_to_now(edit self) {
 
   @trim(second)
 }
+
+// ## Reports
 
 // Some reports are from a server that has more of its timeline than the follower does.
 fn Run.report(edit self) {
@@ -260,15 +365,7 @@ fn Run.dismiss(edit self) {
   @model.reports.swap_remove(server)
 }
 
-pub fn Run.standby_step(edit self) {
-  match @rng.below(6) {
-    0..=1 => @report()
-    2 => @dismiss()
-    else => {}
-  }
-
-  compare_reports(@model)
-}
+// ## Holds
 
 // Most start in a window, or else few would be accepted.
 fn Run.any_hold(edit self) -> ModelHold {
@@ -307,12 +404,9 @@ fn Run.hold(edit self, hold: ModelHold) {
 
 // As with a protected point, this hardly ever happens by chance.
 fn Run.hold_a_moment_at_a_gap(edit self) {
-  second = @model.tips.find_last_where(
-    tip => @model.is_trimmed_after(tip) and @model.appends.has(tip)
-  ) else return
+  second = @model.last_second_at_a_gap() else return
   name = "held-{second}"
-  tip = @model.tips[second]
-  if not @model.backups.has(name) { @add_backup(name, tip.position, tip) }
+  if not @model.backups.has(name) { @back_up_at(name, second) }
   @hold(ModelHold { from: second, to: second + 1 })
 }
 
@@ -320,65 +414,4 @@ fn Run.lift(edit self) {
   name = "hold-{@rng.below(4)}"
   expect ask("LIFT {name}") == if @model.holds.has(name) { "OK" } else { "ERR missing" }
   @model.holds.swap_remove(name)
-}
-
-pub fn Run.hold_step(edit self) {
-  match @rng.below(8) {
-    0..=1 => @hold(@any_hold())
-    2 => @hold_a_moment_at_a_gap()
-    3..=4 => @lift()
-    5 => if @rng.choice(@model.backups.keys()) is some(name) { @forget(name) }
-    else => {}
-  }
-
-  compare_holds(@model)
-  compare_windows(@model)
-}
-
-// Backups come faster than they're pruned, so that there are often several that a hold could use.
-pub fn Run.prune_step(edit self) {
-  for _ in 0..2 {
-    name = "nightly-{@rng.below(20)}"
-    end = @any_point()
-    if not @model.backups.has(name) {
-      @add_backup(name, max(@model.origin, end.position - @rng.below(4)), end)
-    }
-  }
-
-  if @rng.below(5) > 0 { return }
-  count = 1 + @rng.below(4)
-  expect ask("PRUNE {count}") == @model.prune(count)
-  compare_catalog(@model)
-}
-
-// Whatever the model says of trimming and forgetting, a held moment mustn't be lost. Only a write
-// can change what the last second means.
-pub fn Run.keep_held_moments(edit self, step: fn(edit Run)) {
-  before = copy @model
-  step(edit self)
-  for second in before.restorable_held_seconds() {
-    is_held = @model.holds.any((_, hold) => @model.seconds_of(hold).has(second))
-    if is_held and (second < before.latest().seconds() or @model.recorded == before.recorded) {
-      expect plan_in(ask("PLAN {time_of(second)}")).target == before.tips[second]
-    }
-  }
-}
-
-pub fn Run.step(edit self) {
-  if @rng.below(2) == 0 { @model.tips.push(@model.tip()) }
-  match @rng.below(20) {
-    0..=4 => @append()
-    5..=6 => @promote()
-    7..=8 => @add_or_forget_backup()
-    9..=10 => @protect_or_release()
-    11..=12 => @protect_any_moment()
-    13..=14 => @protect_a_moment_at_a_gap()
-    15 => @back_up_and_trim_to_now()
-    16 => @trim(@model.cutoff + @rng.below(@model.tips.size - @model.cutoff))
-    else => @append_in_vain()
-  }
-
-  @model.tips[@model.tips.size - 1] = @model.tip()
-  compare_protected_moments(@model)
-  compare_windows(@model)
 }
