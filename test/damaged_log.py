@@ -10,7 +10,7 @@ from concurrent.futures import ThreadPoolExecutor
 from pathlib import Path
 
 sys.dont_write_bytecode = True
-from run import MAX_WAIT, Client, at, follower
+from harness import MAX_WAIT, Client, at, follower
 
 APPENDS = 12_000
 SIZE = 8192

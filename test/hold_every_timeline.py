@@ -4,7 +4,17 @@
 import sys
 
 sys.dont_write_bytecode = True
-from run import MAX_HOLDS, MAX_WAIT, QUOTA, Client, at, expect, expect_lines, follower
+from harness import (
+    MAX_HOLDS,
+    MAX_WAIT,
+    QUOTA,
+    Client,
+    at,
+    expect,
+    expect_lines,
+    fail_over,
+    follower,
+)
 
 
 # Each hold covers nearly every timeline. A timeline has three bytes, and the next one branches
@@ -13,8 +23,7 @@ def hold_every_timeline():
     with follower("timelines"):
         primary, technician = Client("server"), Client("technician", MAX_WAIT)
         for n in range(1, QUOTA + 1):
-            primary.ok(f"PROMOTE {n} {n - 1 or '-'} {n} {at(2 * n)}")
-            primary.ok(f"APPEND {n} {n} {at(2 * n + 1)} 3", b"abc")
+            fail_over(primary, n, b"abc", at(2 * n), written=at(2 * n + 1))
             if n == 1:
                 primary.ok("BACKUP base 1 1 1")
             else:

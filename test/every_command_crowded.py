@@ -5,7 +5,7 @@ import random
 import sys
 
 sys.dont_write_bytecode = True
-from run import EVENING, MAX_WAIT, NIGHT, NOON, QUOTA, Client, follower, timed
+from harness import EVENING, MAX_WAIT, NIGHT, NOON, QUOTA, Client, follower, timed
 
 POINTS_PER_ROUND = 600
 

@@ -4,7 +4,7 @@
 import sys
 
 sys.dont_write_bytecode = True
-from run import MAX_HOLDS, MAX_WAIT, QUOTA, Client, at, expect, expect_lines, follower
+from harness import MAX_HOLDS, MAX_WAIT, QUOTA, Client, at, expect, expect_lines, follower
 
 
 # Each point has a backup of its own, so a trim leaves a window for every one.

@@ -5,7 +5,7 @@ import random
 import sys
 
 sys.dont_write_bytecode = True
-from run import MAX_HOLDS, MAX_WAIT, QUOTA, Client, at, expect, expect_lines, follower
+from harness import MAX_HOLDS, MAX_WAIT, QUOTA, Client, at, expect, expect_lines, follower
 
 
 # Every protected point uses the oldest backup.
