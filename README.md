@@ -1,52 +1,99 @@
 # Forked log follower
 
-A TCP server that keeps every branch of a database's write log across failovers. Each promotion starts a *timeline*, which branches from a position on an earlier one. The follower shuts out deposed primaries, tells a returning server how far to rewind, and lists the base backup and log pieces that restore the database to a position or a moment.
+The follower lets a court's technicians restore their filing database to an earlier moment, even after several failovers. It's a TCP server, to which the database's primary sends its write log as that grows.
+
+When another server takes over, it may not have all that the old primary wrote, so the history forks. The follower keeps every branch, which it calls a *timeline*. It shuts out the deposed primary, and tells that server how far to rewind when it returns. Given a moment or a position in the log, it lists a *plan*: the base backup to start from, and the pieces of log to replay on it. It stores the log itself, but only a catalog of the backups, whose files you keep elsewhere.
+
+## Try it
+
+Paste these commands into Bash, in this folder. You need `stet` and Python 3.9 or later. Each comment that begins with `#>` shows a line that's printed.
+
+First build the follower, and give tokens to two servers, rio and recife, and to a technician, ana.
+
+```sh
+stet build
+export SERVER_TOKENS=rio:change-me-rio-0001,recife:change-me-recife-0001
+export TECHNICIAN_TOKENS=ana:change-me-ana-0001
+rio='server change-me-rio-0001'
+recife='server change-me-recife-0001'
+ana='technician change-me-ana-0001'
+```
+
+This function is the client. It signs in, sends one request and any bytes that go with it, and prints the reply. Typing into a connection won't do, since an append's bytes mustn't have a line ending after them.
+
+```sh
+send() {
+  printf 'AUTH %s\n%s\n%s' "$1" "$2" "${3-}" | python3 -c '
+import socket, sys
+follower = socket.create_connection(("127.0.0.1", 7400))
+follower.sendall(sys.stdin.buffer.read())
+follower.shutdown(socket.SHUT_WR)
+sys.stdout.buffer.write(follower.makefile("rb").read().removeprefix(b"OK\n"))'
+}
+```
+
+Start the follower in a new folder, and wait until it answers. If this doesn't return, `$trial/log` says why.
+
+```sh
+trial=$(mktemp -d)
+start() {
+  tmp/main --listen 127.0.0.1:7400 --data "$1" >> "$trial/log" 2>&1 &
+  follower=$!
+  until send "$ana" TIMELINES > /dev/null 2>&1; do sleep 1; done
+}
+start "$trial/data"
+```
+
+rio becomes the primary on timeline 1, records a base backup at position 0, and writes six bytes.
+
+```sh
+send "$rio" 'PROMOTE 1 - 0 2026-05-04T09:00:00-03:00'         #> OK
+send "$rio" 'BACKUP monday 1 0 0'                             #> OK
+send "$rio" 'APPEND 1 0 2026-05-04T10:00:00-03:00 6' abcdef   #> OK 6
+```
+
+recife takes over, having seen only four of them, so timeline 2 branches from position 4. When rio comes back, it can't write. It's told to keep its first four bytes, and to read the rest from timeline 2.
+
+```sh
+send "$recife" 'PROMOTE 2 1 4 2026-05-04T11:00:00-03:00'      #> OK
+send "$recife" 'APPEND 2 4 2026-05-04T12:00:00-03:00 3' XYZ   #> OK 7
+send "$rio" 'APPEND 1 6 2026-05-04T12:30:00-03:00 1' g        #> ERR deposed 2
+send "$rio" 'REWIND 1 7'
+#> OK 2
+#> keep 4
+#> piece 2 4 7
+```
+
+ana asks how to restore the database to one o'clock, and reads the plan's two pieces. That gives her the log to replay on the backup `monday`.
+
+```sh
+send "$ana" 'PLAN 2026-05-04T13:00:00-03:00'
+#> OK 4
+#> backup monday 1 0 0
+#> piece 1 0 4
+#> piece 2 4 7
+#> target 2 7
+send "$ana" 'READ 1 0 4'; echo
+#> OK 4
+#> abcd
+send "$ana" 'READ 2 4 7'; echo
+#> OK 3
+#> XYZ
+```
+
+When you've finished, stop the follower with `kill "$follower"`.
 
 ## Running it
 
-    stet build
-    export SERVER_TOKENS=rio:change-me-rio-0001,recife:change-me-recife-0001
-    export TECHNICIAN_TOKENS=ana:change-me-ana-0001
-    tmp/main --listen 127.0.0.1:7400 --data data
+Start it as above, with `--listen` for its address and `--data` for a folder that lasts.
 
-Give each server a name and a random token of its own, since the name is what identifies a writer. There's no TLS, so use a private network or a tunnel. After the first start, set `DATA_THERE=1`, so that the follower won't start empty if its folder goes missing. It keeps one copy of the log, on one machine, so back up its folder. It won't start from a journal that it can see is damaged, but one that's cut short after a crash looks like an unfinished write, and is opened without its end. A folder from an earlier build opens as it is, but going back to a build without `HOLD` may take a backup.
-
-Here rio writes six bytes, and recife takes over having seen only four. Each client has its own connection. The bytes of an append or a read have no line ending after them.
-
-    rio>    AUTH server change-me-rio-0001
-            OK
-    rio>    PROMOTE 1 - 0 2026-05-04T09:00:00-03:00
-            OK
-    rio>    BACKUP monday 1 0 0
-            OK
-    rio>    APPEND 1 0 2026-05-04T10:00:00-03:00 6
-    rio>    abcdef
-            OK 6
-    recife> AUTH server change-me-recife-0001
-            OK
-    recife> PROMOTE 2 1 4 2026-05-04T11:00:00-03:00
-            OK
-    recife> APPEND 2 4 2026-05-04T12:00:00-03:00 3
-    recife> XYZ
-            OK 7
-    rio>    APPEND 1 6 2026-05-04T12:30:00-03:00 1
-    rio>    g
-            ERR deposed 2
-    rio>    REWIND 1 7
-            OK 2
-            keep 4
-            piece 2 4 7
-    ana>    AUTH technician change-me-ana-0001
-            OK
-    ana>    PLAN 2026-05-04T13:00:00-03:00
-            OK 4
-            backup monday 1 0 0
-            piece 1 0 4
-            piece 2 4 7
-            target 2 7
-    ana>    READ 1 0 4
-            OK 4
-            abcd
+- Give each server a name and a random token of its own, since the name is what identifies a writer.
+- There's no TLS, so use a private network or a tunnel.
+- After the first start, set `DATA_THERE=1`, so that the follower won't start empty if its folder goes missing.
+- It keeps one copy of the log, on one machine, so [back up its folder](#backing-up-the-folder). Stop it first.
+- The log grows until a technician trims it. [These daily steps](#keeping-the-last-seven-days) keep the last seven days.
+- A trim spares what you've asked it to keep. A *protected point* keeps one target restorable, and a *hold* keeps a whole period. A standby's *report* of its position keeps the log that it needs, so [have each standby report](#standbys).
+- A folder from an earlier build opens as it is, but going back to a build without `HOLD` may take a backup.
 
 ## The protocol
 
@@ -351,4 +398,4 @@ Pruning:
 - test/crowded.py fills stores with timelines, backups and protected points all at once, and checks that each command is answered within ten seconds. test/long_holds.py and test/many_windows.py do so with all four quotas full, and test/full_catalog.py for `PRUNE` with the longest names. test/many_failovers.py prunes under 5,000 standbys, and trims to a cutoff that's long forgotten. Their appends are few and small. NOTES.md gives the cost of large ones, and REVIEWS.md has a trim of many that takes longer.
 - test/damaged_log.py flips a bit in the store's files, and aims each command that reads the log at it. Each has to answer `ERR down`, or just as an undamaged follower does. It also replaces the damaged file from a copy.
 - The steps for keeping seven days are followed from a new follower's first day, and under random schedules with idle weeks and holes.
-- That a valid append or promotion is accepted is tested in the histories and the simulations. Parsing, sign-in, roles, a full disk and the wording of replies have example tests, and a test runs the three conversations on this page.
+- That a valid append or promotion is accepted is tested in the histories and the simulations. Parsing, sign-in, roles, a full disk and the wording of replies have example tests, and tests run the shell commands and the two conversations on this page.

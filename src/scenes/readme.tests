@@ -1,4 +1,4 @@
-// Plays the conversations in README.md.
+// Plays the conversations in README.md. test/readme_commands.py runs its shell commands.
 import server/scenarios { write_bytes }
 import ../main { with_tokens }
 
@@ -27,8 +27,8 @@ fn play(example: Str) {
 test "each example in README.md gets the replies that it shows" {
   text = readme.utf8_lossy()
   examples = text.split_text("\n\n").filter(block => block.starts_with("    rio>"))
-  expect examples.size == 3
-  example = examples[each(0..3)]
+  expect examples.size == 2
+  example = examples[each(0..2)]
   servers = "rio:change-me-rio-0001,recife:change-me-recife-0001"
   with_tokens(servers, "ana:change-me-ana-0001", () => play(example))
 }
