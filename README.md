@@ -318,6 +318,32 @@ Here recife takes over at 05:00, with two more bytes than the follower, which we
             piece 2 8 10
             target 2 10
 
+### Backing up the folder
+
+**Stop the follower before you copy its folder.** A copy of a running one often won't open, even if `cp` reports no error. In a trial during heavy appends, 21 of 25 such copies wouldn't.
+
+Send it SIGTERM, wait until it has exited, copy the whole folder to a new name, and start it again. This goes on from [Try it](#try-it):
+
+```sh
+kill "$follower"; wait "$follower"
+cp -a "$trial/data" "$trial/copy"
+export DATA_THERE=1
+start "$trial/data"
+```
+
+Servers can't connect meanwhile, and afterwards have to send again whatever wasn't acknowledged. Keep the copy on another machine. To go back to it, start the follower on it in place of the folder:
+
+```sh
+kill "$follower"; wait "$follower"
+start "$trial/copy"
+send "$ana" TIMELINES
+#> OK 2
+#> 1 - 0 6 2026-05-04T12:00:00.000Z 2026-05-04T13:00:00.000Z rio
+#> 2 1 4 7 2026-05-04T14:00:00.000Z 2026-05-04T15:00:00.000Z recife
+```
+
+It then knows nothing of what came after the copy, even a failover. [Damaged log](#damaged-log) says how to catch it up, and why to keep deposed servers away until then.
+
 ### Damaged log
 
 Damage on disk is noticed only when that log is read or its file is merged. Any command that meets it answers `ERR down`, and the follower's own log names the file, as in `store: 8937883309.table is damaged`. A `TRIM` that answers so may have taken effect, but it can't free the damaged log or what comes after it, and each later one gets `ERR down` too.
