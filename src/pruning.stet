@@ -4,14 +4,12 @@
 part proofs/pruning
 
 import ./holds
-import ./moments
 import ./plans { Backup, Name }
 import ./positions { Point }
 import ./pruning/covering { have_distinct_names }
 import ./pruning/risks { is_live, must_stay_restorable }
 import ./restorable { can_restore, can_restore_from, needs_backup, restores }
 import ./state { State }
-import ./stretches
 import ./tree { Tree }
 import ./validity { is_valid }
 

@@ -134,7 +134,4 @@ proof fn the_last_backup_is_needed(
 
   prove after.backups.row(backup.name) == backup
   prove needs_backup(after, tree, point, backup.name)
-  prove every moment: Moment {
-    if moments.was_at(before, point, moment) { moments.was_at(after, point, moment) }
-  }
 }
