@@ -157,7 +157,7 @@ A command is meant to be answered within ten seconds. These figures come from tr
 
 ### Backing up the folder
 
-**Stop the follower before you copy its folder.** A copy of a running one often won't open, even if `cp` reports no error. In a trial during heavy appends, 21 of 25 such copies wouldn't.
+**Stop the follower before you copy its folder.** A copy of a running one often won't open, even if `cp` reports no error. In a trial during heavy appends, 21 of 25 such copies wouldn't, while all 25 that were made after a stop had every acknowledged byte. The follower's own log suggests `stet deploy backup` for copying it as it runs, but that hasn't been tried.
 
 Send it SIGTERM, wait until it has exited, copy the whole folder to a new name, and start it again. This goes on from [Try it](#try-it):
 
